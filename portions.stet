@@ -1,0 +1,39 @@
+// The plain values that amounts are made of and drawn down by.
+
+// A point in time, in whatever unit the caller counts in, such as days or milliseconds.
+pub type Time = Int
+
+pub type Units = Int where it >= 0
+
+// Some units that can be used from `starts` until just before `expires`, or for good if that's
+// none.
+pub data Portion { units: Units, starts: Time, expires: Time? }
+  where is_window(starts, expires), "must expire after it starts"
+
+fn is_window(starts: Time, expires: Time?) -> Bool {
+  if expires is some(end) { starts < end } else { true }
+}
+
+// Makes a portion from numbers that nothing has checked. It's none if the units are negative, or if
+// the portion wouldn't expire after it starts.
+pub fn Portion.of(units: Int, starts: Time, expires: Time?) -> Portion? {
+  if not is_window(starts, expires) { return none }
+  Portion { units: try Units.of(units), starts, expires }
+}
+
+pub fn Portion.has_expired_by(self, at: Time) -> Bool { @expires is some(end) and end <= at }
+
+pub fn Portion.is_usable_at(self, at: Time) -> Bool { @starts <= at and not @has_expired_by(at) }
+
+pub fn Portion.has_same_window(self, other: Portion) -> Bool {
+  @starts == other.starts and @expires == other.expires
+}
+
+pub fn Portion.expires_before(self, other: Portion) -> Bool {
+  @expires is some(end) and not other.has_expired_by(end)
+}
+
+// The order in which portions are drawn on: the soonest to expire, and then the first to start.
+pub fn Portion.goes_before(self, other: Portion) -> Bool {
+  @expires_before(other) or (@expires == other.expires and @starts < other.starts)
+}
