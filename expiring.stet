@@ -57,3 +57,30 @@ pub fn Amount.total(self) -> Units { @portions.sum(part => part.units) }
 pub fn Amount.usable_at(self, at: Time) -> Units {
   @portions.sum(part => if part.is_usable_at(at) { part.units } else { 0 })
 }
+
+// What became of an amount by some time. Its two parts add up to the original.
+pub data Aged { lapsed: Amount, remaining: Amount }
+
+// Lets time pass with no demands. Portions that haven't started yet are among those that remain.
+pub fn Amount.advance_to(self, now: Time) -> Aged {
+  Aged {
+    lapsed: Amount { portions: @portions.filter(part => part.has_expired_by(now)) },
+    remaining: Amount { portions: @portions.filter(part => not part.has_expired_by(now)) },
+  }
+}
+
+// A start or an expiry has to fit in an Int.
+pub data TimeOutOfRange {}
+
+TimeOutOfRange is Shown {
+  fn text(self) -> Text {
+    "a portion would start or expire at a time that an Int can't hold"
+  }
+}
+
+// Moves every window later, or earlier if the offset is negative.
+pub fn Amount.shifted(self, offset: Int) -> Amount fails TimeOutOfRange {
+  var moved = List<Portion>()
+  for part in @portions { moved.push(part.shifted(offset) else fail TimeOutOfRange {}) }
+  Amount { portions: moved }
+}

@@ -37,3 +37,10 @@ pub fn Portion.expires_before(self, other: Portion) -> Bool {
 pub fn Portion.goes_before(self, other: Portion) -> Bool {
   @expires_before(other) or (@expires == other.expires and @starts < other.starts)
 }
+
+// Moves the window. It's none if either end would no longer fit in an Int.
+pub fn Portion.shifted(self, offset: Int) -> Portion? {
+  starts = try @starts.checked_add(offset)
+  end = @expires else return Portion { ..self, starts }
+  Portion { ..self, starts, expires: try end.checked_add(offset) }
+}
