@@ -3,11 +3,15 @@
 
 pub module
 
+import ./drawing
 import ./portions
 
 pub type Time = portions.Time
 pub type Units = portions.Units
 pub type Portion = portions.Portion
+pub type Demand = drawing.Demand
+pub type Draw = drawing.Draw
+pub type Shortfall = drawing.Shortfall
 
 // The portions are in the order that they're drawn on, with one for each window and none empty. So
 // two amounts are equal if they have the same units in each window, however they were put together.
@@ -83,4 +87,36 @@ pub fn Amount.shifted(self, offset: Int) -> Amount fails TimeOutOfRange {
   var moved = List<Portion>()
   for part in @portions { moved.push(part.shifted(offset) else fail TimeOutOfRange {}) }
   Amount { portions: moved }
+}
+
+// What became of an amount after some demands. Its three parts add up to the original. `draws` says
+// which demand got each of the used units, in the order that they were drawn.
+pub data Outcome { used: Amount, lapsed: Amount, remaining: Amount, draws: List<Draw> }
+
+// Draws each demand at its own time, from the usable portions that expire soonest. What no demand
+// took has lapsed if it has expired by `now`, and otherwise remains.
+//
+// The demands can be in any order. If they can't all be met, it fails with the earliest that's
+// short.
+pub fn Amount.subtract(self, demands: [Demand], now: Time) -> Outcome fails Shortfall {
+  (outcome, shortfalls) = @subtract_partly(demands, now)
+  if shortfalls.first() is some(first) { fail first }
+  outcome
+}
+
+// Like `subtract`, but a demand that can't be met takes what there is. Also returns the demands
+// that were left short, from earliest to latest.
+pub fn Amount.subtract_partly(self, demands: [Demand], now: Time) -> (Outcome, List<Shortfall>) {
+  drawn = drawing.draw_all(@portions, demands)
+  taken = List.filled_by(@portions.size, i => Portion {
+    ..@portions[i],
+    units: @portions[i].units - drawn.left[i].units,
+  })
+
+  Aged { lapsed, remaining } = without_empty(drawn.left).advance_to(now)
+  (Outcome { used: without_empty(taken), lapsed, remaining, draws: drawn.draws }, drawn.shortfalls)
+}
+
+fn without_empty(parts: [Portion]) -> Amount {
+  Amount { portions: parts.filter(part => part.units > 0) }
 }

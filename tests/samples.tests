@@ -1,5 +1,5 @@
 // Short ways to write values in tests, and small ones to generate.
-import expiring { Amount, Portion }
+import expiring { Amount, Demand, Portion }
 
 pub fn portion(units: Int, starts: Int, expires: Int?) -> Portion {
   Portion { units, starts, expires }
@@ -19,3 +19,9 @@ pub fn portions_of(samples: [Sample]) -> List<Portion> {
 }
 
 pub fn amount_of(samples: [Sample]) -> Amount { Amount.of(portions_of(samples)) }
+
+pub fn demand(units: Int, at: Int) -> Demand { Demand { units, at } }
+
+pub data Ask { units: Few, at: Day }
+
+pub fn demands_of(asks: [Ask]) -> List<Demand> { asks.map(ask => demand(ask.units, ask.at)) }

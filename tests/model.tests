@@ -1,0 +1,66 @@
+// Slow, plain versions of the rules, which handle one unit at a time and call none of the package's
+// functions.
+import expiring { Demand, Portion }
+
+// Breaks portions into portions of one unit.
+pub fn singles(parts: [Portion]) -> List<Portion> {
+  parts.flat_map(part => List.filled(part.units, Portion { ..part, units: 1 }))
+}
+
+// The generated times are all far from the largest Int.
+pub fn end_of(unit: Portion) -> Int { unit.expires else Int.max_value() }
+
+fn fits(unit: Portion, at: Int) -> Bool { unit.starts <= at < end_of(unit) }
+
+// `given` has each unit that was used, with the position of the demand that got it.
+pub data Modeled { given: List<(Int, Portion)>, unused: List<Portion>, missing: List<Int> }
+
+pub fn soonest_first(parts: [Portion], demands: [Demand]) -> Modeled {
+  var unused = singles(parts).sorted_by(unit => (end_of(unit), unit.starts))
+  var given = List<(Int, Portion)>(), missing = List.filled(demands.size, 0)
+  for index in List.filled_by(demands.size, i => i).sorted_by(i => (demands[i].at, i)) {
+    for _ in 0..demands[index].units {
+      if unused.find_where(unit => fits(unit, demands[index].at)) is some(found) {
+        given.push((index, unused.remove(found)))
+      } else {
+        missing[index] += 1
+      }
+    }
+  }
+
+  Modeled { given, unused, missing }
+}
+
+// The most units that any way of handing them out could serve. It knows nothing of which portion
+// should go first, and searches for a largest matching by moving units between demands.
+pub fn most_served(parts: [Portion], demands: [Demand]) -> Int {
+  units = singles(parts)
+  var held_for: List<Int?> = List.filled(units.size, none)
+  for demand in demands {
+    for _ in 0..demand.units {
+      var tried = Set<Int>()
+      _ = find_unit(units, demand.at, edit held_for, edit tried)
+    }
+  }
+
+  held_for.count(at => at is not none)
+}
+
+fn find_unit(units: [Portion], at: Int, edit held_for: List<Int?>, edit tried: Set<Int>) -> Bool {
+  for i, unit in units {
+    if not fits(unit, at) or tried.has(i) { continue }
+    tried.add(i)
+    if held_for[i] is some(rival) and not find_unit(units, rival, edit held_for, edit tried) {
+      continue
+    }
+
+    held_for[i] = at
+    return true
+  }
+
+  false
+}
+
+pub fn can_meet(parts: [Portion], demands: [Demand]) -> Bool {
+  most_served(parts, demands) == demands.sum(demand => demand.units)
+}
