@@ -120,3 +120,26 @@ pub fn Amount.subtract_partly(self, demands: [Demand], now: Time) -> (Outcome, L
 fn without_empty(parts: [Portion]) -> Amount {
   Amount { portions: parts.filter(part => part.units > 0) }
 }
+
+// The most that can be taken today with every one of the known demands still met in full. Known
+// demands for today or earlier count too, so leave out any that were already subtracted.
+//
+// If they can't all be met even when nothing is taken, it fails with the earliest that's short.
+pub fn Amount.spare(self, today: Time, known: [Demand]) -> Units fails Shortfall {
+  before = drawing.draw_all(@portions, known)
+  if before.shortfalls.first() is some(first) { fail first }
+  @extra_served(today, known, before.left)
+}
+
+// Like `spare`, but a known demand may be short already. It's then left no shorter.
+pub fn Amount.spare_despite_shortfalls(self, today: Time, known: [Demand]) -> Units {
+  @extra_served(today, known, drawing.draw_all(@portions, known).left)
+}
+
+// Asks for everything today, on top of the known demands, which by themselves leave `left`. A unit
+// that today takes from one of them is used either way, so the extra units that get used are
+// exactly those that today can have at nobody's cost.
+fn Amount.extra_served(self, today: Time, known: [Demand], left: [Portion]) -> Units {
+  greedy = drawing.draw_all(@portions, known + [Demand { units: @total(), at: today }])
+  left.sum(part => part.units) - greedy.left.sum(part => part.units)
+}

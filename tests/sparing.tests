@@ -1,0 +1,69 @@
+import expiring { Amount, Demand, Shortfall }
+import ./model
+import ./samples { Ask, Day, Sample, amount_of, demand, demands_of, portion, portions_of }
+
+test "with no known demands, all that's usable today is spare" {
+  amount = Amount.of([portion(1, 0, 2), portion(2, 0, 9), portion(4, 3, 9)])
+  expect amount.spare(2, []) == 2
+  expect Amount.empty().spare(2, []) == 0
+}
+
+test "units are held back only for what nothing else will cover" {
+  amount = Amount.of([portion(3, 0, 4), portion(10, 0, 9), portion(4, 5, 7)])
+  expect amount.spare(1, [demand(6, 6)]) == 11
+  expect amount.spare(1, [demand(6, 7)]) == 7
+  expect amount.spare(1, [demand(6, 1)]) == 7
+}
+
+test "a later portion can free one that a known demand would have drawn on" {
+  amount = Amount.of([portion(5, 0, 4), portion(5, 2, 9)])
+  expect amount.spare(0, [demand(5, 3)]) == 5
+}
+
+test "a portion that falls between two demands helps neither" {
+  amount = Amount.of([portion(1, 0, 10), portion(1, 4, 6)])
+  expect amount.spare(0, [demand(1, 9)]) == 0
+}
+
+test "a known demand that's short already is reported, unless the caller allows for it" {
+  amount = Amount.of([portion(3, 0, 4), portion(2, 0, 9)])
+  expect amount.spare(0, [demand(5, 6)]) fails Shortfall { demand: 0, at: 6, missing: 3 }
+  expect amount.spare_despite_shortfalls(0, [demand(5, 6)]) == 3
+}
+
+test "the spare units can be nearly the largest Int" {
+  most = Int.max_value()
+  amount = Amount.of([portion(most, 0, none)])
+  expect amount.spare(0, [demand(1, most)]) == most - 1
+  expect amount.spare_despite_shortfalls(0, [demand(most, 1), demand(most, 2)]) == 0
+}
+
+test "taking the spare units leaves nobody short, and one more does" (
+  samples: List<Sample>,
+  asks: List<Ask>,
+  today: Day,
+) {
+  (amount, parts) = (amount_of(samples), portions_of(samples))
+  if not model.can_meet(parts, demands_of(asks)) {
+    expect amount.spare(today, demands_of(asks)) fails Shortfall { .. }
+  }
+
+  // Few generated lists can be met in full, so this trims each demand to what it would get.
+  missing = model.soonest_first(parts, demands_of(asks)).missing
+  known = List.filled_by(asks.size, i => demand(asks[i].units - missing[i], asks[i].at))
+  spare = amount.spare(today, known)
+  expect model.can_meet(parts, known + [demand(spare, today)])
+  expect not model.can_meet(parts, known + [demand(spare + 1, today)])
+}
+
+test "taking the spare units leaves nobody shorter, and one more does" (
+  samples: List<Sample>,
+  asks: List<Ask>,
+  today: Day,
+) {
+  (parts, known) = (portions_of(samples), demands_of(asks))
+  spare = amount_of(samples).spare_despite_shortfalls(today, known)
+  as_before = [0] + model.soonest_first(parts, known).missing
+  expect model.soonest_first(parts, [demand(spare, today)] + known).missing == as_before
+  expect model.soonest_first(parts, [demand(spare + 1, today)] + known).missing != as_before
+}
