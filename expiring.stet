@@ -3,6 +3,7 @@
 
 pub module
 
+import ./covering
 import ./drawing
 import ./portions
 
@@ -142,4 +143,28 @@ pub fn Amount.spare_despite_shortfalls(self, today: Time, known: [Demand]) -> Un
 fn Amount.extra_served(self, today: Time, known: [Demand], left: [Portion]) -> Units {
   greedy = drawing.draw_all(@portions, known + [Demand { units: @total(), at: today }])
   left.sum(part => part.units) - greedy.left.sum(part => part.units)
+}
+
+// Whether this amount can meet every list of demands, for `now` or later, that the other can.
+pub fn Amount.covers(self, other: Amount, now: Time) -> Bool { @find_gap(other, now) is none }
+
+// Shows why this amount doesn't cover the other: some demands, for `now` or later, that the other
+// can meet and this one can't. It's none if this one does cover it.
+pub fn Amount.find_gap(self, other: Amount, now: Time) -> List<Demand>? {
+  covering.find_gap(@portions, other.portions, now)
+}
+
+// Two amounts are incomparable if each can meet some demands that the other can't.
+pub type Comparison = less | same | more | incomparable
+
+// Compares by what the amounts can still cover, from `now` on.
+pub fn Amount.compare(self, other: Amount, now: Time) -> Comparison {
+  comparison(@covers(other, now), other.covers(self, now))
+}
+
+table comparison(covers: Bool, is_covered: Bool) -> Comparison {
+  true  | true  => :same
+  true  | false => :more
+  false | true  => :less
+  false | false => :incomparable
 }
