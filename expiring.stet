@@ -168,3 +168,14 @@ table comparison(covers: Bool, is_covered: Bool) -> Comparison {
   false | true  => :less
   false | false => :incomparable
 }
+
+// An amount is saved as its list of portions, which is checked and put in order as it's read.
+pub Amount is StandIn {
+  rejection = "must have no more units than an Int can hold"
+
+  fn stand_in(self) -> List<Portion> { copy @portions }
+
+  fn from_stand_in(take parts: List<Portion>) -> Amount? {
+    Amount.of(parts) catch _ { return none }
+  }
+}
