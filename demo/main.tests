@@ -1,0 +1,18 @@
+import system { FakeLog, FakeStdout }
+
+test "the demo accounts for a year of leave" {
+  var stdout = FakeStdout.new()
+  code = with Console = edit stdout, Log = FakeLog.new() { main() }
+  expect code == 0
+  expect stdout.out.utf8_lossy() == """
+    Used: 3 days good through 2027-03-31, 4 days good through 2027-12-31
+    Lapsed: 2 days good through 2027-03-31
+    Remaining: 16 days good through 2027-12-31, 2 days to keep
+    Free to take on 2027-05-03: 5 of 16 usable days
+    Taking 6 would leave 2027-12-20 short by 1
+    An offer to swap it all for 25 days good through 2027-09-30:
+      incomparable
+      it wouldn't cover 18 days on 2027-10-01
+
+    """
+}
