@@ -1,6 +1,7 @@
 // Draws a list of demands from a list of portions, in one pass through time.
 
 import ./portions { Portion, Time, Units }
+import ./rules { is_reduced }
 
 pub data Demand { units: Units, at: Time }
 
@@ -20,8 +21,12 @@ pub data Drawn { left: List<Portion>, draws: List<Draw>, shortfalls: List<Shortf
 // Serves the demands from earliest to latest, each with as much as there is for it. The portions
 // have to be in the order that they're drawn on.
 pub fn draw_all(portions: [Portion], demands: [Demand]) -> Drawn {
+  claim is_reduced(portions, result.left)
+
   var shelf = Shelf.new(portions), draws = List<Draw>(), shortfalls = List<Shortfall>()
   for turn in in_time_order(demands) {
+    invariant is_reduced(portions, shelf.left)
+
     shelf.open_up_to(turn.demand.at)
     missing = shelf.serve(turn, edit draws)
     if missing > 0 {
@@ -67,8 +72,12 @@ fn Shelf.open_up_to(edit self, now: Time) {
 
 // Draws as much of a demand as there is, and returns how much is missing.
 fn Shelf.serve(edit self, turn: Turn, edit draws: List<Draw>) -> Units {
+  claim is_reduced(old @left, @left)
+
   var missing = turn.demand.units
   while missing > 0 and @open.peek() is some(place) {
+    invariant is_reduced(old @left, @left)
+
     part = @left[place]
     if part.units == 0 or part.has_expired_by(turn.demand.at) {
       @open.pop(is_lower)

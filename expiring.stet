@@ -6,6 +6,7 @@ pub module
 import ./covering
 import ./drawing
 import ./portions
+import ./rules { in_window, is_in_order, is_over, usable }
 
 pub type Time = portions.Time
 pub type Units = portions.Units
@@ -17,6 +18,9 @@ pub type Shortfall = drawing.Shortfall
 // The portions are in the order that they're drawn on, with one for each window and none empty. So
 // two amounts are equal if they have the same units in each window, however they were put together.
 pub type Amount { pub readonly portions: List<Portion> }
+  claim is_in_order(@portions)
+  claim every part in @portions { part.units > 0 }
+  claim rules.total(@portions) <= Int.max_value()
 
 Amount is Equal
 
@@ -31,8 +35,18 @@ pub fn Amount.empty() -> Amount { Amount { portions: [] } }
 
 // Makes an amount from portions in any order.
 pub fn Amount.of(parts: [Portion]) -> Amount fails TooManyUnits {
+  claim fails == (rules.total(parts) > Int.max_value())
+  claim if succeeds { rules.total(result.portions) == rules.total(parts) }
+  claim if succeeds {
+    every window: Portion {
+      in_window(result.portions, window) == in_window(parts, window)
+    }
+  }
+
   var room = Int.max_value()
-  for part in parts {
+  for i, part in parts {
+    invariant room >= 0 and room == Int.max_value() - rules.total(parts[..i])
+
     if part.units > room { fail TooManyUnits {} }
     room -= part.units
   }
@@ -41,7 +55,15 @@ pub fn Amount.of(parts: [Portion]) -> Amount fails TooManyUnits {
   sorted.sort_with((a, b) => a.goes_before(b))
 
   var merged = List<Portion>()
-  for part in sorted {
+  for i, part in sorted {
+    invariant is_in_order(merged) and every kept in merged { kept.units > 0 }
+    invariant if merged.size > 0 {
+      i > 0 and merged[merged.size - 1].has_same_window(sorted[i - 1])
+    }
+
+    invariant rules.total(merged) == rules.total(sorted[..i])
+    invariant every window: Portion { in_window(merged, window) == in_window(sorted[..i], window) }
+
     if merged.last() is some(last) and last.has_same_window(part) {
       merged[merged.size - 1].units += part.units
     } else {
@@ -53,13 +75,31 @@ pub fn Amount.of(parts: [Portion]) -> Amount fails TooManyUnits {
 }
 
 pub fn Amount.plus(self, other: Amount) -> Amount fails TooManyUnits {
+  claim fails == (rules.total(@portions) + rules.total(other.portions) > Int.max_value())
+  claim if succeeds {
+    rules.total(result.portions) == rules.total(@portions) + rules.total(other.portions)
+  }
+
+  claim if succeeds {
+    every window: Portion {
+      in_window(result.portions, window)
+        == in_window(@portions, window) + in_window(other.portions, window)
+    }
+  }
+
   Amount.of(@portions + other.portions)
 }
 
 // Counts every unit, whether or not it has started or expired.
-pub fn Amount.total(self) -> Units { @portions.sum(part => part.units) }
+pub fn Amount.total(self) -> Units {
+  claim result == rules.total(@portions)
+
+  @portions.sum(part => part.units)
+}
 
 pub fn Amount.usable_at(self, at: Time) -> Units {
+  claim result == usable(@portions, at)
+
   @portions.sum(part => if part.is_usable_at(at) { part.units } else { 0 })
 }
 
@@ -68,6 +108,14 @@ pub data Aged { lapsed: Amount, remaining: Amount }
 
 // Lets time pass with no demands. Portions that haven't started yet are among those that remain.
 pub fn Amount.advance_to(self, now: Time) -> Aged {
+  claim every window: Portion {
+    in_window(result.lapsed.portions, window) + in_window(result.remaining.portions, window)
+      == in_window(@portions, window)
+  }
+
+  claim result.lapsed.portions == @portions.filter(part => is_over(part, now))
+  claim result.remaining.portions == @portions.filter(part => not is_over(part, now))
+
   Aged {
     lapsed: Amount { portions: @portions.filter(part => part.has_expired_by(now)) },
     remaining: Amount { portions: @portions.filter(part => not part.has_expired_by(now)) },
@@ -86,7 +134,14 @@ TimeOutOfRange is Shown {
 // Moves every window later, or earlier if the offset is negative.
 pub fn Amount.shifted(self, offset: Int) -> Amount fails TimeOutOfRange {
   var moved = List<Portion>()
-  for part in @portions { moved.push(part.shifted(offset) else fail TimeOutOfRange {}) }
+  for i, part in @portions {
+    invariant moved.size == i
+      and every k in 0..i { rules.is_shifted(@portions[k], moved[k], offset) }
+    invariant rules.total(moved) == rules.total(@portions[..i])
+
+    moved.push(part.shifted(offset) else fail TimeOutOfRange {})
+  }
+
   Amount { portions: moved }
 }
 
@@ -94,12 +149,27 @@ pub fn Amount.shifted(self, offset: Int) -> Amount fails TimeOutOfRange {
 // which demand got each of the used units, in the order that they were drawn.
 pub data Outcome { used: Amount, lapsed: Amount, remaining: Amount, draws: List<Draw> }
 
+// Every original unit is used, lapsed or remaining, and still has its window. Those that lapsed
+// have expired by `now`, and those that remain haven't.
+pub spec fn Outcome.accounts_for(self, original: Amount, now: Time) -> Bool {
+  (used, lapsed, remaining) = (@used.portions, @lapsed.portions, @remaining.portions)
+  rules.total(used) + rules.total(lapsed) + rules.total(remaining) == rules.total(original.portions)
+    and (every window: Portion {
+      in_window(used, window) + in_window(lapsed, window) + in_window(remaining, window)
+        == in_window(original.portions, window)
+    })
+    and (every part in lapsed { is_over(part, now) })
+    and (every part in remaining { not is_over(part, now) })
+}
+
 // Draws each demand at its own time, from the usable portions that expire soonest. What no demand
 // took has lapsed if it has expired by `now`, and otherwise remains.
 //
 // The demands can be in any order. If they can't all be met, it fails with the earliest that's
 // short.
 pub fn Amount.subtract(self, demands: [Demand], now: Time) -> Outcome fails Shortfall {
+  claim if succeeds { result.accounts_for(self, now) }
+
   (outcome, shortfalls) = @subtract_partly(demands, now)
   if shortfalls.first() is some(first) { fail first }
   outcome
@@ -108,17 +178,27 @@ pub fn Amount.subtract(self, demands: [Demand], now: Time) -> Outcome fails Shor
 // Like `subtract`, but a demand that can't be met takes what there is. Also returns the demands
 // that were left short, from earliest to latest.
 pub fn Amount.subtract_partly(self, demands: [Demand], now: Time) -> (Outcome, List<Shortfall>) {
+  claim result.0.accounts_for(self, now)
+
   drawn = drawing.draw_all(@portions, demands)
   taken = List.filled_by(@portions.size, i => Portion {
     ..@portions[i],
     units: @portions[i].units - drawn.left[i].units,
   })
 
+  proof rules.parts_add_up(@portions, taken, drawn.left)
   Aged { lapsed, remaining } = without_empty(drawn.left).advance_to(now)
   (Outcome { used: without_empty(taken), lapsed, remaining, draws: drawn.draws }, drawn.shortfalls)
 }
 
 fn without_empty(parts: [Portion]) -> Amount {
+  proved require is_in_order(parts) and rules.total(parts) <= Int.max_value()
+
+  claim rules.total(result.portions) == rules.total(parts)
+  claim every window: Portion {
+    in_window(result.portions, window) == in_window(parts, window)
+  }
+
   Amount { portions: parts.filter(part => part.units > 0) }
 }
 

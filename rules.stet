@@ -1,0 +1,72 @@
+// The terms that the package's claims are written in. None of this is compiled, and it calls none
+// of the code that it describes.
+
+import ./portions { Portion }
+
+pub spec fn total(parts: [Portion]) -> Int { parts.sum(part => part.units) }
+
+pub spec fn is_alike(a: Portion, b: Portion) -> Bool {
+  a.starts == b.starts and a.expires == b.expires
+}
+
+// The units whose window is exactly that of `window`.
+pub spec fn in_window(parts: [Portion], window: Portion) -> Int {
+  parts.sum(part => if is_alike(part, window) { part.units } else { 0 })
+}
+
+pub spec fn is_over(part: Portion, at: Int) -> Bool { part.expires is some(end) and at >= end }
+
+pub spec fn is_inside(part: Portion, at: Int) -> Bool {
+  at >= part.starts and not is_over(part, at)
+}
+
+pub spec fn usable(parts: [Portion], at: Int) -> Int {
+  parts.sum(part => if is_inside(part, at) { part.units } else { 0 })
+}
+
+// Whether a expires sooner than b, or they expire together and a starts sooner.
+pub spec fn is_ahead(a: Portion, b: Portion) -> Bool {
+  if a.expires == b.expires { return a.starts < b.starts }
+  a_end = a.expires else return false
+  b_end = b.expires else return true
+  a_end < b_end
+}
+
+// No two of the portions then have the same window.
+pub spec fn is_in_order(parts: [Portion]) -> Bool {
+  every j in 0..parts.size {
+    every i in 0..j { is_ahead(parts[i], parts[j]) }
+  }
+}
+
+pub spec fn is_shifted(before: Portion, after: Portion, offset: Int) -> Bool {
+  after.units == before.units
+    and after.starts == before.starts + offset
+    and if before.expires is some(end) {
+      after.expires is some(moved) and moved == end + offset
+    } else {
+      after.expires is none
+    }
+}
+
+// Whether `after` has the same windows as `before`, in the same places, and no more units in any.
+pub spec fn is_reduced(before: [Portion], after: [Portion]) -> Bool {
+  after.size == before.size and every i in 0..before.size {
+    is_alike(after[i], before[i]) and after[i].units <= before[i].units
+  }
+}
+
+pub proof fn parts_add_up(whole: [Portion], a: [Portion], b: [Portion]) {
+  require is_reduced(whole, a), is_reduced(whole, b)
+  require every i in 0..whole.size { a[i].units + b[i].units == whole[i].units }
+
+  claim total(a) + total(b) == total(whole)
+  claim every window: Portion {
+    in_window(a, window) + in_window(b, window) == in_window(whole, window)
+  }
+
+  if whole.size > 0 {
+    last = whole.size - 1
+    parts_add_up(whole[..last], a[..last], b[..last])
+  }
+}
