@@ -1,12 +1,14 @@
 // Draws a list of demands from a list of portions, in one pass through time.
 
 import ./portions { Portion, Time, Units }
-import ./rules { is_reduced }
+import ./rules {
+  drawn_from, given_to, in_window, is_in_order, is_inside, is_reduced, is_soonest_first, missed_by,
+}
 
 pub data Demand { units: Units, at: Time }
 
 // The part of one portion that went to a demand. `demand` is a position in the caller's list.
-pub data Draw { demand: Size, portion: Portion }
+pub data Draw { demand: Size, at: Time, portion: Portion }
 
 // A demand that couldn't be met in full. `demand` is a position in the caller's list.
 pub data Shortfall { demand: Size, at: Time, missing: Units }
@@ -21,12 +23,31 @@ pub data Drawn { left: List<Portion>, draws: List<Draw>, shortfalls: List<Shortf
 // Serves the demands from earliest to latest, each with as much as there is for it. The portions
 // have to be in the order that they're drawn on.
 pub fn draw_all(portions: [Portion], demands: [Demand]) -> Drawn {
+  proved require is_in_order(portions)
+
   claim is_reduced(portions, result.left)
+  claim is_soonest_first(result.draws, result.left)
+  claim rules.answers(demands, result.draws, result.shortfalls)
+  claim every window: Portion {
+    drawn_from(result.draws, window) + in_window(result.left, window) == in_window(portions, window)
+  }
 
   var shelf = Shelf.new(portions), draws = List<Draw>(), shortfalls = List<Shortfall>()
-  for turn in in_time_order(demands) {
+  turns = in_time_order(demands)
+  for done, turn in turns {
     invariant is_reduced(portions, shelf.left)
+    invariant shelf.is_ready_at(if done == 0 { Int.min_value() } else { turns[done - 1].demand.at })
+    invariant is_soonest_first(draws, shelf.left)
+    invariant rules.name_their_demands(demands, draws, shortfalls)
+    invariant every index: Int {
+      given_to(draws, index) + missed_by(shortfalls, index) == asked_by(turns[..done], index)
+    }
 
+    invariant every window: Portion {
+      drawn_from(draws, window) + in_window(shelf.left, window) == in_window(portions, window)
+    }
+
+    prove shelf.is_ready_at(turn.demand.at)
     shelf.open_up_to(turn.demand.at)
     missing = shelf.serve(turn, edit draws)
     if missing > 0 {
@@ -40,8 +61,27 @@ pub fn draw_all(portions: [Portion], demands: [Demand]) -> Drawn {
 // A demand, and its position in the caller's list.
 data Turn { index: Size, demand: Demand }
 
+spec fn asked_by(turns: [Turn], index: Int) -> Int {
+  turns.sum(turn => if turn.index == index { turn.demand.units } else { 0 })
+}
+
 fn in_time_order(demands: [Demand]) -> List<Turn> {
+  claim every j in 0..result.size {
+    every i in 0..j { result[i].demand.at <= result[j].demand.at }
+  }
+
+  claim every turn in result {
+    turn.index < demands.size and turn.demand == demands[turn.index]
+  }
+
+  claim every index, demand in demands { asked_by(result, index) == demand.units }
+
   var turns = List.filled_by(demands.size, index => Turn { index, demand: demands[index] })
+  prove every index, demand in demands { asked_by(turns, index) == demand.units } by {
+    prove asked_by(turns[..index], index) == 0
+    prove asked_by(turns[index + 1..], index) == 0
+  }
+
   turns.sort_by(turn => turn.demand.at)
   turns
 }
@@ -57,14 +97,44 @@ fn starts_sooner(a: Opening, b: Opening) -> Bool { a.starts < b.starts }
 // The portions are in the order that they're drawn on, so the lowest position goes first.
 fn is_lower(a: Size, b: Size) -> Bool { a < b }
 
+// Every portion that could still be drawn on is in one of the heaps, and the open ones have
+// started.
+spec fn Shelf.is_ready_at(self, now: Time) -> Bool {
+  is_heap(@open.items(), is_lower)
+    and is_heap(@unopened.items(), starts_sooner)
+    and (every place in @open.items() { place < @left.size and @left[place].starts <= now })
+    and (every next in @unopened.items() {
+      next.place < @left.size and @left[next.place].starts == next.starts
+    })
+    and every place, part in @left {
+      part.units == 0
+        or rules.is_over(part, now)
+        or @open.items().has(place)
+        or @unopened.items().has(Opening { starts: part.starts, place })
+    }
+}
+
+spec fn Shelf.is_open_at(self, now: Time) -> Bool {
+  @is_ready_at(now) and every next in @unopened.items() { next.starts > now }
+}
+
 fn Shelf.new(portions: [Portion]) -> Shelf {
+  claim result.left == portions and result.is_ready_at(Int.min_value())
+
   openings =
     List.filled_by(portions.size, place => Opening { starts: portions[place].starts, place })
   Shelf { left: copy portions, unopened: Heap.of(openings, starts_sooner), open: Heap() }
 }
 
 fn Shelf.open_up_to(edit self, now: Time) {
+  proved require @is_ready_at(now)
+
+  claim @is_open_at(now) and @left == old @left
+
   while @unopened.peek() is some(next) and next.starts <= now {
+    invariant @is_ready_at(now)
+    decreases @unopened.size
+
     @open.push(next.place, is_lower)
     @unopened.pop(starts_sooner)
   }
@@ -72,22 +142,59 @@ fn Shelf.open_up_to(edit self, now: Time) {
 
 // Draws as much of a demand as there is, and returns how much is missing.
 fn Shelf.serve(edit self, turn: Turn, edit draws: List<Draw>) -> Units {
-  claim is_reduced(old @left, @left)
+  proved require @is_open_at(turn.demand.at) and is_in_order(@left)
+  proved require is_soonest_first(draws, @left)
+
+  claim is_reduced(old @left, @left) and @is_open_at(turn.demand.at)
+  claim is_soonest_first(draws, @left)
+  claim has_drawn_for(turn, turn.demand.units - result, old draws, draws)
+  claim every window: Portion {
+    drawn_from(draws, window) + in_window(@left, window)
+      == drawn_from(old draws, window) + in_window(old @left, window)
+  }
 
   var missing = turn.demand.units
   while missing > 0 and @open.peek() is some(place) {
-    invariant is_reduced(old @left, @left)
+    invariant is_reduced(old @left, @left) and @is_open_at(turn.demand.at)
+    invariant is_soonest_first(draws, @left)
+    invariant has_drawn_for(turn, turn.demand.units - missing, old draws, draws)
+    invariant every window: Portion {
+      drawn_from(draws, window) + in_window(@left, window)
+        == drawn_from(old draws, window) + in_window(old @left, window)
+    }
+
+    decreases (missing, @open.size)
 
     part = @left[place]
     if part.units == 0 or part.has_expired_by(turn.demand.at) {
       @open.pop(is_lower)
     } else {
+      prove every i in 0..place {
+        @left[i].units == 0 or not is_inside(@left[i], turn.demand.at)
+      }
+
       units = min(missing, part.units)
-      draws.push(Draw { demand: turn.index, portion: Portion { ..part, units } })
+      draws.push(Draw {
+        demand: turn.index,
+        at: turn.demand.at,
+        portion: Portion { ..part, units },
+      })
+
       @left[place].units -= units
       missing -= units
     }
   }
 
   missing
+}
+
+// Whether `after` is `before` with some more draws, which give this turn's demand that many units.
+spec fn has_drawn_for(turn: Turn, units: Int, before: [Draw], after: [Draw]) -> Bool {
+  (every draw in after {
+    before.has(draw) or (draw.demand == turn.index and draw.at == turn.demand.at)
+  })
+    and every index: Int {
+      given_to(after, index)
+        == given_to(before, index) + if index == turn.index { units } else { 0 }
+    }
 }

@@ -162,6 +162,15 @@ pub spec fn Outcome.accounts_for(self, original: Amount, now: Time) -> Bool {
     and (every part in remaining { not is_over(part, now) })
 }
 
+// The draws are the used units, and none passed over a usable one that expires sooner.
+pub spec fn Outcome.drew_soonest_first(self) -> Bool {
+  (every window: Portion {
+    rules.drawn_from(@draws, window) == in_window(@used.portions, window)
+  })
+    and rules.is_soonest_first(@draws, @lapsed.portions)
+    and rules.is_soonest_first(@draws, @remaining.portions)
+}
+
 // Draws each demand at its own time, from the usable portions that expire soonest. What no demand
 // took has lapsed if it has expired by `now`, and otherwise remains.
 //
@@ -169,6 +178,8 @@ pub spec fn Outcome.accounts_for(self, original: Amount, now: Time) -> Bool {
 // short.
 pub fn Amount.subtract(self, demands: [Demand], now: Time) -> Outcome fails Shortfall {
   claim if succeeds { result.accounts_for(self, now) }
+  claim if succeeds { rules.answers(demands, result.draws, []) }
+  claim if succeeds { result.drew_soonest_first() }
 
   (outcome, shortfalls) = @subtract_partly(demands, now)
   if shortfalls.first() is some(first) { fail first }
@@ -179,6 +190,8 @@ pub fn Amount.subtract(self, demands: [Demand], now: Time) -> Outcome fails Shor
 // that were left short, from earliest to latest.
 pub fn Amount.subtract_partly(self, demands: [Demand], now: Time) -> (Outcome, List<Shortfall>) {
   claim result.0.accounts_for(self, now)
+  claim rules.answers(demands, result.0.draws, result.1)
+  claim result.0.drew_soonest_first()
 
   drawn = drawing.draw_all(@portions, demands)
   taken = List.filled_by(@portions.size, i => Portion {
@@ -194,6 +207,7 @@ pub fn Amount.subtract_partly(self, demands: [Demand], now: Time) -> (Outcome, L
 fn without_empty(parts: [Portion]) -> Amount {
   proved require is_in_order(parts) and rules.total(parts) <= Int.max_value()
 
+  claim every part in result.portions { parts.has(part) }
   claim rules.total(result.portions) == rules.total(parts)
   claim every window: Portion {
     in_window(result.portions, window) == in_window(parts, window)

@@ -1,6 +1,7 @@
 // The terms that the package's claims are written in. None of this is compiled, and it calls none
 // of the code that it describes.
 
+import ./drawing { Demand, Draw, Shortfall }
 import ./portions { Portion }
 
 pub spec fn total(parts: [Portion]) -> Int { parts.sum(part => part.units) }
@@ -69,4 +70,50 @@ pub proof fn parts_add_up(whole: [Portion], a: [Portion], b: [Portion]) {
     last = whole.size - 1
     parts_add_up(whole[..last], a[..last], b[..last])
   }
+}
+
+// The units that were drawn from portions with the same window as `window`.
+pub spec fn drawn_from(draws: [Draw], window: Portion) -> Int {
+  draws.sum(draw => if is_alike(draw.portion, window) { draw.portion.units } else { 0 })
+}
+
+pub spec fn given_to(draws: [Draw], index: Int) -> Int {
+  draws.sum(draw => if draw.demand == index { draw.portion.units } else { 0 })
+}
+
+pub spec fn missed_by(shortfalls: [Shortfall], index: Int) -> Int {
+  shortfalls.sum(short => if short.demand == index { short.missing } else { 0 })
+}
+
+pub spec fn name_their_demands(demands: [Demand], draws: [Draw], shortfalls: [Shortfall]) -> Bool {
+  (every draw in draws {
+    draw.demand < demands.size and draw.at == demands[draw.demand].at
+  })
+    and every short in shortfalls {
+      short.demand < demands.size and short.at == demands[short.demand].at and short.missing > 0
+    }
+}
+
+// Each demand got what it asked for, at its own time, apart from what it's said to be short by.
+pub spec fn answers(demands: [Demand], draws: [Draw], shortfalls: [Shortfall]) -> Bool {
+  name_their_demands(demands, draws, shortfalls) and every index, demand in demands {
+    given_to(draws, index) + missed_by(shortfalls, index) == demand.units
+  }
+}
+
+// Whether a draw should have come from this portion instead.
+pub spec fn passes_over(draw: Draw, part: Portion) -> Bool {
+  part.units > 0 and is_inside(part, draw.at) and is_ahead(part, draw.portion)
+}
+
+// Each draw is inside its portion's window. None passes over a unit that was still there, which is
+// one that a later draw took or one that's left at the end.
+pub spec fn is_soonest_first(draws: [Draw], left: [Portion]) -> Bool {
+  (every draw in draws { draw.portion.units > 0 and is_inside(draw.portion, draw.at) })
+    and (every j in 0..draws.size {
+      every i in 0..j { not passes_over(draws[i], draws[j].portion) }
+    })
+    and every draw in draws {
+      every part in left { not passes_over(draw, part) }
+    }
 }

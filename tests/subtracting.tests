@@ -20,9 +20,9 @@ test "a demand draws on the usable portion that expires soonest" {
 test "demands are served in time order, and draws name them by their place in the list" {
   amount = Amount.of([portion(2, 1, 9), portion(2, 0, 9)])
   expect amount.subtract([demand(2, 7), demand(1, 3)], 7).draws == [
-    Draw { demand: 1, portion: portion(1, 0, 9) },
-    Draw { demand: 0, portion: portion(1, 0, 9) },
-    Draw { demand: 0, portion: portion(1, 1, 9) },
+    Draw { demand: 1, at: 3, portion: portion(1, 0, 9) },
+    Draw { demand: 0, at: 7, portion: portion(1, 0, 9) },
+    Draw { demand: 0, at: 7, portion: portion(1, 1, 9) },
   ]
 }
 
