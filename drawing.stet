@@ -1,5 +1,6 @@
 // Draws a list of demands from a list of portions, in one pass through time.
 
+import ./bottlenecks { after_all, after_one, is_most_served }
 import ./portions { Portion, Time, Units }
 import ./rules {
   drawn_from, given_to, in_window, is_in_order, is_inside, is_reduced, is_soonest_first, missed_by,
@@ -27,6 +28,9 @@ pub fn draw_all(portions: [Portion], demands: [Demand]) -> Drawn {
 
   claim is_reduced(portions, result.left)
   claim is_soonest_first(result.draws, result.left)
+  claim is_most_served(portions, demands, rules.total(portions) - rules.total(result.left))
+  claim result.shortfalls.is_empty()
+    == (rules.total(portions) - rules.total(result.left) == rules.demanded(demands))
   claim rules.answers(demands, result.draws, result.shortfalls)
   claim every window: Portion {
     drawn_from(result.draws, window) + in_window(result.left, window) == in_window(portions, window)
@@ -34,7 +38,13 @@ pub fn draw_all(portions: [Portion], demands: [Demand]) -> Drawn {
 
   var shelf = Shelf.new(portions), draws = List<Draw>(), shortfalls = List<Shortfall>()
   turns = in_time_order(demands)
+  spec queue = turns.map(turn => turn.demand)
   for done, turn in turns {
+    invariant after_all(shelf.left, queue[done..]) == after_all(portions, queue)
+    invariant rules.total(portions)
+        - rules.total(shelf.left)
+        + shortfalls.sum(short => short.missing)
+      == rules.demanded(queue[..done])
     invariant is_reduced(portions, shelf.left)
     invariant shelf.is_ready_at(if done == 0 { Int.min_value() } else { turns[done - 1].demand.at })
     invariant is_soonest_first(draws, shelf.left)
@@ -55,6 +65,7 @@ pub fn draw_all(portions: [Portion], demands: [Demand]) -> Drawn {
     }
   }
 
+  proof bottlenecks.serves_the_most(portions, queue)
   Drawn { left: shelf.left, draws, shortfalls }
 }
 
@@ -75,6 +86,7 @@ fn in_time_order(demands: [Demand]) -> List<Turn> {
   }
 
   claim every index, demand in demands { asked_by(result, index) == demand.units }
+  claim is_permutation(result.map(turn => turn.demand), demands)
 
   var turns = List.filled_by(demands.size, index => Turn { index, demand: demands[index] })
   prove every index, demand in demands { asked_by(turns, index) == demand.units } by {
@@ -82,6 +94,7 @@ fn in_time_order(demands: [Demand]) -> List<Turn> {
     prove asked_by(turns[index + 1..], index) == 0
   }
 
+  prove turns.map(turn => turn.demand) == demands
   turns.sort_by(turn => turn.demand.at)
   turns
 }
@@ -147,6 +160,8 @@ fn Shelf.serve(edit self, turn: Turn, edit draws: List<Draw>) -> Units {
 
   claim is_reduced(old @left, @left) and @is_open_at(turn.demand.at)
   claim is_soonest_first(draws, @left)
+  claim @left == after_one(old @left, turn.demand.units, turn.demand.at)
+  claim rules.total(old @left) - rules.total(@left) == turn.demand.units - result
   claim has_drawn_for(turn, turn.demand.units - result, old draws, draws)
   claim every window: Portion {
     drawn_from(draws, window) + in_window(@left, window)
@@ -157,6 +172,9 @@ fn Shelf.serve(edit self, turn: Turn, edit draws: List<Draw>) -> Units {
   while missing > 0 and @open.peek() is some(place) {
     invariant is_reduced(old @left, @left) and @is_open_at(turn.demand.at)
     invariant is_soonest_first(draws, @left)
+    invariant after_one(@left, missing, turn.demand.at)
+      == after_one(old @left, turn.demand.units, turn.demand.at)
+    invariant rules.total(old @left) - rules.total(@left) == turn.demand.units - missing
     invariant has_drawn_for(turn, turn.demand.units - missing, old draws, draws)
     invariant every window: Portion {
       drawn_from(draws, window) + in_window(@left, window)
@@ -180,11 +198,14 @@ fn Shelf.serve(edit self, turn: Turn, edit draws: List<Draw>) -> Units {
         portion: Portion { ..part, units },
       })
 
+      spec before = @left
       @left[place].units -= units
+      proof bottlenecks.one_draw(before, @left, place, missing, turn.demand.at)
       missing -= units
     }
   }
 
+  proof bottlenecks.nothing_to_draw(@left, missing, turn.demand.at)
   missing
 }
 

@@ -3,6 +3,7 @@
 
 pub module
 
+import ./bottlenecks
 import ./covering
 import ./drawing
 import ./portions
@@ -177,6 +178,7 @@ pub spec fn Outcome.drew_soonest_first(self) -> Bool {
 // The demands can be in any order. If they can't all be met, it fails with the earliest that's
 // short.
 pub fn Amount.subtract(self, demands: [Demand], now: Time) -> Outcome fails Shortfall {
+  claim fails == rules.asks_too_much(@portions, demands)
   claim if succeeds { result.accounts_for(self, now) }
   claim if succeeds { rules.answers(demands, result.draws, []) }
   claim if succeeds { result.drew_soonest_first() }
@@ -189,19 +191,38 @@ pub fn Amount.subtract(self, demands: [Demand], now: Time) -> Outcome fails Shor
 // Like `subtract`, but a demand that can't be met takes what there is. Also returns the demands
 // that were left short, from earliest to latest.
 pub fn Amount.subtract_partly(self, demands: [Demand], now: Time) -> (Outcome, List<Shortfall>) {
+  claim result.1.is_empty() == not rules.asks_too_much(@portions, demands)
+  claim bottlenecks.is_most_served(@portions, demands, rules.total(result.0.used.portions))
   claim result.0.accounts_for(self, now)
   claim rules.answers(demands, result.0.draws, result.1)
   claim result.0.drew_soonest_first()
 
   drawn = drawing.draw_all(@portions, demands)
-  taken = List.filled_by(@portions.size, i => Portion {
-    ..@portions[i],
-    units: @portions[i].units - drawn.left[i].units,
-  })
+  proof bottlenecks.all_served_unless_too_much(
+    @portions,
+    demands,
+    rules.total(@portions) - rules.total(drawn.left),
+  )
+  (@outcome_of(drawn.left, drawn.draws, now), drawn.shortfalls)
+}
 
-  proof rules.parts_add_up(@portions, taken, drawn.left)
-  Aged { lapsed, remaining } = without_empty(drawn.left).advance_to(now)
-  (Outcome { used: without_empty(taken), lapsed, remaining, draws: drawn.draws }, drawn.shortfalls)
+// Sorts this amount's units into used, lapsed and remaining, given what the draws left of each
+// portion.
+fn Amount.outcome_of(self, left: [Portion], take draws: List<Draw>, now: Time) -> Outcome {
+  proved require rules.is_reduced(@portions, left) and rules.is_soonest_first(draws, left)
+  proved require every window: Portion {
+    rules.drawn_from(draws, window) + in_window(left, window) == in_window(@portions, window)
+  }
+
+  claim result.accounts_for(self, now) and result.drew_soonest_first()
+  claim result.draws == old draws
+  claim rules.total(result.used.portions) == rules.total(@portions) - rules.total(left)
+
+  taken =
+    List.filled_by(left.size, i => Portion { ..left[i], units: @portions[i].units - left[i].units })
+  proof rules.parts_add_up(@portions, taken, left)
+  Aged { lapsed, remaining } = without_empty(left).advance_to(now)
+  Outcome { used: without_empty(taken), lapsed, remaining, draws }
 }
 
 fn without_empty(parts: [Portion]) -> Amount {

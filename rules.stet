@@ -2,7 +2,7 @@
 // of the code that it describes.
 
 import ./drawing { Demand, Draw, Shortfall }
-import ./portions { Portion }
+import ./portions { Portion, Time }
 
 pub spec fn total(parts: [Portion]) -> Int { parts.sum(part => part.units) }
 
@@ -116,4 +116,25 @@ pub spec fn is_soonest_first(draws: [Draw], left: [Portion]) -> Bool {
     and every draw in draws {
       every part in left { not passes_over(draw, part) }
     }
+}
+
+pub spec fn demanded(demands: [Demand]) -> Int { demands.sum(demand => demand.units) }
+
+pub spec fn asked_at(demands: [Demand], times: [Time]) -> Int {
+  demands.sum(demand => if times.has(demand.at) { demand.units } else { 0 })
+}
+
+pub spec fn is_reached(part: Portion, times: [Time]) -> Bool {
+  any at in times { is_inside(part, at) }
+}
+
+// The units that are usable at one or more of the times.
+pub spec fn reached(parts: [Portion], times: [Time]) -> Int {
+  parts.sum(part => if is_reached(part, times) { part.units } else { 0 })
+}
+
+// Whether the demands at some set of times ask for more than all the units that are usable at any
+// of those times. No way of handing out the units could then meet them.
+pub spec fn asks_too_much(parts: [Portion], demands: [Demand]) -> Bool {
+  any times: List<Time> { asked_at(demands, times) > reached(parts, times) }
 }

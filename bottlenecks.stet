@@ -1,0 +1,231 @@
+// Proves that drawing on what expires soonest serves as much as anything could.
+//
+// Pick any set of times. The demands at those times can get at most the units that are usable at
+// one of them, and the other demands at most what they ask for. That puts a ceiling on every way of
+// handing out the units. Drawing soonest first reaches the ceiling of one set, its bottleneck.
+
+import ./drawing { Demand }
+import ./portions { Portion, Time }
+import ./rules {
+  asked_at, demanded, is_alike, is_in_order, is_inside, is_reached, is_reduced, reached, total,
+  usable,
+}
+
+pub spec fn ceiling(parts: [Portion], demands: [Demand], times: [Time]) -> Int {
+  reached(parts, times) + demanded(demands) - asked_at(demands, times)
+}
+
+// Whether that many units is under every ceiling, and touches one.
+pub spec fn is_most_served(parts: [Portion], demands: [Demand], units: Int) -> Bool {
+  (every times: List<Time> { units <= ceiling(parts, demands, times) })
+    and any times: List<Time> { units == ceiling(parts, demands, times) }
+}
+
+// What the portion at `place` gives to a demand, after those ahead of it have given all they can.
+spec fn share(parts: [Portion], place: Int, units: Int, at: Time) -> Int {
+  require 0 <= place < parts.size
+
+  if not is_inside(parts[place], at) { return 0 }
+  min(parts[place].units, max(units - usable(parts[..place], at), 0))
+}
+
+// What's left after one demand.
+pub spec fn after_one(parts: [Portion], units: Int, at: Time) -> [Portion] {
+  claim is_reduced(parts, result)
+  claim every i in 0..parts.size {
+    result[i].units == parts[i].units - share(parts, i, units, at)
+  }
+
+  claim total(result) == total(parts) - min(max(units, 0), usable(parts, at))
+
+  last = parts.last() else return []
+  place = parts.size - 1
+  after_one(parts[..place], units, at)
+    + [Portion { ..last, units: last.units - share(parts, place, units, at) }]
+}
+
+pub spec fn after_all(parts: [Portion], demands: [Demand]) -> [Portion] {
+  decreases demands.size
+
+  first = demands.first() else return parts
+  after_all(after_one(parts, first.units, first.at), demands[1..])
+}
+
+spec fn served(parts: [Portion], demands: [Demand]) -> Int {
+  total(parts) - total(after_all(parts, demands))
+}
+
+// Drawing on the first usable portion that isn't empty is a step toward `after_one`.
+pub proof fn one_draw(before: [Portion], after: [Portion], place: Int, units: Int, at: Time) {
+  require 0 <= place < before.size, is_inside(before[place], at), units >= 0
+  require every i in 0..place { before[i].units == 0 or not is_inside(before[i], at) }
+  require after == before.with_item_at(place, Portion {
+    ..before[place],
+    units: max(before[place].units - units, 0),
+  })
+
+  spec rest = max(units - before[place].units, 0)
+  claim after_one(after, rest, at) == after_one(before, units, at)
+
+  prove usable(before[..place], at) == 0
+  prove every i in 0..before.size {
+    after_one(after, rest, at)[i] == after_one(before, units, at)[i]
+  } by {
+    if i > place {
+      prove usable(after[..i], at) == usable(before[..i], at) - min(units, before[place].units)
+      prove usable(before[..i], at) >= before[place].units
+    } else {
+      prove after[..i] == before[..i]
+    }
+  }
+}
+
+pub proof fn nothing_to_draw(parts: [Portion], units: Int, at: Time) {
+  require units == 0 or every part in parts { part.units == 0 or not is_inside(part, at) }
+
+  claim after_one(parts, units, at) == parts
+
+  prove every i in 0..parts.size { after_one(parts, units, at)[i] == parts[i] }
+}
+
+// How taking units away changes what some times reach.
+proof fn reach_after(before: [Portion], after: [Portion], times: [Time]) {
+  require is_reduced(before, after)
+
+  claim reached(after, times) <= reached(before, times)
+  claim if every i in 0..before.size {
+    after[i].units == before[i].units or is_reached(before[i], times)
+  } {
+    reached(before, times) - reached(after, times) == total(before) - total(after)
+  }
+
+  claim if every i in 0..before.size {
+    after[i].units == before[i].units or not is_reached(before[i], times)
+  } {
+    reached(before, times) == reached(after, times)
+  }
+
+  if before.size > 0 {
+    last = before.size - 1
+    prove is_reached(before[last], times) == is_reached(after[last], times)
+    reach_after(before[..last], after[..last], times)
+  }
+}
+
+proof fn under_every_ceiling(parts: [Portion], demands: [Demand], times: [Time]) {
+  decreases demands.size
+  claim served(parts, demands) <= ceiling(parts, demands, times)
+
+  if demands.first() is some(first) {
+    rest = after_one(parts, first.units, first.at)
+    under_every_ceiling(rest, demands[1..], times)
+    reach_after(parts, rest, times)
+  }
+}
+
+// Whether every unit that's usable at `at` is also usable at one of the times.
+spec fn adds_nothing(parts: [Portion], at: Time, times: [Time]) -> Bool {
+  every part in parts {
+    part.units == 0 or not is_inside(part, at) or is_reached(part, times)
+  }
+}
+
+// A demand's time is in the bottleneck if it leaves nothing that the later bottleneck can't reach.
+spec fn bottleneck(parts: [Portion], demands: [Demand]) -> [Time] {
+  decreases demands.size
+  claim result.size <= demands.size
+  claim every at in result {
+    any demand in demands { demand.at == at }
+  }
+
+  first = demands.first() else return []
+  rest = after_one(parts, first.units, first.at)
+  later = bottleneck(rest, demands[1..])
+  if adds_nothing(rest, first.at, later) { later + [first.at] } else { later }
+}
+
+pub spec fn is_by_time(demands: [Demand]) -> Bool {
+  every j in 0..demands.size {
+    every i in 0..j { demands[i].at <= demands[j].at }
+  }
+}
+
+proof fn reaches_its_bottleneck(parts: [Portion], demands: [Demand]) {
+  require is_in_order(parts), is_by_time(demands)
+  decreases demands.size
+
+  claim served(parts, demands) >= ceiling(parts, demands, bottleneck(parts, demands))
+
+  if demands.first() is some(first) {
+    rest = after_one(parts, first.units, first.at)
+    later = bottleneck(rest, demands[1..])
+    reaches_its_bottleneck(rest, demands[1..])
+
+    // These steps take the first demand off each side of the claim.
+    prove served(parts, demands) == total(parts) - total(rest) + served(rest, demands[1..])
+    prove demanded(demands) == first.units + demanded(demands[1..])
+    if adds_nothing(rest, first.at, later) {
+      times = later + [first.at]
+      reach_after(parts, rest, times)
+      prove reached(rest, times) == reached(rest, later)
+      prove asked_at(demands[1..], times) >= asked_at(demands[1..], later)
+      prove asked_at(demands, times) == first.units + asked_at(demands[1..], times)
+      prove served(parts, demands) >= ceiling(parts, demands, times)
+    } else {
+      prove every at in later { at >= first.at }
+      spare_unit_shields(parts, first.units, first.at, later)
+      reach_after(parts, rest, later)
+      prove asked_at(demands, later) >= asked_at(demands[1..], later)
+      prove served(parts, demands) >= ceiling(parts, demands, later)
+    }
+  }
+}
+
+// If a demand leaves a usable unit that no later time reaches, then it was met in full, from
+// portions that expire no later than that unit. So the later times reach none of those either.
+proof fn spare_unit_shields(parts: [Portion], units: Int, at: Time, later: [Time]) {
+  spec rest = after_one(parts, units, at)
+
+  require is_in_order(parts), units >= 0, every time in later { time >= at }
+  require not adds_nothing(rest, at, later)
+
+  claim total(parts) - total(rest) == units
+  claim every i in 0..parts.size {
+    rest[i].units == parts[i].units or not is_reached(parts[i], later)
+  }
+
+  place = rest.find_where(
+    part => part.units > 0 and is_inside(part, at) and not is_reached(part, later)
+  ) else 0
+  prove rest[place].units > 0
+    and is_inside(parts[place], at)
+    and not is_reached(parts[place], later)
+  prove usable(parts[..place + 1], at) > units
+  prove every i in place + 1..=parts.size { usable(parts[..i], at) > units }
+}
+
+pub proof fn serves_the_most(parts: [Portion], demands: [Demand]) {
+  require is_in_order(parts), is_by_time(demands), demands.size <= 1 << 48
+
+  spec units = total(parts) - total(after_all(parts, demands))
+  claim is_most_served(parts, demands, units)
+
+  prove every times: List<Time> { units <= ceiling(parts, demands, times) } by {
+    under_every_ceiling(parts, demands, times)
+  }
+
+  reaches_its_bottleneck(parts, demands)
+  under_every_ceiling(parts, demands, bottleneck(parts, demands))
+}
+
+pub proof fn all_served_unless_too_much(parts: [Portion], demands: [Demand], units: Int) {
+  require is_most_served(parts, demands, units)
+
+  claim (units == demanded(demands)) == not rules.asks_too_much(parts, demands)
+
+  prove ceiling(parts, demands, []) == demanded(demands)
+  prove every times: List<Time> {
+    (ceiling(parts, demands, times) < demanded(demands))
+      == (asked_at(demands, times) > reached(parts, times))
+  }
+}
