@@ -5,7 +5,7 @@
 // handing out the units. Drawing soonest first reaches the ceiling of one set, its bottleneck.
 
 import ./drawing { Demand }
-import ./portions { Portion, Time }
+import ./portions { Portion, Time, Units }
 import ./rules {
   asked_at, demanded, is_alike, is_in_order, is_inside, is_reached, is_reduced, reached, total,
   usable,
@@ -227,5 +227,85 @@ pub proof fn all_served_unless_too_much(parts: [Portion], demands: [Demand], uni
   prove every times: List<Time> {
     (ceiling(parts, demands, times) < demanded(demands))
       == (asked_at(demands, times) > reached(parts, times))
+  }
+}
+
+// Whether one more demand raises the most that can be served by all that it asks for.
+pub spec fn adds_no_shortage(parts: [Portion], known: [Demand], extra: Demand) -> Bool {
+  any units: Units {
+    is_most_served(parts, known, units)
+      and is_most_served(parts, known + [extra], units + extra.units)
+  }
+}
+
+// One more demand raises the ceiling of each set that leaves out its time, and no other.
+proof fn ceilings_with(parts: [Portion], known: [Demand], extra: Demand) {
+  claim every times: List<Time> {
+    ceiling(parts, known + [extra], times)
+      == ceiling(parts, known, times) + if times.has(extra.at) { 0 } else { extra.units }
+  }
+}
+
+// If `before` is served without today's demand and `after` when it asks for everything, then the
+// difference is the most that it can ask for at nobody's cost.
+pub proof fn difference_is_spare(
+  parts: [Portion],
+  known: [Demand],
+  everything: Demand,
+  before: Units,
+  after: Units,
+  extra: Demand,
+) {
+  require everything.units == total(parts), extra.at == everything.at, known.size < 1 << 48
+  require is_most_served(parts, known, before), is_most_served(parts, known + [everything], after)
+
+  claim adds_no_shortage(parts, known, extra) == (extra.units <= after - before)
+
+  ceilings_with(parts, known, everything)
+  ceilings_with(parts, known, extra)
+  if extra.units <= after - before {
+    prove every times: List<Time> {
+      before + extra.units <= ceiling(parts, known + [extra], times)
+    }
+
+    prove any times: List<Time> {
+      before == ceiling(parts, known, times)
+        and before + extra.units == ceiling(parts, known + [extra], times)
+    }
+
+    prove is_most_served(parts, known + [extra], before + extra.units)
+  } else {
+    prove ceiling(parts, known + [extra], known.map(demand => demand.at) + [extra.at])
+      <= total(parts)
+    prove not is_most_served(parts, known + [extra], before + extra.units)
+    prove every units: Units {
+      if is_most_served(parts, known, units) { units == before }
+    }
+  }
+}
+
+// If the known demands can all be met, then adding no shortage means that they still can.
+pub proof fn no_shortage_meets_all(
+  parts: [Portion],
+  known: [Demand],
+  before: Units,
+  extra: Demand,
+) {
+  require is_most_served(parts, known, before), before == demanded(known)
+
+  claim adds_no_shortage(parts, known, extra) == not rules.asks_too_much(parts, known + [extra])
+
+  spec all = known + [extra]
+  prove every units: Units {
+    if is_most_served(parts, known, units) { units == before }
+  }
+
+  if rules.asks_too_much(parts, all) {
+    if is_most_served(parts, all, demanded(all)) {
+      all_served_unless_too_much(parts, all, demanded(all))
+    }
+  } else {
+    prove ceiling(parts, all, []) == demanded(all)
+    prove is_most_served(parts, all, before + extra.units)
   }
 }

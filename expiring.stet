@@ -242,13 +242,33 @@ fn without_empty(parts: [Portion]) -> Amount {
 //
 // If they can't all be met even when nothing is taken, it fails with the earliest that's short.
 pub fn Amount.spare(self, today: Time, known: [Demand]) -> Units fails Shortfall {
+  claim fails == rules.asks_too_much(@portions, known)
+  claim if succeeds {
+    every units: Units {
+      rules.asks_too_much(@portions, known + [Demand { units, at: today }]) == (units > result)
+    }
+  }
+
   before = drawing.draw_all(@portions, known)
+  spec served = rules.total(@portions) - rules.total(before.left)
+  proof bottlenecks.all_served_unless_too_much(@portions, known, served)
   if before.shortfalls.first() is some(first) { fail first }
+  prove every extra: Demand {
+    bottlenecks.adds_no_shortage(@portions, known, extra)
+      == not rules.asks_too_much(@portions, known + [extra])
+  } by {
+    bottlenecks.no_shortage_meets_all(@portions, known, served, extra)
+  }
+
   @extra_served(today, known, before.left)
 }
 
 // Like `spare`, but a known demand may be short already. It's then left no shorter.
 pub fn Amount.spare_despite_shortfalls(self, today: Time, known: [Demand]) -> Units {
+  claim every units: Units {
+    bottlenecks.adds_no_shortage(@portions, known, Demand { units, at: today }) == (units <= result)
+  }
+
   @extra_served(today, known, drawing.draw_all(@portions, known).left)
 }
 
@@ -256,7 +276,26 @@ pub fn Amount.spare_despite_shortfalls(self, today: Time, known: [Demand]) -> Un
 // that today takes from one of them is used either way, so the extra units that get used are
 // exactly those that today can have at nobody's cost.
 fn Amount.extra_served(self, today: Time, known: [Demand], left: [Portion]) -> Units {
-  greedy = drawing.draw_all(@portions, known + [Demand { units: @total(), at: today }])
+  spec before = rules.total(@portions) - rules.total(left)
+  proved require before >= 0 and bottlenecks.is_most_served(@portions, known, before)
+
+  claim every units: Units {
+    bottlenecks.adds_no_shortage(@portions, known, Demand { units, at: today }) == (units <= result)
+  }
+
+  everything = Demand { units: @total(), at: today }
+  greedy = drawing.draw_all(@portions, known + [everything])
+  spec after = rules.total(@portions) - rules.total(greedy.left)
+  prove every units: Units {
+    bottlenecks.adds_no_shortage(@portions, known, Demand { units, at: today })
+      == (units <= after - before)
+  } by {
+    bottlenecks.difference_is_spare(@portions, known, everything, before, after, Demand {
+      units,
+      at: today,
+    })
+  }
+
   left.sum(part => part.units) - greedy.left.sum(part => part.units)
 }
 
