@@ -134,6 +134,12 @@ TimeOutOfRange is Shown {
 
 // Moves every window later, or earlier if the offset is negative.
 pub fn Amount.shifted(self, offset: Int) -> Amount fails TimeOutOfRange {
+  claim fails == any part in @portions { not rules.can_shift(part, offset) }
+  claim if succeeds {
+    result.portions.size == @portions.size
+      and every i, part in @portions { rules.is_shifted(part, result.portions[i], offset) }
+  }
+
   var moved = List<Portion>()
   for i, part in @portions {
     invariant moved.size == i
