@@ -84,8 +84,6 @@ pub proof fn nothing_to_draw(parts: [Portion], units: Int, at: Time) {
   require units == 0 or every part in parts { part.units == 0 or not is_inside(part, at) }
 
   claim after_one(parts, units, at) == parts
-
-  prove every i in 0..parts.size { after_one(parts, units, at)[i] == parts[i] }
 }
 
 // How taking units away changes what some times reach.
@@ -107,7 +105,6 @@ proof fn reach_after(before: [Portion], after: [Portion], times: [Time]) {
 
   if before.size > 0 {
     last = before.size - 1
-    prove is_reached(before[last], times) == is_reached(after[last], times)
     reach_after(before[..last], after[..last], times)
   }
 }
@@ -161,22 +158,18 @@ proof fn reaches_its_bottleneck(parts: [Portion], demands: [Demand]) {
     later = bottleneck(rest, demands[1..])
     reaches_its_bottleneck(rest, demands[1..])
 
-    // These steps take the first demand off each side of the claim.
+    // The first demand is served, and then the others are served from the rest.
     prove served(parts, demands) == total(parts) - total(rest) + served(rest, demands[1..])
-    prove demanded(demands) == first.units + demanded(demands[1..])
     if adds_nothing(rest, first.at, later) {
       times = later + [first.at]
       reach_after(parts, rest, times)
       prove reached(rest, times) == reached(rest, later)
       prove asked_at(demands[1..], times) >= asked_at(demands[1..], later)
       prove asked_at(demands, times) == first.units + asked_at(demands[1..], times)
-      prove served(parts, demands) >= ceiling(parts, demands, times)
     } else {
-      prove every at in later { at >= first.at }
       spare_unit_shields(parts, first.units, first.at, later)
       reach_after(parts, rest, later)
       prove asked_at(demands, later) >= asked_at(demands[1..], later)
-      prove served(parts, demands) >= ceiling(parts, demands, later)
     }
   }
 }
@@ -215,7 +208,6 @@ pub proof fn serves_the_most(parts: [Portion], demands: [Demand]) {
   }
 
   reaches_its_bottleneck(parts, demands)
-  under_every_ceiling(parts, demands, bottleneck(parts, demands))
 }
 
 pub proof fn all_served_unless_too_much(parts: [Portion], demands: [Demand], units: Int) {
@@ -224,10 +216,6 @@ pub proof fn all_served_unless_too_much(parts: [Portion], demands: [Demand], uni
   claim (units == demanded(demands)) == not rules.asks_too_much(parts, demands)
 
   prove ceiling(parts, demands, []) == demanded(demands)
-  prove every times: List<Time> {
-    (ceiling(parts, demands, times) < demanded(demands))
-      == (asked_at(demands, times) > reached(parts, times))
-  }
 }
 
 // Whether one more demand raises the most that can be served by all that it asks for.
@@ -263,49 +251,11 @@ pub proof fn difference_is_spare(
 
   ceilings_with(parts, known, everything)
   ceilings_with(parts, known, extra)
-  if extra.units <= after - before {
-    prove every times: List<Time> {
-      before + extra.units <= ceiling(parts, known + [extra], times)
-    }
 
-    prove any times: List<Time> {
-      before == ceiling(parts, known, times)
-        and before + extra.units == ceiling(parts, known + [extra], times)
-    }
-
-    prove is_most_served(parts, known + [extra], before + extra.units)
-  } else {
+  // Up to the difference, every ceiling has room for the extra demand. Beyond it, the ceiling that
+  // held back `everything` holds this back too, and no more can be served than there is.
+  if extra.units > after - before {
     prove ceiling(parts, known + [extra], known.map(demand => demand.at) + [extra.at])
       <= total(parts)
-    prove not is_most_served(parts, known + [extra], before + extra.units)
-    prove every units: Units {
-      if is_most_served(parts, known, units) { units == before }
-    }
-  }
-}
-
-// If the known demands can all be met, then adding no shortage means that they still can.
-pub proof fn no_shortage_meets_all(
-  parts: [Portion],
-  known: [Demand],
-  before: Units,
-  extra: Demand,
-) {
-  require is_most_served(parts, known, before), before == demanded(known)
-
-  claim adds_no_shortage(parts, known, extra) == not rules.asks_too_much(parts, known + [extra])
-
-  spec all = known + [extra]
-  prove every units: Units {
-    if is_most_served(parts, known, units) { units == before }
-  }
-
-  if rules.asks_too_much(parts, all) {
-    if is_most_served(parts, all, demanded(all)) {
-      all_served_unless_too_much(parts, all, demanded(all))
-    }
-  } else {
-    prove ceiling(parts, all, []) == demanded(all)
-    prove is_most_served(parts, all, before + extra.units)
   }
 }

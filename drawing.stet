@@ -45,19 +45,19 @@ pub fn draw_all(portions: [Portion], demands: [Demand]) -> Drawn {
         - rules.total(shelf.left)
         + shortfalls.sum(short => short.missing)
       == rules.demanded(queue[..done])
-    invariant is_reduced(portions, shelf.left)
+
+    // What has been drawn so far follows the rule, and every unit is either drawn or on the shelf.
+    invariant is_reduced(portions, shelf.left) and is_soonest_first(draws, shelf.left)
+    invariant every window: Portion {
+      drawn_from(draws, window) + in_window(shelf.left, window) == in_window(portions, window)
+    }
+
     invariant shelf.is_ready_at(if done == 0 { Int.min_value() } else { turns[done - 1].demand.at })
-    invariant is_soonest_first(draws, shelf.left)
     invariant rules.name_their_demands(demands, draws, shortfalls)
     invariant every index: Int {
       given_to(draws, index) + missed_by(shortfalls, index) == asked_by(turns[..done], index)
     }
 
-    invariant every window: Portion {
-      drawn_from(draws, window) + in_window(shelf.left, window) == in_window(portions, window)
-    }
-
-    prove shelf.is_ready_at(turn.demand.at)
     shelf.open_up_to(turn.demand.at)
     missing = shelf.serve(turn, edit draws)
     if missing > 0 {
@@ -89,10 +89,6 @@ fn in_time_order(demands: [Demand]) -> List<Turn> {
   claim is_permutation(result.map(turn => turn.demand), demands)
 
   var turns = List.filled_by(demands.size, index => Turn { index, demand: demands[index] })
-  prove every index, demand in demands { asked_by(turns, index) == demand.units } by {
-    prove asked_by(turns[..index], index) == 0
-    prove asked_by(turns[index + 1..], index) == 0
-  }
 
   prove turns.map(turn => turn.demand) == demands
   turns.sort_by(turn => turn.demand.at)

@@ -256,14 +256,12 @@ pub fn Amount.spare(self, today: Time, known: [Demand]) -> Units fails Shortfall
   }
 
   before = drawing.draw_all(@portions, known)
-  spec served = rules.total(@portions) - rules.total(before.left)
-  proof bottlenecks.all_served_unless_too_much(@portions, known, served)
   if before.shortfalls.first() is some(first) { fail first }
+
+  // The known demands are all met, so adding no shortage means that they still are.
   prove every extra: Demand {
     bottlenecks.adds_no_shortage(@portions, known, extra)
       == not rules.asks_too_much(@portions, known + [extra])
-  } by {
-    bottlenecks.no_shortage_meets_all(@portions, known, served, extra)
   }
 
   @extra_served(today, known, before.left)

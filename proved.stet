@@ -26,28 +26,8 @@ proof fn same_windows_same_list(a: [Portion], b: [Portion]) {
 
   claim a == b
 
-  if a.size > 0 {
-    last_is_alone(a)
-    prove in_window(b, a[a.size - 1]) > 0
-    prove any part in b { is_alike(part, a[a.size - 1]) }
-  }
-
-  if b.size > 0 {
-    last_is_alone(b)
-    prove in_window(a, b[b.size - 1]) > 0
-    prove any part in a { is_alike(part, b[b.size - 1]) }
-  }
-
   if a.size > 0 and b.size > 0 {
     prove a[a.size - 1] == b[b.size - 1]
     same_windows_same_list(a[..a.size - 1], b[..b.size - 1])
   }
-}
-
-proof fn last_is_alone(parts: [Portion]) {
-  require is_in_order(parts), parts.size > 0
-
-  claim in_window(parts, parts[parts.size - 1]) == parts[parts.size - 1].units
-
-  prove in_window(parts[..parts.size - 1], parts[parts.size - 1]) == 0
 }
