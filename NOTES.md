@@ -20,3 +20,4 @@
 ## Other rules that a user would notice
 - Of two usable portions that expire together, the one that started first is drawn on first.
 - Demands for the same time are served in the order that they were listed.
+- A saved portion that has no `expires` never expires. A saved amount with negative units, an empty window or too large a total is refused as it's read.

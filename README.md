@@ -44,7 +44,18 @@ Units are whole numbers. A time is any Int, in a unit that you choose and keep t
 
 **Subtract what has happened, and keep what's only planned in a list** to pass to `spare`. An amount doesn't remember a time or its demands. Once a demand is subtracted it keeps the units that it drew, even if an earlier demand turns up that could have used only those.
 
-Amounts can be compared with `==`, and saved in a record of yours that `is Json`. Each call takes O(n log n) time or less for n portions and demands, and 200,000 of each take well under a second.
+Amounts can be compared with `==`, and saved in a record of yours that `is Json`. Each call takes O(n log n) time or less for n portions and demands, and a script that makes a dozen calls on 200,000 of each runs in about two seconds.
 
-## What's tested
-Subtracting and the spare units are compared with models that hand out one unit at a time. Covering is compared with trying every list of demands, for every pair of small amounts.
+## What's proved
+These hold for every call that returns or fails. The claims are in expiring.stet and proved.stet.
+- Used, lapsed and remaining units add up to the original, in total and for each window. What lapsed has expired by `now`, and what remains hasn't.
+- Each demand gets exactly what it asked for, less any shortfall that's reported. It never draws outside a portion's window, and never passes over a usable unit that expires sooner.
+- `subtract` fails exactly when the demands at some set of times ask for more than all the units that are usable at any of those times, so that no way of handing them out would do.
+- The known demands plus one for today can be subtracted exactly when today's is for no more than `spare`. For `spare_despite_shortfalls`, that's exactly when the total shortage doesn't grow.
+- Splitting a portion's units in two gives an equal amount.
+- Adding and advancing keep every unit in its window, and shifting moves each window by the offset.
+
+## What's only tested
+- `covers`, `compare` and `find_gap`. They're checked against trying every list of demands, for every pair of small amounts, and against trying every set of times, for generated ones.
+- Which demand goes short when some must, and that `spare_despite_shortfalls` leaves each single demand no shorter. These are checked against a model that hands out one unit at a time.
+- Saving and reading amounts, speed, and that the largest numbers cause no panic. Arithmetic and indexes that aren't proved safe are checked as the code runs.

@@ -25,3 +25,7 @@ test "a saved amount that breaks a rule is refused" {
   expect read_balance(`{"units":-1,"starts":0,"expires":5}`) is none
   expect read_balance(`{"units":1,"starts":5,"expires":5}`) is none
 }
+
+test "a saved portion with no expiry never expires" {
+  expect read_balance(`{"units":1,"starts":5}`) == Amount.of([portion(1, 5, none)])
+}
