@@ -73,8 +73,12 @@ fn leading_times(ours: [Portion], theirs: [Portion]) -> List<Time>? {
 }
 
 fn set_in_last_slot(times: [Time], extends: [Size]) -> List<Time> {
+  require extends.size == times.size, every i, earlier in extends { earlier <= i }
+
   var chosen = List<Time>(), slot = times.size
   while slot > 0 {
+    decreases slot
+
     chosen.push(times[slot - 1])
     slot = extends[slot - 1]
   }
