@@ -1,6 +1,6 @@
 // Slow, plain versions of the rules, which handle one unit at a time and call none of the package's
 // functions.
-import expiring { Demand, Portion }
+import expiring { Demand, Portion, Shortfall }
 
 // Breaks portions into portions of one unit.
 pub fn singles(parts: [Portion]) -> List<Portion> {
@@ -29,6 +29,15 @@ pub fn soonest_first(parts: [Portion], demands: [Demand]) -> Modeled {
   }
 
   Modeled { given, unused, missing }
+}
+
+// The demands that go short, in the order that they're served.
+pub fn shortfalls(parts: [Portion], demands: [Demand]) -> List<Shortfall> {
+  missing = soonest_first(parts, demands).missing
+  List
+    .filled_by(demands.size, i => Shortfall { demand: i, at: demands[i].at, missing: missing[i] })
+    .filter(short => short.missing > 0)
+    .sorted_by(short => (short.at, short.demand))
 }
 
 // The most units that any way of handing them out could serve. It knows nothing of which portion

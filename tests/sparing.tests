@@ -31,6 +31,15 @@ test "a known demand that's short already is reported, unless the caller allows 
   expect amount.spare_despite_shortfalls(0, [demand(5, 6)]) == 3
 }
 
+test "of several known demands that are short, the earliest is reported, and then the first listed" {
+  known = [demand(9, 7), demand(2, 4), demand(3, 4), demand(4, 4), demand(1, 8)]
+  expect Amount.of([portion(3, 0, 9)]).spare(each(0, 4, 9), known) fails Shortfall {
+    demand: 2,
+    at: 4,
+    missing: 2,
+  }
+}
+
 test "the spare units can be nearly the largest Int" {
   most = Int.max_value()
   amount = Amount.of([portion(most, 0, none)])

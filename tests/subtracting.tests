@@ -72,12 +72,31 @@ test "subtracting agrees with handing out one unit at a time" (
   expect outcome.lapsed == Amount.of(expected.unused.filter(unit => model.end_of(unit) <= now))
   expect outcome.remaining == Amount.of(expected.unused.filter(unit => model.end_of(unit) > now))
   expect outcome.used.plus(outcome.lapsed).plus(outcome.remaining) == amount
+  expect shortfalls == model.shortfalls(portions_of(samples), demands_of(asks))
+}
 
-  all = List.filled_by(asks.size, i => {
-    Shortfall { demand: i, at: asks[i].at, missing: expected.missing[i] }
-  })
+test "subtracting and sparing fail with the first demand to go short" (
+  samples: List<Sample>,
+  asks: List<Ask>,
+  now: Day,
+) {
+  (amount, demands) = (amount_of(samples), demands_of(asks))
+  if model.shortfalls(portions_of(samples), demands).first() is some(first) {
+    expect amount.subtract(demands, now) fails short and short == first
+    expect amount.spare(now, demands) fails known and known == first
+  } else {
+    expect amount.subtract(demands, now) succeeds
+    expect amount.spare(now, demands) succeeds
+  }
+}
 
-  expect shortfalls == all.filter(short => short.missing > 0).sorted_by(short => short.at)
+// A sort that reorders ties may do so only in a long list.
+test "many demands for the same times are served as they were listed" {
+  demands = List.filled_by(200, i => demand(1, 1 - i % 2))
+  (outcome, shortfalls) = Amount.of([portion(150, 0, none)]).subtract_partly(demands, 0)
+  turns = List.filled_by(100, i => 2 * i + 1) + List.filled_by(100, i => 2 * i)
+  expect outcome.draws.map(draw => Int(draw.demand)) == turns[..150]
+  expect shortfalls.map(short => Int(short.demand)) == turns[150..]
 }
 
 test "no other way of handing out the units serves more" (samples: List<Sample>, asks: List<Ask>) {
