@@ -3,7 +3,8 @@
 import ./bottlenecks { after_all, after_one, is_most_served }
 import ./portions { Portion, Time, Units }
 import ./rules {
-  drawn_from, given_to, in_window, is_in_order, is_inside, is_reduced, is_soonest_first, missed_by,
+  drawn_from, given_to, in_window, is_in_order, is_inside, is_reduced, is_sooner, is_soonest_first,
+  missed_by,
 }
 
 pub data Demand { units: Units, at: Time }
@@ -32,6 +33,7 @@ pub fn draw_all(portions: [Portion], demands: [Demand]) -> Drawn {
   claim result.shortfalls.is_empty()
     == (rules.total(portions) - rules.total(result.left) == rules.demanded(demands))
   claim rules.answers(demands, result.draws, result.shortfalls)
+  claim rules.draws_take_turns(result.draws) and rules.shortfalls_take_turns(result.shortfalls)
   claim every window: Portion {
     drawn_from(result.draws, window) + in_window(result.left, window) == in_window(portions, window)
   }
@@ -58,6 +60,13 @@ pub fn draw_all(portions: [Portion], demands: [Demand]) -> Drawn {
       given_to(draws, index) + missed_by(shortfalls, index) == asked_by(turns[..done], index)
     }
 
+    // Both lists are in order, and ahead of the turns that are still to come.
+    invariant rules.draws_take_turns(draws) and rules.shortfalls_take_turns(shortfalls)
+    invariant if turns.get(done) is some(next) {
+      (every draw in draws { next.follows(draw.at, draw.demand) })
+        and every short in shortfalls { next.follows(short.at, short.demand) }
+    }
+
     shelf.open_up_to(turn.demand.at)
     missing = shelf.serve(turn, edit draws)
     if missing > 0 {
@@ -72,13 +81,15 @@ pub fn draw_all(portions: [Portion], demands: [Demand]) -> Drawn {
 // A demand, and its position in the caller's list.
 data Turn { index: Size, demand: Demand }
 
+spec fn Turn.follows(self, at: Int, index: Int) -> Bool { is_sooner(at, index, @demand.at, @index) }
+
 spec fn asked_by(turns: [Turn], index: Int) -> Int {
   turns.sum(turn => if turn.index == index { turn.demand.units } else { 0 })
 }
 
 fn in_time_order(demands: [Demand]) -> List<Turn> {
   claim every j in 0..result.size {
-    every i in 0..j { result[i].demand.at <= result[j].demand.at }
+    every i in 0..j { result[j].follows(result[i].demand.at, result[i].index) }
   }
 
   claim every turn in result {
@@ -207,9 +218,10 @@ fn Shelf.serve(edit self, turn: Turn, edit draws: List<Draw>) -> Units {
 
 // Whether `after` is `before` with some more draws, which give this turn's demand that many units.
 spec fn has_drawn_for(turn: Turn, units: Int, before: [Draw], after: [Draw]) -> Bool {
-  (every draw in after {
-    before.has(draw) or (draw.demand == turn.index and draw.at == turn.demand.at)
-  })
+  before.is_prefix_of(after)
+    and (every i in before.size..after.size {
+      after[i].demand == turn.index and after[i].at == turn.demand.at
+    })
     and every index: Int {
       given_to(after, index)
         == given_to(before, index) + if index == turn.index { units } else { 0 }

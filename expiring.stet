@@ -169,11 +169,13 @@ pub spec fn Outcome.accounts_for(self, original: Amount, now: Time) -> Bool {
     and (every part in remaining { not is_over(part, now) })
 }
 
-// The draws are the used units, and none passed over a usable one that expires sooner.
+// The draws are the used units, in the order of their demands' turns, and none passed over a usable
+// one that expires sooner.
 pub spec fn Outcome.drew_soonest_first(self) -> Bool {
   (every window: Portion {
     rules.drawn_from(@draws, window) == in_window(@used.portions, window)
   })
+    and rules.draws_take_turns(@draws)
     and rules.is_soonest_first(@draws, @lapsed.portions)
     and rules.is_soonest_first(@draws, @remaining.portions)
 }
@@ -201,6 +203,7 @@ pub fn Amount.subtract_partly(self, demands: [Demand], now: Time) -> (Outcome, L
   claim bottlenecks.is_most_served(@portions, demands, rules.total(result.0.used.portions))
   claim result.0.accounts_for(self, now)
   claim rules.answers(demands, result.0.draws, result.1)
+  claim rules.shortfalls_take_turns(result.1)
   claim result.0.drew_soonest_first()
 
   drawn = drawing.draw_all(@portions, demands)
@@ -216,6 +219,7 @@ pub fn Amount.subtract_partly(self, demands: [Demand], now: Time) -> (Outcome, L
 // portion.
 fn Amount.outcome_of(self, left: [Portion], take draws: List<Draw>, now: Time) -> Outcome {
   proved require rules.is_reduced(@portions, left) and rules.is_soonest_first(draws, left)
+  proved require rules.draws_take_turns(draws)
   proved require every window: Portion {
     rules.drawn_from(draws, window) + in_window(left, window) == in_window(@portions, window)
   }

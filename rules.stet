@@ -107,6 +107,29 @@ pub spec fn answers(demands: [Demand], draws: [Draw], shortfalls: [Shortfall]) -
   }
 }
 
+// Demands take turns by their times, and then by their positions in the caller's list.
+pub spec fn is_sooner(at: Int, index: Int, other_at: Int, other_index: Int) -> Bool {
+  at < other_at or (at == other_at and index < other_index)
+}
+
+// A demand can have several draws, which are then next to each other.
+pub spec fn draws_take_turns(draws: [Draw]) -> Bool {
+  every j in 0..draws.size {
+    every i in 0..j {
+      not is_sooner(draws[j].at, draws[j].demand, draws[i].at, draws[i].demand)
+    }
+  }
+}
+
+// No demand then has two shortfalls.
+pub spec fn shortfalls_take_turns(shorts: [Shortfall]) -> Bool {
+  every j in 0..shorts.size {
+    every i in 0..j {
+      is_sooner(shorts[i].at, shorts[i].demand, shorts[j].at, shorts[j].demand)
+    }
+  }
+}
+
 // Whether a draw should have come from this portion instead.
 pub spec fn passes_over(draw: Draw, part: Portion) -> Bool {
   part.units > 0 and is_inside(part, draw.at) and is_ahead(part, draw.portion)
