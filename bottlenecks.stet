@@ -51,6 +51,16 @@ pub spec fn after_all(parts: [Portion], demands: [Demand]) -> [Portion] {
   after_all(after_one(parts, first.units, first.at), demands[1..])
 }
 
+pub proof fn one_more_demand(parts: [Portion], demands: [Demand], last: Demand) {
+  decreases demands.size
+  claim after_all(parts, demands + [last])
+    == after_one(after_all(parts, demands), last.units, last.at)
+
+  if demands.first() is some(first) {
+    one_more_demand(after_one(parts, first.units, first.at), demands[1..], last)
+  }
+}
+
 spec fn served(parts: [Portion], demands: [Demand]) -> Int {
   total(parts) - total(after_all(parts, demands))
 }

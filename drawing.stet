@@ -4,8 +4,9 @@ import ./bottlenecks { after_all, after_one, is_most_served }
 import ./portions { Portion, Time, Units }
 import ./rules {
   drawn_from, given_to, in_window, is_in_order, is_inside, is_reduced, is_sooner, is_soonest_first,
-  missed_by,
+  missed_by, ahead_of, asked_at, short_by, shortage,
 }
+import ./shortages
 
 pub data Demand { units: Units, at: Time }
 
@@ -34,6 +35,10 @@ pub fn draw_all(portions: [Portion], demands: [Demand]) -> Drawn {
     == (rules.total(portions) - rules.total(result.left) == rules.demanded(demands))
   claim rules.answers(demands, result.draws, result.shortfalls)
   claim rules.draws_take_turns(result.draws) and rules.shortfalls_take_turns(result.shortfalls)
+  claim every index in 0..demands.size {
+    missed_by(result.shortfalls, index) == short_by(portions, demands, index)
+  }
+
   claim every window: Portion {
     drawn_from(result.draws, window) + in_window(result.left, window) == in_window(portions, window)
   }
@@ -42,7 +47,7 @@ pub fn draw_all(portions: [Portion], demands: [Demand]) -> Drawn {
   turns = in_time_order(demands)
   spec queue = turns.map(turn => turn.demand)
   for done, turn in turns {
-    invariant after_all(shelf.left, queue[done..]) == after_all(portions, queue)
+    invariant shelf.left == after_all(portions, queue[..done])
     invariant rules.total(portions)
         - rules.total(shelf.left)
         + shortfalls.sum(short => short.missing)
@@ -67,8 +72,19 @@ pub fn draw_all(portions: [Portion], demands: [Demand]) -> Drawn {
         and every short in shortfalls { next.follows(short.at, short.demand) }
     }
 
+    invariant every k, each in turns {
+      missed_by(shortfalls, each.index)
+        == if k < done { short_by(portions, demands, each.index) } else { 0 }
+    }
+
     shelf.open_up_to(turn.demand.at)
     missing = shelf.serve(turn, edit draws)
+    prove queue[..done + 1] == queue[..done] + [turn.demand]
+    proof bottlenecks.one_more_demand(portions, queue[..done], turn.demand)
+    prove missing == short_by(portions, demands, turn.index) by {
+      short_in_turn(portions, demands, turns, done)
+    }
+
     if missing > 0 {
       shortfalls.push(Shortfall { demand: turn.index, at: turn.demand.at, missing })
     }
@@ -87,11 +103,73 @@ spec fn asked_by(turns: [Turn], index: Int) -> Int {
   turns.sum(turn => if turn.index == index { turn.demand.units } else { 0 })
 }
 
-fn in_time_order(demands: [Demand]) -> List<Turn> {
-  claim every j in 0..result.size {
-    every i in 0..j { result[j].follows(result[i].demand.at, result[i].index) }
+spec fn are_in_order(turns: [Turn]) -> Bool {
+  every j in 0..turns.size {
+    every i in 0..j { turns[j].follows(turns[i].demand.at, turns[i].index) }
+  }
+}
+
+spec fn numbered(demands: [Demand]) -> [Turn] {
+  require demands.size <= 1 << 48
+
+  claim result.size == demands.size
+  claim every index, turn in result { turn.index == index and turn.demand == demands[index] }
+
+  demand = demands.last() else return []
+  numbered(demands[..demands.size - 1]) + [Turn { index: demands.size - 1, demand }]
+}
+
+// The sorted turns that come before one are the demands that are ahead of it in the caller's list.
+proof fn earlier_turns(demands: [Demand], turns: [Turn], done: Int, times: [Time]) {
+  require demands.size <= 1 << 48, is_permutation(turns, numbered(demands))
+  require are_in_order(turns), 0 <= done < turns.size, turns[done].index < demands.size
+
+  claim asked_at(turns.map(turn => turn.demand)[..done], times)
+    == asked_at(ahead_of(demands, turns[done].index), times)
+
+  next = turns[done]
+  (listed, index, at) = (numbered(demands), next.index, next.demand.at)
+  prove next.demand == demands[index]
+  prove asked_ahead(turns[done..], next, times) == 0
+  prove asked_ahead(turns[..done], next, times)
+    == asked_at(turns.map(turn => turn.demand)[..done], times)
+  prove asked_ahead(turns, next, times) == asked_ahead(listed, next, times)
+  prove asked_ahead(listed[..index], next, times)
+    == asked_at(demands[..index].filter(other => other.at <= at), times)
+  prove asked_ahead(listed[index..], next, times)
+    == asked_at(demands[index..].filter(other => other.at < at), times)
+}
+
+spec fn asked_ahead(turns: [Turn], next: Turn, times: [Time]) -> Int {
+  turns.sum(turn => if next.follows(turn.demand.at, turn.index) and times.has(turn.demand.at) {
+    turn.demand.units
+  } else {
+    0
+  })
+}
+
+// What a demand misses when its turn comes is what it adds to the shortage.
+proof fn short_in_turn(parts: [Portion], demands: [Demand], turns: [Turn], done: Int) {
+  require is_in_order(parts), demands.size <= 1 << 48, is_permutation(turns, numbered(demands))
+  require are_in_order(turns), 0 <= done < turns.size, turns[done].index < demands.size
+
+  spec queue = turns.map(turn => turn.demand)
+  spec given =
+    rules.total(after_all(parts, queue[..done])) - rules.total(after_all(parts, queue[..done + 1]))
+  claim short_by(parts, demands, turns[done].index) == queue[done].units - given
+
+  ahead = ahead_of(demands, turns[done].index)
+  prove queue[done] == demands[turns[done].index]
+  prove every times: List<Time> { asked_at(queue[..done], times) == asked_at(ahead, times) } by {
+    earlier_turns(demands, turns, done, times)
   }
 
+  shortages.found_by_drawing(parts, ahead, queue[..done])
+  shortages.found_by_drawing(parts, ahead + [queue[done]], queue[..done + 1])
+}
+
+fn in_time_order(demands: [Demand]) -> List<Turn> {
+  claim are_in_order(result) and is_permutation(result, numbered(demands))
   claim every turn in result {
     turn.index < demands.size and turn.demand == demands[turn.index]
   }
@@ -102,6 +180,7 @@ fn in_time_order(demands: [Demand]) -> List<Turn> {
   var turns = List.filled_by(demands.size, index => Turn { index, demand: demands[index] })
 
   prove turns.map(turn => turn.demand) == demands
+  prove turns == numbered(demands)
   turns.sort_by(turn => turn.demand.at)
   turns
 }

@@ -8,6 +8,7 @@ import ./covering
 import ./drawing
 import ./portions
 import ./rules { in_window, is_in_order, is_over, usable }
+import ./shortages
 
 pub type Time = portions.Time
 pub type Units = portions.Units
@@ -187,11 +188,13 @@ pub spec fn Outcome.drew_soonest_first(self) -> Bool {
 // short.
 pub fn Amount.subtract(self, demands: [Demand], now: Time) -> Outcome fails Shortfall {
   claim fails == rules.asks_too_much(@portions, demands)
+  claim if fails short { rules.is_first_shortfall(@portions, demands, short) }
   claim if succeeds { result.accounts_for(self, now) }
   claim if succeeds { rules.answers(demands, result.draws, []) }
   claim if succeeds { result.drew_soonest_first() }
 
   (outcome, shortfalls) = @subtract_partly(demands, now)
+  proof shortages.first_is_earliest(@portions, demands, shortfalls)
   if shortfalls.first() is some(first) { fail first }
   outcome
 }
@@ -204,6 +207,10 @@ pub fn Amount.subtract_partly(self, demands: [Demand], now: Time) -> (Outcome, L
   claim result.0.accounts_for(self, now)
   claim rules.answers(demands, result.0.draws, result.1)
   claim rules.shortfalls_take_turns(result.1)
+  claim every index in 0..demands.size {
+    rules.missed_by(result.1, index) == rules.short_by(@portions, demands, index)
+  }
+
   claim result.0.drew_soonest_first()
 
   drawn = drawing.draw_all(@portions, demands)
@@ -253,6 +260,7 @@ fn without_empty(parts: [Portion]) -> Amount {
 // If they can't all be met even when nothing is taken, it fails with the earliest that's short.
 pub fn Amount.spare(self, today: Time, known: [Demand]) -> Units fails Shortfall {
   claim fails == rules.asks_too_much(@portions, known)
+  claim if fails short { rules.is_first_shortfall(@portions, known, short) }
   claim if succeeds {
     every units: Units {
       rules.asks_too_much(@portions, known + [Demand { units, at: today }]) == (units > result)
@@ -260,6 +268,7 @@ pub fn Amount.spare(self, today: Time, known: [Demand]) -> Units fails Shortfall
   }
 
   before = drawing.draw_all(@portions, known)
+  proof shortages.first_is_earliest(@portions, known, before.shortfalls)
   if before.shortfalls.first() is some(first) { fail first }
 
   // The known demands are all met, so adding no shortage means that they still are.

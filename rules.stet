@@ -167,3 +167,57 @@ pub spec fn reached(parts: [Portion], times: [Time]) -> Int {
 pub spec fn asks_too_much(parts: [Portion], demands: [Demand]) -> Bool {
   any times: List<Time> { asked_at(demands, times) > reached(parts, times) }
 }
+
+// The most by which the demands at any set of times exceed what those times reach. At least that
+// many units are missing, however they're handed out.
+pub spec fn shortage(parts: [Portion], demands: [Demand]) -> Int {
+  opaque
+
+  claim result >= 0
+  claim every times: List<Time> { excess(parts, demands, times) <= result }
+  claim any times: List<Time> { excess(parts, demands, times) == result }
+
+  largest_excess(parts, demands, demanded(demands))
+}
+
+pub spec fn excess(parts: [Portion], demands: [Demand], times: [Time]) -> Int {
+  asked_at(demands, times) - reached(parts, times)
+}
+
+// Counts down from `limit` until some set of times has that excess. The empty set has 0.
+spec fn largest_excess(parts: [Portion], demands: [Demand], limit: Int) -> Int {
+  claim result >= 0
+  claim every times: List<Time> { not (result < excess(parts, demands, times) <= limit) }
+  claim any times: List<Time> { excess(parts, demands, times) == result }
+
+  if limit <= 0 { return excess(parts, demands, []) }
+  if any times: List<Time> { excess(parts, demands, times) == limit } { return limit }
+  largest_excess(parts, demands, limit - 1)
+}
+
+// The demands whose turns come before that of the one at `index`.
+pub spec fn ahead_of(demands: [Demand], index: Int) -> [Demand] {
+  require 0 <= index < demands.size
+
+  at = demands[index].at
+  demands[..index].filter(other => other.at <= at) + demands[index..].filter(other => other.at < at)
+}
+
+// How much the demand at `index` adds to the shortage of those ahead of it.
+pub spec fn short_by(parts: [Portion], demands: [Demand], index: Int) -> Int {
+  require 0 <= index < demands.size
+
+  ahead = ahead_of(demands, index)
+  shortage(parts, ahead + [demands[index]]) - shortage(parts, ahead)
+}
+
+// Whether this says how short its demand is, and none with an earlier turn is short.
+pub spec fn is_first_shortfall(parts: [Portion], demands: [Demand], short: Shortfall) -> Bool {
+  short.demand < demands.size
+    and short.at == demands[short.demand].at
+    and short.missing > 0
+    and short.missing == short_by(parts, demands, short.demand)
+    and every index, other in demands {
+      if is_sooner(other.at, index, short.at, short.demand) { short_by(parts, demands, index) == 0 }
+    }
+}
