@@ -286,6 +286,16 @@ pub fn Amount.spare_despite_shortfalls(self, today: Time, known: [Demand]) -> Un
     bottlenecks.adds_no_shortage(@portions, known, Demand { units, at: today }) == (units <= result)
   }
 
+  claim every units: Units {
+    every place in 0..=known.size {
+      if units <= result {
+        rules.costs_nobody(@portions, known, Demand { units, at: today }, place)
+      }
+    }
+  } by {
+    shortages.nobody_is_shorter(@portions, known, Demand { units, at: today }, place)
+  }
+
   @extra_served(today, known, drawing.draw_all(@portions, known).left)
 }
 

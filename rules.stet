@@ -221,3 +221,14 @@ pub spec fn is_first_shortfall(parts: [Portion], demands: [Demand], short: Short
       if is_sooner(other.at, index, short.at, short.demand) { short_by(parts, demands, index) == 0 }
     }
 }
+
+// Whether one more demand, listed at `place`, is met in full and leaves each of the known ones
+// exactly as short as it was.
+pub spec fn costs_nobody(parts: [Portion], known: [Demand], extra: Demand, place: Int) -> Bool {
+  require 0 <= place <= known.size
+
+  all = known[..place] + [extra] + known[place..]
+  short_by(parts, all, place) == 0 and every i in 0..known.size {
+    short_by(parts, all, if i < place { i } else { i + 1 }) == short_by(parts, known, i)
+  }
+}

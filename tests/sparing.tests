@@ -1,6 +1,6 @@
 import expiring { Amount, Demand, Shortfall }
 import ./model
-import ./samples { Ask, Day, Sample, amount_of, demand, demands_of, portion, portions_of }
+import ./samples { Ask, Day, Few, Sample, amount_of, demand, demands_of, portion, portions_of }
 
 test "with no known demands, all that's usable today is spare" {
   amount = Amount.of([portion(1, 0, 2), portion(2, 0, 9), portion(4, 3, 9)])
@@ -75,4 +75,24 @@ test "taking the spare units leaves nobody shorter, and one more does" (
   as_before = [0] + model.soonest_first(parts, known).missing
   expect model.soonest_first(parts, [demand(spare, today)] + known).missing == as_before
   expect model.soonest_first(parts, [demand(spare + 1, today)] + known).missing != as_before
+}
+
+test "nobody is left shorter by less than is spare, wherever today's demand is listed" (
+  samples: List<Sample>,
+  asks: List<Ask>,
+  today: Day,
+  fewer: Few,
+) {
+  (amount, known) = (amount_of(samples), demands_of(asks))
+  taken = demand(max(amount.spare_despite_shortfalls(today, known) - fewer, 0), today)
+  before = model.shortfalls(portions_of(samples), known)
+  for place in 0..=known.size {
+    (_, after) = amount.subtract_partly(known[..place] + [taken] + known[place..], today)
+    expect after == before.map(short => {
+      Shortfall {
+        ..short,
+        demand: if short.demand < place { short.demand } else { short.demand + 1 },
+      }
+    })
+  }
 }
