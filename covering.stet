@@ -57,8 +57,12 @@ fn leading_times(ours: [Portion], theirs: [Portion]) -> List<Time>? {
   // have if the current time were added to it.
   var board = Scoreboard.new(edges.size + 1), times = List<Time>(), extends = List<Size>()
   board.fill(0, 0)
-  for together in edges.chunks_by(edge => edge.at) {
+  for step, together in edges.chunks_by(edge => edge.at) {
+    invariant times.size == step and board.slots() > edges.size and is_in_use(board, step)
+
     for edge in together {
+      invariant board.slots() > edges.size and is_in_use(board, step)
+
       board.add_through(times.partition_point(at => at < edge.starts), edge.change)
     }
 
@@ -70,6 +74,13 @@ fn leading_times(ours: [Portion], theirs: [Portion]) -> List<Time>? {
   }
 
   none
+}
+
+// The slots through `last` are filled, and the rest are untouched.
+spec fn is_in_use(board: Scoreboard, last: Int) -> Bool {
+  every slot in 0..=board.slots() {
+    board.is_filled(slot) == (slot <= last) and (slot <= last or board.added(slot) == 0)
+  }
 }
 
 fn set_in_last_slot(times: [Time], extends: [Size]) -> List<Time> {

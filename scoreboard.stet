@@ -1,6 +1,8 @@
 // A row of scores that can be filled in one at a time, raised or lowered in runs from the left, and
 // asked for the highest. Each change takes logarithmic time.
 
+part proofs/scoreboard
+
 pub data Best { score: Int, slot: Size }
 
 // `added` is the total of the additions whose last slot is under this node. `best` is the highest
@@ -10,32 +12,105 @@ data Node { added: Int = 0, best: Best? = none }
 // A binary tree with its root at 1, and the children of n at 2n and 2n + 1. Its second half is
 // leaves.
 pub type Scoreboard { nodes: List<Node> }
+  claim is_shaped(@nodes)
+  claim every n in 1..@nodes.size / 2 { is_joined(@nodes, n) }
+
+pub spec fn Scoreboard.slots(self) -> Int { @nodes.size / 2 }
+
+pub spec fn Scoreboard.is_filled(self, slot: Int) -> Bool {
+  leaves_of(@nodes).get(slot) is some(leaf) and leaf.best is not none
+}
+
+// The score that a slot was filled with.
+pub spec fn Scoreboard.base(self, slot: Int) -> Int {
+  if leaves_of(@nodes).get(slot) is some(leaf) and leaf.best is some(own) {
+    own.score - leaf.added
+  } else {
+    0
+  }
+}
+
+// The total of the additions that have reached a slot.
+pub spec fn Scoreboard.added(self, slot: Int) -> Int { added_from(leaves_of(@nodes), slot) }
+
+pub spec fn Scoreboard.score(self, slot: Int) -> Int { @base(slot) + @added(slot) }
 
 // Every slot starts out empty.
 pub fn Scoreboard.new(slots: Size) -> Scoreboard {
+  claim result.slots() >= slots
+  claim every i in 0..=result.slots() { not result.is_filled(i) and result.added(i) == 0 }
+
   var leaves = 1
-  while leaves < slots { leaves *= 2 }
+  while leaves < slots {
+    invariant is_power_of_two(leaves)
+
+    leaves *= 2
+  }
+
   Scoreboard { nodes: List.filled(2 * leaves, Node {}) }
 }
 
 // Gives an empty slot its score. No addition may have reached that slot yet.
 pub fn Scoreboard.fill(edit self, slot: Size, score: Int) {
+  proved require slot < @slots() and @added(slot) == 0 and @added(slot + 1) == 0
+
+  claim @slots() == (old self).slots() and @is_filled(slot) and @base(slot) == score
+  claim every i in 0..=@slots() { @added(i) == (old self).added(i) }
+  claim every i in 0..=@slots() {
+    i == slot or (@is_filled(i) == (old self).is_filled(i) and @base(i) == (old self).base(i))
+  }
+
+  proof one_more_leaf(leaves_of(@nodes), slot)
   @set_leaf(slot, Node { best: Best { score, slot } })
 }
 
 // Adds to the scores of the slots from 0 through `last`.
 pub fn Scoreboard.add_through(edit self, last: Size, change: Int) {
+  proved require last < @slots()
+
+  claim @slots() == (old self).slots()
+  claim every i in 0..=@slots() {
+    @added(i) == (old self).added(i) + if i <= last { change } else { 0 }
+  }
+
+  claim every i in 0..=@slots() {
+    @is_filled(i) == (old self).is_filled(i) and @base(i) == (old self).base(i)
+  }
+
   leaf = @nodes[@nodes.size / 2 + last]
   @set_leaf(last, Node { added: leaf.added + change, best: raised(leaf.best, change) })
 }
 
 // The highest score, and the leftmost slot that has it. It's none until a slot is filled.
-pub fn Scoreboard.best(self) -> Best? { @nodes[1].best }
+pub fn Scoreboard.best(self) -> Best? {
+  claim if result is some(best) { @is_filled(best.slot) and best.score == @score(best.slot) }
+  claim every i in 0..@slots() {
+    if @is_filled(i) { result is some(best) and @score(i) <= best.score }
+  }
+
+  proof row_spans_all(@nodes.size / 2, 1)
+  proof sums_up_its_leaves(@nodes, 1)
+  @nodes[1].best
+}
 
 fn Scoreboard.set_leaf(edit self, slot: Size, leaf: Node) {
+  proved require slot < @slots() and if leaf.best is some(own) { own.slot == slot }
+
+  spec before = leaves_of(old @nodes)
+  claim @nodes.size == old @nodes.size and leaves_of(@nodes) == before.with_item_at(slot, leaf)
+  claim every i in 0..=@slots() {
+    @added(i) == (old self).added(i) + if i <= slot { leaf.added - before[slot].added } else { 0 }
+  } by {
+    leaf_replaced(before, slot, leaf, i)
+  }
+
   var at = @nodes.size / 2 + slot
   @nodes[at] = leaf
   while at > 1 {
+    invariant @nodes.size == old @nodes.size and 1 <= at < @nodes.size and is_shaped(@nodes)
+    invariant leaves_of(@nodes) == before.with_item_at(slot, leaf)
+    invariant every n in 1..@nodes.size / 2 { n == at / 2 or is_joined(@nodes, n) }
+
     at /= 2
     (left, right) = (@nodes[2 * at], @nodes[2 * at + 1])
     best = higher(raised(left.best, right.added), right.best)
