@@ -5,19 +5,42 @@
 // portions cover theirs unless some set of times reaches more of their units than of ours. We call
 // that difference the set's lead, and search for a set whose lead is positive.
 
+part proofs/covering
+
 import ./drawing { Demand }
 import ./portions { Portion, Time }
+import ./rules { asked_at, demanded, is_gap, is_inside, is_reached, reached }
 import ./scoreboard { Scoreboard }
 
 // Returns demands, none before `now`, that `theirs` can meet and `ours` can't, if there are any.
 // Each list's total has to fit in an Int.
 pub fn find_gap(ours: [Portion], theirs: [Portion], now: Time) -> List<Demand>? {
+  claim if result is some(gap) {
+    is_gap(ours, theirs, now, gap) and every demand in gap { demand.units > 0 }
+  }
+
   times = try leading_times(still_to_come(ours, now), still_to_come(theirs, now))
+  prove every at in times { at >= now }
 
   // Asking for every unit that the times reach is more than our portions can give.
+  asking_for_all(theirs, times)
+}
+
+// Asks for each unit that the times reach, at the first of them when it's usable.
+fn asking_for_all(parts: [Portion], times: [Time]) -> List<Demand> {
+  proved require is_rising(times)
+
+  claim every demand in result { demand.units > 0 and times.has(demand.at) }
+  claim asked_at(result, times) == reached(parts, times) and not rules.asks_too_much(parts, result)
+
   var demands = times.map(at => Demand { units: 0, at })
-  for part in theirs {
+  for done, part in parts {
+    invariant demands.size == times.size and every i, demand in demands { demand.at == times[i] }
+    invariant asked_at(demands, times) == reached(parts[..done], times)
+    invariant every other: List<Time> { asked_at(demands, other) <= reached(parts[..done], other) }
+
     first = times.partition_point(at => at < part.starts)
+    prove is_reached(part, times) == (first < times.size and is_inside(part, times[first]))
     if times.get(first) is some(at) and part.is_usable_at(at) { demands[first].units += part.units }
   }
 
@@ -26,6 +49,11 @@ pub fn find_gap(ours: [Portion], theirs: [Portion], now: Time) -> List<Demand>? 
 
 // Cuts off the part of each window that's before `now`.
 fn still_to_come(parts: [Portion], now: Time) -> List<Portion> {
+  claim every part in result { part.starts >= now }
+  claim every times: List<Time> {
+    if every at in times { at >= now } { reached(result, times) == reached(parts, times) }
+  }
+
   parts
     .filter(part => not part.has_expired_by(now))
     .map(part => Portion { ..part, starts: max(part.starts, now) })
@@ -36,8 +64,24 @@ fn still_to_come(parts: [Portion], now: Time) -> List<Portion> {
 data Edge { at: Time, starts: Time, change: Int }
 
 fn edges_of(parts: [Portion], sign: Int) -> List<Edge> {
+  require sign == 1 or sign == -1
+
+  claim every edge in result { edge.starts <= edge.at and starts_by(parts, edge.at) }
+  claim every last: Time? {
+    every at: Time {
+      change_by(result, last, at) == sign * newly_reached(parts, last, at)
+    }
+  }
+
   var edges = List<Edge>()
-  for part in parts {
+  for done, part in parts {
+    invariant every edge in edges { edge.starts <= edge.at and starts_by(parts, edge.at) }
+    invariant every last: Time? {
+      every at: Time {
+        change_by(edges, last, at) == sign * newly_reached(parts[..done], last, at)
+      }
+    }
+
     edge = Edge { at: part.starts, starts: part.starts, change: sign * part.units }
     edges.push(edge)
     if part.expires is some(at) { edges.push(Edge { ..edge, at, change: -edge.change }) }
@@ -46,29 +90,65 @@ fn edges_of(parts: [Portion], sign: Int) -> List<Edge> {
   edges
 }
 
+fn edges_in_order(ours: [Portion], theirs: [Portion]) -> List<Edge> {
+  claim are_edges_of(ours, theirs, result)
+
+  var edges = edges_of(theirs, 1) + edges_of(ours, -1)
+  edges.sort_by(edge => edge.at)
+  edges
+}
+
 // Returns a set of times with a positive lead, in rising order, if there is one. Nothing changes
 // between one edge and the next, so only the edges' times are tried.
 fn leading_times(ours: [Portion], theirs: [Portion]) -> List<Time>? {
-  var edges = edges_of(theirs, 1) + edges_of(ours, -1)
-  edges.sort_by(edge => edge.at)
+  claim if result is some(found) {
+    is_rising(found)
+      and lead(ours, theirs, found) > 0
+      and every at in found { starts_by(ours, at) or starts_by(theirs, at) }
+  }
+
+  edges = edges_in_order(ours, theirs)
 
   // Slot 0 stands for the empty set, and slot i + 1 for the best set that ends at `times[i]`, which
   // adds that time to the set in slot `extends[i]`. A slot's score is the lead that its set would
-  // have if the current time were added to it.
+  // have if the current time were added to it, and `leads` has the lead of the set by itself.
   var board = Scoreboard.new(edges.size + 1), times = List<Time>(), extends = List<Size>()
+  spec var leads: List<Int> = [0]
+  spec var done = 0
   board.fill(0, 0)
   for step, together in edges.chunks_by(edge => edge.at) {
-    invariant times.size == step and board.slots() > edges.size and is_in_use(board, step)
+    invariant times.size == step and has_passed(edges, done, times) and board.slots() > edges.size
+    invariant shows(board, edges[..done], times, leads)
+    invariant is_traced(ours, theirs, times, extends, leads)
+    invariant every at in times { starts_by(ours, at) or starts_by(theirs, at) }
 
-    for edge in together {
-      invariant board.slots() > edges.size and is_in_use(board, step)
+    at = together[0].at
+    proof next_run(edges, done, times, together)
+    for i, edge in together {
+      invariant shows(board, edges[..done + i], times, leads) and board.slots() > edges.size
 
-      board.add_through(times.partition_point(at => at < edge.starts), edge.change)
+      prove edges[..done + i + 1] == edges[..done + i] + [edge]
+      last = times.partition_point(time => time < edge.starts)
+      prove every slot in 0..=times.size {
+        (slot <= last) == is_after(edge.starts, times.get(slot - 1))
+      }
+
+      board.add_through(last, edge.change)
+    }
+
+    spec done += together.size
+    proof changes_are_gains(ours, theirs, edges, done, at)
+    prove every slot in 0..=step {
+      board.score(slot) == leads[slot] + gain(ours, theirs, times.get(slot - 1), at)
     }
 
     best = board.best() else panic("slot 0 is filled")
-    times.push(together[0].at)
+    prove best.slot <= step
+    times.push(at)
     extends.push(best.slot)
+    spec leads += [best.score]
+    prove is_traced(ours, theirs, times, extends, leads)
+    proof set_has_its_lead(ours, theirs, times, extends, leads, times.size)
     if best.score > 0 { return set_in_last_slot(times, extends) }
     board.fill(times.size, best.score)
   }
@@ -76,18 +156,15 @@ fn leading_times(ours: [Portion], theirs: [Portion]) -> List<Time>? {
   none
 }
 
-// The slots through `last` are filled, and the rest are untouched.
-spec fn is_in_use(board: Scoreboard, last: Int) -> Bool {
-  every slot in 0..=board.slots() {
-    board.is_filled(slot) == (slot <= last) and (slot <= last or board.added(slot) == 0)
-  }
-}
-
 fn set_in_last_slot(times: [Time], extends: [Size]) -> List<Time> {
-  require extends.size == times.size, every i, earlier in extends { earlier <= i }
+  proved require extends.size == times.size and every i, earlier in extends { earlier <= i }
+
+  claim result == set_in(times, extends, times.size)
 
   var chosen = List<Time>(), slot = times.size
   while slot > 0 {
+    invariant 0 <= slot <= times.size
+    invariant set_in(times, extends, slot) + chosen.reversed() == set_in(times, extends, times.size)
     decreases slot
 
     chosen.push(times[slot - 1])

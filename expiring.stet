@@ -332,6 +332,10 @@ pub fn Amount.covers(self, other: Amount, now: Time) -> Bool { @find_gap(other, 
 // Shows why this amount doesn't cover the other: some demands, for `now` or later, that the other
 // can meet and this one can't. It's none if this one does cover it.
 pub fn Amount.find_gap(self, other: Amount, now: Time) -> List<Demand>? {
+  claim if result is some(gap) {
+    rules.is_gap(@portions, other.portions, now, gap) and every demand in gap { demand.units > 0 }
+  }
+
   covering.find_gap(@portions, other.portions, now)
 }
 

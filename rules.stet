@@ -232,3 +232,10 @@ pub spec fn costs_nobody(parts: [Portion], known: [Demand], extra: Demand, place
     short_by(parts, all, if i < place { i } else { i + 1 }) == short_by(parts, known, i)
   }
 }
+
+// Whether these are demands, for `now` or later, that their portions can meet and ours can't.
+pub spec fn is_gap(ours: [Portion], theirs: [Portion], now: Time, demands: [Demand]) -> Bool {
+  (every demand in demands { demand.at >= now })
+    and not asks_too_much(theirs, demands)
+    and asks_too_much(ours, demands)
+}

@@ -1,0 +1,191 @@
+// The terms and lemmas that show the search for a leading set of times to be right.
+
+part of covering
+
+spec fn lead(ours: [Portion], theirs: [Portion], times: [Time]) -> Int {
+  reached(theirs, times) - reached(ours, times)
+}
+
+spec fn is_rising(times: [Time]) -> Bool {
+  every j in 0..times.size {
+    every i in 0..j { times[i] < times[j] }
+  }
+}
+
+spec fn starts_by(parts: [Portion], at: Time) -> Bool {
+  any part in parts { part.starts <= at }
+}
+
+// Throughout, `last` is the latest time in a set, or none if the set is empty.
+spec fn is_after(at: Time, last: Time?) -> Bool {
+  if last is some(time) { at > time } else { true }
+}
+
+spec fn ends_at(set: [Time], last: Time?) -> Bool {
+  (if last is some(time) { set.has(time) }) and every at in set { not is_after(at, last) }
+}
+
+// The units that `at` reaches, and a set of earlier times doesn't.
+spec fn newly_reached(parts: [Portion], last: Time?, at: Time) -> Int {
+  parts.sum(part => if is_inside(part, at) and is_after(part.starts, last) {
+    part.units
+  } else {
+    0
+  })
+}
+
+// What a later time adds to a set's lead.
+spec fn gain(ours: [Portion], theirs: [Portion], last: Time?, at: Time) -> Int {
+  newly_reached(theirs, last, at) - newly_reached(ours, last, at)
+}
+
+// A window has no holes, so only the last of a set's times affects what a later one adds.
+proof fn one_more_time(parts: [Portion], set: [Time], last: Time?, at: Time) {
+  require ends_at(set, last), is_after(at, last)
+
+  claim reached(parts, set + [at]) == reached(parts, set) + newly_reached(parts, last, at)
+
+  prove every part in parts {
+    is_reached(part, set + [at]) == (is_reached(part, set) or is_inside(part, at))
+  }
+
+  prove every part in parts {
+    if is_inside(part, at) { is_reached(part, set) != is_after(part.starts, last) }
+  }
+}
+
+// What all of these edges add to the score of a set.
+spec fn change(edges: [Edge], last: Time?) -> Int {
+  edges.sum(edge => if is_after(edge.starts, last) { edge.change } else { 0 })
+}
+
+// The same, for just the edges up to some time.
+spec fn change_by(edges: [Edge], last: Time?, at: Time) -> Int {
+  edges.sum(edge => if edge.at <= at and is_after(edge.starts, last) { edge.change } else { 0 })
+}
+
+spec fn is_by_time(edges: [Edge]) -> Bool {
+  every j in 0..edges.size {
+    every i in 0..j { edges[i].at <= edges[j].at }
+  }
+}
+
+spec fn are_edges_of(ours: [Portion], theirs: [Portion], edges: [Edge]) -> Bool {
+  is_by_time(edges)
+    and (every edge in edges {
+      edge.starts <= edge.at and (starts_by(ours, edge.at) or starts_by(theirs, edge.at))
+    })
+    and every last: Time? {
+      every at: Time { change_by(edges, last, at) == gain(ours, theirs, last, at) }
+    }
+}
+
+// Whether the first `done` edges are those up to `last`.
+spec fn splits_at(edges: [Edge], done: Int, last: Time?) -> Bool {
+  0 <= done <= edges.size and every i, edge in edges { (i >= done) == is_after(edge.at, last) }
+}
+
+spec fn runs_of(edges: [Edge]) -> List<List<Edge>> { edges.chunks_by(edge => edge.at) }
+
+// Whether the search has been through the first `done` edges, in a run for each of these times.
+spec fn has_passed(edges: [Edge], done: Int, times: [Time]) -> Bool {
+  is_rising(times)
+    and splits_at(edges, done, times.last())
+    and times.size <= runs_of(edges).size
+    and runs_of(edges)[times.size..] == runs_of(edges[done..])
+}
+
+proof fn first_run(edges: [Edge]) {
+  require edges.size > 0
+
+  spec run = runs_of(edges)[0]
+  claim run == edges[..run.size] and runs_of(edges)[1..] == runs_of(edges[run.size..])
+  claim every edge in run { edge.at == edges[0].at }
+  claim run.size == edges.size or edges[run.size].at != edges[0].at
+}
+
+proof fn next_run(edges: [Edge], done: Int, times: [Time], run: [Edge]) {
+  require is_by_time(edges), has_passed(edges, done, times)
+  require times.size < runs_of(edges).size and run == runs_of(edges)[times.size]
+
+  claim run.size > 0 and done + run.size <= edges.size and run == edges[done..done + run.size]
+  claim has_passed(edges, done + run.size, times + [run[0].at])
+
+  first_run(edges[done..])
+  prove run == runs_of(edges[done..])[0]
+  prove run[0] == edges[done]
+  prove every i in done..done + run.size { edges[i].at == run[0].at }
+  prove splits_at(edges, done + run.size, run[0].at)
+}
+
+proof fn changes_are_gains(ours: [Portion], theirs: [Portion], edges: [Edge], done: Int, at: Time) {
+  require are_edges_of(ours, theirs, edges), splits_at(edges, done, at)
+
+  claim every last: Time? { change(edges[..done], last) == gain(ours, theirs, last, at) } by {
+    prove change_by(edges[done..], last, at) == 0
+    prove change_by(edges[..done], last, at) == change(edges[..done], last)
+    prove change_by(edges, last, at) == change(edges[..done], last)
+  }
+
+  claim change(edges[..done], at) == 0
+}
+
+// Whether the board has a slot for each lead, with these edges added, and the rest are untouched.
+spec fn shows(board: Scoreboard, edges: [Edge], times: [Time], leads: [Int]) -> Bool {
+  leads.size == times.size + 1 and leads.size <= board.slots() and every slot in 0..=board.slots() {
+    if slot < leads.size {
+      board.is_filled(slot)
+        and board.base(slot) == leads[slot]
+        and board.added(slot) == change(edges, times.get(slot - 1))
+    } else {
+      not board.is_filled(slot) and board.added(slot) == 0
+    }
+  }
+}
+
+// Whether each slot's lead comes from adding its time to the set that it extends.
+spec fn is_traced(
+  ours: [Portion],
+  theirs: [Portion],
+  times: [Time],
+  extends: [Size],
+  leads: [Int],
+) -> Bool {
+  extends.size == times.size
+    and leads.size == times.size + 1
+    and leads[0] == 0
+    and every i, earlier in extends {
+      earlier <= i
+        and leads[i + 1] == leads[earlier] + gain(ours, theirs, times.get(earlier - 1), times[i])
+    }
+}
+
+spec fn set_in(times: [Time], extends: [Size], slot: Int) -> [Time] {
+  decreases max(slot, 0)
+
+  if not (0 < slot <= min(times.size, extends.size) and extends[slot - 1] < slot) { return [] }
+  set_in(times, extends, extends[slot - 1]) + [times[slot - 1]]
+}
+
+proof fn set_has_its_lead(
+  ours: [Portion],
+  theirs: [Portion],
+  times: [Time],
+  extends: [Size],
+  leads: [Int],
+  slot: Int,
+) {
+  require is_traced(ours, theirs, times, extends, leads), is_rising(times), 0 <= slot <= times.size
+  decreases slot
+
+  spec set = set_in(times, extends, slot)
+  claim is_rising(set) and ends_at(set, times.get(slot - 1)) and every at in set { times.has(at) }
+  claim lead(ours, theirs, set) == leads[slot]
+
+  if slot > 0 {
+    earlier = extends[slot - 1]
+    set_has_its_lead(ours, theirs, times, extends, leads, earlier)
+    one_more_time(ours, set_in(times, extends, earlier), times.get(earlier - 1), times[slot - 1])
+    one_more_time(theirs, set_in(times, extends, earlier), times.get(earlier - 1), times[slot - 1])
+  }
+}
