@@ -15,11 +15,16 @@ import ./scoreboard { Scoreboard }
 // Returns demands, none before `now`, that `theirs` can meet and `ours` can't, if there are any.
 // Each list's total has to fit in an Int.
 pub fn find_gap(ours: [Portion], theirs: [Portion], now: Time) -> List<Demand>? {
+  claim (result is none) == rules.covers(ours, theirs, now)
   claim if result is some(gap) {
     is_gap(ours, theirs, now, gap) and every demand in gap { demand.units > 0 }
   }
 
-  times = try leading_times(still_to_come(ours, now), still_to_come(theirs, now))
+  times = leading_times(still_to_come(ours, now), still_to_come(theirs, now)) else {
+    proof no_lead_no_gap(ours, theirs, now)
+    return none
+  }
+
   prove every at in times { at >= now }
 
   // Asking for every unit that the times reach is more than our portions can give.
@@ -66,6 +71,7 @@ data Edge { at: Time, starts: Time, change: Int }
 fn edges_of(parts: [Portion], sign: Int) -> List<Edge> {
   require sign == 1 or sign == -1
 
+  claim is_marked(parts, result.map(edge => edge.at))
   claim every edge in result { edge.starts <= edge.at and starts_by(parts, edge.at) }
   claim every last: Time? {
     every at: Time {
@@ -75,6 +81,7 @@ fn edges_of(parts: [Portion], sign: Int) -> List<Edge> {
 
   var edges = List<Edge>()
   for done, part in parts {
+    invariant is_marked(parts[..done], edges.map(edge => edge.at))
     invariant every edge in edges { edge.starts <= edge.at and starts_by(parts, edge.at) }
     invariant every last: Time? {
       every at: Time {
@@ -101,6 +108,10 @@ fn edges_in_order(ours: [Portion], theirs: [Portion]) -> List<Edge> {
 // Returns a set of times with a positive lead, in rising order, if there is one. Nothing changes
 // between one edge and the next, so only the edges' times are tried.
 fn leading_times(ours: [Portion], theirs: [Portion]) -> List<Time>? {
+  claim if result is none {
+    every set: List<Time> { lead(ours, theirs, set) <= 0 }
+  }
+
   claim if result is some(found) {
     is_rising(found)
       and lead(ours, theirs, found) > 0
@@ -120,6 +131,7 @@ fn leading_times(ours: [Portion], theirs: [Portion]) -> List<Time>? {
     invariant times.size == step and has_passed(edges, done, times) and board.slots() > edges.size
     invariant shows(board, edges[..done], times, leads)
     invariant is_traced(ours, theirs, times, extends, leads)
+    invariant is_unbeaten(ours, theirs, times, leads) and every each in leads { each <= 0 }
     invariant every at in times { starts_by(ours, at) or starts_by(theirs, at) }
 
     at = together[0].at
@@ -151,6 +163,12 @@ fn leading_times(ours: [Portion], theirs: [Portion]) -> List<Time>? {
     proof set_has_its_lead(ours, theirs, times, extends, leads, times.size)
     if best.score > 0 { return set_in_last_slot(times, extends) }
     board.fill(times.size, best.score)
+  }
+
+  prove done == edges.size
+  prove is_marked(ours, times) and is_marked(theirs, times)
+  prove every set: List<Time> { lead(ours, theirs, set) <= 0 } by {
+    no_set_beats_its_slot(ours, theirs, times, leads, set)
   }
 
   none

@@ -327,11 +327,16 @@ fn Amount.extra_served(self, today: Time, known: [Demand], left: [Portion]) -> U
 }
 
 // Whether this amount can meet every list of demands, for `now` or later, that the other can.
-pub fn Amount.covers(self, other: Amount, now: Time) -> Bool { @find_gap(other, now) is none }
+pub fn Amount.covers(self, other: Amount, now: Time) -> Bool {
+  claim result == rules.covers(@portions, other.portions, now)
+
+  @find_gap(other, now) is none
+}
 
 // Shows why this amount doesn't cover the other: some demands, for `now` or later, that the other
 // can meet and this one can't. It's none if this one does cover it.
 pub fn Amount.find_gap(self, other: Amount, now: Time) -> List<Demand>? {
+  claim (result is none) == rules.covers(@portions, other.portions, now)
   claim if result is some(gap) {
     rules.is_gap(@portions, other.portions, now, gap) and every demand in gap { demand.units > 0 }
   }
@@ -344,6 +349,9 @@ pub type Comparison = less | same | more | incomparable
 
 // Compares by what the amounts can still cover, from `now` on.
 pub fn Amount.compare(self, other: Amount, now: Time) -> Comparison {
+  claim (result is :same | :more) == rules.covers(@portions, other.portions, now)
+  claim (result is :same | :less) == rules.covers(other.portions, @portions, now)
+
   comparison(@covers(other, now), other.covers(self, now))
 }
 

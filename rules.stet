@@ -239,3 +239,8 @@ pub spec fn is_gap(ours: [Portion], theirs: [Portion], now: Time, demands: [Dema
     and not asks_too_much(theirs, demands)
     and asks_too_much(ours, demands)
 }
+
+// Whether our portions can meet every list of demands, for `now` or later, that theirs can.
+pub spec fn covers(ours: [Portion], theirs: [Portion], now: Time) -> Bool {
+  every demands: List<Demand> { not is_gap(ours, theirs, now, demands) }
+}

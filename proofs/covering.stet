@@ -70,8 +70,17 @@ spec fn is_by_time(edges: [Edge]) -> Bool {
   }
 }
 
+// Whether each start and expiry is one of the times.
+spec fn is_marked(parts: [Portion], times: [Time]) -> Bool {
+  every part in parts {
+    times.has(part.starts) and times.has(part.expires else part.starts)
+  }
+}
+
 spec fn are_edges_of(ours: [Portion], theirs: [Portion], edges: [Edge]) -> Bool {
   is_by_time(edges)
+    and is_marked(ours, edges.map(edge => edge.at))
+    and is_marked(theirs, edges.map(edge => edge.at))
     and (every edge in edges {
       edge.starts <= edge.at and (starts_by(ours, edge.at) or starts_by(theirs, edge.at))
     })
@@ -91,6 +100,7 @@ spec fn runs_of(edges: [Edge]) -> List<List<Edge>> { edges.chunks_by(edge => edg
 spec fn has_passed(edges: [Edge], done: Int, times: [Time]) -> Bool {
   is_rising(times)
     and splits_at(edges, done, times.last())
+    and (every i in 0..done { times.has(edges[i].at) })
     and times.size <= runs_of(edges).size
     and runs_of(edges)[times.size..] == runs_of(edges[done..])
 }
@@ -187,5 +197,103 @@ proof fn set_has_its_lead(
     set_has_its_lead(ours, theirs, times, extends, leads, earlier)
     one_more_time(ours, set_in(times, extends, earlier), times.get(earlier - 1), times[slot - 1])
     one_more_time(theirs, set_in(times, extends, earlier), times.get(earlier - 1), times[slot - 1])
+  }
+}
+
+// Whether no slot's time would have done better by extending some other set.
+spec fn is_unbeaten(ours: [Portion], theirs: [Portion], times: [Time], leads: [Int]) -> Bool {
+  leads.size == times.size + 1 and leads[0] == 0 and every i, at in times {
+    every slot in 0..=i {
+      leads[slot] + gain(ours, theirs, times.get(slot - 1), at) <= leads[i + 1]
+    }
+  }
+}
+
+spec fn latest(set: [Time]) -> Time? {
+  claim ends_at(set, result)
+
+  at = set.last() else return none
+  rest = latest(set[..set.size - 1])
+  if is_after(at, rest) { at } else { rest }
+}
+
+// The slot of the latest of the rising `times` that isn't after `last`.
+spec fn slot_for(times: [Time], last: Time?) -> Int {
+  require is_rising(times)
+
+  claim 0 <= result <= times.size and every i, at in times { (i >= result) == is_after(at, last) }
+
+  times.find_where(at => is_after(at, last)) else times.size
+}
+
+// A time between two marks reaches the same units as the mark before it.
+proof fn rounding_down(parts: [Portion], times: [Time], last: Time?, at: Time) {
+  require is_rising(times), is_marked(parts, times), is_after(at, last)
+
+  spec earlier = slot_for(times, last)
+  spec slot = slot_for(times, at)
+  claim earlier <= slot
+  claim newly_reached(parts, last, at)
+    == if earlier < slot {
+      newly_reached(parts, times.get(earlier - 1), times[slot - 1])
+    } else {
+      0
+    }
+
+  prove every mark in times {
+    is_after(mark, last) == is_after(mark, times.get(earlier - 1))
+  }
+
+  prove every mark in times { (mark > at) == is_after(mark, times.get(slot - 1)) }
+}
+
+// Any set at all leads by no more than the set in the slot for its latest time.
+proof fn no_set_beats_its_slot(
+  ours: [Portion],
+  theirs: [Portion],
+  times: [Time],
+  leads: [Int],
+  set: [Time],
+) {
+  require is_rising(times), is_marked(ours, times), is_marked(theirs, times)
+  require is_unbeaten(ours, theirs, times, leads)
+  decreases set.size
+
+  claim lead(ours, theirs, set) <= leads[slot_for(times, latest(set))]
+
+  if latest(set) is some(at) {
+    rest = set.filter(time => time < at)
+    no_set_beats_its_slot(ours, theirs, times, leads, rest)
+    prove every part: Portion { is_reached(part, set) == is_reached(part, rest + [at]) }
+    prove reached(ours, set) == reached(ours, rest + [at])
+    prove reached(theirs, set) == reached(theirs, rest + [at])
+    one_more_time(ours, rest, latest(rest), at)
+    one_more_time(theirs, rest, latest(rest), at)
+    rounding_down(ours, times, latest(rest), at)
+    rounding_down(theirs, times, latest(rest), at)
+  }
+}
+
+// If some demands ask too much of our portions at a set of times, they do at its times from `now`
+// on, and so they ask too much of theirs.
+proof fn no_lead_no_gap(ours: [Portion], theirs: [Portion], now: Time) {
+  require every set: List<Time> {
+    if every at in set { at >= now } { lead(ours, theirs, set) <= 0 }
+  }
+
+  claim rules.covers(ours, theirs, now)
+
+  prove every demands: List<Demand> {
+    every set: List<Time> {
+      if (every demand in demands { demand.at >= now })
+          and asked_at(demands, set) > reached(ours, set) {
+        rules.asks_too_much(theirs, demands)
+      }
+    }
+  } by {
+    later = set.filter(at => at >= now)
+    prove asked_at(demands, later) == asked_at(demands, set)
+    prove reached(ours, later) <= reached(ours, set)
+    prove lead(ours, theirs, later) <= 0
   }
 }
