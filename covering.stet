@@ -9,12 +9,13 @@ part proofs/covering
 
 import ./drawing { Demand }
 import ./portions { Portion, Time }
-import ./rules { asked_at, demanded, is_gap, is_inside, is_reached, reached }
+import ./rules { asked_at, demanded, is_gap, is_inside, is_reached, reached, total }
 import ./scoreboard { Scoreboard }
 
 // Returns demands, none before `now`, that `theirs` can meet and `ours` can't, if there are any.
-// Each list's total has to fit in an Int.
 pub fn find_gap(ours: [Portion], theirs: [Portion], now: Time) -> List<Demand>? {
+  proved require total(ours) <= Int.max_value() and total(theirs) <= Int.max_value()
+
   claim (result is none) == rules.covers(ours, theirs, now)
   claim if result is some(gap) {
     is_gap(ours, theirs, now, gap) and every demand in gap { demand.units > 0 }
@@ -33,7 +34,7 @@ pub fn find_gap(ours: [Portion], theirs: [Portion], now: Time) -> List<Demand>? 
 
 // Asks for each unit that the times reach, at the first of them when it's usable.
 fn asking_for_all(parts: [Portion], times: [Time]) -> List<Demand> {
-  proved require is_rising(times)
+  proved require is_rising(times) and total(parts) <= Int.max_value()
 
   claim every demand in result { demand.units > 0 and times.has(demand.at) }
   claim asked_at(result, times) == reached(parts, times) and not rules.asks_too_much(parts, result)
@@ -71,6 +72,7 @@ data Edge { at: Time, starts: Time, change: Int }
 fn edges_of(parts: [Portion], sign: Int) -> List<Edge> {
   require sign == 1 or sign == -1
 
+  claim if sign < 0 { swings_within(result, parts, []) } else { swings_within(result, [], parts) }
   claim is_marked(parts, result.map(edge => edge.at))
   claim every edge in result { edge.starts <= edge.at and starts_by(parts, edge.at) }
   claim every last: Time? {
@@ -81,6 +83,12 @@ fn edges_of(parts: [Portion], sign: Int) -> List<Edge> {
 
   var edges = List<Edge>()
   for done, part in parts {
+    invariant if sign < 0 {
+      swings_within(edges, parts[..done], [])
+    } else {
+      swings_within(edges, [], parts[..done])
+    }
+
     invariant is_marked(parts[..done], edges.map(edge => edge.at))
     invariant every edge in edges { edge.starts <= edge.at and starts_by(parts, edge.at) }
     invariant every last: Time? {
@@ -98,7 +106,7 @@ fn edges_of(parts: [Portion], sign: Int) -> List<Edge> {
 }
 
 fn edges_in_order(ours: [Portion], theirs: [Portion]) -> List<Edge> {
-  claim are_edges_of(ours, theirs, result)
+  claim are_edges_of(ours, theirs, result) and swings_within(result, ours, theirs)
 
   var edges = edges_of(theirs, 1) + edges_of(ours, -1)
   edges.sort_by(edge => edge.at)
@@ -108,6 +116,8 @@ fn edges_in_order(ours: [Portion], theirs: [Portion]) -> List<Edge> {
 // Returns a set of times with a positive lead, in rising order, if there is one. Nothing changes
 // between one edge and the next, so only the edges' times are tried.
 fn leading_times(ours: [Portion], theirs: [Portion]) -> List<Time>? {
+  proved require total(ours) <= Int.max_value() and total(theirs) <= Int.max_value()
+
   claim if result is none {
     every set: List<Time> { lead(ours, theirs, set) <= 0 }
   }
@@ -145,6 +155,9 @@ fn leading_times(ours: [Portion], theirs: [Portion]) -> List<Time>? {
         (slot <= last) == is_after(edge.starts, times.get(slot - 1))
       }
 
+      proof leads_are_bounded(ours, theirs, times, extends, leads)
+      proof changes_are_bounded(ours, theirs, edges, done + i + 1)
+      proof board_has_room(ours, theirs, board, edges[..done + i], edge, times, leads, last)
       board.add_through(last, edge.change)
     }
 

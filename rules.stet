@@ -40,7 +40,7 @@ pub spec fn is_in_order(parts: [Portion]) -> Bool {
   }
 }
 
-spec fn fits_int(n: Int) -> Bool { Int.min_value() <= n <= Int.max_value() }
+pub spec fn fits_int(n: Int) -> Bool { Int.min_value() <= n <= Int.max_value() }
 
 pub spec fn can_shift(part: Portion, offset: Int) -> Bool {
   fits_int(part.starts + offset) and fits_int((part.expires else part.starts) + offset)

@@ -297,3 +297,137 @@ proof fn no_lead_no_gap(ours: [Portion], theirs: [Portion], now: Time) {
     prove lead(ours, theirs, later) <= 0
   }
 }
+
+// The rest shows that no score overflows, even partway through the edges of one time.
+
+spec fn starting_after(parts: [Portion], last: Time?) -> Int {
+  claim 0 <= result <= total(parts)
+
+  parts.sum(part => if is_after(part.starts, last) { part.units } else { 0 })
+}
+
+spec fn starts_in(edge: Edge, last: Time?, end: Time) -> Bool {
+  is_after(edge.starts, last) and edge.starts <= end
+}
+
+// The edges of one time can be in any order. Their total is lowest if all the falls come first.
+spec fn lowest(edges: [Edge], last: Time?, end: Time, at: Time) -> Int {
+  edges.sum(edge => {
+    is_done = edge.at < at or (edge.at == at and edge.change < 0)
+    if is_done and starts_in(edge, last, end) { edge.change } else { 0 }
+  })
+}
+
+spec fn highest(edges: [Edge], last: Time?, end: Time, at: Time) -> Int {
+  edges.sum(edge => {
+    is_done = edge.at < at or (edge.at == at and edge.change > 0)
+    if is_done and starts_in(edge, last, end) { edge.change } else { 0 }
+  })
+}
+
+// An expiry only undoes its portion's start, so a total never falls by more than our units, or
+// rises by more than theirs.
+spec fn swings_within(edges: [Edge], ours: [Portion], theirs: [Portion]) -> Bool {
+  every last: Time? {
+    every end: Time {
+      every at: Time {
+        lowest(edges, last, end, at) >= -starting_after(ours, last)
+          and highest(edges, last, end, at) <= total(theirs)
+      }
+    }
+  }
+}
+
+spec fn is_bounded(edges: [Edge], ours: [Portion], theirs: [Portion]) -> Bool {
+  every last: Time? {
+    every end: Time {
+      if is_after(end, last) {
+        -starting_after(ours, last) <= change(edges, last) - change(edges, end) <= total(theirs)
+      }
+    }
+  }
+}
+
+proof fn changes_are_bounded(ours: [Portion], theirs: [Portion], edges: [Edge], done: Int) {
+  require is_by_time(edges), swings_within(edges, ours, theirs), 0 < done <= edges.size
+
+  claim is_bounded(edges[..done], ours, theirs)
+
+  (front, back, at) = (edges[..done], edges[done..], edges[done - 1].at)
+  prove every last: Time? {
+    every end: Time {
+      if is_after(end, last) {
+        -starting_after(ours, last) <= change(front, last) - change(front, end) <= total(theirs)
+      }
+    }
+  } by {
+    between = change(front, last) - change(front, end)
+    prove lowest(front, last, end, at) <= between <= highest(front, last, end, at)
+    prove lowest(back, last, end, at) <= 0 <= highest(back, last, end, at)
+    prove lowest(edges, last, end, at) <= between <= highest(edges, last, end, at)
+  }
+}
+
+// A set reaches none of our units that start after it, which leaves room for their edges.
+spec fn leaves_room(ours: [Portion], times: [Time], leads: [Int]) -> Bool {
+  every slot, each in leads {
+    each >= starting_after(ours, times.get(slot - 1)) - total(ours)
+  }
+}
+
+proof fn leads_are_bounded(
+  ours: [Portion],
+  theirs: [Portion],
+  times: [Time],
+  extends: [Size],
+  leads: [Int],
+) {
+  require is_traced(ours, theirs, times, extends, leads), is_rising(times)
+
+  claim leaves_room(ours, times, leads)
+
+  prove every slot, each in leads {
+    each >= starting_after(ours, times.get(slot - 1)) - total(ours)
+  } by {
+    set = set_in(times, extends, slot)
+    set_has_its_lead(ours, theirs, times, extends, leads, slot)
+    prove reached(ours, set) + starting_after(ours, times.get(slot - 1)) <= total(ours)
+  }
+}
+
+proof fn board_has_room(
+  ours: [Portion],
+  theirs: [Portion],
+  board: Scoreboard,
+  done: [Edge],
+  edge: Edge,
+  times: [Time],
+  leads: [Int],
+  last: Int,
+) {
+  require total(ours) <= Int.max_value(), total(theirs) <= Int.max_value()
+  require shows(board, done, times, leads),
+    is_rising(times),
+    is_bounded(done + [edge], ours, theirs)
+  require leaves_room(ours, times, leads), every each in leads { each <= 0 }
+  require 0 <= last <= times.size,
+    every slot in 0..=times.size { (slot <= last) == is_after(edge.starts, times.get(slot - 1)) }
+
+  claim board.has_room(last, edge.change)
+
+  prove every end in 0..=board.slots() {
+    every first in 0..end {
+      added = board.added(first)
+        - board.added(end)
+        + if first <= last < end { edge.change } else { 0 }
+      rules.fits_int(added) and rules.fits_int(board.base(first) + added)
+    }
+  } by {
+    if first <= times.size {
+      (from, to) = (times.get(first - 1), times.get(end - 1) else Int.max_value())
+      between = change(done + [edge], from) - change(done + [edge], to)
+      prove change(done + [edge], Int.max_value()) == 0
+      prove -starting_after(ours, from) <= between <= total(theirs)
+    }
+  }
+}

@@ -41,11 +41,13 @@ proof fn one_more_leaf(leaves: [Node], slot: Int) {
   claim added_from(leaves, slot) == leaves[slot].added + added_from(leaves, slot + 1)
 }
 
-proof fn leaf_replaced(leaves: [Node], slot: Int, leaf: Node, from: Int) {
-  require 0 <= slot < leaves.size, 0 <= from <= leaves.size
+proof fn leaf_replaced(leaves: [Node], slot: Int, leaf: Node) {
+  require 0 <= slot < leaves.size
 
-  claim added_from(leaves.with_item_at(slot, leaf), from)
-    == added_from(leaves, from) + if from <= slot { leaf.added - leaves[slot].added } else { 0 }
+  claim every i in 0..=leaves.size {
+    added_from(leaves.with_item_at(slot, leaf), i)
+      == added_from(leaves, i) + if i <= slot { leaf.added - leaves[slot].added } else { 0 }
+  }
 }
 
 // The slots under node n run from `first_under` until just before `end_under`.
@@ -143,4 +145,33 @@ proof fn sums_up_its_leaves(nodes: [Node], n: Int) {
   } else {
     one_more_leaf(leaves_of(nodes), n - slots)
   }
+}
+
+spec fn base_of(leaf: Node) -> Int {
+  if leaf.best is some(own) { own.score - leaf.added } else { 0 }
+}
+
+// Whether a node that sums up any run of these leaves would have numbers that fit in an Int.
+spec fn is_in_range(leaves: [Node]) -> Bool {
+  every end in 0..=leaves.size {
+    every first in 0..end {
+      added = added_from(leaves, first) - added_from(leaves, end)
+      fits_int(added) and fits_int(base_of(leaves[first]) + added)
+    }
+  }
+}
+
+proof fn children_fit(nodes: [Node], n: Int) {
+  spec slots = nodes.size / 2
+
+  require is_shaped(nodes), is_in_range(leaves_of(nodes))
+  require 1 <= n < slots, every m in n + 1..slots { is_joined(nodes, m) }
+
+  claim fits_int(nodes[2 * n].added + nodes[2 * n + 1].added)
+  claim if nodes[2 * n].best is some(best) { fits_int(best.score + nodes[2 * n + 1].added) }
+
+  sums_up_its_leaves(nodes, 2 * n)
+  sums_up_its_leaves(nodes, 2 * n + 1)
+  neighbors_touch(slots, 2 * n)
+  if nodes[2 * n].best is some(best) { one_more_leaf(leaves_of(nodes), best.slot) }
 }

@@ -117,3 +117,21 @@ test "adding to an amount never makes it cover less" (
   is_worthless = extra.advance_to(now).remaining == Amount.empty()
   expect amount.plus(extra).compare(amount, now) == if is_worthless { :same } else { :more }
 }
+
+// Multiplies the units, and moves the times so that day 0 is at `origin`.
+fn stretched(samples: [Sample], factor: Int, origin: Int) -> Amount {
+  Amount.of(portions_of(samples).map(p => Portion { ..p, units: p.units * factor })).shifted(origin)
+}
+
+test "amounts compare the same with the largest totals, and at either end of time" (
+  first: List<Sample>,
+  second: List<Sample>,
+  now: Day,
+) {
+  (ours, theirs) = (amount_of(first), amount_of(second))
+  factor = Int.max_value() / max(max(ours.total(), theirs.total()), 1)
+  for origin in [Int.min_value(), Int.max_value() - 14] {
+    expect stretched(first, factor, origin).compare(stretched(second, factor, origin), origin + now)
+      == ours.compare(theirs, now)
+  }
+}
