@@ -47,7 +47,11 @@ fn asking_for_all(parts: [Portion], times: [Time]) -> List<Demand> {
 
     first = times.partition_point(at => at < part.starts)
     prove is_reached(part, times) == (first < times.size and is_inside(part, times[first]))
-    if times.get(first) is some(at) and part.is_usable_at(at) { demands[first].units += part.units }
+    if times.get(first) is some(at) and part.is_usable_at(at) {
+      prove demands[first].units <= asked_at(demands, times)
+      prove reached(parts[..done], times) + part.units <= total(parts[..done + 1]) <= total(parts)
+      demands[first].units += part.units
+    }
   }
 
   demands.filter(demand => demand.units > 0)

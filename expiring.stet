@@ -3,6 +3,9 @@
 
 pub module
 
+must not panic
+must terminate
+
 import ./bottlenecks
 import ./covering
 import ./drawing
@@ -96,12 +99,23 @@ pub fn Amount.plus(self, other: Amount) -> Amount fails TooManyUnits {
 pub fn Amount.total(self) -> Units {
   claim result == rules.total(@portions)
 
-  @portions.sum(part => part.units)
+  total_of(@portions)
+}
+
+fn total_of(parts: [Portion]) -> Units {
+  proved require rules.total(parts) <= Int.max_value()
+
+  claim result == rules.total(parts)
+
+  prove every i in 0..=parts.size { 0 <= rules.total(parts[..i]) <= rules.total(parts) }
+  parts.sum(part => part.units)
 }
 
 pub fn Amount.usable_at(self, at: Time) -> Units {
   claim result == usable(@portions, at)
 
+  prove every i in 0..=@portions.size { 0 <= usable(@portions[..i], at) <= usable(@portions, at) }
+  prove 0 <= usable(@portions, at) <= rules.total(@portions)
   @portions.sum(part => if part.is_usable_at(at) { part.units } else { 0 })
 }
 
@@ -323,7 +337,7 @@ fn Amount.extra_served(self, today: Time, known: [Demand], left: [Portion]) -> U
     })
   }
 
-  left.sum(part => part.units) - greedy.left.sum(part => part.units)
+  total_of(left) - total_of(greedy.left)
 }
 
 // Whether this amount can meet every list of demands, for `now` or later, that the other can.
