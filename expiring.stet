@@ -36,7 +36,11 @@ TooManyUnits is Shown {
   fn text(self) -> Text { "the amount has more units than an Int can hold" }
 }
 
-pub fn Amount.empty() -> Amount { Amount { portions: [] } }
+pub fn Amount.empty() -> Amount {
+  claim result.portions.is_empty()
+
+  Amount { portions: [] }
+}
 
 // Makes an amount from portions in any order.
 pub fn Amount.of(parts: [Portion]) -> Amount fails TooManyUnits {
@@ -383,6 +387,13 @@ pub Amount is StandIn {
   fn stand_in(self) -> List<Portion> { copy @portions }
 
   fn from_stand_in(take parts: List<Portion>) -> Amount? {
+    claim (result is none) == (rules.total(old parts) > Int.max_value())
+    claim if result is some(amount) {
+      every window: Portion {
+        in_window(amount.portions, window) == in_window(old parts, window)
+      }
+    }
+
     Amount.of(parts) catch _ { return none }
   }
 }

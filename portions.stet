@@ -1,5 +1,7 @@
 // The plain values that amounts are made of and drawn down by.
 
+import ./rules
+
 // A point in time, in whatever unit the caller counts in, such as days or milliseconds.
 pub type Time = Int
 
@@ -17,13 +19,26 @@ fn is_window(starts: Time, expires: Time?) -> Bool {
 // Makes a portion from numbers that nothing has checked. It's none if the units are negative, or if
 // the portion wouldn't expire after it starts.
 pub fn Portion.of(units: Int, starts: Time, expires: Time?) -> Portion? {
+  claim (result is none) == (units < 0 or (expires is some(end) and end <= starts))
+  claim if result is some(part) {
+    part.units == units and part.starts == starts and part.expires == expires
+  }
+
   if not is_window(starts, expires) { return none }
   Portion { units: try Units.of(units), starts, expires }
 }
 
-pub fn Portion.has_expired_by(self, at: Time) -> Bool { @expires is some(end) and end <= at }
+pub fn Portion.has_expired_by(self, at: Time) -> Bool {
+  claim result == rules.is_over(self, at)
 
-pub fn Portion.is_usable_at(self, at: Time) -> Bool { @starts <= at and not @has_expired_by(at) }
+  @expires is some(end) and end <= at
+}
+
+pub fn Portion.is_usable_at(self, at: Time) -> Bool {
+  claim result == rules.is_inside(self, at)
+
+  @starts <= at and not @has_expired_by(at)
+}
 
 pub fn Portion.has_same_window(self, other: Portion) -> Bool {
   @starts == other.starts and @expires == other.expires

@@ -1,5 +1,5 @@
 // Laws about several calls. This file is only here for its proofs, and users can't import it.
-import ./expiring { Amount, Portion }
+import ./expiring { Amount, Demand, Portion, Time }
 import ./rules { in_window, is_ahead, is_alike, is_in_order }
 
 // Splitting a portion in two gives the very same amount, so no call can tell the difference.
@@ -16,6 +16,25 @@ pub fn splitting_changes_nothing(parts: [Portion], place: Size, units: Int) -> B
   (before, after) = (Amount.of(parts), Amount.of(split))
   proof same_windows_same_list(before.portions, after.portions)
   before == after
+}
+
+// The portions that an amount is saved as are read back as that same amount.
+pub fn saving_changes_nothing(amount: Amount) -> Bool {
+  claim result
+
+  restored = Amount.from_stand_in(amount.stand_in()) else return false
+  proof same_windows_same_list(amount.portions, restored.portions)
+  restored == amount
+}
+
+// Whoever swaps an amount for one that covers it is never refused what they could have had.
+pub fn swapping_costs_nothing(ours: Amount, theirs: Amount, now: Time, demands: [Demand]) -> Bool {
+  claim result
+
+  if not ours.covers(theirs, now) or demands.any(demand => demand.at < now) { return true }
+  _ = theirs.subtract(demands, now) catch _ { return true }
+  _ = ours.subtract(demands, now) catch _ { return false }
+  true
 }
 
 // There's only one way to list the same units in order.
