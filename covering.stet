@@ -166,12 +166,14 @@ fn leading_times(ours: [Portion], theirs: [Portion]) -> List<Time>? {
     }
 
     spec done += together.size
-    proof changes_are_gains(ours, theirs, edges, done, at)
+    prove change(edges[..done], at) == 0
     prove every slot in 0..=step {
       board.score(slot) == leads[slot] + gain(ours, theirs, times.get(slot - 1), at)
+    } by {
+      change_so_far(edges, done, times.get(slot - 1), at)
     }
 
-    best = board.best() else panic("slot 0 is filled")
+    best = board.best() else never  // Slot 0 is filled.
     prove best.slot <= step
     times.push(at)
     extends.push(best.slot)
@@ -197,13 +199,14 @@ fn set_in_last_slot(times: [Time], extends: [Size]) -> List<Time> {
   claim result == set_in(times, extends, times.size)
 
   var chosen = List<Time>(), slot = times.size
-  while slot > 0 {
-    invariant 0 <= slot <= times.size
+  for i, at in reverse times {
+    invariant 0 <= slot <= i
     invariant set_in(times, extends, slot) + chosen.reversed() == set_in(times, extends, times.size)
-    decreases slot
 
-    chosen.push(times[slot - 1])
-    slot = extends[slot - 1]
+    if slot == i + 1 {
+      chosen.push(at)
+      slot = extends[i]
+    }
   }
 
   chosen.reversed()

@@ -128,16 +128,13 @@ proof fn next_run(edges: [Edge], done: Int, times: [Time], run: [Edge]) {
   prove splits_at(edges, done + run.size, run[0].at)
 }
 
-proof fn changes_are_gains(ours: [Portion], theirs: [Portion], edges: [Edge], done: Int, at: Time) {
-  require are_edges_of(ours, theirs, edges), splits_at(edges, done, at)
+proof fn change_so_far(edges: [Edge], done: Int, last: Time?, at: Time) {
+  require splits_at(edges, done, at)
 
-  claim every last: Time? { change(edges[..done], last) == gain(ours, theirs, last, at) } by {
-    prove change_by(edges[done..], last, at) == 0
-    prove change_by(edges[..done], last, at) == change(edges[..done], last)
-    prove change_by(edges, last, at) == change(edges[..done], last)
-  }
+  claim change(edges[..done], last) == change_by(edges, last, at)
 
-  claim change(edges[..done], at) == 0
+  prove change_by(edges[done..], last, at) == 0
+  prove change_by(edges[..done], last, at) == change(edges[..done], last)
 }
 
 // Whether the board has a slot for each lead, with these edges added, and the rest are untouched.
