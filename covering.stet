@@ -59,14 +59,15 @@ fn asking_for_all(parts: [Portion], times: [Time]) -> List<Demand> {
 
 // Cuts off the part of each window that's before `now`.
 fn still_to_come(parts: [Portion], now: Time) -> List<Portion> {
+  claim total(result) <= total(parts)
   claim every part in result { part.starts >= now }
   claim every times: List<Time> {
     if every at in times { at >= now } { reached(result, times) == reached(parts, times) }
   }
 
-  parts
-    .filter(part => not part.has_expired_by(now))
-    .map(part => Portion { ..part, starts: max(part.starts, now) })
+  parts.filter_map(part => {
+    if part.has_expired_by(now) { none } else { Portion { ..part, starts: max(part.starts, now) } }
+  })
 }
 
 // A portion starts or expires at `at`, which changes what a later time adds to a set's lead. That's

@@ -74,6 +74,13 @@ pub fn Amount.of(parts: [Portion]) -> Amount fails TooManyUnits {
     invariant every window: Portion { in_window(merged, window) == in_window(sorted[..i], window) }
 
     if merged.last() is some(last) and last.has_same_window(part) {
+      // The sum fits, since it's part of the total.
+      proof {
+        prove last.units <= rules.total(merged)
+        prove rules.total(merged) + part.units == rules.total(sorted[..i + 1])
+        prove rules.total(sorted[..i + 1]) <= rules.total(sorted) <= Int.max_value()
+      }
+
       merged[merged.size - 1].units += part.units
     } else {
       merged.push(part)
