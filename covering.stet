@@ -26,8 +26,6 @@ pub fn find_gap(ours: [Portion], theirs: [Portion], now: Time) -> List<Demand>? 
     return none
   }
 
-  prove every at in times { at >= now }
-
   // Asking for every unit that the times reach is more than our portions can give.
   asking_for_all(theirs, times)
 }
@@ -154,8 +152,9 @@ fn leading_times(ours: [Portion], theirs: [Portion]) -> List<Time>? {
     for i, edge in together {
       invariant shows(board, edges[..done + i], times, leads) and board.slots() > edges.size
 
-      prove edges[..done + i + 1] == edges[..done + i] + [edge]
       last = times.partition_point(time => time < edge.starts)
+
+      // The edge counts for just those sets that end before its portion starts.
       prove every slot in 0..=times.size {
         (slot <= last) == is_after(edge.starts, times.get(slot - 1))
       }

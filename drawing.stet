@@ -55,8 +55,10 @@ pub fn draw_all(portions: [Portion], demands: [Demand]) -> Drawn {
         + shortfalls.sum(short => short.missing)
       == rules.demanded(queue[..done])
 
-    // What has been drawn so far follows the rule, and every unit is either drawn or on the shelf.
+    // What has been drawn so far follows the rule.
     invariant is_reduced(portions, shelf.left) and is_soonest_first(draws, shelf.left)
+
+    // Every unit is either drawn or on the shelf.
     invariant every window: Portion {
       drawn_from(draws, window) + in_window(shelf.left, window) == in_window(portions, window)
     }
@@ -111,7 +113,6 @@ fn in_time_order(demands: [Demand]) -> List<Turn> {
   var turns = List.filled_by(demands.size, index => Turn { index, demand: demands[index] })
 
   prove turns.map(turn => turn.demand) == demands
-  prove turns == numbered(demands)
   turns.sort_by(turn => turn.demand.at)
   turns
 }

@@ -118,7 +118,6 @@ fn total_of(parts: [Portion]) -> Units {
 
   claim result == rules.total(parts)
 
-  prove every i in 0..=parts.size { 0 <= rules.total(parts[..i]) <= rules.total(parts) }
   parts.sum(part => part.units)
 }
 

@@ -50,11 +50,7 @@ pub fn Scoreboard.new(slots: Size) -> Scoreboard {
   claim every i in 0..=result.slots() { not result.is_filled(i) and result.added(i) == 0 }
 
   var leaves = 1
-  while leaves < slots {
-    invariant is_power_of_two(leaves)
-
-    leaves *= 2
-  }
+  while leaves < slots { leaves *= 2 }
 
   Scoreboard { nodes: List.filled(2 * leaves, Node {}) }
 }
@@ -89,8 +85,6 @@ pub fn Scoreboard.add_through(edit self, last: Size, change: Int) {
 
   leaf = @nodes[@nodes.size / 2 + last]
   proof one_more_leaf(leaves_of(@nodes), last)
-  prove leaf.added == @added(last) - @added(last + 1)
-  prove fits_int(leaf.added + change) and fits_int(@base(last) + leaf.added + change)
   changed = Node { added: leaf.added + change, best: raised(leaf.best, change) }
   proof leaf_replaced(leaves_of(@nodes), last, changed)
   @set_leaf(last, changed)

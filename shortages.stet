@@ -1,17 +1,11 @@
 // Proves how the shortage of a list of demands falls on each one of them.
 
-import ./bottlenecks { after_all, after_one, ceiling, is_by_time, is_most_served }
+import ./bottlenecks { after_all, is_by_time }
 import ./drawing { Demand, Shortfall }
 import ./portions { Portion, Time }
 import ./rules {
   ahead_of, is_reached, reached, asked_at, demanded, excess, is_in_order, missed_by, short_by,
   shortage, total,
-}
-
-pub proof fn the_rest_is_short(parts: [Portion], demands: [Demand], served: Int) {
-  require is_most_served(parts, demands, served)
-
-  claim shortage(parts, demands) == demanded(demands) - served
 }
 
 // The shortage is what goes unserved when the same demands are drawn in time order.
@@ -22,9 +16,7 @@ pub proof fn found_by_drawing(parts: [Portion], demands: [Demand], queue: [Deman
   spec served = total(parts) - total(after_all(parts, queue))
   claim shortage(parts, demands) == demanded(queue) - served
 
-  prove shortage(parts, demands) == shortage(parts, queue)
   bottlenecks.serves_the_most(parts, queue)
-  the_rest_is_short(parts, queue, served)
 }
 
 pub proof fn first_is_earliest(parts: [Portion], demands: [Demand], shortfalls: [Shortfall]) {
@@ -34,7 +26,6 @@ pub proof fn first_is_earliest(parts: [Portion], demands: [Demand], shortfalls: 
   claim if shortfalls.first() is some(first) { rules.is_first_shortfall(parts, demands, first) }
 
   if shortfalls.first() is some(first) {
-    prove missed_by(shortfalls[1..], first.demand) == 0
     prove every i, other in demands {
       if rules.is_sooner(other.at, i, first.at, first.demand) { missed_by(shortfalls, i) == 0 }
     }
@@ -86,7 +77,6 @@ proof fn excess_of_two(
   prove asked_at(few, a) == asked_at(few, both) + asked_at(few, only_a)
   prove asked_at(all, either) == asked_at(all, b) + asked_at(all, only_a)
   prove reached(parts, both) + reached(parts, either) <= reached(parts, a) + reached(parts, b)
-  prove excess(parts, few, both) <= shortage(parts, few)
   prove excess(parts, all + [extra], either) <= shortage(parts, all + [extra])
 }
 
@@ -102,11 +92,7 @@ proof fn fits_beside_fewer(parts: [Portion], few: [Demand], all: [Demand], extra
         <= shortage(parts, few) + shortage(parts, all)
     }
   } by {
-    if a.has(extra.at) {
-      excess_of_two(parts, few, all, extra, a, b)
-    } else {
-      prove excess(parts, few + [extra], a) == excess(parts, few, a)
-    }
+    if a.has(extra.at) { excess_of_two(parts, few, all, extra, a, b) }
   }
 
   prove every times: List<Time> {
@@ -132,14 +118,10 @@ proof fn ahead_after_inserting(known: [Demand], extra: Demand, place: Int, i: In
   }
 
   at = known[i].at
-  prove all[moved] == known[i]
   if i < place {
-    prove all[..moved] == known[..i] and all[moved..] == known[i..place] + [extra] + known[place..]
-    prove known[i..] == known[i..place] + known[place..]
     filter_after_inserting(known[i..place], extra, known[place..], other => other.at < at)
   } else {
-    prove all[..moved] == known[..place] + [extra] + known[place..i] and all[moved..] == known[i..]
-    prove known[..i] == known[..place] + known[place..i]
+    // The extra demand is listed first, so it also goes first in a tie.
     filter_after_inserting(known[..place], extra, known[place..i], other => other.at <= at)
   }
 }
@@ -189,9 +171,6 @@ pub proof fn nobody_is_shorter(parts: [Portion], known: [Demand], extra: Demand,
   prove fits_beside(parts, known, extra)
 
   all = known[..place] + [extra] + known[place..]
-  prove all[..place] == known[..place] and all[place..] == [extra] + known[place..]
-  prove all[place] == extra
-  prove known == known[..place] + known[place..]
   prove every times: List<Time> {
     asked_at(all, times) == asked_at(known, times) + asked_at([extra], times)
   }

@@ -44,14 +44,6 @@ proof fn one_more_time(parts: [Portion], set: [Time], last: Time?, at: Time) {
   require ends_at(set, last), is_after(at, last)
 
   claim reached(parts, set + [at]) == reached(parts, set) + newly_reached(parts, last, at)
-
-  prove every part in parts {
-    is_reached(part, set + [at]) == (is_reached(part, set) or is_inside(part, at))
-  }
-
-  prove every part in parts {
-    if is_inside(part, at) { is_reached(part, set) != is_after(part.starts, last) }
-  }
 }
 
 // What all of these edges add to the score of a set.
@@ -105,36 +97,18 @@ spec fn has_passed(edges: [Edge], done: Int, times: [Time]) -> Bool {
     and runs_of(edges)[times.size..] == runs_of(edges[done..])
 }
 
-proof fn first_run(edges: [Edge]) {
-  require edges.size > 0
-
-  spec run = runs_of(edges)[0]
-  claim run == edges[..run.size] and runs_of(edges)[1..] == runs_of(edges[run.size..])
-  claim every edge in run { edge.at == edges[0].at }
-  claim run.size == edges.size or edges[run.size].at != edges[0].at
-}
-
 proof fn next_run(edges: [Edge], done: Int, times: [Time], run: [Edge]) {
   require is_by_time(edges), has_passed(edges, done, times)
   require times.size < runs_of(edges).size and run == runs_of(edges)[times.size]
 
   claim run.size > 0 and done + run.size <= edges.size and run == edges[done..done + run.size]
   claim has_passed(edges, done + run.size, times + [run[0].at])
-
-  first_run(edges[done..])
-  prove run == runs_of(edges[done..])[0]
-  prove run[0] == edges[done]
-  prove every i in done..done + run.size { edges[i].at == run[0].at }
-  prove splits_at(edges, done + run.size, run[0].at)
 }
 
 proof fn change_so_far(edges: [Edge], done: Int, last: Time?, at: Time) {
   require splits_at(edges, done, at)
 
   claim change(edges[..done], last) == change_by(edges, last, at)
-
-  prove change_by(edges[done..], last, at) == 0
-  prove change_by(edges[..done], last, at) == change(edges[..done], last)
 }
 
 // Whether the board has a slot for each lead, with these edges added, and the rest are untouched.
@@ -192,8 +166,17 @@ proof fn set_has_its_lead(
   if slot > 0 {
     earlier = extends[slot - 1]
     set_has_its_lead(ours, theirs, times, extends, leads, earlier)
-    one_more_time(ours, set_in(times, extends, earlier), times.get(earlier - 1), times[slot - 1])
-    one_more_time(theirs, set_in(times, extends, earlier), times.get(earlier - 1), times[slot - 1])
+
+    // The slot's time reaches some more of our units, and some more of theirs.
+    proof {
+      one_more_time(ours, set_in(times, extends, earlier), times.get(earlier - 1), times[slot - 1])
+      one_more_time(
+        theirs,
+        set_in(times, extends, earlier),
+        times.get(earlier - 1),
+        times[slot - 1],
+      )
+    }
   }
 }
 
@@ -236,12 +219,6 @@ proof fn rounding_down(parts: [Portion], times: [Time], last: Time?, at: Time) {
     } else {
       0
     }
-
-  prove every mark in times {
-    is_after(mark, last) == is_after(mark, times.get(earlier - 1))
-  }
-
-  prove every mark in times { (mark > at) == is_after(mark, times.get(slot - 1)) }
 }
 
 // Any set at all leads by no more than the set in the slot for its latest time.
@@ -290,7 +267,6 @@ proof fn no_lead_no_gap(ours: [Portion], theirs: [Portion], now: Time) {
   } by {
     later = set.filter(at => at >= now)
     prove asked_at(demands, later) == asked_at(demands, set)
-    prove reached(ours, later) <= reached(ours, set)
     prove lead(ours, theirs, later) <= 0
   }
 }
@@ -360,8 +336,6 @@ proof fn changes_are_bounded(ours: [Portion], theirs: [Portion], edges: [Edge], 
   } by {
     between = change(front, last) - change(front, end)
     prove lowest(front, last, end, at) <= between <= highest(front, last, end, at)
-    prove lowest(back, last, end, at) <= 0 <= highest(back, last, end, at)
-    prove lowest(edges, last, end, at) <= between <= highest(edges, last, end, at)
   }
 }
 

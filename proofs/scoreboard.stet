@@ -113,21 +113,6 @@ spec fn sums_up(node: Node, leaves: [Node], first: Int, end: Int) -> Bool {
     }
 }
 
-proof fn halves_sum_up(
-  node: Node,
-  left: Node,
-  right: Node,
-  leaves: [Node],
-  first: Int,
-  middle: Int,
-  end: Int,
-) {
-  require joins(node, left, right)
-  require sums_up(left, leaves, first, middle), sums_up(right, leaves, middle, end)
-
-  claim sums_up(node, leaves, first, end)
-}
-
 proof fn sums_up_its_leaves(nodes: [Node], n: Int) {
   spec slots = nodes.size / 2
 
@@ -140,10 +125,6 @@ proof fn sums_up_its_leaves(nodes: [Node], n: Int) {
     sums_up_its_leaves(nodes, 2 * n)
     sums_up_its_leaves(nodes, 2 * n + 1)
     neighbors_touch(slots, 2 * n)
-    (first, middle, end) = (first_under(slots, n), end_under(slots, 2 * n), end_under(slots, n))
-    halves_sum_up(nodes[n], nodes[2 * n], nodes[2 * n + 1], leaves_of(nodes), first, middle, end)
-  } else {
-    one_more_leaf(leaves_of(nodes), n - slots)
   }
 }
 
