@@ -33,6 +33,7 @@ test "a total may reach the largest Int, but not pass it" {
   full = Amount.of([portion(Int.max_value() - 1, 0, 1)]).plus(one)
   expect full.total() == Int.max_value()
   expect full.plus(one) fails TooManyUnits {}
+  expect "{TooManyUnits {}}" == "the amount has more units than an Int can hold"
 }
 
 test "adding keeps every unit, in any order or grouping" (

@@ -41,4 +41,5 @@ test "a shift can't push a window out of range" {
   amount = Amount.of([portion(1, -1, 1)])
   expect amount.shifted(Int.max_value() - 1).portions[0].expires == Int.max_value()
   expect amount.shifted(each(Int.max_value(), Int.min_value())) fails TimeOutOfRange {}
+  expect "{TimeOutOfRange {}}" == "a portion would start or expire at a time that an Int can't hold"
 }
