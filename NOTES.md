@@ -15,9 +15,11 @@
 4. I'm never told that I'm short if there was some way to meet all my demands.
 5. If I take what I'm told I may take today, no known demand goes short. If I take one more, one does.
 6. Splitting a portion in two changes no total.
-7. If one amount is said to cover another, it can meet any demands that the other can.
+7. If one amount is said to cover another, it can meet any demands that the other can. If it's said not to, there are demands that show it.
+8. Demands are served from earliest to latest, and those for the same time in the order that they were listed. If I'm refused, I'm told of the first that's short.
+9. If a known demand is short already, taking what I'm told is spare despite that leaves no single demand any shorter.
+10. No call panics or runs forever, however large the numbers are.
 
 ## Other rules that a user would notice
 - Of two usable portions that expire together, the one that started first is drawn on first.
-- Demands for the same time are served in the order that they were listed.
 - A saved portion that has no `expires` never expires. A saved amount with negative units, an empty window or too large a total is refused as it's read.

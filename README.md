@@ -36,7 +36,7 @@ Units are whole numbers. A time is any Int, in a unit that you choose and keep t
 | `a.shifted(offset)` | Moves every window. It fails with `TimeOutOfRange` if one wouldn't fit in an Int. |
 | `a.subtract(demands, now)` | Returns what was `used`, what `lapsed` by `now`, what's `remaining`, and the `draws` that say which demand got what. It fails with the earliest `Shortfall` if the demands can't all be met. |
 | `a.subtract_partly(demands, now)` | The same, but takes what there is, and returns the shortfalls too. |
-| `a.spare(today, known)` | The most that can be taken today with every known demand still met. It fails with a `Shortfall` if one is short already. |
+| `a.spare(today, known)` | The most that can be taken today with every known demand still met. It fails with the earliest `Shortfall` if one is short already. |
 | `a.spare_despite_shortfalls(today, known)` | The most that can be taken today with no known demand left any shorter. |
 | `a.covers(b, now)` | Whether a can meet every list of demands, from `now` on, that b can. |
 | `a.compare(b, now)` | `:less`, `:same`, `:more` or `:incomparable`, by that measure. |
@@ -47,15 +47,26 @@ Units are whole numbers. A time is any Int, in a unit that you choose and keep t
 Amounts can be compared with `==`, and saved in a record of yours that `is Json`. Each call takes O(n log n) time or less for n portions and demands, and a script that makes a dozen calls on 200,000 of each runs in about two seconds.
 
 ## What's proved
-These hold for every call that returns or fails. The claims are in expiring.stet and proved.stet.
+The claims are in expiring.stet, portions.stet and proved.stet, and most of their terms are in rules.stet.
+- Every call ends, and none panics, whatever the numbers. So the rest hold for every call.
 - Used, lapsed and remaining units add up to the original, in total and for each window. What lapsed has expired by `now`, and what remains hasn't.
+- Demands take turns by time, and then as they were listed. Draws and shortfalls come in that order.
 - Each demand gets exactly what it asked for, less any shortfall that's reported. It never draws outside a portion's window, and never passes over a usable unit that expires sooner.
-- `subtract` fails exactly when the demands at some set of times ask for more than all the units that are usable at any of those times, so that no way of handing them out would do.
-- The known demands plus one for today can be subtracted exactly when today's is for no more than `spare`. For `spare_despite_shortfalls`, that's exactly when the total shortage doesn't grow.
+- `subtract` and `spare` fail exactly when the demands at some set of times ask for more than all the units that are usable at any of those times. The largest such excess is the demands' *shortage*.
+- A demand is short by exactly what it adds to the shortage of those ahead of it. `subtract` and `spare` fail with the first that's short, and say by how much.
+- The known demands plus one for today can be subtracted exactly when today's is for no more than `spare`.
+- A demand for today of up to `spare_despite_shortfalls` is met in full, and leaves each known demand exactly as short as it was, wherever it's listed among them. Any more makes the total shortage grow.
+- `a.covers(b, now)` is true exactly when every list of demands from `now` on that can be subtracted from b can be subtracted from a. `compare` gives that answer both ways round. `find_gap` is none exactly when a covers b, and is otherwise such a list that b can meet and a can't.
 - Splitting a portion's units in two gives an equal amount.
 - Adding and advancing keep every unit in its window, and shifting moves each window by the offset.
+- `Portion.of` refuses just negative units and empty windows. The list of portions that an amount is saved as makes that same amount again.
+
+## Where the proofs stop
+- They take the standard library's claims as given, and don't cover running out of memory.
+- Your own code still panics if it writes a `Portion { … }` or a `Demand { … }` with negative units or an empty window.
+- To prove that your own function can't panic in these calls, give it `claim never panics`. A `must not panic` line in your file refuses some of them, since their safety rests on the package's claims.
 
 ## What's only tested
-- `covers`, `compare` and `find_gap`. They're checked against trying every list of demands, for every pair of small amounts, and against trying every set of times, for generated ones.
-- Which demand goes short when some must, and that `spare_despite_shortfalls` leaves each single demand no shorter. These are checked against a model that hands out one unit at a time.
-- Saving and reading amounts, speed, and that the largest numbers cause no panic. Arithmetic and indexes that aren't proved safe are checked as the code runs.
+- That no other way of handing out the units serves more. The proofs measure that by the shortage, and a test checks it against a search for the best allocation.
+- Writing and reading JSON, including refusing a saved portion with negative units or an empty window.
+- Speed, the wording of failures, and the demo.
