@@ -77,7 +77,12 @@ proof fn excess_of_two(
   prove asked_at(few, a) == asked_at(few, both) + asked_at(few, only_a)
   prove asked_at(all, either) == asked_at(all, b) + asked_at(all, only_a)
   prove reached(parts, both) + reached(parts, either) <= reached(parts, a) + reached(parts, b)
-  prove excess(parts, all + [extra], either) <= shortage(parts, all + [extra])
+
+  // Neither the intersection nor the union has more in excess than its shortage.
+  proof {
+    prove excess(parts, few, both) <= shortage(parts, few)
+    prove excess(parts, all + [extra], either) <= shortage(parts, all + [extra])
+  }
 }
 
 // A demand that adds nothing to the shortage of a list adds nothing to that of any part of it.
@@ -92,7 +97,12 @@ proof fn fits_beside_fewer(parts: [Portion], few: [Demand], all: [Demand], extra
         <= shortage(parts, few) + shortage(parts, all)
     }
   } by {
-    if a.has(extra.at) { excess_of_two(parts, few, all, extra, a, b) }
+    if a.has(extra.at) {
+      excess_of_two(parts, few, all, extra, a, b)
+    } else {
+      // The extra demand doesn't count in a set that leaves out its time.
+      prove excess(parts, few + [extra], a) == excess(parts, few, a)
+    }
   }
 
   prove every times: List<Time> {
