@@ -42,7 +42,7 @@ Units are whole numbers. A time is any Int, in a unit that you choose and keep t
 | `a.compare(b, now)` | `:less`, `:same`, `:more` or `:incomparable`, by that measure. |
 | `a.find_gap(b, now)` | Some demands that b can meet and a can't, or none if a covers b. |
 
-**Subtract what has happened, and keep what's only planned in a list** to pass to `spare`. An amount doesn't remember a time or its demands. Once a demand is subtracted it keeps the units that it drew, even if an earlier demand turns up that could have used only those.
+**Subtract what has happened, and keep what's only planned in a list** to pass to `spare`. An amount doesn't remember a time or its demands. Once a demand is subtracted it keeps the units that it drew, even if an earlier demand turns up that could have used only those. So if your list has demands from before today, subtract them before or along with what you take today. Otherwise even the spare units can leave a known demand short.
 
 Amounts can be compared with `==`, and saved in a record of yours that `is Json`. Each call takes O(n log n) time or less for n portions and demands, and a script that makes a dozen calls on 200,000 of each runs in about two seconds.
 

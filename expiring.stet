@@ -279,7 +279,8 @@ fn without_empty(parts: [Portion]) -> Amount {
 }
 
 // The most that can be taken today with every one of the known demands still met in full. Known
-// demands for today or earlier count too, so leave out any that were already subtracted.
+// demands for today or earlier count too, so leave out any that were already subtracted. Subtract
+// the earlier ones before or along with what you take, or it may draw on units that they need.
 //
 // If they can't all be met even when nothing is taken, it fails with the earliest that's short.
 pub fn Amount.spare(self, today: Time, known: [Demand]) -> Units fails Shortfall {

@@ -96,3 +96,35 @@ test "nobody is left shorter by less than is spare, wherever today's demand is l
     })
   }
 }
+
+test "a known demand from before today has to be subtracted no later than today's" {
+  amount = Amount.of([portion(1, 0, 10), portion(1, 5, 20), portion(1, 0, 30)])
+  (past, taken, planned) = (demand(1, 2), demand(1, 6), demand(1, 25))
+  expect amount.spare(6, [past, planned]) == taken.units
+  expect amount.subtract([past, taken], 6).remaining.subtract([planned], 25) succeeds
+
+  // By itself, today's draws on the unit that the past one would have had.
+  rest = amount.subtract([taken], 6).remaining
+  expect rest.subtract([past, planned], 25) fails Shortfall { demand: 1, at: 25, missing: 1 }
+}
+
+test "a known demand from before today is reported if it's short, though no later one is" {
+  (amount, known) = (Amount.of([portion(5, 5, 20)]), [demand(1, 2), demand(2, 9)])
+  expect amount.spare(6, known) fails Shortfall { demand: 0, at: 2, missing: 1 }
+  expect amount.spare_despite_shortfalls(6, known) == 3
+}
+
+test "what remains once the spare units are subtracted leaves no later demand shorter" (
+  samples: List<Sample>,
+  asks: List<Ask>,
+  today: Day,
+  fewer: Few,
+) {
+  (amount, known) = (amount_of(samples), demands_of(asks))
+  (past, planned) = (known.filter(d => d.at < today), known.filter(d => d.at >= today))
+  taken = demand(max(amount.spare_despite_shortfalls(today, known) - fewer, 0), today)
+  (outcome, _) = amount.subtract_partly(past + [taken], today)
+  (_, after) = outcome.remaining.subtract_partly(planned, today)
+  before = model.shortfalls(portions_of(samples), planned + past)
+  expect after == before.filter(short => short.at >= today)
+}
