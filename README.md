@@ -55,6 +55,7 @@ The claims are in expiring.stet, portions.stet and proved.stet, and most of thei
 - `subtract` and `spare` fail exactly when the demands at some set of times ask for more than all the units that are usable at any of those times. The largest such excess is the demands' *shortage*.
 - A demand is short by exactly what it adds to the shortage of those ahead of it. `subtract` and `spare` fail with the first that's short, and say by how much.
 - The known demands plus one for today can be subtracted exactly when today's is for no more than `spare`.
+- Subtracting some demands now, and later ones from what remains, gives the same total shortage as subtracting them all at once. The later ones mustn't be before `now`, or before any of the first. So once you've subtracted the past demands and no more than `spare`, what remains meets the planned ones.
 - A demand for today of up to `spare_despite_shortfalls` is met in full, and leaves each known demand exactly as short as it was, wherever it's listed among them. Any more makes the total shortage grow.
 - `a.covers(b, now)` is true exactly when every list of demands from `now` on that can be subtracted from b can be subtracted from a. `compare` gives that answer both ways round. `find_gap` is none exactly when a covers b, and is otherwise such a list that b can meet and a can't.
 - Splitting a portion's units in two gives an equal amount.
@@ -68,5 +69,6 @@ The claims are in expiring.stet, portions.stet and proved.stet, and most of thei
 
 ## What's only tested
 - That no other way of handing out the units serves more. The proofs measure that by the shortage, and a test checks it against a search for the best allocation.
+- That when demands are subtracted in two calls and some are short, the shortage falls on the same ones as in one call.
 - Writing and reading JSON, including refusing a saved portion with negative units or an empty window.
 - Speed, the wording of failures, and the demo.

@@ -4,6 +4,7 @@ part proofs/drawing
 
 import ./bottlenecks { after_all, after_one, is_most_served }
 import ./portions { Portion, Time, Units }
+import ./remainders
 import ./rules {
   drawn_from, given_to, in_window, is_in_order, is_inside, is_reduced, is_sooner, is_soonest_first,
   missed_by, ahead_of, asked_at, short_by, shortage,
@@ -32,6 +33,7 @@ pub fn draw_all(portions: [Portion], demands: [Demand]) -> Drawn {
 
   claim is_reduced(portions, result.left)
   claim is_soonest_first(result.draws, result.left)
+  claim rules.carries_on(portions, demands, result.left, Int.min_value())
   claim is_most_served(portions, demands, rules.total(portions) - rules.total(result.left))
   claim result.shortfalls.is_empty()
     == (rules.total(portions) - rules.total(result.left) == rules.demanded(demands))
@@ -95,6 +97,7 @@ pub fn draw_all(portions: [Portion], demands: [Demand]) -> Drawn {
   }
 
   proof bottlenecks.serves_the_most(portions, queue)
+  proof remainders.drawing_carries_on(portions, demands, queue)
   Drawn { left: shelf.left, draws, shortfalls }
 }
 

@@ -10,6 +10,7 @@ import ./bottlenecks
 import ./covering
 import ./drawing
 import ./portions
+import ./remainders
 import ./rules { in_window, is_in_order, is_over, usable }
 import ./shortages
 
@@ -216,6 +217,9 @@ pub fn Amount.subtract(self, demands: [Demand], now: Time) -> Outcome fails Shor
   claim if succeeds { result.accounts_for(self, now) }
   claim if succeeds { rules.answers(demands, result.draws, []) }
   claim if succeeds { result.drew_soonest_first() }
+  claim if succeeds {
+    rules.carries_on(@portions, demands, result.remaining.portions, now)
+  }
 
   (outcome, shortfalls) = @subtract_partly(demands, now)
   proof shortages.first_is_earliest(@portions, demands, shortfalls)
@@ -236,14 +240,18 @@ pub fn Amount.subtract_partly(self, demands: [Demand], now: Time) -> (Outcome, L
   }
 
   claim result.0.drew_soonest_first()
+  claim rules.carries_on(@portions, demands, result.0.remaining.portions, now)
 
   drawn = drawing.draw_all(@portions, demands)
+  spec left = drawn.left
   proof bottlenecks.all_served_unless_too_much(
     @portions,
     demands,
-    rules.total(@portions) - rules.total(drawn.left),
+    rules.total(@portions) - rules.total(left),
   )
-  (@outcome_of(drawn.left, drawn.draws, now), drawn.shortfalls)
+  outcome = @outcome_of(drawn.left, drawn.draws, now)
+  proof remainders.lapsing_carries_on(@portions, demands, left, outcome.remaining.portions, now)
+  (outcome, drawn.shortfalls)
 }
 
 // Sorts this amount's units into used, lapsed and remaining, given what the draws left of each
@@ -256,7 +264,7 @@ fn Amount.outcome_of(self, left: [Portion], take draws: List<Draw>, now: Time) -
   }
 
   claim result.accounts_for(self, now) and result.drew_soonest_first()
-  claim result.draws == old draws
+  claim result.draws == old draws and rules.reach_alike_from(left, result.remaining.portions, now)
   claim rules.total(result.used.portions) == rules.total(@portions) - rules.total(left)
 
   taken =

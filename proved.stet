@@ -1,5 +1,6 @@
 // Laws about several calls. This file is only here for its proofs, and users can't import it.
 import ./expiring { Amount, Demand, Portion, Time }
+import ./remainders
 import ./rules { in_window, is_ahead, is_alike, is_in_order }
 
 // Splitting a portion in two gives the very same amount, so no call can tell the difference.
@@ -34,6 +35,35 @@ pub fn swapping_costs_nothing(ours: Amount, theirs: Amount, now: Time, demands: 
   if not ours.covers(theirs, now) or demands.any(demand => demand.at < now) { return true }
   _ = theirs.subtract(demands, now) catch _ { return true }
   _ = ours.subtract(demands, now) catch _ { return false }
+  true
+}
+
+// Whoever takes no more than is spare can still have all that they planned, from what remains.
+pub fn taking_the_spare_costs_nothing(
+  amount: Amount,
+  past: [Demand],
+  taken: Demand,
+  planned: [Demand],
+) -> Bool {
+  require past.all(demand => demand.at <= taken.at), planned.all(demand => demand.at >= taken.at)
+  require past.size + planned.size < Size.max_items()
+
+  claim succeeds and result
+
+  today = taken.at
+  spare = amount.spare(today, past + planned) catch _ { return true }
+  if taken.units > spare { return true }
+
+  proof remainders.all_are_met(amount.portions, past, taken, planned)
+  remaining = amount.subtract(past + [taken], today).remaining
+  proof remainders.later_are_met(
+    amount.portions,
+    past + [taken],
+    remaining.portions,
+    planned,
+    today,
+  )
+  _ = remaining.subtract(planned, today)
   true
 }
 

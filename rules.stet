@@ -244,3 +244,29 @@ pub spec fn is_gap(ours: [Portion], theirs: [Portion], now: Time, demands: [Dema
 pub spec fn covers(ours: [Portion], theirs: [Portion], now: Time) -> Bool {
   every demands: List<Demand> { not is_gap(ours, theirs, now, demands) }
 }
+
+// Whether none of the later demands is before `now`, or before one of the earlier ones, and one
+// list has room for them all.
+pub spec fn come_after(later: [Demand], earlier: [Demand], now: Time) -> Bool {
+  earlier.size + later.size <= Size.max_items() and every next in later {
+    next.at >= now and every done in earlier { next.at >= done.at }
+  }
+}
+
+// Whether any later demands are just as short on what's left as if they'd been drawn along with
+// the earlier ones.
+pub spec fn carries_on(parts: [Portion], earlier: [Demand], left: [Portion], now: Time) -> Bool {
+  opaque
+
+  every later: List<Demand> {
+    if come_after(later, earlier, now) {
+      shortage(parts, earlier) + shortage(left, later) == shortage(parts, earlier + later)
+    }
+  }
+}
+
+pub spec fn reach_alike_from(a: [Portion], b: [Portion], now: Time) -> Bool {
+  every times: List<Time> {
+    if every at in times { at >= now } { reached(a, times) == reached(b, times) }
+  }
+}

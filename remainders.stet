@@ -1,0 +1,118 @@
+// Proves that later demands lose nothing by being drawn from what the earlier ones left.
+
+import ./bottlenecks { after_all, after_one, is_by_time }
+import ./drawing { Demand }
+import ./portions { Portion, Time }
+import ./rules { asked_at, carries_on, come_after, excess, is_in_order, reached, shortage }
+import ./shortages { found_by_drawing }
+
+proof fn drawn_in_two_goes(parts: [Portion], first: [Demand], second: [Demand]) {
+  decreases first.size
+  claim after_all(parts, first + second) == after_all(after_all(parts, first), second)
+  claim rules.is_reduced(parts, after_all(parts, first))
+
+  if first.first() is some(next) {
+    prove (first + second)[1..] == first[1..] + second
+    drawn_in_two_goes(after_one(parts, next.units, next.at), first[1..], second)
+  }
+}
+
+proof fn shortages_add_up(parts: [Portion], earlier: [Demand], queue: [Demand], later: [Demand]) {
+  require is_in_order(parts), is_by_time(queue), is_permutation(queue, earlier)
+  require come_after(later, earlier, Int.min_value())
+
+  claim shortage(parts, earlier) + shortage(after_all(parts, queue), later)
+    == shortage(parts, earlier + later)
+
+  next = later.sorted_by(demand => demand.at)
+  drawn_in_two_goes(parts, queue, next)
+  found_by_drawing(parts, earlier, queue)
+  found_by_drawing(after_all(parts, queue), later, next)
+  found_by_drawing(parts, earlier + later, queue + next)
+}
+
+pub proof fn drawing_carries_on(parts: [Portion], earlier: [Demand], queue: [Demand]) {
+  require is_in_order(parts), is_by_time(queue), is_permutation(queue, earlier)
+
+  claim carries_on(parts, earlier, after_all(parts, queue), Int.min_value())
+
+  prove every later: List<Demand> {
+    if come_after(later, earlier, Int.min_value()) {
+      shortage(parts, earlier) + shortage(after_all(parts, queue), later)
+        == shortage(parts, earlier + later)
+    }
+  } by {
+    shortages_add_up(parts, earlier, queue, later)
+  }
+}
+
+// Only the times of the demands count toward their shortage.
+proof fn no_shorter_from(a: [Portion], b: [Portion], demands: [Demand], now: Time) {
+  require rules.reach_alike_from(a, b, now), every demand in demands { demand.at >= now }
+  require demands.size <= Size.max_items()
+
+  claim shortage(a, demands) <= shortage(b, demands)
+
+  prove every times: List<Time> { excess(a, demands, times) <= shortage(b, demands) } by {
+    ahead = times.filter(at => at >= now)
+    prove asked_at(demands, ahead) == asked_at(demands, times)
+    prove reached(b, ahead) == reached(a, ahead)
+    prove reached(a, ahead) <= reached(a, times)
+    prove excess(b, demands, ahead) <= shortage(b, demands)
+  }
+}
+
+pub proof fn lapsing_carries_on(
+  parts: [Portion],
+  earlier: [Demand],
+  left: [Portion],
+  remaining: [Portion],
+  now: Time,
+) {
+  require carries_on(parts, earlier, left, Int.min_value())
+  require rules.reach_alike_from(left, remaining, now)
+
+  claim carries_on(parts, earlier, remaining, now)
+
+  prove every later: List<Demand> {
+    if come_after(later, earlier, now) {
+      shortage(parts, earlier) + shortage(remaining, later) == shortage(parts, earlier + later)
+    }
+  } by {
+    prove come_after(later, earlier, Int.min_value())
+    no_shorter_from(left, remaining, later, now)
+    no_shorter_from(remaining, left, later, now)
+  }
+}
+
+pub proof fn all_are_met(parts: [Portion], past: [Demand], taken: Demand, planned: [Demand]) {
+  require not rules.asks_too_much(parts, past + planned + [taken])
+
+  claim not rules.asks_too_much(parts, past + [taken])
+  claim not rules.asks_too_much(parts, past + [taken] + planned)
+
+  prove every times: List<Time> {
+    asked_at(past + [taken], times) <= asked_at(past + planned + [taken], times)
+  }
+
+  prove every times: List<Time> {
+    asked_at(past + [taken] + planned, times) == asked_at(past + planned + [taken], times)
+  }
+}
+
+pub proof fn later_are_met(
+  parts: [Portion],
+  earlier: [Demand],
+  left: [Portion],
+  later: [Demand],
+  now: Time,
+) {
+  require carries_on(parts, earlier, left, now), come_after(later, earlier, now)
+  require not rules.asks_too_much(parts, earlier + later)
+
+  claim not rules.asks_too_much(left, later)
+
+  prove shortage(parts, earlier + later) == 0
+  prove shortage(left, later) == 0
+  prove every times: List<Time> { excess(left, later, times) <= 0 }
+}
