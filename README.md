@@ -52,6 +52,7 @@ The claims are in expiring.stet, portions.stet and proved.stet, and most of thei
 - Used, lapsed and remaining units add up to the original, in total and for each window. What lapsed has expired by `now`, and what remains hasn't.
 - Demands take turns by time, and then as they were listed. Draws and shortfalls come in that order.
 - Each demand gets exactly what it asked for, less any shortfall that's reported. It never draws outside a portion's window, and never passes over a usable unit that expires sooner.
+- No other way of handing out the units serves more, and `subtract` never refuses demands that some way would meet.
 - `subtract` and `spare` fail exactly when the demands at some set of times ask for more than all the units that are usable at any of those times. The largest such excess is the demands' *shortage*.
 - A demand is short by exactly what it adds to the shortage of those ahead of it. `subtract` and `spare` fail with the first that's short, and say by how much.
 - The known demands plus one for today can be subtracted exactly when today's is for no more than `spare`.
@@ -68,7 +69,6 @@ The claims are in expiring.stet, portions.stet and proved.stet, and most of thei
 - To prove that your own function can't panic in these calls, give it `claim never panics`. A `must not panic` line in your file refuses some of them, since their safety rests on the package's claims.
 
 ## What's only tested
-- That no other way of handing out the units serves more. The proofs measure that by the shortage, and a test checks it against a search for the best allocation.
 - That when demands are subtracted in two calls and some are short, the shortage falls on the same ones as in one call.
 - Writing and reading JSON, including refusing a saved portion with negative units or an empty window.
 - Speed, the wording of failures, and the demo.

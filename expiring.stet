@@ -6,6 +6,7 @@ pub module
 must not panic
 must terminate
 
+import ./allocations
 import ./bottlenecks
 import ./covering
 import ./drawing
@@ -221,6 +222,15 @@ pub fn Amount.subtract(self, demands: [Demand], now: Time) -> Outcome fails Shor
     rules.carries_on(@portions, demands, result.remaining.portions, now)
   }
 
+  // It never refuses demands that some way of handing out the units would have met.
+  claim if fails {
+    every other: List<Draw> {
+      if rules.is_allocation(@portions, demands, other) {
+        rules.drawn(other) < rules.demanded(demands)
+      }
+    }
+  }
+
   (outcome, shortfalls) = @subtract_partly(demands, now)
   proof shortages.first_is_earliest(@portions, demands, shortfalls)
   if shortfalls.first() is some(first) { fail first }
@@ -230,8 +240,10 @@ pub fn Amount.subtract(self, demands: [Demand], now: Time) -> Outcome fails Shor
 // Like `subtract`, but a demand that can't be met takes what there is. Also returns the demands
 // that were left short, from earliest to latest.
 pub fn Amount.subtract_partly(self, demands: [Demand], now: Time) -> (Outcome, List<Shortfall>) {
+  spec served = rules.total(result.0.used.portions)
   claim result.1.is_empty() == not rules.asks_too_much(@portions, demands)
-  claim bottlenecks.is_most_served(@portions, demands, rules.total(result.0.used.portions))
+  claim result.1.is_empty() or served < rules.demanded(demands)
+  claim bottlenecks.is_most_served(@portions, demands, served)
   claim result.0.accounts_for(self, now)
   claim rules.answers(demands, result.0.draws, result.1)
   claim rules.shortfalls_take_turns(result.1)
@@ -241,6 +253,14 @@ pub fn Amount.subtract_partly(self, demands: [Demand], now: Time) -> (Outcome, L
 
   claim result.0.drew_soonest_first()
   claim rules.carries_on(@portions, demands, result.0.remaining.portions, now)
+
+  // The draws are one way of handing out the units, and no other serves more.
+  claim rules.is_allocation(@portions, demands, result.0.draws)
+  claim every other: List<Draw> {
+    if rules.is_allocation(@portions, demands, other) { rules.drawn(other) <= served }
+  } by {
+    allocations.serves_no_more(@portions, demands, served, other)
+  }
 
   drawn = drawing.draw_all(@portions, demands)
   spec left = drawn.left

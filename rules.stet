@@ -107,6 +107,17 @@ pub spec fn answers(demands: [Demand], draws: [Draw], shortfalls: [Shortfall]) -
   }
 }
 
+pub spec fn drawn(draws: [Draw]) -> Int { draws.sum(draw => draw.portion.units) }
+
+// Any way at all of handing out the units. Each goes to a demand inside its window, none is given
+// twice, and no demand gets more than it asked for.
+pub spec fn is_allocation(parts: [Portion], demands: [Demand], draws: [Draw]) -> Bool {
+  name_their_demands(demands, draws, [])
+    and (every draw in draws { is_inside(draw.portion, draw.at) })
+    and (every window: Portion { drawn_from(draws, window) <= in_window(parts, window) })
+    and every index, demand in demands { given_to(draws, index) <= demand.units }
+}
+
 // Demands take turns by their times, and then by their positions in the caller's list.
 pub spec fn is_sooner(at: Int, index: Int, other_at: Int, other_index: Int) -> Bool {
   at < other_at or (at == other_at and index < other_index)
