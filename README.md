@@ -30,6 +30,9 @@ Units are whole numbers. A time is any Int, in a unit that you choose and keep t
 | Call | What it does |
 |-|-|
 | `Portion.of(units, starts, expires)` | Makes a portion from unchecked numbers. It's none for negative units or an empty window, where writing `Portion { … }` would panic. |
+| `Units.of(n)` | Checks a number for a `Demand`. It's none if that's negative. |
+| `p.is_usable_at(time)`, `p.has_expired_by(time)`, `p.shifted(offset)` | Read or move one portion's window. `shifted` is none if it wouldn't fit in an Int. |
+| `p.has_same_window(q)`, `p.expires_before(q)`, `p.goes_before(q)` | Compare two portions' windows. `goes_before` is the order that they're drawn on. |
 | `Amount.of(portions)`, `Amount.empty()`, `a.plus(b)` | Make and add amounts. They fail with `TooManyUnits` if the total wouldn't fit in an Int. |
 | `a.portions`, `a.total()`, `a.usable_at(time)` | Read an amount. It has one portion for each window, soonest to expire first. |
 | `a.advance_to(now)` | Lets time pass, and returns what `lapsed` and what's `remaining`. |

@@ -41,20 +41,29 @@ pub fn Portion.is_usable_at(self, at: Time) -> Bool {
 }
 
 pub fn Portion.has_same_window(self, other: Portion) -> Bool {
+  claim result == rules.is_alike(self, other)
+
   @starts == other.starts and @expires == other.expires
 }
 
 pub fn Portion.expires_before(self, other: Portion) -> Bool {
+  claim result == (@expires != other.expires and rules.is_ahead(self, other))
+
   @expires is some(end) and not other.has_expired_by(end)
 }
 
 // The order in which portions are drawn on: the soonest to expire, and then the first to start.
 pub fn Portion.goes_before(self, other: Portion) -> Bool {
+  claim result == rules.is_ahead(self, other)
+
   @expires_before(other) or (@expires == other.expires and @starts < other.starts)
 }
 
 // Moves the window. It's none if either end would no longer fit in an Int.
 pub fn Portion.shifted(self, offset: Int) -> Portion? {
+  claim (result is none) == not rules.can_shift(self, offset)
+  claim if result is some(moved) { rules.is_shifted(self, moved, offset) }
+
   starts = try @starts.checked_add(offset)
   end = @expires else return Portion { ..self, starts }
   Portion { ..self, starts, expires: try end.checked_add(offset) }
