@@ -64,7 +64,8 @@ The claims are in expiring.stet, portions.stet and proved.stet, and most of thei
 - `a.covers(b, now)` is true exactly when every list of demands from `now` on that can be subtracted from b can be subtracted from a. `compare` gives that answer both ways round. `find_gap` is none exactly when a covers b, and is otherwise such a list that b can meet and a can't.
 - Splitting a portion's units in two gives an equal amount.
 - Adding and advancing keep every unit in its window, and shifting moves each window by the offset.
-- `Portion.of` refuses just negative units and empty windows. The list of portions that an amount is saved as makes that same amount again.
+- `Portion.of` refuses just negative units and empty windows.
+- A record that holds an amount and a list of demands reads back from its JSON as it was.
 
 ## Where the proofs stop
 - They take the standard library's claims as given, and don't cover running out of memory.
@@ -73,5 +74,5 @@ The claims are in expiring.stet, portions.stet and proved.stet, and most of thei
 
 ## What's only tested
 - That when demands are subtracted in two calls and some are short, the shortage falls on the same ones as in one call.
-- Writing and reading JSON, including refusing a saved portion with negative units or an empty window.
+- Reading JSON that the package didn't write, including refusing a saved portion with negative units or an empty window.
 - Speed, the wording of failures, and the demo.

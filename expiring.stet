@@ -429,6 +429,14 @@ pub Amount is StandIn {
       }
     }
 
+    claim every saved: Amount {
+      if saved.portions == old parts { result == saved }
+    } by {
+      if result is some(amount) {
+        rules.same_windows_same_list(saved.portions, amount.portions)
+      }
+    }
+
     Amount.of(parts) catch _ { return none }
   }
 }

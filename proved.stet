@@ -1,7 +1,8 @@
 // Laws about several calls. This file is only here for its proofs, and users can't import it.
+import json { Json }
 import ./expiring { Amount, Demand, Portion, Time }
 import ./remainders
-import ./rules { in_window, is_ahead, is_alike, is_in_order }
+import ./rules { same_windows_same_list }
 
 // Splitting a portion in two gives the very same amount, so no call can tell the difference.
 pub fn splitting_changes_nothing(parts: [Portion], place: Size, units: Int) -> Bool {
@@ -26,6 +27,16 @@ pub fn saving_changes_nothing(amount: Amount) -> Bool {
   restored = Amount.from_stand_in(amount.stand_in()) else return false
   proof same_windows_same_list(amount.portions, restored.portions)
   restored == amount
+}
+
+data Account is Json { balance: Amount, planned: List<Demand> }
+
+// A caller's record reads back from its JSON as it was.
+pub fn json_reads_back(balance: Amount, planned: [Demand]) -> Bool {
+  claim result
+
+  account = Account { balance, planned }
+  json.try_decode<Account>(json.encode(account)) == account
 }
 
 // Whoever swaps an amount for one that covers it is never refused what they could have had.
@@ -65,18 +76,4 @@ pub fn taking_the_spare_costs_nothing(
   )
   _ = remaining.subtract(planned, today)
   true
-}
-
-// There's only one way to list the same units in order.
-proof fn same_windows_same_list(a: [Portion], b: [Portion]) {
-  require is_in_order(a), every part in a { part.units > 0 }
-  require is_in_order(b), every part in b { part.units > 0 }
-  require every window: Portion { in_window(a, window) == in_window(b, window) }
-
-  claim a == b
-
-  if a.size > 0 and b.size > 0 {
-    prove a[a.size - 1] == b[b.size - 1]
-    same_windows_same_list(a[..a.size - 1], b[..b.size - 1])
-  }
 }

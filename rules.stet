@@ -281,3 +281,17 @@ pub spec fn reach_alike_from(a: [Portion], b: [Portion], now: Time) -> Bool {
     if every at in times { at >= now } { reached(a, times) == reached(b, times) }
   }
 }
+
+// There's only one way to list the same units in order.
+pub proof fn same_windows_same_list(a: [Portion], b: [Portion]) {
+  require is_in_order(a), every part in a { part.units > 0 }
+  require is_in_order(b), every part in b { part.units > 0 }
+  require every window: Portion { in_window(a, window) == in_window(b, window) }
+
+  claim a == b
+
+  if a.size > 0 and b.size > 0 {
+    prove a[a.size - 1] == b[b.size - 1]
+    same_windows_same_list(a[..a.size - 1], b[..b.size - 1])
+  }
+}
