@@ -47,7 +47,9 @@ Units are whole numbers. A time is any Int, in a unit that you choose and keep t
 
 **Subtract what has happened, and keep what's only planned in a list** to pass to `spare`. An amount doesn't remember a time or its demands. Once a demand is subtracted it keeps the units that it drew, even if an earlier demand turns up that could have used only those. So if your list has demands from before today, subtract them before or along with what you take today. Otherwise even the spare units can leave a known demand short.
 
-Amounts can be compared with `==`, and saved in a record of yours that `is Json`. Each call takes O(n log n) time or less for n portions and demands, and a script that makes a dozen calls on 200,000 of each runs in about two seconds.
+Amounts can be compared with `==`, and saved in a record of yours that `is Json`. Read a file that people edit with `json.decode_strict`, since `json.decode` skips a misspelled `expires`, and that portion then never expires.
+
+Each call takes O(n log n) time or less for n portions and demands, and a script that makes a dozen calls on 200,000 of each runs in about two seconds. `plus` copies both amounts, so to add many portions, give them all to one `Amount.of`.
 
 ## What's proved
 The claims are in expiring.stet, portions.stet and proved.stet, and most of their terms are in rules.stet.
@@ -74,5 +76,5 @@ The claims are in expiring.stet, portions.stet and proved.stet, and most of thei
 
 ## What's only tested
 - That when demands are subtracted in two calls and some are short, the shortage falls on the same ones as in one call.
-- Reading JSON that the package didn't write, including refusing a saved portion with negative units or an empty window.
+- The names in the JSON, and reading JSON that the package didn't write, including refusing a saved portion with negative units or an empty window.
 - Speed, the wording of failures, and the demo.

@@ -1,6 +1,6 @@
 import expiring { Amount, Demand }
 import json { Json }
-import ./samples { Ask, Sample, amount_of, demands_of, portion }
+import ./samples { Ask, Sample, amount_of, demand, demands_of, portion }
 
 data Account is Json { balance: Amount, booked: List<Demand> }
 
@@ -11,6 +11,16 @@ fn read_balance(portions: Str) -> Amount? {
 test "a caller's record reads back as it was saved" (samples: List<Sample>, asks: List<Ask>) {
   account = Account { balance: amount_of(samples), booked: demands_of(asks) }
   expect json.decode<Account>(json.encode(account)) == account
+}
+
+// Callers have files in this form, so renaming a field would leave them unable to read those.
+test "the saved form doesn't change" {
+  saved = `{"balance":[{"units":2,"starts":-1,"expires":5},{"units":3,"starts":4}],`
+    + `"booked":[{"units":1,"at":6}]}`
+  balance = Amount.of([portion(3, 4, none), portion(2, -1, 5)])
+  account = Account { balance, booked: [demand(1, 6)] }
+  expect json.encode(account) == saved
+  expect json.decode<Account>(saved) == account
 }
 
 test "saved portions are merged as they're read" {
@@ -26,6 +36,24 @@ test "a saved amount that breaks a rule is refused" {
   expect read_balance(`{"units":1,"starts":5,"expires":5}`) is none
 }
 
+test "a refusal says what's wrong with the saved record" {
+  most = `{"units":9223372036854775807,"starts":0}`
+  (portions, demands, reason) = each(
+    ("{most},{most}", "", `"balance": must have no more units than an Int can hold`),
+    (`{"units":1,"starts":5,"expires":5}`, "", `"balance[0]": must expire after it starts`),
+    ("", `{"units":-1,"at":0}`, `"booked[0].units": must be at least 0`),
+  )
+
+  saved = `{"balance":[` + portions + `],"booked":[` + demands + "]}"
+  expect json.decode<Account>(saved) fails e and "{e}" == reason
+}
+
 test "a saved portion with no expiry never expires" {
   expect read_balance(`{"units":1,"starts":5}`) == Amount.of([portion(1, 5, none)])
+}
+
+test "only a strict reader notices a misspelled expiry" {
+  saved = `{"balance":[{"units":1,"starts":0,"expiry":5}],"booked":[]}`
+  expect json.decode<Account>(saved).balance == Amount.of([portion(1, 0, none)])
+  expect json.decode_strict<Account>(saved) fails json.Error { path: "balance[0].expiry", .. }
 }
