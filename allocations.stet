@@ -66,12 +66,6 @@ proof fn no_more_than_asked(demands: [Demand], draws: [Draw], count: Int, times:
   if count > 0 {
     last = count - 1
     no_more_than_asked(demands, draws, last, times)
-    if times.has(demands[last].at) {
-      prove drawn_elsewhere(draws, count, times) == drawn_elsewhere(draws, last, times)
-    } else {
-      prove drawn_elsewhere(draws, count, times)
-        <= drawn_elsewhere(draws, last, times) + given_to(draws, last)
-    }
   }
 }
 

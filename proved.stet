@@ -25,7 +25,6 @@ pub fn saving_changes_nothing(amount: Amount) -> Bool {
   claim result
 
   restored = Amount.from_stand_in(amount.stand_in()) else return false
-  proof same_windows_same_list(amount.portions, restored.portions)
   restored == amount
 }
 

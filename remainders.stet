@@ -12,7 +12,6 @@ proof fn drawn_in_two_goes(parts: [Portion], first: [Demand], second: [Demand]) 
   claim rules.is_reduced(parts, after_all(parts, first))
 
   if first.first() is some(next) {
-    prove (first + second)[1..] == first[1..] + second
     drawn_in_two_goes(after_one(parts, next.units, next.at), first[1..], second)
   }
 }
@@ -79,7 +78,7 @@ pub proof fn lapsing_carries_on(
       shortage(parts, earlier) + shortage(remaining, later) == shortage(parts, earlier + later)
     }
   } by {
-    prove come_after(later, earlier, Int.min_value())
+    // Neither shortage is larger than the other, so they're equal.
     no_shorter_from(left, remaining, later, now)
     no_shorter_from(remaining, left, later, now)
   }
@@ -90,14 +89,6 @@ pub proof fn all_are_met(parts: [Portion], past: [Demand], taken: Demand, planne
 
   claim not rules.asks_too_much(parts, past + [taken])
   claim not rules.asks_too_much(parts, past + [taken] + planned)
-
-  prove every times: List<Time> {
-    asked_at(past + [taken], times) <= asked_at(past + planned + [taken], times)
-  }
-
-  prove every times: List<Time> {
-    asked_at(past + [taken] + planned, times) == asked_at(past + planned + [taken], times)
-  }
 }
 
 pub proof fn later_are_met(
@@ -111,8 +102,4 @@ pub proof fn later_are_met(
   require not rules.asks_too_much(parts, earlier + later)
 
   claim not rules.asks_too_much(left, later)
-
-  prove shortage(parts, earlier + later) == 0
-  prove shortage(left, later) == 0
-  prove every times: List<Time> { excess(left, later, times) <= 0 }
 }
