@@ -1,26 +1,30 @@
 # Notes
 
 ## Open questions about the spec
-- **Is a portion usable at its expiry time?** We say no. A window includes its start and not its expiry, so leave that's good through 31 March expires on 1 April.
-- **What does it mean to move an amount through time?** It could be letting time pass, so that portions lapse, or moving the windows. We offer both.
-- **What if a demand can't be met in full?** We refuse the whole subtraction. A call with another name takes what there is and lists what's missing.
-- **How much may be taken today if a known demand is short already?** No number keeps every demand whole, so we refuse to give one. A call with another name says how much leaves no demand any shorter.
-- **What if a known demand is from before today?** The spec speaks only of later ones. We count it like any other, so a caller can keep the original portions and pass every demand. But then no number is given if it's short, and a caller who subtracts today's units before it can leave a later demand short. The alternative is to refuse a list that has such a demand.
-- **What does it mean to compare by what amounts can still cover?** One covers another if, from a given time on, it can meet every list of demands that the other can. So two amounts may be incomparable.
-- **What is it to split a portion?** We take it to be dividing its units between two portions with the same window. Cutting the window in two does change what can be covered.
+None.
 
 ## Rules that must always hold
-1. Used, lapsed and remaining units add up to what I had, and no unit changes its window on the way.
+1. Used, lapsed and remaining units add up to what I had, under any carry-overs. No unit's start changes, its expiry changes only by a carry-over, and no carry-over moves more than its cap.
 2. A demand never draws on a portion before it starts or once it has expired.
-3. A demand draws first on the usable portion that expires soonest.
-4. I'm never told that I'm short if there was some way to meet all my demands.
-5. If I take what I'm told I may take today, after or along with any known demands from before today, no known demand goes short. If I take one more, one does.
+3. A demand draws first on the usable portion that expires soonest, by the expiry that it has at the time, even where another choice would have carried more.
+4. With no carry-overs, I'm never told that I'm short if there was some way to meet all my demands. Under carry-overs, "short" means short when drawing by rule 3.
+5. If I take what I'm told I may take today, after or along with any known demands from before today, and under the same carry-overs, no known demand goes short. If I take one more, today's or a known one does.
 6. Splitting a portion in two changes no total.
-7. If one amount is said to cover another, it can meet any demands that the other can. If it's said not to, there are demands that show it.
-8. Demands are served from earliest to latest, and those for the same time in the order that they were listed. If I'm refused, I'm told of the first that's short.
-9. If a known demand is short already, taking what I'm told is spare despite that leaves no single demand any shorter.
+7. If one amount is said to cover another, it can meet any demands that the other can. If it's said not to, there are demands that show it. Both are with no carry-overs, since comparing takes none.
+8. Demands are served from earliest to latest, and those for the same time in the order that they were listed. If I'm refused for a shortfall, I'm told of the first that's short.
+9. If a known demand is short already, taking what I'm told is spare despite that, under the same carry-overs, leaves no single demand any shorter. Taking one more leaves today's or a known one shorter.
 10. No call panics or runs forever, however large the numbers are.
+11. Bringing an amount up to date in steps, each with the same carry-overs and the demands since the last step, gives the same used, lapsed and remaining units as doing it in one.
 
 ## Other rules that a user would notice
+- A window includes its start and not its expiry, so leave that's good through 31 March expires on 1 April.
+- An amount moves through time in two ways: by letting time pass, so that portions lapse, and by shifting its windows.
+- If a demand can't be met in full, the whole subtraction is refused. A call with another name takes what there is and lists what's missing.
+- If a known demand is short already, asking what's spare is refused. A call with another name says how much leaves no demand any shorter.
+- A known demand from before today counts like any other, so asking what's spare is refused if it's short.
+- One amount covers another if, from a given time on, it can meet every list of demands that the other can. So two amounts may be incomparable.
+- To split a portion is to divide its units between two portions with the same window. Cutting the window in two does change what can be covered.
 - Of two usable portions that expire together, the one that started first is drawn on first.
-- A saved portion that has no `expires` never expires. A saved amount with negative units, an empty window or too large a total is refused as it's read.
+- A saved portion that has no `expires` never expires, and nor do the units carried by a saved carry-over that has none. A saved amount with negative units, an empty window or too large a total is refused as it's read.
+- Two carry-overs with the same end are refused even if they're identical, or end after now. The refusal names the earliest such end.
+- A demand for no units is refused as not settled like any other. The refusal names the earliest end that's after now.
