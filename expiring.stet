@@ -8,6 +8,7 @@ must terminate
 
 import ./allocations
 import ./bottlenecks
+import ./carrying
 import ./covering
 import ./drawing
 import ./portions
@@ -21,6 +22,7 @@ pub type Portion = portions.Portion
 pub type Demand = drawing.Demand
 pub type Draw = drawing.Draw
 pub type Shortfall = drawing.Shortfall
+pub type CarryOver = carrying.CarryOver
 
 // The portions are in the order that they're drawn on, with one for each window and none empty. So
 // two amounts are equal if they have the same units in each window, however they were put together.

@@ -12,7 +12,7 @@ pub type Units = Int where it >= 0
 pub data Portion { units: Units, starts: Time, expires: Time? }
   where is_window(starts, expires), "must expire after it starts"
 
-fn is_window(starts: Time, expires: Time?) -> Bool {
+pub fn is_window(starts: Time, expires: Time?) -> Bool {
   if expires is some(end) { starts < end } else { true }
 }
 

@@ -1,5 +1,5 @@
 // Short ways to write values in tests, and small ones to generate.
-import expiring { Amount, Demand, Portion }
+import expiring { Amount, CarryOver, Demand, Portion }
 
 pub fn portion(units: Int, starts: Int, expires: Int?) -> Portion {
   Portion { units, starts, expires }
@@ -25,3 +25,7 @@ pub fn demand(units: Int, at: Int) -> Demand { Demand { units, at } }
 pub data Ask { units: Few, at: Day }
 
 pub fn demands_of(asks: [Ask]) -> List<Demand> { asks.map(ask => demand(ask.units, ask.at)) }
+
+pub fn carry_over(starts: Int, ends: Int, cap: Int, expires: Int?) -> CarryOver {
+  CarryOver { starts, ends, cap, expires }
+}

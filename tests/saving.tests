@@ -1,6 +1,6 @@
-import expiring { Amount, Demand }
+import expiring { Amount, CarryOver, Demand }
 import json { Json }
-import ./samples { Ask, Sample, amount_of, demand, demands_of, portion }
+import ./samples { Ask, Sample, amount_of, carry_over, demand, demands_of, portion }
 
 data Account is Json { balance: Amount, booked: List<Demand> }
 
@@ -56,4 +56,30 @@ test "only a strict reader notices a misspelled expiry" {
   saved = `{"balance":[{"units":1,"starts":0,"expiry":5}],"booked":[]}`
   expect json.decode<Account>(saved).balance == Amount.of([portion(1, 0, none)])
   expect json.decode_strict<Account>(saved) fails json.Error { path: "balance[0].expiry", .. }
+}
+
+data Plan is Json { carry_overs: List<CarryOver> }
+
+test "carry-overs are saved in a caller's record, and read back" {
+  saved = `{"carry_overs":[{"starts":0,"ends":365,"cap":5,"expires":455},`
+    + `{"starts":365,"ends":730,"cap":0}]}`
+  plan = Plan { carry_overs: [carry_over(0, 365, 5, 455), carry_over(365, 730, 0, none)] }
+  expect json.encode(plan) == saved
+  expect json.decode<Plan>(saved) == plan
+}
+
+test "a saved carry-over that breaks a rule is refused, with the reason" {
+  (bad, reason) = each(
+    (`{"starts":0,"ends":365,"cap":-1,"expires":455}`, `"carry_overs[0].cap": must be at least 0`),
+    (
+      `{"starts":365,"ends":365,"cap":5,"expires":455}`,
+      `"carry_overs[0]": must end after it starts`,
+    ),
+    (
+      `{"starts":0,"ends":365,"cap":5,"expires":365}`,
+      `"carry_overs[0]": must expire after it ends`,
+    ),
+  )
+
+  expect json.decode<Plan>(`{"carry_overs":[` + bad + "]}") fails e and "{e}" == reason
 }
