@@ -64,34 +64,7 @@ pub fn Amount.of(parts: [Portion]) -> Amount fails TooManyUnits {
     room -= part.units
   }
 
-  var sorted = parts.filter(part => part.units > 0)
-  sorted.sort_with((a, b) => a.goes_before(b))
-
-  var merged = List<Portion>()
-  for i, part in sorted {
-    invariant is_in_order(merged) and every kept in merged { kept.units > 0 }
-    invariant if merged.size > 0 {
-      i > 0 and merged[merged.size - 1].has_same_window(sorted[i - 1])
-    }
-
-    invariant rules.total(merged) == rules.total(sorted[..i])
-    invariant every window: Portion { in_window(merged, window) == in_window(sorted[..i], window) }
-
-    if merged.last() is some(last) and last.has_same_window(part) {
-      // The sum fits, since it's part of the total.
-      proof {
-        prove last.units <= rules.total(merged)
-        prove rules.total(merged) + part.units == rules.total(sorted[..i + 1])
-        prove rules.total(sorted[..i + 1]) <= rules.total(sorted) <= Int.max_value()
-      }
-
-      merged[merged.size - 1].units += part.units
-    } else {
-      merged.push(part)
-    }
-  }
-
-  Amount { portions: merged }
+  Amount { portions: portions.merge(parts) }
 }
 
 pub fn Amount.plus(self, other: Amount) -> Amount fails TooManyUnits {

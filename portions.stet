@@ -1,6 +1,6 @@
 // The plain values that amounts are made of and drawn down by.
 
-import ./rules
+import ./rules { in_window, is_in_order }
 
 // A point in time, in whatever unit the caller counts in, such as days or milliseconds.
 pub type Time = Int
@@ -67,4 +67,42 @@ pub fn Portion.shifted(self, offset: Int) -> Portion? {
   starts = try @starts.checked_add(offset)
   end = @expires else return Portion { ..self, starts }
   Portion { ..self, starts, expires: try end.checked_add(offset) }
+}
+
+// Puts portions in the order that they're drawn on, with one for each window and none empty.
+pub fn merge(parts: [Portion]) -> List<Portion> {
+  proved require rules.total(parts) <= Int.max_value()
+
+  claim is_in_order(result) and every part in result { part.units > 0 }
+  claim rules.total(result) == rules.total(parts)
+  claim every window: Portion { in_window(result, window) == in_window(parts, window) }
+
+  var sorted = parts.filter(part => part.units > 0)
+  sorted.sort_with((a, b) => a.goes_before(b))
+
+  var merged = List<Portion>()
+  for i, part in sorted {
+    invariant is_in_order(merged) and every kept in merged { kept.units > 0 }
+    invariant if merged.size > 0 {
+      i > 0 and merged[merged.size - 1].has_same_window(sorted[i - 1])
+    }
+
+    invariant rules.total(merged) == rules.total(sorted[..i])
+    invariant every window: Portion { in_window(merged, window) == in_window(sorted[..i], window) }
+
+    if merged.last() is some(last) and last.has_same_window(part) {
+      // The sum fits, since it's part of the total.
+      proof {
+        prove last.units <= rules.total(merged)
+        prove rules.total(merged) + part.units == rules.total(sorted[..i + 1])
+        prove rules.total(sorted[..i + 1]) <= rules.total(sorted) <= Int.max_value()
+      }
+
+      merged[merged.size - 1].units += part.units
+    } else {
+      merged.push(part)
+    }
+  }
+
+  merged
 }
