@@ -1,6 +1,6 @@
 // Carry-overs, which give some of the units that are about to lapse a later expiry.
 
-import ./portions { Time, Units, is_window }
+import ./portions { Portion, Time, Units, is_window }
 
 // At `ends`, up to `cap` unused units get the expiry `expires`, or none. It concerns the units that
 // expire exactly at `ends`, and that started at or after `starts`.
@@ -18,4 +18,42 @@ pub fn CarryOver.of(starts: Time, ends: Time, cap: Int, expires: Time?) -> Carry
 
   if ends <= starts or not is_window(ends, expires) { return none }
   CarryOver { starts, ends, cap: try Units.of(cap), expires }
+}
+
+// Neither of two carry-overs with the same end would have a better right to go first.
+pub data SameEnd { ends: Time }
+
+SameEnd is Shown {
+  fn text(self) -> Text { "two carry-overs end at time {@ends}" }
+}
+
+// Puts carry-overs in the order that they happen.
+pub fn schedule_of(carry_overs: [CarryOver]) -> List<CarryOver> fails SameEnd {
+  schedule = carry_overs.sorted_by(carry => carry.ends)
+  for i in 1..schedule.size {
+    if schedule[i - 1].ends == schedule[i].ends { fail SameEnd { ends: schedule[i].ends } }
+  }
+
+  schedule
+}
+
+// What a carry-over did with the unused units that it concerned. Those over its cap were `lost`.
+pub data CarryReport { ends: Time, carried: Units, lost: Units }
+
+// Returns the portions as they are after a carry-over, including those that it left to lapse. They
+// have to be in the order that they're drawn on, which puts those that started last at the back.
+pub fn apply(carry: CarryOver, parts: [Portion]) -> (List<Portion>, CarryReport) {
+  var kept = copy parts, moved = List<Portion>()
+  var report = CarryReport { ends: carry.ends, carried: 0, lost: 0 }
+  for place, part in reverse parts {
+    if part.expires != carry.ends or part.starts < carry.starts { continue }
+
+    units = min(part.units, carry.cap - report.carried)
+    kept[place].units -= units
+    moved.push(Portion { units, starts: part.starts, expires: carry.expires })
+    report.carried += units
+    report.lost += part.units - units
+  }
+
+  (portions.merge(kept + moved), report)
 }

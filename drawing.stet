@@ -3,6 +3,7 @@
 part proofs/drawing
 
 import ./bottlenecks { after_all, after_one, is_most_served }
+import ./carrying { CarryOver, CarryReport }
 import ./portions { Portion, Time, Units }
 import ./remainders
 import ./rules {
@@ -23,8 +24,14 @@ Shortfall is Shown {
   fn text(self) -> Text { "demand {@demand}, at time {@at}, is short by {@missing}" }
 }
 
-// `left` has the original portions in their original places, less what was drawn from each.
-pub data Drawn { left: List<Portion>, draws: List<Draw>, shortfalls: List<Shortfall> }
+// `left` has every unit that wasn't drawn, lapsed or not. If there were no carry-overs, those are
+// the original portions in their original places, less what was drawn from each.
+pub data Drawn {
+  left: List<Portion>,
+  draws: List<Draw>,
+  shortfalls: List<Shortfall>,
+  reports: List<CarryReport>,
+}
 
 // Serves the demands from earliest to latest, each with as much as there is for it. The portions
 // have to be in the order that they're drawn on.
@@ -47,7 +54,13 @@ pub fn draw_all(portions: [Portion], demands: [Demand]) -> Drawn {
     drawn_from(result.draws, window) + in_window(result.left, window) == in_window(portions, window)
   }
 
+  draw_under(portions, demands, [])
+}
+
+// Like `draw_all`, but each of the carry-overs happens on the way, before any demand at its end.
+pub fn draw_under(portions: [Portion], demands: [Demand], schedule: [CarryOver]) -> Drawn {
   var shelf = Shelf.new(portions), draws = List<Draw>(), shortfalls = List<Shortfall>()
+  var reports = List<CarryReport>()
   turns = in_time_order(demands)
   spec queue = turns.map(turn => turn.demand)
   for done, turn in turns {
@@ -83,6 +96,7 @@ pub fn draw_all(portions: [Portion], demands: [Demand]) -> Drawn {
         == if k < done { short_by(portions, demands, each.index) } else { 0 }
     }
 
+    shelf.carry_up_to(turn.demand.at, schedule, edit reports)
     shelf.open_up_to(turn.demand.at)
     missing = shelf.serve(turn, edit draws)
     prove queue[..done + 1] == queue[..done] + [turn.demand]
@@ -98,7 +112,8 @@ pub fn draw_all(portions: [Portion], demands: [Demand]) -> Drawn {
 
   proof bottlenecks.serves_the_most(portions, queue)
   proof remainders.drawing_carries_on(portions, demands, queue)
-  Drawn { left: shelf.left, draws, shortfalls }
+  shelf.carry_up_to(Int.max_value(), schedule, edit reports)
+  Drawn { left: shelf.left, draws, shortfalls, reports }
 }
 
 // A demand, and its position in the caller's list.
@@ -158,6 +173,15 @@ fn Shelf.new(portions: [Portion]) -> Shelf {
   openings =
     List.filled_by(portions.size, place => Opening { starts: portions[place].starts, place })
   Shelf { left: copy portions, unopened: Heap.of(openings, starts_sooner), open: Heap() }
+}
+
+// Applies the carry-overs that end by `now`, starting from the first that has no report yet.
+fn Shelf.carry_up_to(edit self, now: Time, schedule: [CarryOver], edit reports: List<CarryReport>) {
+  while schedule.get(reports.size) is some(next) and next.ends <= now {
+    (after, report) = carrying.apply(next, @left)
+    self = Shelf.new(after)
+    reports.push(report)
+  }
 }
 
 fn Shelf.open_up_to(edit self, now: Time) {

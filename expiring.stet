@@ -3,6 +3,8 @@
 
 pub module
 
+part under
+
 must not panic
 must terminate
 
@@ -23,6 +25,8 @@ pub type Demand = drawing.Demand
 pub type Draw = drawing.Draw
 pub type Shortfall = drawing.Shortfall
 pub type CarryOver = carrying.CarryOver
+pub type CarryReport = carrying.CarryReport
+pub type SameEnd = carrying.SameEnd
 
 // The portions are in the order that they're drawn on, with one for each window and none empty. So
 // two amounts are equal if they have the same units in each window, however they were put together.

@@ -1,8 +1,12 @@
 // Worked examples of carry-overs.
-import expiring { CarryOver }
-import ./samples { carry_over }
+import expiring { Amount, CarryOver, CarryReport, Draw, NotSettled, SameEnd, Shortfall }
+import ./samples { carry_over, demand, portion }
 
 const year_end = CarryOver { starts: 0, ends: 365, cap: 5, expires: 455 }
+
+fn two_years() -> Amount { Amount.of([portion(25, 0, 365), portion(25, 365, 730)]) }
+
+fn report(ends: Int, carried: Int, lost: Int) -> CarryReport { CarryReport { ends, carried, lost } }
 
 test "a carry-over can be made from unchecked numbers" {
   expect CarryOver.of(0, 365, 5, 455) == year_end
@@ -13,4 +17,78 @@ test "a carry-over can be made from unchecked numbers" {
   expect CarryOver.of(0, 365, -1, 455) is none
   expect CarryOver.of(each(365, 366), 365, 5, 455) is none
   expect CarryOver.of(0, 365, 5, each(364, 365)) is none
+}
+
+test "at a year's end, unused days carry over before that day's demand is served" {
+  demands = [demand(17, 200), demand(2, 365)]
+  (outcome, reports) = two_years().subtract_under(demands, 400, [year_end])
+  expect outcome.used.portions == [portion(17, 0, 365), portion(2, 0, 455)]
+  expect outcome.lapsed.portions == [portion(3, 0, 365)]
+  expect outcome.remaining.portions == [portion(3, 0, 455), portion(25, 365, 730)]
+  expect reports == [report(365, 5, 3)]
+  expect outcome.draws == [
+    Draw { demand: 0, at: 200, portion: portion(17, 0, 365) },
+    Draw { demand: 1, at: 365, portion: portion(2, 0, 455) },
+  ]
+
+  (later, _) = two_years().subtract_under(demands, 455, [year_end])
+  expect later.lapsed.portions == [portion(3, 0, 365), portion(3, 0, 455)]
+  expect later.remaining.portions == [portion(25, 365, 730)]
+}
+
+test "minutes roll over again only under a period that reaches back to their start" {
+  minutes = Amount.of([portion(100, 0, 30), portion(100, 30, 60)])
+  (calls, first) = ([demand(60, 10), demand(10, 40)], carry_over(0, 30, 500, 60))
+
+  (once, reports) = minutes.subtract_under(calls, 60, [carry_over(30, 60, 500, 90), first])
+  expect once.used.portions == [portion(60, 0, 30), portion(10, 0, 60)]
+  expect once.lapsed.portions == [portion(30, 0, 60)]
+  expect once.remaining.portions == [portion(100, 30, 90)]
+  expect reports == [report(30, 40, 0), report(60, 100, 0)]
+
+  (twice, more) = minutes.subtract_under(calls, 60, [carry_over(0, 60, 500, 90), first])
+  expect twice.used == once.used
+  expect twice.lapsed == Amount.empty()
+  expect twice.remaining.portions == [portion(30, 0, 90), portion(100, 30, 90)]
+  expect more == [report(30, 40, 0), report(60, 130, 0)]
+}
+
+test "a demand draws on what expires soonest, even if that would have carried" {
+  amount = Amount.of([portion(1, 0, 10), portion(1, 0, 20)])
+  (demands, plan) = ([demand(1, 5), demand(1, 25)], [carry_over(0, 10, 1, 30)])
+  (outcome, shortfalls, reports) = amount.subtract_partly_under(demands, 25, plan)
+  expect outcome.used.portions == [portion(1, 0, 10)]
+  expect outcome.lapsed.portions == [portion(1, 0, 20)]
+  expect outcome.remaining == Amount.empty()
+  expect reports == [report(10, 0, 0)]
+  expect shortfalls == [Shortfall { demand: 1, at: 25, missing: 1 }]
+  expect amount.subtract_under(demands, 25, plan) fails Shortfall { demand: 1, at: 25, missing: 1 }
+}
+
+test "carried units join a portion that has their new window" {
+  amount = Amount.of([portion(2, 0, 365), portion(3, 0, 455)])
+  (outcome, _) = amount.subtract_under([demand(4, 400)], 400, [year_end])
+  expect outcome.draws == [Draw { demand: 0, at: 400, portion: portion(4, 0, 455) }]
+}
+
+test "a demand isn't subtracted until the carry-overs before it are settled" {
+  late = [demand(1, 10), demand(each(0, 1), each(365, 366))]
+  expect two_years().subtract_under(late, 300, [year_end]) fails NotSettled { ends: 365 }
+  expect two_years().subtract_partly_under(late, 300, [year_end]) fails NotSettled { ends: 365 }
+
+  (outcome, reports) = two_years().subtract_under([demand(1, 364)], 300, [year_end])
+  expect outcome.remaining.portions == [portion(24, 0, 365), portion(25, 365, 730)]
+  expect reports.is_empty()
+}
+
+test "the same end is reported first, and a shortfall last" {
+  (demands, clash) = ([demand(99, 10), demand(1, 365)], [year_end, carry_over(100, 365, 5, 455)])
+  expect two_years().subtract_partly_under(demands, 300, clash) fails SameEnd { ends: 365 }
+  expect two_years().subtract_under(demands, 300, clash) fails SameEnd { ends: 365 }
+  expect two_years().subtract_under(demands, 300, [year_end]) fails NotSettled { ends: 365 }
+  expect two_years().subtract_under(demands, 365, [year_end]) fails Shortfall { missing: 74, .. }
+
+  expect "{SameEnd { ends: 365 }}" == "two carry-overs end at time 365"
+  expect "{NotSettled { ends: 365 }}"
+    == "a demand is at or after time 365, and what carries over then isn't settled yet"
 }

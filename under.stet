@@ -1,0 +1,53 @@
+// The calls that take a list of carry-overs, in any order. They're apart from those that take none
+// so that a caller of those has no more failures to handle.
+
+part of expiring
+
+// A demand is at or after the end of a carry-over that hasn't happened yet.
+pub data NotSettled { ends: Time }
+
+NotSettled is Shown {
+  fn text(self) -> Text {
+    "a demand is at or after time {@ends}, and what carries over then isn't settled yet"
+  }
+}
+
+// Like `subtract`, but applies the carry-overs that end by `now`, and reports each, earliest first.
+pub fn Amount.subtract_under(
+  self,
+  demands: [Demand],
+  now: Time,
+  carry_overs: [CarryOver],
+) -> (Outcome, List<CarryReport>) fails SameEnd | NotSettled | Shortfall {
+  (outcome, shortfalls, reports) = @subtract_partly_under(demands, now, carry_overs)
+  if shortfalls.first() is some(first) { fail first }
+  (outcome, reports)
+}
+
+// Like `subtract_under`, but a demand that can't be met takes what there is.
+pub fn Amount.subtract_partly_under(
+  self,
+  demands: [Demand],
+  now: Time,
+  carry_overs: [CarryOver],
+) -> (Outcome, List<Shortfall>, List<CarryReport>) fails SameEnd | NotSettled {
+  schedule = carrying.schedule_of(carry_overs)
+  if schedule.first_where(carry => carry.ends > now) is some(next) {
+    if demands.any(demand => demand.at >= next.ends) { fail NotSettled { ends: next.ends } }
+  }
+
+  @settle(demands, now, schedule)
+}
+
+// Draws the demands under the carry-overs that end by `now`.
+fn Amount.settle(
+  self,
+  demands: [Demand],
+  now: Time,
+  schedule: [CarryOver],
+) -> (Outcome, List<Shortfall>, List<CarryReport>) {
+  drawn = drawing.draw_under(@portions, demands, schedule.filter(carry => carry.ends <= now))
+  used = Amount { portions: portions.merge(drawn.draws.map(draw => draw.portion)) }
+  Aged { lapsed, remaining } = without_empty(drawn.left).advance_to(now)
+  (Outcome { used, lapsed, remaining, draws: drawn.draws }, drawn.shortfalls, drawn.reports)
+}
