@@ -12,6 +12,17 @@ NotSettled is Shown {
   }
 }
 
+// Like `advance_to`, but applies the carry-overs that end by `now`, and reports each, earliest
+// first.
+pub fn Amount.advance_to_under(
+  self,
+  now: Time,
+  carry_overs: [CarryOver],
+) -> (Aged, List<CarryReport>) fails SameEnd {
+  (outcome, _, reports) = @settle([], now, carrying.schedule_of(carry_overs))
+  (Aged { lapsed: outcome.lapsed, remaining: outcome.remaining }, reports)
+}
+
 // Like `subtract`, but applies the carry-overs that end by `now`, and reports each, earliest first.
 pub fn Amount.subtract_under(
   self,

@@ -36,6 +36,31 @@ test "at a year's end, unused days carry over before that day's demand is served
   expect later.remaining.portions == [portion(25, 365, 730)]
 }
 
+test "letting time pass carries over at the period's end, and only once" {
+  amount = Amount.of([portion(8, 0, 365), portion(25, 365, 730)])
+  (before, none_yet) = amount.advance_to_under(364, [year_end])
+  expect before.remaining == amount and before.lapsed == Amount.empty()
+  expect none_yet.is_empty()
+
+  (aged, reports) = amount.advance_to_under(365, [year_end])
+  expect aged.lapsed.portions == [portion(3, 0, 365)]
+  expect aged.remaining.portions == [portion(5, 0, 455), portion(25, 365, 730)]
+  expect reports == [report(365, 5, 3)]
+
+  (again, repeated) = aged.remaining.advance_to_under(365, [year_end])
+  expect again.remaining == aged.remaining and again.lapsed == Amount.empty()
+  expect repeated == [report(365, 0, 0)]
+}
+
+test "several portions share one cap, and those that started last carry first" {
+  amount =
+    Amount.of([portion(4, 0, 30), portion(3, 10, 30), portion(3, 20, 30), portion(2, 10, 29)])
+  (aged, reports) = amount.advance_to_under(30, [carry_over(10, 30, 4, none)])
+  expect aged.remaining.portions == [portion(1, 10, none), portion(3, 20, none)]
+  expect aged.lapsed.portions == [portion(2, 10, 29), portion(4, 0, 30), portion(2, 10, 30)]
+  expect reports == [report(30, 4, 2)]
+}
+
 test "minutes roll over again only under a period that reaches back to their start" {
   minutes = Amount.of([portion(100, 0, 30), portion(100, 30, 60)])
   (calls, first) = ([demand(60, 10), demand(10, 40)], carry_over(0, 30, 500, 60))
@@ -83,6 +108,7 @@ test "a demand isn't subtracted until the carry-overs before it are settled" {
 
 test "the same end is reported first, and a shortfall last" {
   (demands, clash) = ([demand(99, 10), demand(1, 365)], [year_end, carry_over(100, 365, 5, 455)])
+  expect two_years().advance_to_under(300, clash) fails SameEnd { ends: 365 }
   expect two_years().subtract_partly_under(demands, 300, clash) fails SameEnd { ends: 365 }
   expect two_years().subtract_under(demands, 300, clash) fails SameEnd { ends: 365 }
   expect two_years().subtract_under(demands, 300, [year_end]) fails NotSettled { ends: 365 }
