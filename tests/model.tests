@@ -1,6 +1,6 @@
 // Slow, plain versions of the rules, which handle one unit at a time and call none of the package's
 // functions.
-import expiring { Demand, Portion, Shortfall }
+import expiring { CarryOver, CarryReport, Demand, Portion, Shortfall }
 
 // Breaks portions into portions of one unit.
 pub fn singles(parts: [Portion]) -> List<Portion> {
@@ -72,4 +72,47 @@ fn find_unit(units: [Portion], at: Int, edit held_for: List<Int?>, edit tried: S
 
 pub fn can_meet(parts: [Portion], demands: [Demand]) -> Bool {
   most_served(parts, demands) == demands.sum(demand => demand.units)
+}
+
+// Lives through each day from 0 to `last_day`: first its carry-over, and then its demands.
+pub fn day_by_day(
+  parts: [Portion],
+  demands: [Demand],
+  plan: [CarryOver],
+  last_day: Int,
+) -> (Modeled, List<CarryReport>) {
+  var unused = singles(parts), given = List<(Int, Portion)>(), reports = List<CarryReport>()
+  var missing = List.filled(demands.size, 0)
+  for day in 0..=last_day {
+    if plan.first_where(carry => carry.ends == day) is some(carry) {
+      reports.push(carry_singles(carry, edit unused))
+    }
+
+    for index, demand in demands {
+      if demand.at != day { continue }
+      served = soonest_first(unused, [demand])
+      for (_, unit) in served.given { given.push((index, unit)) }
+      missing[index] = served.missing[0]
+      unused = served.unused
+    }
+  }
+
+  (Modeled { given, unused, missing }, reports)
+}
+
+fn carry_singles(carry: CarryOver, edit unused: List<Portion>) -> CarryReport {
+  var carried = 0, lost = 0
+  unused.sort_by(unit => -unit.starts)
+  for edit unit in unused {
+    if end_of(unit) == carry.ends and unit.starts >= carry.starts {
+      if carried < carry.cap {
+        unit = Portion { ..unit, expires: carry.expires }
+        carried += 1
+      } else {
+        lost += 1
+      }
+    }
+  }
+
+  CarryReport { ends: carry.ends, carried, lost }
 }

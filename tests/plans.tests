@@ -1,0 +1,78 @@
+// The rules of carry-overs, on generated plans.
+import expiring { Amount, CarryOver, Demand, NotSettled }
+import random
+import ./model
+import ./samples { carry_over, demand, portion }
+
+const last_day = 9
+
+data Story { amount: Amount, demands: List<Demand>, plan: List<CarryOver>, now: Int }
+
+// Windows are short and carry-overs are frequent, so that units often carry, and carry again.
+fn stories(seed: u64) -> List<Story> {
+  var rng = random.new(seed), all = List<Story>()
+  for _ in 0..20 {
+    parts = List.filled_by(rng.below(9), _ => {
+      starts = rng.below(6)
+      portion(rng.below(5), starts, expiry_after(starts, edit rng))
+    })
+
+    var plan = List<CarryOver>()
+    for ends in 1..=last_day {
+      carry = carry_over(rng.below(ends) / 2, ends, rng.below(6), expiry_after(ends, edit rng))
+      if rng.below(2) == 0 { plan.insert(rng.below(plan.size + 1), carry) }
+    }
+
+    demands = List.filled_by(rng.below(6), _ => demand(rng.below(4), rng.below(last_day + 1)))
+    all.push(Story { amount: Amount.of(parts), demands, plan, now: rng.below(last_day + 1) })
+  }
+
+  all
+}
+
+fn expiry_after(at: Int, edit rng: random.Rng) -> Int? {
+  if rng.below(8) == 0 { none } else { at + 1 + rng.below(4) }
+}
+
+test "subtracting under carry-overs agrees with living through each day" (seed: u64) {
+  for Story { amount, demands, plan, now } in stories(seed) {
+    if plan.any(carry => demands.any(d => now < carry.ends <= d.at)) {
+      expect amount.subtract_partly_under(demands, now, plan) fails NotSettled { .. }
+    }
+
+    settled = demands.filter(d => not plan.any(carry => now < carry.ends <= d.at))
+    (outcome, shortfalls, reports) = amount.subtract_partly_under(settled, now, plan)
+    due = plan.filter(carry => carry.ends <= now)
+    (expected, expected_reports) = model.day_by_day(amount.portions, settled, due, last_day)
+
+    given = outcome.draws.flat_map(d => model.singles([d.portion]).map(u => (Int(d.demand), u)))
+    expect given == expected.given
+    expect outcome.used == Amount.of(expected.given.map(((_, unit)) => unit))
+    expect outcome.lapsed == Amount.of(expected.unused.filter(unit => model.end_of(unit) <= now))
+    expect outcome.remaining == Amount.of(expected.unused.filter(unit => model.end_of(unit) > now))
+    expect reports == expected_reports
+    expect shortfalls.size == expected.missing.count(missing => missing > 0)
+    expect shortfalls.all(short => short.missing == expected.missing[short.demand])
+  }
+}
+
+test "letting time pass under carry-overs agrees with living through each day" (seed: u64) {
+  for Story { amount, plan, now, .. } in stories(seed) {
+    (aged, reports) = amount.advance_to_under(now, plan)
+    (expected, expected_reports) = model.day_by_day(amount.portions, [], plan, now)
+    expect aged == Amount.of(expected.unused).advance_to(now)
+    expect reports == expected_reports
+  }
+}
+
+test "bringing an amount up to date in steps is the same as doing it in one" (seed: u64) {
+  for Story { amount, demands, plan, now } in stories(seed) {
+    (past, rest) = (demands.filter(d => d.at <= now), demands.filter(d => d.at > now))
+    (first, _, _) = amount.subtract_partly_under(past, now, plan)
+    (second, _, _) = first.remaining.subtract_partly_under(rest, last_day, plan)
+    (both, _, _) = amount.subtract_partly_under(demands, last_day, plan)
+    expect first.used.plus(second.used) == both.used
+    expect first.lapsed.plus(second.lapsed) == both.lapsed
+    expect second.remaining == both.remaining
+  }
+}
