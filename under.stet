@@ -62,3 +62,48 @@ fn Amount.settle(
   Aged { lapsed, remaining } = without_empty(drawn.left).advance_to(now)
   (Outcome { used, lapsed, remaining, draws: drawn.draws }, drawn.shortfalls, drawn.reports)
 }
+
+// Like `spare`, but counts every carry-over, past or future. Units that are taken today are no
+// longer there to carry, and it allows for that.
+pub fn Amount.spare_under(self, today: Time, known: [Demand], carry_overs: [CarryOver]) -> Units
+    fails SameEnd | Shortfall {
+  schedule = carrying.schedule_of(carry_overs)
+  before = drawing.draw_under(@portions, known, schedule)
+  if before.shortfalls.first() is some(first) { fail first }
+  @search_for_spare(today, known, schedule, before)
+}
+
+// Like `spare_under`, but a known demand may be short already. It's then left no shorter.
+pub fn Amount.spare_despite_shortfalls_under(
+  self,
+  today: Time,
+  known: [Demand],
+  carry_overs: [CarryOver],
+) -> Units fails SameEnd {
+  schedule = carrying.schedule_of(carry_overs)
+  @search_for_spare(today, known, schedule, drawing.draw_under(@portions, known, schedule))
+}
+
+// Finds the most that today can take with the shortfalls staying as they were `before`.
+//
+// Asking once for everything only works with no carry-overs. With some, today's first unit may be
+// one that has to carry, and then none is spare even if the next would lapse. But taking more never
+// helps anyone, so a binary search finds the answer.
+fn Amount.search_for_spare(
+  self,
+  today: Time,
+  known: [Demand],
+  schedule: [CarryOver],
+  before: drawing.Drawn,
+) -> Units {
+  if schedule.is_empty() { return @extra_served(today, known, before.left) }
+
+  var low = 0, high = Int(@total())
+  while low < high {
+    units = high - (high - low) / 2
+    after = drawing.draw_under(@portions, known + [Demand { units, at: today }], schedule)
+    if after.shortfalls == before.shortfalls { low = units } else { high = units - 1 }
+  }
+
+  low
+}

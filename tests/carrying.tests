@@ -109,6 +109,8 @@ test "a demand isn't subtracted until the carry-overs before it are settled" {
 test "the same end is reported first, and a shortfall last" {
   (demands, clash) = ([demand(99, 10), demand(1, 365)], [year_end, carry_over(100, 365, 5, 455)])
   expect two_years().advance_to_under(300, clash) fails SameEnd { ends: 365 }
+  expect two_years().spare_under(300, demands, clash) fails SameEnd { ends: 365 }
+  expect two_years().spare_despite_shortfalls_under(300, demands, clash) fails SameEnd { ends: 365 }
   expect two_years().subtract_partly_under(demands, 300, clash) fails SameEnd { ends: 365 }
   expect two_years().subtract_under(demands, 300, clash) fails SameEnd { ends: 365 }
   expect two_years().subtract_under(demands, 300, [year_end]) fails NotSettled { ends: 365 }
@@ -117,4 +119,45 @@ test "the same end is reported first, and a shortfall last" {
   expect "{SameEnd { ends: 365 }}" == "two carry-overs end at time 365"
   expect "{NotSettled { ends: 365 }}"
     == "a demand is at or after time 365, and what carries over then isn't settled yet"
+}
+
+test "what's spare allows for the days that a later demand needs to carry" {
+  (amount, trip) = (Amount.of([portion(10, 0, 365), portion(2, 365, 730)]), demand(6, 380))
+  expect amount.spare_under(300, [trip], [year_end]) == 6
+  expect amount.subtract_under([demand(6, 300), trip], 380, [year_end]) succeeds
+  expect amount.subtract_under([demand(7, 300), trip], 380, [year_end]) fails Shortfall {
+    demand: 1,
+    at: 380,
+    missing: 1,
+  }
+
+  expect amount.spare(300, [trip]) fails Shortfall { missing: 4, .. }
+  expect amount.spare_under(300, [trip], []) fails Shortfall { missing: 4, .. }
+}
+
+test "a demand that's short even with all that can carry is reported, or left no shorter" {
+  (amount, trip) = (Amount.of([portion(10, 0, 365), portion(2, 365, 730)]), demand(8, 380))
+  expect amount.spare_under(300, [trip], [year_end]) fails Shortfall { missing: 1, .. }
+  expect amount.spare_despite_shortfalls_under(300, [trip], [year_end]) == 5
+}
+
+test "a unit that will lapse isn't spare if one that has to carry would be drawn first" {
+  amount = Amount.of([portion(1, 0, 10), portion(1, 0, 20)])
+  expect amount.spare_under(5, [demand(1, 25)], [carry_over(0, 10, 1, 30)]) == 0
+}
+
+test "what's spare counts a carry-over that's past" {
+  expect two_years().spare_under(each(365, 400), [demand(22, 100)], [year_end]) == 28
+}
+
+test "the largest numbers and the furthest times don't overflow under carry-overs" {
+  (least, most) = (Int.min_value(), Int.max_value())
+  amount = Amount.of([portion(most, least, least + 1)])
+  plan = [carry_over(least, most, most, none), carry_over(least, least + 1, most, most)]
+  (aged, reports) = amount.advance_to_under(most, plan)
+  expect aged.remaining.portions == [portion(most, least, none)]
+  expect reports == [report(least + 1, most, 0), report(most, most, 0)]
+  expect amount.spare_under(most, [], plan) == most
+  expect amount.spare_under(least, [demand(1, most)], plan) == most - 1
+  expect amount.spare_despite_shortfalls_under(0, [demand(most, 1), demand(most, 2)], plan) == 0
 }

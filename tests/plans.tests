@@ -76,3 +76,44 @@ test "bringing an amount up to date in steps is the same as doing it in one" (se
     expect second.remaining == both.remaining
   }
 }
+
+test "taking up to what's spare leaves nobody shorter, and any more does" (seed: u64) {
+  for Story { amount, demands, plan, now } in stories(seed) {
+    spare = amount.spare_despite_shortfalls_under(now, demands, plan)
+    before = [0] + model.day_by_day(amount.portions, demands, plan, last_day).0.missing
+    for units in 0..=spare + 3 {
+      (after, _) = model.day_by_day(amount.portions, [demand(units, now)] + demands, plan, last_day)
+      expect (every i, missing in after.missing { missing <= before[i] }) == (units <= spare)
+    }
+
+    if amount.subtract_partly_under(demands, last_day, plan).1.first() is some(first) {
+      expect amount.spare_under(now, demands, plan) fails e and "{e}" == "{first}"
+    } else {
+      expect amount.spare_under(now, demands, plan) == spare
+    }
+  }
+}
+
+test "what remains once the spare is subtracted leaves no later demand shorter" (seed: u64) {
+  for Story { amount, demands, plan, now } in stories(seed) {
+    (past, planned) = (demands.filter(d => d.at < now), demands.filter(d => d.at >= now))
+    taken = demand(amount.spare_despite_shortfalls_under(now, demands, plan), now)
+    (first, _, _) = amount.subtract_partly_under(past, now, plan)
+    (second, _) = first.remaining.subtract_under([taken], now, plan)
+    (_, after, _) = second.remaining.subtract_partly_under(planned, last_day, plan)
+    (_, before, _) = amount.subtract_partly_under(planned + past, last_day, plan)
+    expect after == before.filter(short => short.at >= now)
+  }
+}
+
+test "an empty list of carry-overs, or caps of zero, change no answer" (seed: u64) {
+  is_empty = each(true, false)
+  for Story { amount, demands, plan, now } in stories(seed) {
+    idle: List<CarryOver> = if is_empty { [] } else { plan.map(c => CarryOver { ..c, cap: 0 }) }
+    (outcome, shortfalls, _) = amount.subtract_partly_under(demands, last_day, idle)
+    expect (outcome, shortfalls) == amount.subtract_partly(demands, last_day)
+    expect amount.advance_to_under(now, idle).0 == amount.advance_to(now)
+    expect amount.spare_despite_shortfalls_under(now, demands, idle)
+      == amount.spare_despite_shortfalls(now, demands)
+  }
+}
