@@ -51,6 +51,50 @@ Amounts can be compared with `==`, and saved in a record of yours that `is Json`
 
 Each call takes O(n log n) time or less for n portions and demands, and a script that makes a dozen calls on 200,000 of each runs in about two seconds. `plus` copies both amounts, so to add many portions, give them all to one `Amount.of`.
 
+## Carrying unused units over
+A `CarryOver` has a period from `starts` to `ends`, a `cap`, and a new expiry, `expires`, which is none for never. Here up to five unused days carry into the next year, until April:
+
+```stet
+import local/expiring { Amount, CarryOver, Demand, Portion }
+
+fn main() {
+  leave = Amount.of([
+    Portion { units: 25, starts: 0, expires: 365 },
+    Portion { units: 25, starts: 365, expires: 730 },
+  ])
+
+  plan = [CarryOver { starts: 0, ends: 365, cap: 5, expires: 455 }]
+  summer = Demand { units: 17, at: 200 }
+
+  // It's October. A long trip in January would need three of this year's eight unused days.
+  spare = leave.spare_under(300, [summer, Demand { units: 28, at: 380 }], plan)
+  Console.print("{spare} can be taken today")  // 5
+
+  // It's February, and in the end only two more days were taken, at New Year.
+  (outcome, reports) = leave.subtract_under([summer, Demand { units: 2, at: 365 }], 400, plan)
+  Console.print("{reports[0].carried} carried, {reports[0].lost} lost")  // 5 carried, 3 lost
+  Console.print("{outcome.remaining.total()} remain")  // 28, of which 3 expire at 455
+}
+```
+
+| Call | What it does |
+|-|-|
+| `CarryOver.of(starts, ends, cap, expires)` | Makes a carry-over from unchecked numbers. It's none for a negative cap, an empty period, or an expiry at or before `ends`, where writing `CarryOver { … }` would panic. |
+| `a.advance_to_under(now, carry_overs)` | Returns `(aged, reports)`. |
+| `a.subtract_under(demands, now, carry_overs)` | Returns `(outcome, reports)`, or fails with the earliest `Shortfall`. |
+| `a.subtract_partly_under(demands, now, carry_overs)` | Returns `(outcome, shortfalls, reports)`. |
+| `a.spare_under(today, known, carry_overs)`, `a.spare_despite_shortfalls_under(today, known, carry_overs)` | Count every carry-over, past or future, and allow for today's units no longer being there to carry. The first fails with the earliest `Shortfall` if a known demand is short already. |
+
+- A carry-over happens at `ends`, before any demand at that time. It concerns the unused units that expire exactly then, and that started at or after `starts`. Up to `cap` of those, counted together, get the new expiry and keep their start. Those that started last carry first, and the rest lapse. So carried units carry again only under a period that reaches back to their start.
+- **Under carry-overs, "short" means short when each demand draws on what expires soonest,** by the expiry that a unit has at the time. Another choice might have carried more. With one unit in 0..10 that could carry until 30, and one in 0..20, a demand at 5 takes the first, and a demand at 25 is then short.
+- Draws, used units and lapsed units show the window that they had when they were drawn or lapsed.
+- Advancing and subtracting apply the carry-overs that end at or before `now`, and return a `CarryReport { ends, carried, lost }` for each, earliest first. The list can be in any order, and you can pass the same one every time, since a carry-over that has already happened finds nothing to move and reports zeros.
+- Every call fails with `SameEnd` if two carry-overs have the same end. Both ways of subtracting fail with `NotSettled` if a carry-over ends after `now` and a demand is at or after that end. `SameEnd` is reported first, and a `Shortfall` last.
+- Carry-overs can be saved in a record of yours as portions can, and a bad one is refused when it's read.
+- Adding, shifting and comparing take no carry-overs, so an amount that `covers` another may not do so under them.
+
+Each carry-over that's applied adds O(n log n) time, and asking what's spare repeats the work once for each bit of the amount's total. On ten years of daily portions and demands, of millions of units each, with a carry-over every month, asking what's spare takes about a second, and the other calls a few hundredths of one.
+
 ## What's proved
 The claims are in expiring.stet, portions.stet and proved.stet, and most of their terms are in rules.stet.
 - Every call ends, and none panics, whatever the numbers. So the rest hold for every call.

@@ -1,5 +1,5 @@
 // A year of one person's leave. Times are day numbers, and a window doesn't include its expiry.
-import expiring { Amount, Demand, Portion, Time }
+import expiring { Amount, CarryOver, Demand, Portion, Time }
 import time { Date, DayNumber }
 
 fn day(text: Str) -> Time {
@@ -51,4 +51,28 @@ fn main() {
   for demand in offer.find_gap(leave, today) else [] {
     Console.print("  it wouldn't cover {demand.units} days on {date(demand.at)}")
   }
+
+  show_year_end(leave, today, booked)
+}
+
+// Up to five unused days carry into the next year, until April.
+fn show_year_end(leave: Amount, today: Time, booked: [Demand]) {
+  new_year = day("2028-01-01")
+  plan = [
+    CarryOver { starts: day("2027-01-01"), ends: new_year, cap: 5, expires: day("2028-04-01") },
+  ]
+
+  trip = Demand { units: 4, at: day("2028-01-10") }
+  spare = leave.spare_under(today, booked + [trip], plan)
+  Console.print("Free to take if {trip.units} days are needed on {date(trip.at)}: {spare}")
+
+  Console.print("After that trip, if December's was called off:")
+  (outcome, reports) = leave.subtract_under([booked[0], trip], trip.at, plan)
+  for report in reports {
+    Console.print("  On {date(report.ends)}: {report.carried} days carried, {report.lost} lost")
+  }
+
+  show("  Used", outcome.used)
+  show("  Lapsed", outcome.lapsed)
+  show("  Remaining", outcome.remaining)
 }

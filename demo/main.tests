@@ -13,6 +13,12 @@ test "the demo accounts for a year of leave" {
     An offer to swap it all for 25 days good through 2027-09-30:
       incomparable
       it wouldn't cover 18 days on 2027-10-01
+    Free to take if 4 days are needed on 2028-01-10: 1
+    After that trip, if December's was called off:
+      On 2028-01-01: 5 days carried, 3 lost
+      Used: 8 days good through 2027-12-31, 4 days good through 2028-03-31
+      Lapsed: 3 days good through 2027-12-31
+      Remaining: 1 day good through 2028-03-31, 2 days to keep
 
     """
 }
