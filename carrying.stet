@@ -1,6 +1,8 @@
 // Carry-overs, which give some of the units that are about to lapse a later expiry.
 
+import ./carry_rules { after_carry, carried_since, gain, is_by_end, is_report, is_stock, since }
 import ./portions { Portion, Time, Units, is_window }
+import ./rules { total }
 
 // At `ends`, up to `cap` unused units get the expiry `expires`, or none. It concerns the units that
 // expire exactly at `ends`, and that started at or after `starts`.
@@ -29,8 +31,13 @@ SameEnd is Shown {
 
 // Puts carry-overs in the order that they happen.
 pub fn schedule_of(carry_overs: [CarryOver]) -> List<CarryOver> fails SameEnd {
+  claim fails == carry_rules.shares_an_end(carry_overs)
+  claim if succeeds { is_by_end(result) and is_permutation(result, carry_overs) }
+
   schedule = carry_overs.sorted_by(carry => carry.ends)
   for i in 1..schedule.size {
+    invariant is_by_end(schedule[..min(i, schedule.size)])
+
     if schedule[i - 1].ends == schedule[i].ends { fail SameEnd { ends: schedule[i].ends } }
   }
 
@@ -43,9 +50,25 @@ pub data CarryReport { ends: Time, carried: Units, lost: Units }
 // Returns the portions as they are after a carry-over, including those that it left to lapse. They
 // have to be in the order that they're drawn on, which puts those that started last at the back.
 pub fn apply(carry: CarryOver, parts: [Portion]) -> (List<Portion>, CarryReport) {
+  proved require is_stock(parts)
+
+  claim result.0 == after_carry(carry, parts) and is_report(carry, parts, result.1)
+
   var kept = copy parts, moved = List<Portion>()
   var report = CarryReport { ends: carry.ends, carried: 0, lost: 0 }
   for place, part in reverse parts {
+    invariant kept.size == parts.size and kept[..place] == parts[..place]
+    invariant is_report(carry, parts[place..], report)
+    invariant total(kept) + total(moved) == total(parts)
+    invariant every expiry: Time? {
+      every from: Time {
+        since(kept, expiry, from) + since(moved, expiry, from)
+          == since(parts, expiry, from)
+            + gain(carry, expiry, carried_since(carry, parts[place..], from))
+      }
+    }
+
+    proof carry_rules.one_more_from_back(carry, parts, place)
     if part.expires != carry.ends or part.starts < carry.starts { continue }
 
     units = min(part.units, carry.cap - report.carried)
@@ -55,5 +78,9 @@ pub fn apply(carry: CarryOver, parts: [Portion]) -> (List<Portion>, CarryReport)
     report.lost += part.units - units
   }
 
-  (portions.merge(kept + moved), report)
+  all = kept + moved
+  after = portions.merge(all)
+  proof carry_rules.merging_keeps_carried(carry, parts, all, after)
+  proof carry_rules.only_one_is_carried(carry, parts, after)
+  (after, report)
 }

@@ -1,0 +1,209 @@
+// Shows that exactly one list of portions can follow a carry-over.
+
+part of carry_rules
+
+// Takes one window at a time out of both lists.
+pub proof fn no_more_where(a: [Portion], b: [Portion], keep: fn(Time, Time?) -> Bool) {
+  require every window: Portion {
+    if keep(window.starts, window.expires) { in_window(a, window) <= in_window(b, window) }
+  }
+
+  decreases a.size
+
+  claim units_where(a, keep) <= units_where(b, keep)
+
+  if a.first() is some(one) {
+    other_a = a.filter(part => not is_alike(part, one))
+    other_b = b.filter(part => not is_alike(part, one))
+    prove every window: Portion {
+      if keep(window.starts, window.expires) {
+        in_window(other_a, window) <= in_window(other_b, window)
+      }
+    } by {
+      if is_alike(window, one) {
+        prove in_window(other_a, window) == 0
+      } else {
+        prove in_window(other_a, window) == in_window(a, window)
+        prove in_window(other_b, window) == in_window(b, window)
+      }
+    }
+
+    no_more_where(other_a, other_b, keep)
+    if keep(one.starts, one.expires) {
+      prove units_where(a, keep) == units_where(other_a, keep) + in_window(a, one)
+      prove units_where(b, keep) == units_where(other_b, keep) + in_window(b, one)
+    } else {
+      prove units_where(a, keep) == units_where(other_a, keep)
+      prove units_where(b, keep) == units_where(other_b, keep)
+    }
+  }
+}
+
+pub spec fn units_where(parts: [Portion], keep: fn(Time, Time?) -> Bool) -> Int {
+  parts.sum(part => if keep(part.starts, part.expires) { part.units } else { 0 })
+}
+
+pub proof fn same_since(a: [Portion], b: [Portion], expiry: Time?, from: Int) {
+  require every window: Portion {
+    if window.expires == expiry { in_window(a, window) == in_window(b, window) }
+  }
+
+  claim since(a, expiry, from) == since(b, expiry, from)
+
+  no_more_where(a, b, (starts, expires) => expires == expiry and starts >= from)
+  no_more_where(b, a, (starts, expires) => expires == expiry and starts >= from)
+}
+
+pub proof fn window_by_since(parts: [Portion], window: Portion) {
+  claim in_window(parts, window)
+    == since(parts, window.expires, window.starts) - since(parts, window.expires, window.starts + 1)
+  claim since(parts, window.expires, Int.max_value() + 1) == 0
+}
+
+pub proof fn same_since_same_list(a: [Portion], b: [Portion]) {
+  require is_merged(a), is_merged(b)
+  require every expiry: Time? {
+    every from: Time { since(a, expiry, from) == since(b, expiry, from) }
+  }
+
+  claim a == b
+
+  prove every window: Portion { in_window(a, window) == in_window(b, window) } by {
+    window_by_since(a, window)
+    window_by_since(b, window)
+  }
+
+  rules.same_windows_same_list(a, b)
+}
+
+pub proof fn merging_keeps_carried(
+  carry: CarryOver,
+  before: [Portion],
+  loose: [Portion],
+  merged: [Portion],
+) {
+  require is_carried(carry, before, loose)
+  require every window: Portion { in_window(merged, window) == in_window(loose, window) }
+
+  claim is_carried(carry, before, merged)
+
+  prove every expiry: Time? {
+    every from: Time { since(merged, expiry, from) == since(loose, expiry, from) }
+  } by {
+    same_since(merged, loose, expiry, from)
+  }
+}
+
+spec fn inserted(parts: [Portion], new: Portion) -> [Portion] {
+  require is_merged(parts), total(parts) + new.units <= Int.max_value()
+
+  claim is_merged(result) and total(result) == total(parts) + new.units
+  claim every part in result {
+    is_alike(part, new) or any was in parts { is_alike(part, was) }
+  }
+
+  claim every window: Portion {
+    in_window(result, window) == in_window(parts + [new], window)
+  }
+
+  if new.units == 0 { return parts }
+  last = parts.last() else return [new]
+  rest = parts[..parts.size - 1]
+  if is_alike(last, new) {
+    return rest + [Portion { ..last, units: last.units + new.units }]
+  }
+
+  if is_ahead(last, new) { parts + [new] } else { inserted(rest, new) + [last] }
+}
+
+spec fn all_inserted(parts: [Portion]) -> [Portion] {
+  require total(parts) <= Int.max_value()
+
+  claim is_merged(result) and total(result) == total(parts)
+  claim every window: Portion { in_window(result, window) == in_window(parts, window) }
+
+  last = parts.last() else return []
+  inserted(all_inserted(parts[..parts.size - 1]), last)
+}
+
+// Splits each portion that's concerned into what stays and what carries, starting from the back.
+spec fn split(carry: CarryOver, parts: [Portion]) -> [Portion] {
+  claim total(result) == total(parts)
+
+  last = parts.last() else return []
+  rest = parts[..parts.size - 1]
+  if not concerns(carry, last) { return split(carry, rest) + [last] }
+  units = min(last.units, carry.cap)
+  split(CarryOver { ..carry, cap: carry.cap - units }, rest)
+    + [Portion { ..last, units: last.units - units }]
+    + [Portion { units, starts: last.starts, expires: carry.expires }]
+}
+
+proof fn split_is_carried(carry: CarryOver, parts: [Portion], expiry: Time?, from: Int) {
+  require is_in_order(parts)
+  decreases parts.size
+
+  claim since(split(carry, parts), expiry, from)
+    == since(parts, expiry, from) + gain(carry, expiry, carried_since(carry, parts, from))
+
+  if parts.last() is some(last) {
+    rest = parts[..parts.size - 1]
+    if concerns(carry, last) {
+      units = min(last.units, carry.cap)
+      split_is_carried(CarryOver { ..carry, cap: carry.cap - units }, rest, expiry, from)
+      prove if last.starts < from { since(rest, carry.ends, max(from, carry.starts)) == 0 }
+    } else {
+      split_is_carried(carry, rest, expiry, from)
+    }
+  }
+}
+
+pub proof fn after_is_carried(carry: CarryOver, parts: [Portion]) {
+  require is_stock(parts)
+
+  claim is_carried(carry, parts, after_carry(carry, parts))
+
+  prove every expiry: Time? {
+    every from: Time {
+      since(split(carry, parts), expiry, from)
+        == since(parts, expiry, from) + gain(carry, expiry, carried_since(carry, parts, from))
+    }
+  } by {
+    split_is_carried(carry, parts, expiry, from)
+  }
+
+  prove after_carry(carry, parts) == all_inserted(split(carry, parts))
+
+  merging_keeps_carried(carry, parts, split(carry, parts), after_carry(carry, parts))
+}
+
+pub proof fn only_one_is_carried(carry: CarryOver, before: [Portion], after: [Portion]) {
+  require is_stock(before), is_merged(after), is_carried(carry, before, after)
+
+  claim after == after_carry(carry, before)
+
+  after_is_carried(carry, before)
+  same_since_same_list(after, after_carry(carry, before))
+}
+
+// The portion at `place` carries what those behind it leave of the cap.
+pub proof fn one_more_from_back(carry: CarryOver, parts: [Portion], place: Int) {
+  require is_stock(parts), 0 <= place < parts.size
+
+  spec behind = since(parts[place + 1..], carry.ends, carry.starts)
+  spec own = if concerns(carry, parts[place]) { parts[place].units } else { 0 }
+  claim since(parts[place..], carry.ends, carry.starts) == behind + own
+  claim 0 <= behind and behind + own <= total(parts)
+  claim every from: Time {
+    carried_since(carry, parts[place..], from)
+      == carried_since(carry, parts[place + 1..], from)
+        + if parts[place].starts >= from { min(own, max(carry.cap - behind, 0)) } else { 0 }
+  } by {
+    if concerns(carry, parts[place]) and parts[place].starts >= from {
+      prove since(parts[place + 1..], carry.ends, max(from, carry.starts)) == behind
+    }
+  }
+
+  prove parts[place..] == [parts[place]] + parts[place + 1..]
+  prove since(parts[place..], carry.ends, carry.starts) <= total(parts[place..]) <= total(parts)
+}
