@@ -3,7 +3,9 @@
 
 part proofs/carry_rules
 
+import ./bottlenecks { after_one }
 import ./carrying { CarryOver, CarryReport }
+import ./drawing { Demand }
 import ./portions { Portion, Time }
 import ./rules { in_window, is_ahead, is_alike, is_in_order, total }
 
@@ -73,4 +75,78 @@ pub spec fn after_carry(carry: CarryOver, parts: [Portion]) -> [Portion] {
   claim if is_stock(parts) { total(result) == total(parts) }
 
   if is_stock(parts) { all_inserted(split(carry, parts)) } else { [] }
+}
+
+pub spec fn report_of(carry: CarryOver, parts: [Portion]) -> CarryReport {
+  claim if is_stock(parts) { is_report(carry, parts, result) }
+
+  concerned = if is_stock(parts) { since(parts, carry.ends, carry.starts) } else { 0 }
+  carried = min(carry.cap, concerned)
+  CarryReport { ends: carry.ends, carried, lost: concerned - carried }
+}
+
+// What was taken from each portion of `before` to leave `after`.
+pub spec fn taken(before: [Portion], after: [Portion]) -> [Portion] {
+  require rules.is_reduced(before, after)
+
+  claim every window: Portion {
+    in_window(result, window) + in_window(after, window) == in_window(before, window)
+  }
+
+  last = before.last() else return []
+  place = before.size - 1
+  taken(before[..place], after[..place])
+    + [Portion { ..last, units: last.units - after[place].units }]
+}
+
+// What has happened so far. `left` has every unit that isn't used, whether or not it has lapsed.
+pub spec data Ledger { used: List<Portion>, left: List<Portion>, reports: List<CarryReport> }
+
+pub spec fn asked_on(demands: [Demand], at: Int) -> Int {
+  demands.sum(demand => if demand.at == at { demand.units } else { 0 })
+}
+
+pub spec fn carry_at(plan: [CarryOver], at: Int) -> CarryOver? {
+  opaque
+
+  claim if result is some(found) { found.ends == at and plan.has(found) }
+  claim if result is none {
+    every carry in plan { carry.ends != at }
+  }
+
+  plan.first_where(carry => carry.ends == at)
+}
+
+// How things stand when the demands at `at` are about to be served. It lives through every time
+// that an Int can hold. Each has its carry-over, if there is one, and then its demands.
+pub spec fn ledger_at(parts: [Portion], demands: [Demand], plan: [CarryOver], at: Int) -> Ledger {
+  decreases max(at - Int.min_value(), 0)
+  claim if is_stock(parts) { is_stock(result.left) }
+
+  if at <= Int.min_value() { return Ledger { used: [], left: parts, reports: [] } }
+  was = ledger_at(parts, demands, plan, at - 1)
+  left = after_one(was.left, asked_on(demands, at - 1), at - 1)
+  used = was.used + taken(was.left, left)
+  carry = carry_at(plan, at) else return Ledger { used, left, reports: was.reports }
+  Ledger { used, left: after_carry(carry, left), reports: was.reports + [report_of(carry, left)] }
+}
+
+pub spec fn last_ledger(parts: [Portion], demands: [Demand], plan: [CarryOver]) -> Ledger {
+  ledger_at(parts, demands, plan, Int.max_value() + 1)
+}
+
+// The units that the demands at `at` can draw on.
+pub spec fn on_hand(parts: [Portion], demands: [Demand], plan: [CarryOver], at: Int) -> Int {
+  claim result >= 0
+
+  rules.usable(ledger_at(parts, demands, plan, at).left, at)
+}
+
+// How short a demand is, once those for the same time that are listed before it have been served.
+pub spec fn short_under(parts: [Portion], demands: [Demand], plan: [CarryOver], index: Int) -> Int {
+  require 0 <= index < demands.size
+
+  at = demands[index].at
+  there = max(on_hand(parts, demands, plan, at) - asked_on(demands[..index], at), 0)
+  max(demands[index].units - there, 0)
 }

@@ -3,7 +3,9 @@
 part proofs/drawing
 
 import ./bottlenecks { after_all, after_one, is_most_served }
+import ./carry_rules { asked_on, is_by_end, is_stock, last_ledger, ledger_at, short_under }
 import ./carrying { CarryOver, CarryReport }
+import ./ledgers { Progress, have_ended, left_after, reports_of, stands_at }
 import ./portions { Portion, Time, Units }
 import ./remainders
 import ./rules {
@@ -36,7 +38,7 @@ pub data Drawn {
 // Serves the demands from earliest to latest, each with as much as there is for it. The portions
 // have to be in the order that they're drawn on.
 pub fn draw_all(portions: [Portion], demands: [Demand]) -> Drawn {
-  proved require is_in_order(portions)
+  proved require is_stock(portions)
 
   claim is_reduced(portions, result.left)
   claim is_soonest_first(result.draws, result.left)
@@ -48,37 +50,62 @@ pub fn draw_all(portions: [Portion], demands: [Demand]) -> Drawn {
   claim rules.draws_take_turns(result.draws) and rules.shortfalls_take_turns(result.shortfalls)
   claim every index in 0..demands.size {
     missed_by(result.shortfalls, index) == short_by(portions, demands, index)
+  } by {
+    ledgers.short_with_none(portions, demands, index)
   }
 
   claim every window: Portion {
     drawn_from(result.draws, window) + in_window(result.left, window) == in_window(portions, window)
   }
 
+  spec queue = demands.sorted_by(demand => demand.at)
+  proof ledgers.left_with_none(portions, demands, queue)
+  proof ledgers.windows_with_none(portions, demands, Int.max_value() + 1)
+  proof bottlenecks.serves_the_most(portions, queue)
+  proof remainders.drawn_in_two_goes(portions, queue, [])
+  proof remainders.drawing_carries_on(portions, demands, queue)
   draw_under(portions, demands, [])
 }
 
 // Like `draw_all`, but each of the carry-overs happens on the way, before any demand at its end.
 pub fn draw_under(portions: [Portion], demands: [Demand], schedule: [CarryOver]) -> Drawn {
+  proved require is_stock(portions) and is_by_end(schedule)
+
+  spec ledger = last_ledger(portions, demands, schedule)
+  claim result.left == ledger.left and result.reports == ledger.reports
+  claim every window: Portion {
+    drawn_from(result.draws, window) == in_window(ledger.used, window)
+  }
+
+  claim rules.drawn(result.draws) + rules.total(result.left) == rules.total(portions)
+  claim is_soonest_first(result.draws, result.left)
+  claim result.shortfalls.is_empty() == (rules.drawn(result.draws) == rules.demanded(demands))
+  claim rules.answers(demands, result.draws, result.shortfalls)
+  claim rules.draws_take_turns(result.draws) and rules.shortfalls_take_turns(result.shortfalls)
+  claim every index in 0..demands.size {
+    missed_by(result.shortfalls, index) == short_under(portions, demands, schedule, index)
+  }
+
   var shelf = Shelf.new(portions), draws = List<Draw>(), shortfalls = List<Shortfall>()
   var reports = List<CarryReport>()
   turns = in_time_order(demands)
   spec queue = turns.map(turn => turn.demand)
+  spec pass = Pass { parts: portions, demands, schedule, turns }
+  proof pass.begins()
   for done, turn in turns {
-    invariant shelf.left == after_all(portions, queue[..done])
-    invariant rules.total(portions)
-        - rules.total(shelf.left)
-        + shortfalls.sum(short => short.missing)
+    invariant pass.has_served(done, Progress { left: shelf.left, draws, reports })
+    invariant have_ended(schedule, reports.size, time_after(turns, done))
+    invariant rules.drawn(draws) + shortfalls.sum(short => short.missing)
       == rules.demanded(queue[..done])
 
     // What has been drawn so far follows the rule.
-    invariant is_reduced(portions, shelf.left) and is_soonest_first(draws, shelf.left)
+    invariant is_stock(shelf.left) and is_soonest_first(draws, shelf.left)
 
     // Every unit is either drawn or on the shelf.
-    invariant every window: Portion {
-      drawn_from(draws, window) + in_window(shelf.left, window) == in_window(portions, window)
-    }
+    invariant rules.drawn(draws) + rules.total(shelf.left) == rules.total(portions)
 
-    invariant shelf.is_ready_at(if done == 0 { Int.min_value() } else { turns[done - 1].demand.at })
+    invariant shelf.is_ready_at(time_after(turns, done))
+    invariant every draw in draws { draw.at <= time_after(turns, done) }
     invariant rules.name_their_demands(demands, draws, shortfalls)
     invariant every index: Int {
       given_to(draws, index) + missed_by(shortfalls, index) == asked_by(turns[..done], index)
@@ -93,26 +120,31 @@ pub fn draw_under(portions: [Portion], demands: [Demand], schedule: [CarryOver])
 
     invariant every k, each in turns {
       missed_by(shortfalls, each.index)
-        == if k < done { short_by(portions, demands, each.index) } else { 0 }
+        == if k < done { short_under(portions, demands, schedule, each.index) } else { 0 }
     }
 
+    spec was = Progress { left: shelf.left, draws, reports }
     shelf.carry_up_to(turn.demand.at, schedule, edit reports)
+    proof ledgers.still_soonest_first(draws, was.left, schedule[was.reports.size..reports.size])
+    spec ready = Progress { left: shelf.left, draws, reports }
+    proof pass.waits(done, turn.demand.at, was, ready)
+
     shelf.open_up_to(turn.demand.at)
     missing = shelf.serve(turn, edit draws)
+    proof pass.serves_turn(done, ready, Progress { left: shelf.left, draws, reports })
     prove queue[..done + 1] == queue[..done] + [turn.demand]
-    proof bottlenecks.one_more_demand(portions, queue[..done], turn.demand)
-    prove missing == short_by(portions, demands, turn.index) by {
-      short_in_turn(portions, demands, turns, done)
-    }
-
+    prove missing == short_under(portions, demands, schedule, turn.index)
     if missing > 0 {
       shortfalls.push(Shortfall { demand: turn.index, at: turn.demand.at, missing })
     }
   }
 
-  proof bottlenecks.serves_the_most(portions, queue)
-  proof remainders.drawing_carries_on(portions, demands, queue)
+  spec served = Progress { left: shelf.left, draws, reports }
   shelf.carry_up_to(Int.max_value(), schedule, edit reports)
+  proof ledgers.still_soonest_first(draws, served.left, schedule[served.reports.size..reports.size])
+  spec last = Progress { left: shelf.left, draws, reports }
+  proof pass.waits(turns.size, Int.max_value() + 1, served, last)
+  proof pass.finishes(last)
   Drawn { left: shelf.left, draws, shortfalls, reports }
 }
 
@@ -177,7 +209,20 @@ fn Shelf.new(portions: [Portion]) -> Shelf {
 
 // Applies the carry-overs that end by `now`, starting from the first that has no report yet.
 fn Shelf.carry_up_to(edit self, now: Time, schedule: [CarryOver], edit reports: List<CarryReport>) {
+  proved require is_stock(@left) and @is_ready_at(now) and is_by_end(schedule)
+  proved require reports.size <= schedule.size
+    and every k in 0..reports.size { schedule[k].ends <= now }
+
+  claim @is_ready_at(now) and have_ended(schedule, reports.size, now)
+  claim has_carried(schedule, old @left, old reports, @left, reports)
+
   while schedule.get(reports.size) is some(next) and next.ends <= now {
+    invariant has_carried(schedule, old @left, old reports, @left, reports)
+    invariant @is_ready_at(now) and every k in 0..reports.size { schedule[k].ends <= now }
+    decreases schedule.size - reports.size
+
+    spec run = schedule[old reports.size..reports.size + 1]
+    prove run[..run.size - 1] == schedule[old reports.size..reports.size]
     (after, report) = carrying.apply(next, @left)
     self = Shelf.new(after)
     reports.push(report)
@@ -207,6 +252,7 @@ fn Shelf.serve(edit self, turn: Turn, edit draws: List<Draw>) -> Units {
   claim is_soonest_first(draws, @left)
   claim @left == after_one(old @left, turn.demand.units, turn.demand.at)
   claim rules.total(old @left) - rules.total(@left) == turn.demand.units - result
+  claim rules.drawn(draws) == rules.drawn(old draws) + turn.demand.units - result
   claim has_drawn_for(turn, turn.demand.units - result, old draws, draws)
   claim every window: Portion {
     drawn_from(draws, window) + in_window(@left, window)
@@ -220,6 +266,7 @@ fn Shelf.serve(edit self, turn: Turn, edit draws: List<Draw>) -> Units {
     invariant after_one(@left, missing, turn.demand.at)
       == after_one(old @left, turn.demand.units, turn.demand.at)
     invariant rules.total(old @left) - rules.total(@left) == turn.demand.units - missing
+    invariant rules.drawn(draws) == rules.drawn(old draws) + turn.demand.units - missing
     invariant has_drawn_for(turn, turn.demand.units - missing, old draws, draws)
     invariant every window: Portion {
       drawn_from(draws, window) + in_window(@left, window)

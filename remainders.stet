@@ -6,7 +6,7 @@ import ./portions { Portion, Time }
 import ./rules { asked_at, carries_on, come_after, excess, is_in_order, reached, shortage }
 import ./shortages { found_by_drawing }
 
-proof fn drawn_in_two_goes(parts: [Portion], first: [Demand], second: [Demand]) {
+pub proof fn drawn_in_two_goes(parts: [Portion], first: [Demand], second: [Demand]) {
   decreases first.size
   claim after_all(parts, first + second) == after_all(after_all(parts, first), second)
   claim rules.is_reduced(parts, after_all(parts, first))

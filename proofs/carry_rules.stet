@@ -207,3 +207,40 @@ pub proof fn one_more_from_back(carry: CarryOver, parts: [Portion], place: Int) 
   prove parts[place..] == [parts[place]] + parts[place + 1..]
   prove since(parts[place..], carry.ends, carry.starts) <= total(parts[place..]) <= total(parts)
 }
+
+// Units leave a window only if the carry-over concerns it, and enter one only from such a window.
+pub proof fn window_after_carry(carry: CarryOver, parts: [Portion], window: Portion) {
+  require is_stock(parts)
+
+  spec moved =
+    carried_since(carry, parts, window.starts) - carried_since(carry, parts, window.starts + 1)
+  claim in_window(after_carry(carry, parts), window)
+    == in_window(parts, window) + gain(carry, window.expires, moved)
+  claim moved >= 0
+  claim if moved > 0 {
+    any part in parts {
+      part.units > 0 and concerns(carry, part) and part.starts == window.starts
+    }
+  }
+
+  after_is_carried(carry, parts)
+  window_by_since(parts, window)
+  window_by_since(after_carry(carry, parts), window)
+  prove since(parts, carry.ends, Int.max_value() + 1) == 0
+}
+
+pub proof fn comes_from(carry: CarryOver, parts: [Portion], part: Portion) {
+  require is_stock(parts), after_carry(carry, parts).has(part)
+
+  claim any was in parts {
+    was.units > 0
+      and was.starts == part.starts
+      and (was.expires == part.expires or (concerns(carry, was) and part.expires == carry.expires))
+  }
+
+  window_after_carry(carry, parts, part)
+  prove in_window(after_carry(carry, parts), part) > 0
+  prove if in_window(parts, part) > 0 {
+    any was in parts { was.units > 0 and is_alike(was, part) }
+  }
+}

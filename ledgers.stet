@@ -1,0 +1,244 @@
+// Proves that jumping from one demand to the next is the same as living through every time between.
+
+import ./bottlenecks { after_all, after_one, is_by_time }
+import ./carry_rules {
+  after_carry, asked_on, carry_at, is_by_end, is_stock, last_ledger, ledger_at, report_of,
+  short_under,
+}
+import ./carrying { CarryOver, CarryReport }
+import ./drawing { Demand, Draw }
+import ./portions { Portion, Time }
+import ./rules { ahead_of, drawn_from, in_window, is_soonest_first, short_by, total, usable }
+import ./shortages
+
+pub proof fn served_in_two_goes(parts: [Portion], first: Int, second: Int, at: Int) {
+  require first >= 0, second >= 0
+  decreases parts.size
+
+  claim usable(after_one(parts, first, at), at) == max(usable(parts, at) - first, 0)
+  claim after_one(after_one(parts, first, at), second, at) == after_one(parts, first + second, at)
+
+  if parts.size > 0 {
+    last = parts.size - 1
+    served_in_two_goes(parts[..last], first, second, at)
+    prove after_one(parts, first, at)[..last] == after_one(parts[..last], first, at)
+  }
+}
+
+pub spec fn left_after(parts: [Portion], run: [CarryOver]) -> [Portion] {
+  claim if is_stock(parts) { is_stock(result) and total(result) == total(parts) }
+
+  last = run.last() else return parts
+  after_carry(last, left_after(parts, run[..run.size - 1]))
+}
+
+pub spec fn reports_of(parts: [Portion], run: [CarryOver]) -> [CarryReport] {
+  claim result.size == run.size
+
+  last = run.last() else return []
+  earlier = run[..run.size - 1]
+  reports_of(parts, earlier) + [report_of(last, left_after(parts, earlier))]
+}
+
+// Carrying only makes a unit expire later, so no earlier draw comes to have passed over it.
+pub proof fn still_soonest_first(draws: [Draw], parts: [Portion], run: [CarryOver]) {
+  require is_stock(parts), is_soonest_first(draws, parts)
+  require every carry in run {
+    every draw in draws { draw.at < carry.ends }
+  }
+
+  decreases run.size
+
+  claim is_soonest_first(draws, left_after(parts, run))
+
+  if run.last() is some(last) {
+    before = left_after(parts, run[..run.size - 1])
+    still_soonest_first(draws, parts, run[..run.size - 1])
+    prove every part in after_carry(last, before) {
+      every draw in draws { not rules.passes_over(draw, part) }
+    } by {
+      carry_rules.comes_from(last, before, part)
+    }
+  }
+}
+
+// Whether just the first `count` of the carry-overs end by `at`.
+pub spec fn have_ended(schedule: [CarryOver], count: Int, at: Int) -> Bool {
+  0 <= count <= schedule.size and every k, carry in schedule { (k < count) == (carry.ends <= at) }
+}
+
+// What a pass through time has produced so far.
+pub spec data Progress { left: List<Portion>, draws: List<Draw>, reports: List<CarryReport> }
+
+// Whether that's the ledger at `at`, once `asked` units of that time's demands have had their turn.
+pub spec fn stands_at(
+  parts: [Portion],
+  demands: [Demand],
+  plan: [CarryOver],
+  at: Int,
+  asked: Int,
+  now: Progress,
+) -> Bool {
+  opaque
+
+  ledger = ledger_at(parts, demands, plan, at)
+  now.left == after_one(ledger.left, asked, at)
+    and now.reports == ledger.reports
+    and every window: Portion {
+      drawn_from(now.draws, window) + in_window(now.left, window)
+        == in_window(ledger.used, window) + in_window(ledger.left, window)
+    }
+}
+
+pub proof fn stands_at_first(parts: [Portion], demands: [Demand], plan: [CarryOver]) {
+  claim stands_at(parts, demands, plan, Int.min_value(), 0, Progress {
+    left: parts,
+    draws: [],
+    reports: [],
+  })
+
+  bottlenecks.nothing_to_draw(parts, 0, Int.min_value())
+}
+
+pub spec fn Progress.carried(self, run: [CarryOver]) -> Progress {
+  Progress {
+    left: left_after(@left, run),
+    draws: @draws,
+    reports: @reports + reports_of(@left, run),
+  }
+}
+
+proof fn one_tick(
+  parts: [Portion],
+  demands: [Demand],
+  plan: [CarryOver],
+  at: Int,
+  was: Progress,
+  now: Progress,
+) {
+  require at > Int.min_value(),
+    stands_at(parts, demands, plan, at - 1, asked_on(demands, at - 1), was)
+  require now.draws == was.draws
+  require if carry_at(plan, at) is some(carry) {
+    now.left == after_carry(carry, was.left)
+      and now.reports == was.reports + [report_of(carry, was.left)]
+  } else {
+    now.left == was.left and now.reports == was.reports
+  }
+
+  claim stands_at(parts, demands, plan, at, 0, now)
+
+  (before, ledger) = (ledger_at(parts, demands, plan, at - 1), ledger_at(parts, demands, plan, at))
+  prove was.left == after_one(before.left, asked_on(demands, at - 1), at - 1)
+  prove ledger.left == now.left and ledger.reports == now.reports
+  prove ledger.used == before.used + carry_rules.taken(before.left, was.left)
+  prove every window: Portion {
+    drawn_from(now.draws, window) == in_window(ledger.used, window)
+  }
+
+  bottlenecks.nothing_to_draw(now.left, 0, at)
+}
+
+pub proof fn moves_on(
+  parts: [Portion],
+  demands: [Demand],
+  schedule: [CarryOver],
+  from: Int,
+  to: Int,
+  was: Progress,
+  count: Int,
+) {
+  require Int.min_value() <= from < to, every demand in demands { not (from < demand.at < to) }
+  require stands_at(parts, demands, schedule, from, asked_on(demands, from), was)
+  require is_by_end(schedule), have_ended(schedule, was.reports.size, from)
+  require have_ended(schedule, count, to), was.reports.size <= count
+  decreases to - from
+
+  spec now = was.carried(schedule[was.reports.size..count])
+  claim stands_at(parts, demands, schedule, to, 0, now)
+
+  start = was.reports.size
+  fewer = if carry_at(schedule, to) is none { count } else { count - 1 }
+  prove if carry_at(schedule, to) is some(carry) { start < count and carry == schedule[count - 1] }
+  prove have_ended(schedule, fewer, to - 1)
+  prove schedule[start..count][..fewer - start] == schedule[start..fewer]
+  if from < to - 1 {
+    moves_on(parts, demands, schedule, from, to - 1, was, fewer)
+    prove asked_on(demands, to - 1) == 0
+    one_tick(parts, demands, schedule, to, was.carried(schedule[start..fewer]), now)
+  } else {
+    prove fewer == start
+    one_tick(parts, demands, schedule, to, was, now)
+  }
+}
+
+// With no carry-overs, the ledger is what drawing the demands one by one leaves.
+proof fn drawn_one_by_one(parts: [Portion], demands: [Demand], queue: [Demand], at: Int) {
+  require at >= Int.min_value(), is_by_time(queue), every demand in queue { demand.at <= at }
+  require every time in Int.min_value()..at { asked_on(queue, time) == asked_on(demands, time) }
+  decreases at - Int.min_value() + queue.size
+
+  spec stock = ledger_at(parts, demands, [], at).left
+  claim after_all(parts, queue) == after_one(stock, asked_on(queue, at), at)
+
+  if queue.last() is some(last) and last.at == at {
+    earlier = queue[..queue.size - 1]
+    prove queue == earlier + [last]
+    drawn_one_by_one(parts, demands, earlier, at)
+    bottlenecks.one_more_demand(parts, earlier, last)
+    served_in_two_goes(stock, asked_on(earlier, at), last.units, at)
+  } else {
+    prove every demand in queue { demand.at < at }
+    prove asked_on(queue, at) == 0
+    bottlenecks.nothing_to_draw(stock, 0, at)
+    if at > Int.min_value() { drawn_one_by_one(parts, demands, queue, at - 1) }
+  }
+}
+
+pub proof fn left_with_none(parts: [Portion], demands: [Demand], queue: [Demand]) {
+  require is_by_time(queue), is_permutation(queue, demands)
+
+  claim last_ledger(parts, demands, []).left == after_all(parts, queue)
+
+  end = Int.max_value() + 1
+  drawn_one_by_one(parts, demands, queue, end)
+  prove asked_on(queue, end) == 0
+  bottlenecks.nothing_to_draw(last_ledger(parts, demands, []).left, 0, end)
+}
+
+pub proof fn windows_with_none(parts: [Portion], demands: [Demand], at: Int) {
+  decreases max(at - Int.min_value(), 0)
+
+  spec ledger = ledger_at(parts, demands, [], at)
+  claim every window: Portion {
+    in_window(ledger.used, window) + in_window(ledger.left, window) == in_window(parts, window)
+  }
+
+  if at > Int.min_value() { windows_with_none(parts, demands, at - 1) }
+}
+
+// With no carry-overs, what a demand misses when its turn comes is what it adds to the shortage.
+pub proof fn short_with_none(parts: [Portion], demands: [Demand], index: Int) {
+  require is_stock(parts), 0 <= index < demands.size <= 1 << 48
+
+  claim short_under(parts, demands, [], index) == short_by(parts, demands, index)
+
+  (ahead, own, at) = (ahead_of(demands, index), demands[index], demands[index].at)
+  queue = ahead.sorted_by(demand => demand.at)
+  prove every time in Int.min_value()..at { asked_on(queue, time) == asked_on(demands, time) } by {
+    prove asked_on(queue, time) == asked_on(ahead, time)
+    prove asked_on(ahead, time)
+      == asked_on(demands[..index], time) + asked_on(demands[index..], time)
+  }
+
+  prove asked_on(queue, at) == asked_on(ahead, at)
+  prove asked_on(ahead, at) == asked_on(demands[..index], at)
+  prove every demand in ahead { demand.at <= at }
+  prove every demand in queue { demand.at <= at }
+  prove ahead.size < demands.size
+  drawn_one_by_one(parts, demands, queue, at)
+  served_in_two_goes(ledger_at(parts, demands, [], at).left, asked_on(queue, at), own.units, at)
+  bottlenecks.one_more_demand(parts, queue, own)
+  shortages.found_by_drawing(parts, ahead, queue)
+  shortages.found_by_drawing(parts, ahead + [own], queue + [own])
+}
