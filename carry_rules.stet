@@ -5,7 +5,7 @@ part proofs/carry_rules
 
 import ./bottlenecks { after_one }
 import ./carrying { CarryOver, CarryReport }
-import ./drawing { Demand }
+import ./drawing { Demand, Shortfall }
 import ./portions { Portion, Time }
 import ./rules { in_window, is_ahead, is_alike, is_in_order, total }
 
@@ -149,4 +149,85 @@ pub spec fn short_under(parts: [Portion], demands: [Demand], plan: [CarryOver], 
   at = demands[index].at
   there = max(on_hand(parts, demands, plan, at) - asked_on(demands[..index], at), 0)
   max(demands[index].units - there, 0)
+}
+
+// Whether this says how short its demand is, and none with an earlier turn is short.
+pub spec fn is_first_shortfall(
+  parts: [Portion],
+  demands: [Demand],
+  plan: [CarryOver],
+  short: Shortfall,
+) -> Bool {
+  rules.name_their_demands(demands, [], [short])
+    and short.missing == short_under(parts, demands, plan, short.demand)
+    and every index, other in demands {
+      if rules.is_sooner(other.at, index, short.at, short.demand) {
+        short_under(parts, demands, plan, index) == 0
+      }
+    }
+}
+
+pub spec fn is_any_short(parts: [Portion], demands: [Demand], plan: [CarryOver]) -> Bool {
+  any index in 0..demands.size { short_under(parts, demands, plan, index) > 0 }
+}
+
+pub spec fn due(plan: [CarryOver], now: Time) -> [CarryOver] {
+  plan.filter(carry => carry.ends <= now)
+}
+
+pub spec fn is_unsettled(demands: [Demand], plan: [CarryOver], now: Time) -> Bool {
+  any carry in plan {
+    any demand in demands { now < carry.ends <= demand.at }
+  }
+}
+
+// Each carry-over has one report, earliest first, and none carried more than its cap.
+pub spec fn reports_each(plan: [CarryOver], reports: [CarryReport]) -> Bool {
+  (every j in 0..reports.size {
+    every i in 0..j { reports[i].ends < reports[j].ends }
+  })
+    and (every carry in plan {
+      any report in reports { report.ends == carry.ends }
+    })
+    and every report in reports {
+      carry_at(plan, report.ends) is some(carry) and report.carried <= carry.cap
+    }
+}
+
+pub spec fn starting(parts: [Portion], at: Time) -> Int {
+  parts.sum(part => if part.starts == at { part.units } else { 0 })
+}
+
+pub spec fn with_expiry(parts: [Portion], expiry: Time?) -> Int {
+  since(parts, expiry, Int.min_value())
+}
+
+pub spec fn reported_gain(plan: [CarryOver], reports: [CarryReport], expiry: Time?) -> Int {
+  reports.sum(report => if carry_at(plan, report.ends) is some(carry) {
+    gain(carry, expiry, report.carried)
+  } else {
+    0
+  })
+}
+
+// No unit is made or lost, or changes its start. Expiries change by just what's reported as
+// carried, and no unit leaves a window that no carry-over concerns.
+pub spec fn is_conserved(
+  before: [Portion],
+  after: [Portion],
+  plan: [CarryOver],
+  reports: [CarryReport],
+) -> Bool {
+  opaque
+
+  total(after) == total(before)
+    and (every at: Time { starting(after, at) == starting(before, at) })
+    and (every expiry: Time? {
+      with_expiry(after, expiry)
+        == with_expiry(before, expiry) + reported_gain(plan, reports, expiry)
+    })
+    and every window: Portion {
+      in_window(after, window) >= in_window(before, window)
+        or any carry in plan { concerns(carry, window) }
+    }
 }

@@ -10,9 +10,14 @@ must terminate
 
 import ./allocations
 import ./bottlenecks
+import ./carry_rules {
+  due, is_any_short, is_by_end, is_conserved, is_unsettled, last_ledger, reports_each,
+  shares_an_end, short_under,
+}
 import ./carrying
 import ./covering
 import ./drawing
+import ./ledgers
 import ./portions
 import ./remainders
 import ./rules { in_window, is_in_order, is_over, usable }

@@ -3,6 +3,8 @@
 
 part of expiring
 
+pub type Ledger = carry_rules.Ledger
+
 // A demand is at or after the end of a carry-over that hasn't happened yet.
 pub data NotSettled { ends: Time }
 
@@ -12,6 +14,28 @@ NotSettled is Shown {
   }
 }
 
+// Whether these are the units that the ledger has left, divided by whether they've expired by
+// `now`.
+spec fn divide(lapsed: Amount, remaining: Amount, ledger: carry_rules.Ledger, now: Time) -> Bool {
+  (every window: Portion {
+    in_window(lapsed.portions, window) + in_window(remaining.portions, window)
+      == in_window(ledger.left, window)
+  })
+    and (every part in lapsed.portions { is_over(part, now) })
+    and every part in remaining.portions { not is_over(part, now) }
+}
+
+// The used, lapsed and remaining units are those of the ledger.
+pub spec fn Outcome.follows(self, ledger: carry_rules.Ledger, now: Time) -> Bool {
+  divide(@lapsed, @remaining, ledger, now) and every window: Portion {
+    in_window(@used.portions, window) == in_window(ledger.used, window)
+  }
+}
+
+pub spec fn Outcome.all_portions(self) -> [Portion] {
+  @used.portions + @lapsed.portions + @remaining.portions
+}
+
 // Like `advance_to`, but applies the carry-overs that end by `now`, and reports each, earliest
 // first.
 pub fn Amount.advance_to_under(
@@ -19,7 +43,34 @@ pub fn Amount.advance_to_under(
   now: Time,
   carry_overs: [CarryOver],
 ) -> (Aged, List<CarryReport>) fails SameEnd {
-  (outcome, _, reports) = @settle([], now, carrying.schedule_of(carry_overs))
+  spec applied = due(carry_overs, now)
+  spec ledger = last_ledger(@portions, [], applied)
+  claim fails == shares_an_end(carry_overs)
+  claim if succeeds { divide(result.0.lapsed, result.0.remaining, ledger, now) }
+  claim if succeeds {
+    result.1 == ledger.reports and reports_each(applied, result.1)
+  }
+
+  claim if succeeds {
+    is_conserved(
+      @portions,
+      result.0.lapsed.portions + result.0.remaining.portions,
+      applied,
+      result.1,
+    )
+  }
+
+  schedule = carrying.schedule_of(carry_overs)
+  (outcome, _, reports) = @settle([], now, schedule)
+  prove outcome.draws.is_empty()
+  proof ledgers.in_any_order(
+    @portions,
+    [],
+    schedule,
+    carry_overs,
+    now,
+    outcome.lapsed.portions + outcome.remaining.portions,
+  )
   (Aged { lapsed: outcome.lapsed, remaining: outcome.remaining }, reports)
 }
 
@@ -30,7 +81,38 @@ pub fn Amount.subtract_under(
   now: Time,
   carry_overs: [CarryOver],
 ) -> (Outcome, List<CarryReport>) fails SameEnd | NotSettled | Shortfall {
+  spec applied = due(carry_overs, now)
+  spec ledger = last_ledger(@portions, demands, applied)
+  claim if shares_an_end(carry_overs) {
+    fails SameEnd
+  } else if is_unsettled(demands, carry_overs, now) {
+    fails NotSettled
+  } else if is_any_short(@portions, demands, carry_overs) {
+    fails Shortfall
+  } else {
+    succeeds
+  }
+
+  claim if fails Shortfall(short) {
+    carry_rules.is_first_shortfall(@portions, demands, carry_overs, short)
+  }
+
+  claim if succeeds {
+    result.0.follows(ledger, now) and result.0.drew_soonest_first()
+  }
+
+  claim if succeeds {
+    result.1 == ledger.reports and reports_each(applied, result.1)
+  }
+
+  claim if succeeds {
+    is_conserved(@portions, result.0.all_portions(), applied, result.1)
+  }
+
+  claim if succeeds { rules.answers(demands, result.0.draws, []) }
+
   (outcome, shortfalls, reports) = @subtract_partly_under(demands, now, carry_overs)
+  proof ledgers.first_is_earliest_under(@portions, demands, carry_overs, shortfalls)
   if shortfalls.first() is some(first) { fail first }
   (outcome, reports)
 }
@@ -42,12 +124,54 @@ pub fn Amount.subtract_partly_under(
   now: Time,
   carry_overs: [CarryOver],
 ) -> (Outcome, List<Shortfall>, List<CarryReport>) fails SameEnd | NotSettled {
+  spec applied = due(carry_overs, now)
+  spec ledger = last_ledger(@portions, demands, applied)
+  claim if shares_an_end(carry_overs) {
+    fails SameEnd
+  } else if is_unsettled(demands, carry_overs, now) {
+    fails NotSettled
+  } else {
+    succeeds
+  }
+
+  claim if succeeds {
+    result.0.follows(ledger, now) and result.0.drew_soonest_first()
+  }
+
+  claim if succeeds {
+    result.2 == ledger.reports and reports_each(applied, result.2)
+  }
+
+  claim if succeeds {
+    is_conserved(@portions, result.0.all_portions(), applied, result.2)
+  }
+
+  claim if succeeds {
+    rules.answers(demands, result.0.draws, result.1) and rules.shortfalls_take_turns(result.1)
+  }
+
+  claim if succeeds {
+    every index in 0..demands.size {
+      rules.missed_by(result.1, index) == short_under(@portions, demands, carry_overs, index)
+    }
+  }
+
   schedule = carrying.schedule_of(carry_overs)
   if schedule.first_where(carry => carry.ends > now) is some(next) {
     if demands.any(demand => demand.at >= next.ends) { fail NotSettled { ends: next.ends } }
   }
 
-  @settle(demands, now, schedule)
+  settled = @settle(demands, now, schedule)
+  proof ledgers.in_any_order(
+    @portions,
+    demands,
+    schedule,
+    carry_overs,
+    now,
+    settled.0.all_portions(),
+  )
+  proof ledgers.same_shortfalls(@portions, demands, due(schedule, now), carry_overs)
+  settled
 }
 
 // Draws the demands under the carry-overs that end by `now`.
@@ -57,6 +181,17 @@ fn Amount.settle(
   now: Time,
   schedule: [CarryOver],
 ) -> (Outcome, List<Shortfall>, List<CarryReport>) {
+  proved require is_by_end(schedule)
+
+  spec ledger = last_ledger(@portions, demands, due(schedule, now))
+  claim result.0.follows(ledger, now)
+    and result.0.drew_soonest_first()
+    and result.2 == ledger.reports
+  claim rules.answers(demands, result.0.draws, result.1) and rules.shortfalls_take_turns(result.1)
+  claim every index in 0..demands.size {
+    rules.missed_by(result.1, index) == short_under(@portions, demands, due(schedule, now), index)
+  }
+
   drawn = drawing.draw_under(@portions, demands, schedule.filter(carry => carry.ends <= now))
   used = Amount { portions: portions.merge(drawn.draws.map(draw => draw.portion)) }
   Aged { lapsed, remaining } = without_empty(drawn.left).advance_to(now)

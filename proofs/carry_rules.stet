@@ -1,4 +1,4 @@
-// Shows that exactly one list of portions can follow a carry-over.
+// Shows that exactly one list of portions can follow a carry-over, and what that list keeps.
 
 part of carry_rules
 
@@ -129,6 +129,7 @@ spec fn all_inserted(parts: [Portion]) -> [Portion] {
 // Splits each portion that's concerned into what stays and what carries, starting from the back.
 spec fn split(carry: CarryOver, parts: [Portion]) -> [Portion] {
   claim total(result) == total(parts)
+  claim every at: Time { starting(result, at) == starting(parts, at) }
 
   last = parts.last() else return []
   rest = parts[..parts.size - 1]
@@ -242,5 +243,65 @@ pub proof fn comes_from(carry: CarryOver, parts: [Portion], part: Portion) {
   prove in_window(after_carry(carry, parts), part) > 0
   prove if in_window(parts, part) > 0 {
     any was in parts { was.units > 0 and is_alike(was, part) }
+  }
+}
+
+pub proof fn same_starting(a: [Portion], b: [Portion], at: Time) {
+  require every window: Portion { in_window(a, window) == in_window(b, window) }
+
+  claim starting(a, at) == starting(b, at)
+
+  no_more_where(a, b, (starts, _) => starts == at)
+  no_more_where(b, a, (starts, _) => starts == at)
+}
+
+pub proof fn still_conserved(
+  before: [Portion],
+  a: [Portion],
+  b: [Portion],
+  plan: [CarryOver],
+  reports: [CarryReport],
+) {
+  require is_conserved(before, a, plan, reports)
+  require every window: Portion { in_window(a, window) == in_window(b, window) }
+
+  claim is_conserved(before, b, plan, reports)
+
+  no_more_where(a, b, (_, _) => true)
+  no_more_where(b, a, (_, _) => true)
+  prove total(a) == total(b)
+  prove every at: Time { starting(a, at) == starting(b, at) } by { same_starting(a, b, at) }
+  prove every expiry: Time? { with_expiry(a, expiry) == with_expiry(b, expiry) } by {
+    same_since(a, b, expiry, Int.min_value())
+  }
+}
+
+pub proof fn carrying_conserves(
+  before: [Portion],
+  was: Ledger,
+  plan: [CarryOver],
+  carry: CarryOver,
+) {
+  require is_conserved(before, was.used + was.left, plan, was.reports), is_stock(was.left)
+  require carry_at(plan, carry.ends) == carry
+
+  spec left = after_carry(carry, was.left)
+  spec report = report_of(carry, was.left)
+  claim is_conserved(before, was.used + left, plan, was.reports + [report])
+
+  after_is_carried(carry, was.left)
+  prove left == all_inserted(split(carry, was.left))
+  prove every at: Time { starting(left, at) == starting(was.left, at) } by {
+    same_starting(left, split(carry, was.left), at)
+  }
+
+  prove every expiry: Time? {
+    with_expiry(left, expiry) == with_expiry(was.left, expiry) + gain(carry, expiry, report.carried)
+  }
+
+  prove every window: Portion {
+    in_window(left, window) >= in_window(was.left, window) or concerns(carry, window)
+  } by {
+    window_after_carry(carry, was.left, window)
   }
 }
