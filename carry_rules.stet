@@ -231,3 +231,60 @@ pub spec fn is_conserved(
         or any carry in plan { concerns(carry, window) }
     }
 }
+
+// Whether one more demand, listed at `place`, is met in full and leaves each of the known ones
+// exactly as short as it was.
+pub spec fn costs_nobody_under(
+  parts: [Portion],
+  known: [Demand],
+  plan: [CarryOver],
+  extra: Demand,
+  place: Int,
+) -> Bool {
+  require 0 <= place <= known.size
+
+  all = known[..place] + [extra] + known[place..]
+  short_under(parts, all, plan, place) == 0 and every i in 0..known.size {
+    short_under(parts, all, plan, if i < place { i } else { i + 1 })
+      == short_under(parts, known, plan, i)
+  }
+}
+
+// Whether that demand is short itself, or leaves a known one shorter.
+pub spec fn costs_somebody(
+  parts: [Portion],
+  known: [Demand],
+  plan: [CarryOver],
+  extra: Demand,
+  place: Int,
+) -> Bool {
+  require 0 <= place <= known.size
+
+  all = known[..place] + [extra] + known[place..]
+  short_under(parts, all, plan, place) > 0 or any i in 0..known.size {
+    short_under(parts, all, plan, if i < place { i } else { i + 1 })
+      > short_under(parts, known, plan, i)
+  }
+}
+
+// Taking up to `spare` today costs nobody, and taking any more costs somebody.
+pub spec fn is_spare(
+  parts: [Portion],
+  known: [Demand],
+  plan: [CarryOver],
+  today: Time,
+  spare: Int,
+) -> Bool {
+  opaque
+
+  every extra: Demand {
+    every place in 0..=known.size {
+      extra.at != today
+        or if extra.units <= spare {
+          costs_nobody_under(parts, known, plan, extra, place)
+        } else {
+          costs_somebody(parts, known, plan, extra, place)
+        }
+    }
+  }
+}

@@ -11,7 +11,7 @@ must terminate
 import ./allocations
 import ./bottlenecks
 import ./carry_rules {
-  due, is_any_short, is_by_end, is_conserved, is_unsettled, last_ledger, reports_each,
+  due, is_any_short, is_by_end, is_conserved, is_spare, is_unsettled, last_ledger, reports_each,
   shares_an_end, short_under,
 }
 import ./carrying
@@ -22,6 +22,7 @@ import ./portions
 import ./remainders
 import ./rules { in_window, is_in_order, is_over, usable }
 import ./shortages
+import ./sparing { is_free }
 
 pub type Time = portions.Time
 pub type Units = portions.Units

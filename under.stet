@@ -202,8 +202,23 @@ fn Amount.settle(
 // longer there to carry, and it allows for that.
 pub fn Amount.spare_under(self, today: Time, known: [Demand], carry_overs: [CarryOver]) -> Units
     fails SameEnd | Shortfall {
+  claim if shares_an_end(carry_overs) {
+    fails SameEnd
+  } else if is_any_short(@portions, known, carry_overs) {
+    fails Shortfall
+  } else {
+    succeeds and is_spare(@portions, known, carry_overs, today, result)
+  }
+
+  claim if fails Shortfall(short) {
+    carry_rules.is_first_shortfall(@portions, known, carry_overs, short)
+  }
+
   schedule = carrying.schedule_of(carry_overs)
   before = drawing.draw_under(@portions, known, schedule)
+  proof ledgers.same_shortfalls(@portions, known, schedule, carry_overs)
+  proof ledgers.first_is_earliest_under(@portions, known, carry_overs, before.shortfalls)
+  proof sparing.same_spare(@portions, known, schedule, carry_overs, today)
   if before.shortfalls.first() is some(first) { fail first }
   @search_for_spare(today, known, schedule, before)
 }
@@ -215,7 +230,11 @@ pub fn Amount.spare_despite_shortfalls_under(
   known: [Demand],
   carry_overs: [CarryOver],
 ) -> Units fails SameEnd {
+  claim fails == shares_an_end(carry_overs)
+  claim if succeeds { is_spare(@portions, known, carry_overs, today, result) }
+
   schedule = carrying.schedule_of(carry_overs)
+  proof sparing.same_spare(@portions, known, schedule, carry_overs, today)
   @search_for_spare(today, known, schedule, drawing.draw_under(@portions, known, schedule))
 }
 
@@ -231,14 +250,40 @@ fn Amount.search_for_spare(
   schedule: [CarryOver],
   before: drawing.Drawn,
 ) -> Units {
-  if schedule.is_empty() { return @extra_served(today, known, before.left) }
+  proved require is_by_end(schedule) and before.left == last_ledger(@portions, known, schedule).left
+  proved require sparing.are_shortfalls(@portions, known, schedule, before.shortfalls)
 
-  var low = 0, high = Int(@total())
-  while low < high {
-    units = high - (high - low) / 2
-    after = drawing.draw_under(@portions, known + [Demand { units, at: today }], schedule)
-    if after.shortfalls == before.shortfalls { low = units } else { high = units - 1 }
+  claim is_spare(@portions, known, schedule, today, result)
+
+  if schedule.is_empty() {
+    proof sparing.most_with_none(@portions, known)
+    spare = @extra_served(today, known, before.left)
+    prove every extra: Demand {
+      is_free(@portions, known, [], extra) == bottlenecks.adds_no_shortage(@portions, known, extra)
+    } by {
+      sparing.free_with_none(@portions, known, extra)
+    }
+
+    proof sparing.last_free_is_spare(@portions, known, [], Demand { units: spare, at: today })
+    return spare
   }
 
+  proof sparing.nothing_is_free(@portions, known, schedule, Demand { units: 0, at: today })
+  var low = 0, high = Int(@total())
+  while low < high {
+    invariant 0 <= low <= high
+      and is_free(@portions, known, schedule, Demand { units: low, at: today })
+    invariant high >= rules.total(@portions)
+      or not is_free(@portions, known, schedule, Demand { units: high + 1, at: today })
+
+    extra = Demand { units: high - (high - low) / 2, at: today }
+    after = drawing.draw_under(@portions, known + [extra], schedule)
+    proof sparing.free_if_same_shortfalls(
+      @portions, known, schedule, extra, before.shortfalls, after.shortfalls,
+    )
+    if after.shortfalls == before.shortfalls { low = extra.units } else { high = extra.units - 1 }
+  }
+
+  proof sparing.last_free_is_spare(@portions, known, schedule, Demand { units: low, at: today })
   low
 }
