@@ -7,7 +7,7 @@ import ./bottlenecks { after_one }
 import ./carrying { CarryOver, CarryReport }
 import ./drawing { Demand, Shortfall }
 import ./portions { Portion, Time }
-import ./rules { in_window, is_ahead, is_alike, is_in_order, total }
+import ./rules { in_window, is_ahead, is_alike, is_in_order, is_over, total }
 
 pub spec fn shares_an_end(plan: [CarryOver]) -> Bool {
   any j in 0..plan.size {
@@ -133,6 +133,16 @@ pub spec fn ledger_at(parts: [Portion], demands: [Demand], plan: [CarryOver], at
 
 pub spec fn last_ledger(parts: [Portion], demands: [Demand], plan: [CarryOver]) -> Ledger {
   ledger_at(parts, demands, plan, Int.max_value() + 1)
+}
+
+// Whether these are the units that the ledger has left, divided by whether they've expired by
+// `now`.
+pub spec fn divide(lapsed: [Portion], remaining: [Portion], ledger: Ledger, now: Time) -> Bool {
+  (every window: Portion {
+    in_window(lapsed, window) + in_window(remaining, window) == in_window(ledger.left, window)
+  })
+    and (every part in lapsed { is_over(part, now) })
+    and every part in remaining { not is_over(part, now) }
 }
 
 // The units that the demands at `at` can draw on.

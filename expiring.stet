@@ -11,8 +11,8 @@ must terminate
 import ./allocations
 import ./bottlenecks
 import ./carry_rules {
-  due, is_any_short, is_by_end, is_conserved, is_spare, is_unsettled, last_ledger, reports_each,
-  shares_an_end, short_under,
+  divide, due, is_any_short, is_by_end, is_conserved, is_spare, is_unsettled, last_ledger,
+  reports_each, shares_an_end, short_under,
 }
 import ./carrying
 import ./covering

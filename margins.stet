@@ -10,14 +10,14 @@ import ./drawing { Demand }
 import ./portions { Portion, Time }
 import ./rules { is_in_order, is_inside, usable }
 
-spec fn is_after(expiry: Time?, at: Int) -> Bool { not (expiry is some(end) and end <= at) }
+pub spec fn is_after(expiry: Time?, at: Int) -> Bool { not (expiry is some(end) and end <= at) }
 
 spec fn is_by(expiry: Time?, limit: Time?) -> Bool {
   if limit is some(end) { not is_after(expiry, end) } else { true }
 }
 
 // The usable units that expire no later than `limit`.
-spec fn usable_by(parts: [Portion], limit: Time?, at: Int) -> Int {
+pub spec fn usable_by(parts: [Portion], limit: Time?, at: Int) -> Int {
   parts.sum(part => if is_inside(part, at) and is_by(part.expires, limit) { part.units } else { 0 })
 }
 
@@ -80,7 +80,7 @@ proof fn started_or_not(parts: [Portion], expiry: Time?, at: Int) {
   claim at < Int.max_value() or since(parts, expiry, at + 1) == 0
 }
 
-proof fn no_better_has_no_more(a: [Portion], b: [Portion], limit: Time?, at: Int) {
+pub proof fn no_better_has_no_more(a: [Portion], b: [Portion], limit: Time?, at: Int) {
   require is_no_better(a, b, at), rules.fits_int(at)
 
   claim usable_by(a, limit, at) <= usable_by(b, limit, at)
@@ -96,7 +96,7 @@ proof fn no_better_has_no_more(a: [Portion], b: [Portion], limit: Time?, at: Int
 }
 
 // Of the usable units that expire by `expiry`, these are the last that a demand reaches.
-proof fn since_after_one(parts: [Portion], units: Int, at: Int, expiry: Time?, from: Int) {
+pub proof fn since_after_one(parts: [Portion], units: Int, at: Int, expiry: Time?, from: Int) {
   require is_in_order(parts), units >= 0, is_after(expiry, at)
   decreases parts.size
 

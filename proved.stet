@@ -1,8 +1,10 @@
 // Laws about several calls. This file is only here for its proofs, and users can't import it.
 import json { Json }
-import ./expiring { Amount, Demand, Portion, Time }
+import ./carry_rules { short_under }
+import ./expiring { Amount, CarryOver, Demand, Portion, Time }
 import ./remainders
-import ./rules { same_windows_same_list }
+import ./rules { missed_by, same_windows_same_list }
+import ./steps
 
 // Splitting a portion in two gives the very same amount, so no call can tell the difference.
 pub fn splitting_changes_nothing(parts: [Portion], place: Size, units: Int) -> Bool {
@@ -75,4 +77,57 @@ pub fn taking_the_spare_costs_nothing(
   )
   _ = remaining.subtract(planned, today)
   true
+}
+
+// Under the same carry-overs, two steps use, lose and leave the same units as one, and each of the
+// later demands is just as short.
+pub fn steps_change_nothing(
+  amount: Amount,
+  plan: [CarryOver],
+  past: [Demand],
+  midway: Time,
+  later: [Demand],
+  now: Time,
+) -> ProofOnly<Bool> {
+  require past.all(demand => demand.at <= midway), later.all(demand => midway <= demand.at <= now)
+  require midway <= now, past.size + later.size <= Size.max_items()
+
+  claim fails == carry_rules.shares_an_end(plan)
+  claim if succeeds { result }
+
+  (first, _, _) = amount.subtract_partly_under(past, midway, plan)
+  (second, shorts, _) = first.remaining.subtract_partly_under(later, now, plan)
+  (both, all_shorts, _) = amount.subtract_partly_under(past + later, now, plan)
+  (used, lapsed) = (first.used.plus(second.used), first.lapsed.plus(second.lapsed))
+
+  spec step = steps.Step {
+    parts: amount.portions,
+    plan,
+    past,
+    now: midway,
+    lapsed: first.lapsed.portions,
+    rest: first.remaining.portions,
+  }
+
+  proof {
+    step.same_units(later, now)
+    steps.sides(first.lapsed.portions, [], now)
+    steps.sides(second.lapsed.portions, second.remaining.portions, now)
+    steps.sides(both.lapsed.portions, both.remaining.portions, now)
+    same_windows_same_list(used.portions, both.used.portions)
+    same_windows_same_list(lapsed.portions, both.lapsed.portions)
+    same_windows_same_list(second.remaining.portions, both.remaining.portions)
+    prove every i in 0..later.size {
+      missed_by(shorts, i) == missed_by(all_shorts, past.size + i)
+    } by {
+      step.same_shortfall(later, i)
+    }
+  }
+
+  proof_only(
+    used == both.used
+      and lapsed == both.lapsed
+      and second.remaining == both.remaining
+      and every i in 0..later.size { missed_by(shorts, i) == missed_by(all_shorts, past.size + i) }
+  )
 }

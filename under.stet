@@ -14,20 +14,9 @@ NotSettled is Shown {
   }
 }
 
-// Whether these are the units that the ledger has left, divided by whether they've expired by
-// `now`.
-spec fn divide(lapsed: Amount, remaining: Amount, ledger: carry_rules.Ledger, now: Time) -> Bool {
-  (every window: Portion {
-    in_window(lapsed.portions, window) + in_window(remaining.portions, window)
-      == in_window(ledger.left, window)
-  })
-    and (every part in lapsed.portions { is_over(part, now) })
-    and every part in remaining.portions { not is_over(part, now) }
-}
-
 // The used, lapsed and remaining units are those of the ledger.
 pub spec fn Outcome.follows(self, ledger: carry_rules.Ledger, now: Time) -> Bool {
-  divide(@lapsed, @remaining, ledger, now) and every window: Portion {
+  divide(@lapsed.portions, @remaining.portions, ledger, now) and every window: Portion {
     in_window(@used.portions, window) == in_window(ledger.used, window)
   }
 }
@@ -46,7 +35,10 @@ pub fn Amount.advance_to_under(
   spec applied = due(carry_overs, now)
   spec ledger = last_ledger(@portions, [], applied)
   claim fails == shares_an_end(carry_overs)
-  claim if succeeds { divide(result.0.lapsed, result.0.remaining, ledger, now) }
+  claim if succeeds {
+    divide(result.0.lapsed.portions, result.0.remaining.portions, ledger, now)
+  }
+
   claim if succeeds {
     result.1 == ledger.reports and reports_each(applied, result.1)
   }
