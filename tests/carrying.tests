@@ -121,6 +121,22 @@ test "the same end is reported first, and a shortfall last" {
     == "a demand is at or after time 365, and what carries over then isn't settled yet"
 }
 
+test "a caller can tell the refusals apart, and is told the earliest end that's at fault" {
+  next_year = carry_over(365, 730, 5, 820)
+  (plan, expected): (List<CarryOver>, Text) = each(
+    ([next_year, year_end, next_year, year_end], "same end 365"),
+    ([next_year, year_end, carry_over(0, 300, 5, 365)], "not settled 365"),
+    ([], "short 1"),
+  )
+
+  expect two_years().subtract_under([demand(1, 800)], 300, plan) fails e
+    and expected == match e {
+      SameEnd(same) => "same end {same.ends}"
+      NotSettled(early) => "not settled {early.ends}"
+      Shortfall(short) => "short {short.missing}"
+    }
+}
+
 test "what's spare allows for the days that a later demand needs to carry" {
   (amount, trip) = (Amount.of([portion(10, 0, 365), portion(2, 365, 730)]), demand(6, 380))
   expect amount.spare_under(300, [trip], [year_end]) == 6
