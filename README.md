@@ -96,8 +96,9 @@ fn main() {
 Each carry-over that's applied adds O(n log n) time, and asking what's spare repeats the work once for each bit of the amount's total. On ten years of daily portions and demands, of millions of units each, with a carry-over every month, asking what's spare takes about a second, and the other calls a few hundredths of one.
 
 ## What's proved
-The claims are in expiring.stet, portions.stet and proved.stet, and most of their terms are in rules.stet.
-- Every call ends, and none panics, whatever the numbers. So the rest hold for every call.
+The claims are in expiring.stet, under.stet, portions.stet, carrying.stet and proved.stet, and most of their terms are in rules.stet and carry_rules.stet. Every call ends, and none panics, whatever the numbers. So the rest hold for every call.
+
+Of the calls that take no carry-overs:
 - Used, lapsed and remaining units add up to the original, in total and for each window. What lapsed has expired by `now`, and what remains hasn't.
 - Demands take turns by time, and then as they were listed. Draws and shortfalls come in that order.
 - Each demand gets exactly what it asked for, less any shortfall that's reported. It never draws outside a portion's window, and never passes over a usable unit that expires sooner.
@@ -113,12 +114,21 @@ The claims are in expiring.stet, portions.stet and proved.stet, and most of thei
 - `Portion.of` refuses just negative units and empty windows.
 - A record that holds an amount and a list of demands reads back from its JSON as it was.
 
+Under carry-overs:
+- The used, lapsed and remaining units, the reports and the shortfalls are those that you'd get by living through every time in turn: first its carry-over, and then its demands, each drawing on what expires soonest.
+- Used, lapsed and remaining units add up to the original, in total and for each start. The units with each expiry change by just what's reported as carried, and a window that no carry-over concerns loses none. Each carry-over that ends by `now` has one report, earliest first, and none carries more than its cap.
+- A demand for today of up to what's spare is met in full, and leaves each known demand exactly as short as it was, wherever it's listed among them. Any more is short itself, or leaves a known one shorter.
+- Subtracting in two steps gives the same used, lapsed and remaining units as in one, and leaves each demand of the second step just as short. That's when no demand is after its own step's `now`, and none of the second's is before the first's `now`.
+- Each call fails with `SameEnd`, `NotSettled` or the first `Shortfall` exactly when it's said to above.
+- `CarryOver.of` refuses just a negative cap, an empty period, and an expiry at or before the end.
+
 ## Where the proofs stop
 - They take the standard library's claims as given, and don't cover running out of memory.
-- Your own code still panics if it writes a `Portion { … }` or a `Demand { … }` with negative units or an empty window.
+- Your own code still panics if it writes a `Portion { … }` or a `Demand { … }` with negative units or an empty window, or a `CarryOver { … }` that `CarryOver.of` would refuse.
 - To prove that your own function can't panic in these calls, give it `claim never panics`. A `must not panic` line in your file refuses some of them, since their safety rests on the package's claims.
 
 ## What's only tested
-- That when demands are subtracted in two calls and some are short, the shortage falls on the same ones as in one call.
+- That when demands are subtracted in two calls that take no carry-overs, and some are short, the shortage falls on the same ones as in one call.
 - The names in the JSON, and reading JSON that the package didn't write, including refusing a saved portion with negative units or an empty window.
-- Speed, the wording of failures, and the demo.
+- Saving a carry-over and reading it back, and that an empty list of carry-overs gives the same answers as the calls that take none.
+- Speed, the wording of failures, which end a `SameEnd` or a `NotSettled` names, and the demo.
