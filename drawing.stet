@@ -91,7 +91,6 @@ pub fn draw_under(portions: [Portion], demands: [Demand], schedule: [CarryOver])
   turns = in_time_order(demands)
   spec queue = turns.map(turn => turn.demand)
   spec pass = Pass { parts: portions, demands, schedule, turns }
-  proof pass.begins()
   for done, turn in turns {
     invariant pass.has_served(done, Progress { left: shelf.left, draws, reports })
     invariant have_ended(schedule, reports.size, time_after(turns, done))
@@ -127,6 +126,8 @@ pub fn draw_under(portions: [Portion], demands: [Demand], schedule: [CarryOver])
     shelf.carry_up_to(turn.demand.at, schedule, edit reports)
     proof ledgers.still_soonest_first(draws, was.left, schedule[was.reports.size..reports.size])
     spec ready = Progress { left: shelf.left, draws, reports }
+
+    // Only those carry-overs happened between the last turn and this one.
     proof pass.waits(done, turn.demand.at, was, ready)
 
     shelf.open_up_to(turn.demand.at)
@@ -217,12 +218,8 @@ fn Shelf.carry_up_to(edit self, now: Time, schedule: [CarryOver], edit reports: 
   claim has_carried(schedule, old @left, old reports, @left, reports)
 
   while schedule.get(reports.size) is some(next) and next.ends <= now {
-    invariant has_carried(schedule, old @left, old reports, @left, reports)
-    invariant @is_ready_at(now) and every k in 0..reports.size { schedule[k].ends <= now }
     decreases schedule.size - reports.size
 
-    spec run = schedule[old reports.size..reports.size + 1]
-    prove run[..run.size - 1] == schedule[old reports.size..reports.size]
     (after, report) = carrying.apply(next, @left)
     self = Shelf.new(after)
     reports.push(report)

@@ -92,16 +92,6 @@ pub spec fn stands_at(
     }
 }
 
-pub proof fn stands_at_first(parts: [Portion], demands: [Demand], plan: [CarryOver]) {
-  claim stands_at(parts, demands, plan, Int.min_value(), 0, Progress {
-    left: parts,
-    draws: [],
-    reports: [],
-  })
-
-  bottlenecks.nothing_to_draw(parts, 0, Int.min_value())
-}
-
 pub spec fn Progress.carried(self, run: [CarryOver]) -> Progress {
   Progress {
     left: left_after(@left, run),
@@ -131,9 +121,7 @@ proof fn one_tick(
   claim stands_at(parts, demands, plan, at, 0, now)
 
   (before, ledger) = (ledger_at(parts, demands, plan, at - 1), ledger_at(parts, demands, plan, at))
-  prove was.left == after_one(before.left, asked_on(demands, at - 1), at - 1)
   prove ledger.left == now.left and ledger.reports == now.reports
-  prove ledger.used == before.used + carry_rules.taken(before.left, was.left)
   prove every window: Portion {
     drawn_from(now.draws, window) == in_window(ledger.used, window)
   }
@@ -162,14 +150,10 @@ pub proof fn moves_on(
   start = was.reports.size
   fewer = if carry_at(schedule, to) is none { count } else { count - 1 }
   prove if carry_at(schedule, to) is some(carry) { start < count and carry == schedule[count - 1] }
-  prove have_ended(schedule, fewer, to - 1)
-  prove schedule[start..count][..fewer - start] == schedule[start..fewer]
   if from < to - 1 {
     moves_on(parts, demands, schedule, from, to - 1, was, fewer)
-    prove asked_on(demands, to - 1) == 0
     one_tick(parts, demands, schedule, to, was.carried(schedule[start..fewer]), now)
   } else {
-    prove fewer == start
     one_tick(parts, demands, schedule, to, was, now)
   }
 }
@@ -185,12 +169,10 @@ proof fn drawn_one_by_one(parts: [Portion], demands: [Demand], queue: [Demand], 
 
   if queue.last() is some(last) and last.at == at {
     earlier = queue[..queue.size - 1]
-    prove queue == earlier + [last]
     drawn_one_by_one(parts, demands, earlier, at)
     bottlenecks.one_more_demand(parts, earlier, last)
     served_in_two_goes(stock, asked_on(earlier, at), last.units, at)
   } else {
-    prove every demand in queue { demand.at < at }
     prove asked_on(queue, at) == 0
     bottlenecks.nothing_to_draw(stock, 0, at)
     if at > Int.min_value() { drawn_one_by_one(parts, demands, queue, at - 1) }
@@ -204,8 +186,6 @@ pub proof fn left_with_none(parts: [Portion], demands: [Demand], queue: [Demand]
 
   end = Int.max_value() + 1
   drawn_one_by_one(parts, demands, queue, end)
-  prove asked_on(queue, end) == 0
-  bottlenecks.nothing_to_draw(last_ledger(parts, demands, []).left, 0, end)
 }
 
 pub proof fn windows_with_none(parts: [Portion], demands: [Demand], at: Int) {
@@ -228,15 +208,12 @@ pub proof fn short_with_none(parts: [Portion], demands: [Demand], index: Int) {
   (ahead, own, at) = (ahead_of(demands, index), demands[index], demands[index].at)
   queue = ahead.sorted_by(demand => demand.at)
   prove every time in Int.min_value()..at { asked_on(queue, time) == asked_on(demands, time) } by {
-    prove asked_on(queue, time) == asked_on(ahead, time)
     prove asked_on(ahead, time)
       == asked_on(demands[..index], time) + asked_on(demands[index..], time)
   }
 
   prove asked_on(queue, at) == asked_on(ahead, at)
   prove asked_on(ahead, at) == asked_on(demands[..index], at)
-  prove every demand in ahead { demand.at <= at }
-  prove every demand in queue { demand.at <= at }
   prove ahead.size < demands.size
   drawn_one_by_one(parts, demands, queue, at)
   served_in_two_goes(ledger_at(parts, demands, [], at).left, asked_on(queue, at), own.units, at)
@@ -379,8 +356,5 @@ pub proof fn first_is_earliest_under(
 
   if shortfalls.first() is some(first) {
     prove missed_by(shortfalls, first.demand) == first.missing
-    prove every i, other in demands {
-      if rules.is_sooner(other.at, i, first.at, first.demand) { missed_by(shortfalls, i) == 0 }
-    }
   }
 }

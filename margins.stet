@@ -52,24 +52,10 @@ proof fn no_more_usable(a: [Portion], b: [Portion], limit: Time?, at: Int) {
     one = first.expires
     other_a = a.filter(part => part.expires != one)
     other_b = b.filter(part => part.expires != one)
-    prove every expiry: Time? {
-      if is_after(expiry, at) { started(other_a, expiry, at) <= started(other_b, expiry, at) }
-    } by {
-      if expiry == one {
-        prove started(other_a, expiry, at) == 0
-      } else {
-        prove started(other_a, expiry, at) == started(a, expiry, at)
-        prove started(other_b, expiry, at) == started(b, expiry, at)
-      }
-    }
 
     no_more_usable(other_a, other_b, limit, at)
     if is_after(one, at) and is_by(one, limit) {
       prove usable_by(a, limit, at) == usable_by(other_a, limit, at) + started(a, one, at)
-      prove usable_by(b, limit, at) == usable_by(other_b, limit, at) + started(b, one, at)
-    } else {
-      prove usable_by(a, limit, at) == usable_by(other_a, limit, at)
-      prove usable_by(b, limit, at) == usable_by(other_b, limit, at)
     }
   }
 }
@@ -89,7 +75,6 @@ pub proof fn no_better_has_no_more(a: [Portion], b: [Portion], limit: Time?, at:
     if is_after(expiry, at) { started(a, expiry, at) <= started(b, expiry, at) }
   } by {
     started_or_not(a, expiry, at)
-    started_or_not(b, expiry, at)
   }
 
   no_more_usable(a, b, limit, at)
@@ -114,7 +99,6 @@ pub proof fn since_after_one(parts: [Portion], units: Int, at: Int, expiry: Time
       prove usable_by(rest, expiry, at) == usable(rest, at)
       prove last.starts > at or since(rest, expiry, max(from, at + 1)) == 0
     } else {
-      prove since(after, expiry, from) == since(after[..place], expiry, from)
       prove if is_by(last.expires, expiry) { since(rest, expiry, from) == 0 }
     }
   }
@@ -143,8 +127,6 @@ proof fn no_better_after_demand(a: [Portion], b: [Portion], more: Int, fewer: In
     since_after_one(b, fewer, at, expiry, from)
     no_better_has_no_more(a, b, expiry, at)
     started_or_not(a, expiry, at)
-    started_or_not(b, expiry, at)
-    prove since(a, expiry, max(from, at + 1)) == since(b, expiry, max(from, at + 1))
   }
 }
 

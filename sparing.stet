@@ -65,12 +65,6 @@ proof fn asked_around(known: [Demand], extra: Demand, place: Int, count: Int, at
     } else {
       asked_on(known[..count - 1], at) + asked_on([extra], at)
     }
-
-  if count <= place {
-    prove all[..count] == known[..count]
-  } else {
-    prove all[..count] == known[..place] + [extra] + known[place..count - 1]
-  }
 }
 
 proof fn short_is_within(parts: [Portion], demands: [Demand], plan: [CarryOver], index: Int) {
@@ -78,10 +72,6 @@ proof fn short_is_within(parts: [Portion], demands: [Demand], plan: [CarryOver],
 
   claim short_under(parts, demands, plan, index)
     <= missing_on(parts, demands, plan, demands[index].at)
-
-  at = demands[index].at
-  prove asked_on(demands[..index], at) + demands[index].units == asked_on(demands[..index + 1], at)
-  prove asked_on(demands[..index + 1], at) <= asked_on(demands, at)
 }
 
 proof fn listed_anywhere(
@@ -106,10 +96,6 @@ proof fn listed_anywhere(
     missing_on(parts, all, plan, at) == missing_on(parts, known + [extra], plan, at)
   }
 
-  prove every at: Time {
-    asked_on(all, at) == asked_on(known, at) + asked_on([extra], at)
-  }
-
   no_more_on_hand(parts, all, known, plan)
   no_more_on_hand(parts, all, known + [extra], plan)
   no_more_on_hand(parts, known + [extra], all, plan)
@@ -128,19 +114,14 @@ proof fn free_costs_nobody(
 
   all = known[..place] + [extra] + known[place..]
   listed_anywhere(parts, known, plan, extra, place)
-  prove missing_on(parts, all, plan, extra.at) <= missing_on(parts, known, plan, extra.at)
   short_is_within(parts, all, plan, place)
-  prove short_under(parts, all, plan, place) == 0
   prove every i in 0..known.size {
     short_under(parts, all, plan, if i < place { i } else { i + 1 })
       == short_under(parts, known, plan, i)
   } by {
     (moved, at) = (if i < place { i } else { i + 1 }, known[i].at)
-    prove all[moved] == known[i]
     prove missing_on(parts, all, plan, at) <= missing_on(parts, known, plan, at)
     asked_around(known, extra, place, moved, at)
-    short_is_within(parts, all, plan, moved)
-    short_is_within(parts, known, plan, i)
   }
 }
 
@@ -164,12 +145,9 @@ proof fn lacks_no_more(
   if count > 0 {
     last = count - 1
     lacks_no_more(parts, known, plan, extra, place, last, at)
-    lack_grows(parts, all, plan, last, at)
     if last != place {
       i = if last < place { last } else { last - 1 }
       lack_grows(parts, known, plan, i, at)
-      prove all[last] == known[i]
-      prove short_under(parts, all, plan, last) <= short_under(parts, known, plan, i)
     }
   }
 }
@@ -231,18 +209,10 @@ proof fn same_missed_same_list(demands: [Demand], a: [Shortfall], b: [Shortfall]
 
   claim a == b
 
-  if a.last() is some(last) {
-    prove missed_by(b, last.demand) > 0
-    prove any short in b { short.demand == last.demand }
-  }
+  if a.last() is some(last) { prove missed_by(b, last.demand) > 0 }
 
   if b.last() is some(last) {
     prove missed_by(a, last.demand) > 0
-    prove any short in a { short.demand == last.demand }
-    prove a[a.size - 1].demand == last.demand
-    prove missed_by(a[..a.size - 1], last.demand) == 0
-      and missed_by(b[..b.size - 1], last.demand) == 0
-    prove a[a.size - 1] == last
     same_missed_same_list(demands, a[..a.size - 1], b[..b.size - 1])
   }
 }
@@ -259,9 +229,6 @@ pub proof fn free_if_same_shortfalls(
   require are_shortfalls(parts, known + [extra], plan, after)
 
   claim (after == before) == is_free(parts, known, plan, extra)
-
-  prove known[..known.size] + [extra] + known[known.size..] == known + [extra]
-  prove missed_by(before, known.size) == 0
 
   free_or_costly(parts, known, plan, extra, known.size)
   if is_free(parts, known, plan, extra) { same_missed_same_list(known + [extra], after, before) }
@@ -296,12 +263,6 @@ pub proof fn free_with_none(parts: [Portion], known: [Demand], extra: Demand) {
       short_under(parts, all, [], i) == rules.short_by(parts, all, i)
     } by {
       ledgers.short_with_none(parts, all, i)
-    }
-
-    prove every i in 0..known.size {
-      short_under(parts, known, [], i) == rules.short_by(parts, known, i)
-    } by {
-      ledgers.short_with_none(parts, known, i)
     }
 
     prove not costs_somebody(parts, known, [], extra, 0)

@@ -62,7 +62,6 @@ proof fn stops_at(parts: [Portion], demands: [Demand], plan: [CarryOver], now: I
     closed_at(parts, demands, plan, now),
   )
 
-  ends_differ(plan)
   nothing_happens(parts, demands, due(plan, now), now, Int.max_value() + 1)
   ledgers.same_ledger(parts, demands, demands, due(plan, now), plan, now)
 }
@@ -83,10 +82,7 @@ proof fn nothing_to_redo(rest: [Portion], later: [Demand], plan: [CarryOver], at
     nothing_to_redo(rest, later, plan, at - 1)
     prove asked_on(later, at - 1) == 0
     bottlenecks.nothing_to_draw(rest, 0, at - 1)
-    if carry_at(plan, at) is some(carry) {
-      prove every from: Time { since(rest, carry.ends, from) == 0 }
-      carry_rules.only_one_is_carried(carry, rest, rest)
-    }
+    if carry_at(plan, at) is some(carry) { carry_rules.only_one_is_carried(carry, rest, rest) }
   }
 }
 
@@ -113,7 +109,6 @@ proof fn lapsed_adds_nothing(
   claim since(whole, expiry, from) == since(rest, expiry, from)
 
   carry_rules.same_since(whole, lapsed + rest, expiry, from)
-  prove since(lapsed, expiry, from) == 0
 }
 
 proof fn same_usable(whole: [Portion], lapsed: [Portion], rest: [Portion], at: Int, limit: Time?) {
@@ -159,8 +154,11 @@ proof fn sum_after_demand(
   } by {
     (expiry, from) = (window.expires, window.starts)
     if is_over(window, at) {
-      expired_stay(whole, units, at, window)
-      expired_stay(rest, units, at, window)
+      // A demand leaves the expired units of both lists alone.
+      proof {
+        expired_stay(whole, units, at, window)
+        expired_stay(rest, units, at, window)
+      }
     } else {
       prove in_window(lapsed, window) == 0
       same_after_demand(whole, lapsed, rest, units, at, expiry, from)
@@ -332,7 +330,6 @@ pub proof fn Step.same_shortfall(self, later: [Demand], index: Int) {
       (ledger_at(@rest, later, @plan, at), ledger_at(@parts, @past + later, @plan, at))
     same_usable(both.left, @lapsed, second.left, at, none)
     prove usable(both.left, at) == usable(second.left, at)
-    prove asked_on(@past, at) == 0
   }
 }
 

@@ -276,6 +276,7 @@ fn Amount.search_for_spare(
     if after.shortfalls == before.shortfalls { low = extra.units } else { high = extra.units - 1 }
   }
 
+  // Since one more than `low` costs somebody, so does any more than that.
   proof sparing.last_free_is_spare(@portions, known, schedule, Demand { units: low, at: today })
   low
 }

@@ -15,18 +15,6 @@ pub proof fn no_more_where(a: [Portion], b: [Portion], keep: fn(Time, Time?) -> 
   if a.first() is some(one) {
     other_a = a.filter(part => not is_alike(part, one))
     other_b = b.filter(part => not is_alike(part, one))
-    prove every window: Portion {
-      if keep(window.starts, window.expires) {
-        in_window(other_a, window) <= in_window(other_b, window)
-      }
-    } by {
-      if is_alike(window, one) {
-        prove in_window(other_a, window) == 0
-      } else {
-        prove in_window(other_a, window) == in_window(a, window)
-        prove in_window(other_b, window) == in_window(b, window)
-      }
-    }
 
     no_more_where(other_a, other_b, keep)
     if keep(one.starts, one.expires) {
@@ -70,7 +58,6 @@ pub proof fn same_since_same_list(a: [Portion], b: [Portion]) {
 
   prove every window: Portion { in_window(a, window) == in_window(b, window) } by {
     window_by_since(a, window)
-    window_by_since(b, window)
   }
 
   rules.same_windows_same_list(a, b)
@@ -173,8 +160,6 @@ pub proof fn after_is_carried(carry: CarryOver, parts: [Portion]) {
     split_is_carried(carry, parts, expiry, from)
   }
 
-  prove after_carry(carry, parts) == all_inserted(split(carry, parts))
-
   merging_keeps_carried(carry, parts, split(carry, parts), after_carry(carry, parts))
 }
 
@@ -199,13 +184,8 @@ pub proof fn one_more_from_back(carry: CarryOver, parts: [Portion], place: Int) 
     carried_since(carry, parts[place..], from)
       == carried_since(carry, parts[place + 1..], from)
         + if parts[place].starts >= from { min(own, max(carry.cap - behind, 0)) } else { 0 }
-  } by {
-    if concerns(carry, parts[place]) and parts[place].starts >= from {
-      prove since(parts[place + 1..], carry.ends, max(from, carry.starts)) == behind
-    }
   }
 
-  prove parts[place..] == [parts[place]] + parts[place + 1..]
   prove since(parts[place..], carry.ends, carry.starts) <= total(parts[place..]) <= total(parts)
 }
 
@@ -240,10 +220,6 @@ pub proof fn comes_from(carry: CarryOver, parts: [Portion], part: Portion) {
   }
 
   window_after_carry(carry, parts, part)
-  prove in_window(after_carry(carry, parts), part) > 0
-  prove if in_window(parts, part) > 0 {
-    any was in parts { was.units > 0 and is_alike(was, part) }
-  }
 }
 
 pub proof fn same_starting(a: [Portion], b: [Portion], at: Time) {
@@ -269,7 +245,6 @@ pub proof fn still_conserved(
 
   no_more_where(a, b, (_, _) => true)
   no_more_where(b, a, (_, _) => true)
-  prove total(a) == total(b)
   prove every at: Time { starting(a, at) == starting(b, at) } by { same_starting(a, b, at) }
   prove every expiry: Time? { with_expiry(a, expiry) == with_expiry(b, expiry) } by {
     same_since(a, b, expiry, Int.min_value())

@@ -37,7 +37,6 @@ proof fn earlier_turns(demands: [Demand], turns: [Turn], done: Int) {
   (listed, index, at) = (numbered(demands), next.index, next.demand.at)
   prove asked_ahead(turns[done..], next) == 0
   prove asked_ahead(turns[..done], next) == asked_on(turns.map(turn => turn.demand)[..done], at)
-  prove asked_ahead(turns, next) == asked_ahead(listed, next)
   prove asked_ahead(listed[..index], next) == asked_on(demands[..index], at)
   prove asked_ahead(listed[index..], next) == 0
 }
@@ -100,14 +99,6 @@ spec fn Pass.has_served(self, done: Int, now: Progress) -> Bool {
   @is_at(time_after(@turns, done), done, now)
 }
 
-proof fn Pass.begins(self) {
-  require @is_valid()
-
-  claim @has_served(0, Progress { left: @parts, draws: [], reports: [] })
-
-  ledgers.stands_at_first(@parts, @demands, @schedule)
-}
-
 // Time passes from the last turn that was served, but not beyond the next.
 proof fn Pass.waits(self, done: Int, to: Int, was: Progress, now: Progress) {
   require @has_served(done, was), have_ended(@schedule, was.reports.size, time_after(@turns, done))
@@ -126,13 +117,9 @@ proof fn Pass.waits(self, done: Int, to: Int, was: Progress, now: Progress) {
 
   if from < to {
     prove asked_on(queue[done..], from) == 0 and asked_on(queue[..done], to) == 0
-    prove asked_on(queue, from) == asked_on(@demands, from)
-    prove asked_on(queue[..done], from) == asked_on(@demands, from)
     ledgers.moves_on(@parts, @demands, @schedule, from, to, was, now.reports.size)
-    prove now == was.carried(@schedule[was.reports.size..now.reports.size])
   } else {
     prove from == to and now.reports.size == was.reports.size
-    prove now == was
   }
 }
 
@@ -149,8 +136,6 @@ proof fn Pass.serves_turn(self, done: Int, was: Progress, now: Progress) {
   claim short_under(@parts, @demands, @schedule, @turns[done].index)
     == @turns[done].demand.units - rules.total(was.left) + rules.total(now.left)
 
-  prove @is_valid()
-
   own = @turns[done].demand
   asked = asked_on(@queue()[..done], own.at)
   prove stands_at(@parts, @demands, @schedule, own.at, asked, was)
@@ -162,7 +147,6 @@ proof fn Pass.serves_turn(self, done: Int, was: Progress, now: Progress) {
     own.units,
     own.at,
   )
-  prove stands_at(@parts, @demands, @schedule, own.at, asked + own.units, now)
 }
 
 proof fn Pass.finishes(self, now: Progress) {
@@ -174,7 +158,6 @@ proof fn Pass.finishes(self, now: Progress) {
     drawn_from(now.draws, window) == in_window(ledger.used, window)
   }
 
-  prove asked_on(@queue()[..@turns.size], Int.max_value() + 1) == 0
   prove stands_at(@parts, @demands, @schedule, Int.max_value() + 1, 0, now)
   bottlenecks.nothing_to_draw(ledger.left, 0, Int.max_value() + 1)
 }
