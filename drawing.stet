@@ -2,7 +2,7 @@
 
 part proofs/drawing
 
-import ./bottlenecks { after_all, after_one, is_most_served }
+import ./bottlenecks { after_one, is_most_served }
 import ./carry_rules { asked_on, is_by_end, is_stock, last_ledger, ledger_at, short_under }
 import ./carrying { CarryOver, CarryReport }
 import ./ledgers { Progress, have_ended, left_after, reports_of, stands_at }
@@ -10,9 +10,8 @@ import ./portions { Portion, Time, Units }
 import ./remainders
 import ./rules {
   drawn_from, given_to, in_window, is_in_order, is_inside, is_reduced, is_sooner, is_soonest_first,
-  missed_by, ahead_of, asked_at, short_by, shortage,
+  missed_by, short_by,
 }
-import ./shortages
 
 pub data Demand { units: Units, at: Time }
 

@@ -1,6 +1,6 @@
 // Laws about several calls. This file is only here for its proofs, and users can't import it.
 import json { Json }
-import ./carry_rules { short_under }
+import ./carry_rules
 import ./expiring { Amount, CarryOver, Demand, Portion, Time }
 import ./remainders
 import ./rules { missed_by, same_windows_same_list }
