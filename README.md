@@ -49,7 +49,7 @@ Units are whole numbers. A time is any Int, in a unit that you choose and keep t
 
 Amounts can be compared with `==`, and saved in a record of yours that `is Json`. Read a file that people edit with `json.decode_strict`, since `json.decode` skips a misspelled `expires`, and that portion then never expires.
 
-Each call takes O(n log n) time or less for n portions and demands, and a script that makes a dozen calls on 200,000 of each runs in about two seconds. `plus` copies both amounts, so to add many portions, give them all to one `Amount.of`.
+Each of those calls takes O(n log n) time or less for n portions and demands, and a script that makes a dozen calls on 200,000 of each runs in about two seconds. `plus` copies both amounts, so to add many portions, give them all to one `Amount.of`.
 
 ## Carrying unused units over
 A `CarryOver` has a period from `starts` to `ends`, a `cap`, and a new expiry, `expires`, which is none for never. Here up to five unused days carry into the next year, until April:
@@ -93,7 +93,7 @@ fn main() {
 - Carry-overs can be saved in a record of yours as portions can, and a bad one is refused when it's read.
 - Adding, shifting and comparing take no carry-overs, so an amount that `covers` another may not do so under them.
 
-Each carry-over that's applied adds O(n log n) time, and asking what's spare repeats the work once for each bit of the amount's total. On ten years of daily portions and demands, of millions of units each, with a carry-over every month, asking what's spare takes about a second, and the other calls a few hundredths of one.
+Each carry-over that's applied adds O(n log n) time, and asking what's spare repeats the work once for each bit of the amount's total. On ten years of daily portions and demands, of millions of units each, with a carry-over every month, asking what's spare takes about a second, and the other calls a few hundredths of one. With a carry-over every day, those become half a minute and about a second.
 
 ## What's proved
 The claims are in expiring.stet, under.stet, portions.stet, carrying.stet and proved.stet, and most of their terms are in rules.stet and carry_rules.stet. Every call ends, and none panics, whatever the numbers. So the rest hold for every call.
