@@ -1,20 +1,22 @@
 # Notes
 
 ## Open questions about the spec
-None.
+- May a reminder tell me to take days that a known demand needs? Under carry-overs, the least may lapse only if a known demand goes short. With one unit in 0..10 that can carry until 30, one in 0..20 and a known demand at 25, taking both at 5 saves the second from lapsing, and leaves the demand short. The ticket doesn't say, and rule 5 forbids it. So a reminder never says to take more than is spare, and here it's (0, 0).
 
 ## Rules that must always hold
 1. Used, lapsed and remaining units add up to what I had, under any carry-overs. No unit's start changes, its expiry changes only by a carry-over, and no carry-over moves more than its cap.
 2. A demand never draws on a portion before it starts or once it has expired.
 3. A demand draws first on the usable portion that expires soonest, by the expiry that it has at the time, even where another choice would have carried more.
 4. With no carry-overs, I'm never told that I'm short if there was some way to meet all my demands. Under carry-overs, "short" means short when drawing by rule 3.
-5. If I take what I'm told I may take today, after or along with any known demands from before today, and under the same carry-overs, no known demand goes short. If I take one more, today's or a known one does.
+5. If I take what I'm told I may take today, or what a reminder tells me to, after or along with any known demands from before today, and under the same carry-overs, no known demand goes short. If I take one more than is spare, today's or a known one does.
 6. Splitting a portion in two changes no total.
 7. If one amount is said to cover another, it can meet any demands that the other can. If it's said not to, there are demands that show it. Both are with no carry-overs, since comparing takes none.
 8. Demands are served from earliest to latest, and those for the same time in the order that they were listed. If I'm refused for a shortfall, I'm told of the first that's short.
 9. If a known demand is short already, taking what I'm told is spare despite that, under the same carry-overs, leaves no single demand any shorter. Taking one more leaves today's or a known one shorter.
 10. No call panics or runs forever, however large the numbers are.
 11. Bringing an amount up to date in steps, each with the same carry-overs and the demands since the last step, gives the same used, lapsed and remaining units as doing it in one.
+12. If I take what a reminder tells me to, exactly as many fewer units lapse by its deadline as it said I'd save.
+13. A reminder never tells me to take more than I need: taking any fewer saves fewer.
 
 ## Other rules that a user would notice
 - A window includes its start and not its expiry, so leave that's good through 31 March expires on 1 April.
@@ -28,3 +30,5 @@ None.
 - A saved portion that has no `expires` never expires, and nor do the units carried by a saved carry-over that has none. A saved amount with negative units, an empty window or too large a total is refused as it's read.
 - Two carry-overs with the same end are refused even if they're identical, or end after now. The refusal names the earliest such end.
 - A demand for no units is refused as not settled like any other. The refusal names the earliest end that's after now.
+- A reminder saves as many units as taking anything up to the spare could. If that's none, as for a deadline at or before today, both of its numbers are zero.
+- A reminder is refused just as asking what's spare is, even if its deadline has passed, or the demand that's short is after it.
