@@ -72,7 +72,7 @@ pub fn apply(carry: CarryOver, parts: [Portion]) -> (List<Portion>, CarryReport)
     if part.expires != carry.ends or part.starts < carry.starts { continue }
 
     units = min(part.units, carry.cap - report.carried)
-    kept[place].units -= units
+    kept[place].units = part.units - units
     moved.push(Portion { units, starts: part.starts, expires: carry.expires })
     report.carried += units
     report.lost += part.units - units
