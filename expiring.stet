@@ -3,7 +3,7 @@
 
 pub module
 
-part under
+part under, reminders
 
 must not panic
 must terminate
