@@ -1,6 +1,6 @@
 // Slow, plain versions of the rules, which handle one unit at a time and call none of the package's
 // functions.
-import expiring { CarryOver, CarryReport, Demand, Portion, Shortfall }
+import expiring { CarryOver, CarryReport, Demand, Portion, Reminder, Shortfall }
 
 // Breaks portions into portions of one unit.
 pub fn singles(parts: [Portion]) -> List<Portion> {
@@ -115,4 +115,27 @@ fn carry_singles(carry: CarryOver, edit unused: List<Portion>) -> CarryReport {
   }
 
   CarryReport { ends: carry.ends, carried, lost }
+}
+
+// Tries every number of units that today could take with nobody going short, and keeps the first
+// that lets the fewest lapse. It assumes nothing about what taking one more does.
+pub fn reminder(
+  parts: [Portion],
+  known: [Demand],
+  plan: [CarryOver],
+  today: Int,
+  deadline: Int,
+  last_day: Int,
+) -> Reminder {
+  var best = Reminder { to_take: 0, saved: 0 }, untouched = 0
+  for units in 0..=singles(parts).size {
+    (after, _) = day_by_day(parts, [Demand { units, at: today }] + known, plan, last_day)
+    lapsed = after.unused.count(unit => end_of(unit) <= deadline)
+    if units == 0 { untouched = lapsed }
+    if after.missing.sum() == 0 and untouched - lapsed > best.saved {
+      best = Reminder { to_take: units, saved: untouched - lapsed }
+    }
+  }
+
+  best
 }

@@ -117,3 +117,36 @@ test "an empty list of carry-overs, or caps of zero, change no answer" (seed: u6
       == amount.spare_despite_shortfalls(now, demands)
   }
 }
+
+// Cuts each demand down to what it gets, so that a reminder isn't refused.
+fn affordable(amount: Amount, demands: [Demand], plan: [CarryOver]) -> List<Demand> {
+  missing = model.day_by_day(amount.portions, demands, plan, last_day).0.missing
+  List.filled_by(demands.size, i => demand(demands[i].units - missing[i], demands[i].at))
+}
+
+test "a reminder agrees with trying every number of units" (seed: u64) {
+  var rng = random.new(seed)
+  for Story { amount, demands, plan, now } in stories(seed) {
+    deadline = now - 1 + rng.below(8)
+    known = affordable(amount, demands, plan)
+    expect amount.reminder_under(now, deadline, known, plan)
+      == model.reminder(amount.portions, known, plan, now, deadline, last_day)
+
+    plain = affordable(amount, demands, [])
+    expected = model.reminder(amount.portions, plain, [], now, deadline, last_day)
+    expect amount.reminder(now, deadline, plain) == expected
+    expect amount.reminder_under(now, deadline, plain, []) == expected
+  }
+}
+
+test "booking what a reminder says saves what it said, and leaves nobody short" (seed: u64) {
+  for Story { amount, demands, plan, now } in stories(seed) {
+    (known, deadline) = (affordable(amount, demands, plan), last_day + 1)
+    reminder = amount.reminder_under(now, deadline, known, plan)
+    (past, planned) = (known.filter(d => d.at < now), known.filter(d => d.at >= now))
+    (booked, _) = amount.subtract_under(past + [demand(reminder.to_take, now)], now, plan)
+    (later, _) = booked.remaining.subtract_under(planned, deadline, plan)
+    (ignored, _) = amount.subtract_under(known, deadline, plan)
+    expect booked.lapsed.total() + later.lapsed.total() == ignored.lapsed.total() - reminder.saved
+  }
+}
