@@ -35,6 +35,12 @@ fn main() {
   (_, with_more) = amount.subtract_partly(demands + [Demand { units: spare + 1, at: today }], today)
   check("spare", with_spare.is_empty() and with_more.sum(short => short.missing) == 1)
 
+  deadline = today + horizon / 100
+  reminder = amount.reminder(today, deadline, demands)
+  booked = amount.subtract(demands + [Demand { units: reminder.to_take, at: today }], deadline)
+  ignored = amount.subtract(demands, deadline)
+  check("reminder", 0 < reminder.saved == ignored.lapsed.total() - booked.lapsed.total())
+
   check("less", outcome.remaining.compare(amount, 0) == :less)
   later = amount.shifted(1000)
   gap = amount.find_gap(later, today) else fail Wrong { what: "no gap" }

@@ -6,6 +6,7 @@ import random
 const month = 30
 const months = 122
 const days = month * months
+const deadline = days + month
 const million = 1_000_000
 
 data Wrong { what: Text }
@@ -43,7 +44,18 @@ fn run(name: Str, expiry_of: fn(Int) -> Int, carry_over_at: fn(Int) -> CarryOver
   (_, shortfalls, _) = amount.subtract_partly_under(demands + [one_more], days, plan)
   check("spare", shortfalls.sum(short => short.missing) == 1)
 
-  Console.print("{name}: {Clock.monotonic() - started}")
+  asked = Clock.monotonic()
+  reminder = amount.reminder_under(today, deadline, demands, plan)
+  Console.print("{name}: {asked - started}, and {Clock.monotonic() - asked} for {reminder}")
+
+  least = lapsed(amount, demands + [Demand { units: reminder.to_take, at: today }], plan)
+  one_fewer = Demand { units: reminder.to_take - 1, at: today }
+  check("saved", lapsed(amount, demands, plan) - least == reminder.saved)
+  check("fewest", lapsed(amount, demands + [one_fewer], plan) > least)
+}
+
+fn lapsed(amount: Amount, demands: [Demand], plan: [CarryOver]) -> Int {
+  amount.subtract_under(demands, deadline, plan).0.lapsed.total()
 }
 
 fn month_end(day: Int) -> Int { (day / month + 1) * month }
