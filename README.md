@@ -49,7 +49,7 @@ Units are whole numbers. A time is any Int, in a unit that you choose and keep t
 
 Amounts can be compared with `==`, and saved in a record of yours that `is Json`. Read a file that people edit with `json.decode_strict`, since `json.decode` skips a misspelled `expires`, and that portion then never expires.
 
-Each of those calls takes O(n log n) time or less for n portions and demands, and a script that makes a dozen calls on 200,000 of each runs in about two seconds. `plus` copies both amounts, so to add many portions, give them all to one `Amount.of`.
+Each of those calls takes O(n log n) time or less for n portions and demands, and a dozen of them on 200,000 of each take about two seconds. `plus` copies both amounts, so to add many portions, give them all to one `Amount.of`.
 
 ## Carrying unused units over
 A `CarryOver` has a period from `starts` to `ends`, a `cap`, and a new expiry, `expires`, which is none for never. Here up to five unused days carry into the next year, until April:
@@ -94,6 +94,45 @@ fn main() {
 - Adding, shifting and comparing take no carry-overs, so an amount that `covers` another may not do so under them.
 
 Each carry-over that's applied adds O(n log n) time, and asking what's spare repeats the work once for each bit of the amount's total. On ten years of daily portions and demands, of millions of units each, with a carry-over every month, asking what's spare takes about a second, and the other calls a few hundredths of one. With a carry-over every day, those become half a minute and about a second.
+
+## Using units before they lapse
+What's spare includes units that would keep. A reminder says how many to take today so that they don't lapse by a deadline:
+
+```stet
+import local/expiring { Amount, CarryOver, Demand, Portion }
+
+fn main() {
+  leave = Amount.of([
+    Portion { units: 25, starts: 0, expires: 365 },
+    Portion { units: 25, starts: 365, expires: 730 },
+  ])
+
+  plan = [CarryOver { starts: 0, ends: 365, cap: 5, expires: 455 }]
+  known = [Demand { units: 17, at: 200 }]
+
+  // It's October. Eight days are spare, but five of them will carry.
+  reminder = leave.reminder_under(300, 365, known, plan)
+  Console.print("Take {reminder.to_take} days today, or lose {reminder.saved} at New Year")  // 3, 3
+
+  // The button books them as one more demand.
+  booked = known + [Demand { units: reminder.to_take, at: 300 }]
+  (outcome, _) = leave.subtract_under(booked, 365, plan)
+  Console.print("{outcome.lapsed.total()} lapsed")  // 0
+}
+```
+
+| Call | What it does |
+|-|-|
+| `a.reminder(today, deadline, known)` | Returns a `Reminder { to_take, saved }`: the fewest units to take today so that as few as possible lapse by the deadline, and how many fewer lapse than if none are taken. It fails as `spare` does. |
+| `a.reminder_under(today, deadline, known, carry_overs)` | The same, counting every carry-over, past or future. It fails as `spare_under` does. |
+
+- A unit lapses by the deadline if it's unused and expires at or before it. A carried unit goes by its new expiry.
+- If nothing can be saved, as for a deadline at or before today, both numbers are zero.
+- Under carry-overs, `to_take` can be more than `saved`, since units that would have carried may be drawn first.
+- **A reminder never says to take more than is spare.** Under carry-overs, taking more might save more, but a known demand would then go short.
+- As with what's spare, subtract any known demands from before today before or along with what you take.
+
+A reminder asks what's spare, and then draws the demands once for each bit of that. It takes about a second on the ten years above with monthly carry-overs, and about two on 200,000 portions and demands with none.
 
 ## What's proved
 The claims are in expiring.stet, under.stet, portions.stet, carrying.stet and proved.stet, and most of their terms are in rules.stet and carry_rules.stet. Every call ends, and none panics, whatever the numbers. So the rest hold for every call.

@@ -66,7 +66,12 @@ fn show_year_end(leave: Amount, today: Time, booked: [Demand]) {
   spare = leave.spare_under(today, booked + [trip], plan)
   Console.print("Free to take if {trip.units} days are needed on {date(trip.at)}: {spare}")
 
-  Console.print("After that trip, if December's was called off:")
+  last_call = day("2027-12-01")
+  reminder = leave.reminder_under(last_call, new_year, [booked[0], trip], plan)
+  Console.print("Reminder on {date(last_call)}, if December's trip is called off:")
+  Console.print("  Take {reminder.to_take} days today, or lose {reminder.saved} at New Year")
+
+  Console.print("After January's trip, if that's ignored:")
   (outcome, reports) = leave.subtract_under([booked[0], trip], trip.at, plan)
   for report in reports {
     Console.print("  On {date(report.ends)}: {report.carried} days carried, {report.lost} lost")

@@ -14,7 +14,9 @@ test "the demo accounts for a year of leave" {
       incomparable
       it wouldn't cover 18 days on 2027-10-01
     Free to take if 4 days are needed on 2028-01-10: 1
-    After that trip, if December's was called off:
+    Reminder on 2027-12-01, if December's trip is called off:
+      Take 3 days today, or lose 3 at New Year
+    After January's trip, if that's ignored:
       On 2028-01-01: 5 days carried, 3 lost
       Used: 8 days good through 2027-12-31, 4 days good through 2028-03-31
       Lapsed: 3 days good through 2027-12-31
