@@ -298,3 +298,12 @@ pub spec fn is_spare(
     }
   }
 }
+
+pub spec fn expired_by(parts: [Portion], at: Int) -> Int {
+  parts.sum(part => if is_over(part, at) { part.units } else { 0 })
+}
+
+// The units that are never used, and whose last expiry is at or before the deadline.
+pub spec fn lapsing(parts: [Portion], demands: [Demand], plan: [CarryOver], deadline: Int) -> Int {
+  expired_by(last_ledger(parts, demands, plan).left, deadline)
+}

@@ -12,7 +12,7 @@ import ./rules { is_in_order, is_inside, usable }
 
 pub spec fn is_after(expiry: Time?, at: Int) -> Bool { not (expiry is some(end) and end <= at) }
 
-spec fn is_by(expiry: Time?, limit: Time?) -> Bool {
+pub spec fn is_by(expiry: Time?, limit: Time?) -> Bool {
   if limit is some(end) { not is_after(expiry, end) } else { true }
 }
 
@@ -21,13 +21,13 @@ pub spec fn usable_by(parts: [Portion], limit: Time?, at: Int) -> Int {
   parts.sum(part => if is_inside(part, at) and is_by(part.expires, limit) { part.units } else { 0 })
 }
 
-spec fn started(parts: [Portion], expiry: Time?, at: Int) -> Int {
+pub spec fn started(parts: [Portion], expiry: Time?, at: Int) -> Int {
   parts.sum(part => if part.expires == expiry and part.starts <= at { part.units } else { 0 })
 }
 
 // For each expiry that's still ahead, `a` has no more units than `b` that started since any time,
 // and the same units that haven't started.
-spec fn is_no_better(a: [Portion], b: [Portion], at: Int) -> Bool {
+pub spec fn is_no_better(a: [Portion], b: [Portion], at: Int) -> Bool {
   every expiry: Time? {
     every from: Time {
       if is_after(expiry, at) {
@@ -39,7 +39,7 @@ spec fn is_no_better(a: [Portion], b: [Portion], at: Int) -> Bool {
 }
 
 // Takes one expiry at a time out of both lists.
-proof fn no_more_usable(a: [Portion], b: [Portion], limit: Time?, at: Int) {
+pub proof fn no_more_usable(a: [Portion], b: [Portion], limit: Time?, at: Int) {
   require every expiry: Time? {
     if is_after(expiry, at) { started(a, expiry, at) <= started(b, expiry, at) }
   }
@@ -60,7 +60,7 @@ proof fn no_more_usable(a: [Portion], b: [Portion], limit: Time?, at: Int) {
   }
 }
 
-proof fn started_or_not(parts: [Portion], expiry: Time?, at: Int) {
+pub proof fn started_or_not(parts: [Portion], expiry: Time?, at: Int) {
   claim started(parts, expiry, at) + since(parts, expiry, at + 1)
     == since(parts, expiry, Int.min_value())
   claim at < Int.max_value() or since(parts, expiry, at + 1) == 0
@@ -104,7 +104,7 @@ pub proof fn since_after_one(parts: [Portion], units: Int, at: Int, expiry: Time
   }
 }
 
-proof fn no_better_after_demand(a: [Portion], b: [Portion], more: Int, fewer: Int, at: Int) {
+pub proof fn no_better_after_demand(a: [Portion], b: [Portion], more: Int, fewer: Int, at: Int) {
   require is_in_order(a),
     is_in_order(b),
     is_no_better(a, b, at),
@@ -139,7 +139,7 @@ proof fn no_better_after_carry(a: [Portion], b: [Portion], carry: CarryOver) {
   carry_rules.after_is_carried(carry, b)
 }
 
-proof fn stays_no_better(
+pub proof fn stays_no_better(
   parts: [Portion],
   more: [Demand],
   fewer: [Demand],
