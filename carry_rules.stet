@@ -307,3 +307,25 @@ pub spec fn expired_by(parts: [Portion], at: Int) -> Int {
 pub spec fn lapsing(parts: [Portion], demands: [Demand], plan: [CarryOver], deadline: Int) -> Int {
   expired_by(last_ledger(parts, demands, plan).left, deadline)
 }
+
+// Of all that could be taken today, up to `spare`, `taken` is the fewest units that let the fewest
+// lapse by the deadline. That's `saved` fewer than if nothing is taken.
+pub spec fn is_reminder(
+  parts: [Portion],
+  known: [Demand],
+  plan: [CarryOver],
+  deadline: Time,
+  spare: Int,
+  taken: Demand,
+  saved: Int,
+) -> Bool {
+  least = lapsing(parts, known + [taken], plan, deadline)
+  taken.units <= spare
+    and saved == lapsing(parts, known, plan, deadline) - least
+    and every other: Demand {
+      if other.at == taken.at and other.units <= spare {
+        lapsing(parts, known + [other], plan, deadline)
+          >= least + if other.units < taken.units { 1 } else { 0 }
+      }
+    }
+}

@@ -11,12 +11,13 @@ must terminate
 import ./allocations
 import ./bottlenecks
 import ./carry_rules {
-  divide, due, is_any_short, is_by_end, is_conserved, is_spare, is_unsettled, last_ledger,
-  reports_each, shares_an_end, short_under,
+  divide, due, is_any_short, is_by_end, is_conserved, is_reminder, is_spare, is_unsettled, lapsing,
+  last_ledger, reports_each, shares_an_end, short_under,
 }
 import ./carrying
 import ./covering
 import ./drawing
+import ./lapses
 import ./ledgers
 import ./portions
 import ./remainders

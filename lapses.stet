@@ -358,3 +358,58 @@ pub proof fn no_more_lapse(
     }.stay_one_apart(deadline)
   }
 }
+
+// The order that carry-overs are listed in makes no difference.
+pub proof fn in_any_order(
+  parts: [Portion],
+  schedule: [CarryOver],
+  plan: [CarryOver],
+  deadline: Int,
+) {
+  require carry_rules.is_by_end(schedule), is_permutation(schedule, plan)
+
+  claim every demands: List<Demand> {
+    lapsing(parts, demands, schedule, deadline) == lapsing(parts, demands, plan, deadline)
+  } by {
+    ledgers.same_ledger(parts, demands, demands, schedule, plan, Int.max_value() + 1)
+  }
+}
+
+// Where one unit fewer lets more lapse than taking all that's spare does, so do any fewer.
+pub proof fn first_is_fewest(
+  parts: [Portion],
+  known: [Demand],
+  plan: [CarryOver],
+  deadline: Time,
+  spare: Demand,
+  taken: Demand,
+) {
+  spec least = lapsing(parts, known + [spare], plan, deadline)
+  spec saved = lapsing(parts, known, plan, deadline) - least
+
+  require is_stock(parts), carry_rules.is_by_end(plan), fits_int(deadline)
+  require taken.at == spare.at, taken.units <= spare.units
+  require lapsing(parts, known + [taken], plan, deadline) == least
+  require taken.units == 0
+    or lapsing(parts, known + [Demand { ..taken, units: taken.units - 1 }], plan, deadline) != least
+
+  claim carry_rules.is_reminder(parts, known, plan, deadline, spare.units, taken, saved)
+  claim saved >= 0 and (saved == 0) == (taken.units == 0) and (deadline > taken.at or saved == 0)
+
+  prove every other: Demand {
+    if other.at == taken.at and other.units <= spare.units {
+      lapsing(parts, known + [other], plan, deadline)
+        >= least + if other.units < taken.units { 1 } else { 0 }
+    }
+  } by {
+    no_more_lapse(parts, known, plan, deadline, spare, other)
+    if other.units < taken.units {
+      one_fewer = Demand { ..taken, units: taken.units - 1 }
+      no_more_lapse(parts, known, plan, deadline, spare, one_fewer)
+      no_more_lapse(parts, known, plan, deadline, one_fewer, other)
+    }
+  }
+
+  same_lapsing(parts, known, known + [Demand { ..taken, units: 0 }], plan, deadline)
+  if deadline <= taken.at { same_lapsing(parts, known, known + [spare], plan, deadline) }
+}

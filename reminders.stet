@@ -6,11 +6,23 @@ part of expiring
 // saves, since units that would have carried may be drawn first.
 pub data Reminder { to_take: Units, saved: Units }
 
+pub spec fn Reminder.is_zero(self) -> Bool { @to_take == 0 and @saved == 0 }
+
 // The fewest units to take today so that as few as possible lapse by the deadline, which they do if
 // they're unused and expire at or before it. It's never more than is `spare`, and fails as that
 // does.
 pub fn Amount.reminder(self, today: Time, deadline: Time, known: [Demand]) -> Reminder
     fails Shortfall {
+  spec taken = Demand { units: result.to_take, at: today }
+  claim fails == rules.asks_too_much(@portions, known)
+  claim if fails short { rules.is_first_shortfall(@portions, known, short) }
+  claim if succeeds {
+    is_reminder(@portions, known, [], deadline, @spare(today, known), taken, result.saved)
+  }
+
+  claim if succeeds { not rules.asks_too_much(@portions, known + [taken]) }
+  claim if succeeds and (deadline <= today or result.saved == 0) { result.is_zero() }
+
   @search_for_reminder(today, deadline, known, [], @spare(today, known))
 }
 
@@ -23,8 +35,44 @@ pub fn Amount.reminder_under(
   known: [Demand],
   carry_overs: [CarryOver],
 ) -> Reminder fails SameEnd | Shortfall {
+  spec taken = Demand { units: result.to_take, at: today }
+  claim if shares_an_end(carry_overs) {
+    fails SameEnd
+  } else if is_any_short(@portions, known, carry_overs) {
+    fails Shortfall
+  } else {
+    succeeds
+  }
+
+  claim if fails Shortfall(short) {
+    carry_rules.is_first_shortfall(@portions, known, carry_overs, short)
+  }
+
+  claim if succeeds {
+    is_reminder(
+      @portions,
+      known,
+      carry_overs,
+      deadline,
+      @spare_under(today, known, carry_overs),
+      taken,
+      result.saved,
+    )
+  }
+
+  claim if succeeds { not is_any_short(@portions, known + [taken], carry_overs) }
+  claim if succeeds and (deadline <= today or result.saved == 0) { result.is_zero() }
+
   spare = @spare_under(today, known, carry_overs)
-  @search_for_reminder(today, deadline, known, carrying.schedule_of(carry_overs), spare)
+  schedule = carrying.schedule_of(carry_overs)
+  reminder = @search_for_reminder(today, deadline, known, schedule, spare)
+  proof lapses.in_any_order(@portions, schedule, carry_overs, deadline)
+  proof sparing.spare_is_met(@portions, known, carry_overs, spare, Demand {
+    units: reminder.to_take,
+    at: today,
+  })
+
+  reminder
 }
 
 // Taking more never makes more lapse. So taking all that's spare saves the most, and a binary
@@ -39,10 +87,29 @@ fn Amount.search_for_reminder(
 ) -> Reminder {
   proved require is_by_end(schedule)
 
+  claim is_reminder(
+    @portions,
+    known,
+    schedule,
+    deadline,
+    spare,
+    Demand { units: result.to_take, at: today },
+    result.saved,
+  )
+  claim if deadline <= today or result.saved == 0 { result.is_zero() }
+
+  everything = Demand { units: spare, at: today }
   most = @lapsing_by(deadline, known, schedule)
-  least = @lapsing_by(deadline, known + [Demand { units: spare, at: today }], schedule)
+  least = @lapsing_by(deadline, known + [everything], schedule)
   var low = 0, high = Int(spare)
   while low < high {
+    invariant 0 <= low <= high <= spare
+    invariant lapsing(@portions, known + [Demand { units: high, at: today }], schedule, deadline)
+      == least
+    invariant low == 0
+      or lapsing(@portions, known + [Demand { units: low - 1, at: today }], schedule, deadline)
+        != least
+
     extra = Demand { units: low + (high - low) / 2, at: today }
     if @lapsing_by(deadline, known + [extra], schedule) == least {
       high = extra.units
@@ -51,11 +118,18 @@ fn Amount.search_for_reminder(
     }
   }
 
+  proof lapses.first_is_fewest(@portions, known, schedule, deadline, everything, Demand {
+    units: high,
+    at: today,
+  })
+
   Reminder { to_take: high, saved: most - least }
 }
 
 fn Amount.lapsing_by(self, deadline: Time, demands: [Demand], schedule: [CarryOver]) -> Units {
   proved require is_by_end(schedule)
+
+  claim result == lapsing(@portions, demands, schedule, deadline)
 
   left = drawing.draw_under(@portions, demands, schedule).left
   total_of(left.filter(part => part.has_expired_by(deadline)))

@@ -356,3 +356,19 @@ pub proof fn same_spare(
     ledgers.same_shortfalls(parts, known[..place] + [extra] + known[place..], schedule, plan)
   }
 }
+
+pub proof fn spare_is_met(
+  parts: [Portion],
+  known: [Demand],
+  plan: [CarryOver],
+  spare: Int,
+  extra: Demand,
+) {
+  require is_spare(parts, known, plan, extra.at, spare), extra.units <= spare
+  require not carry_rules.is_any_short(parts, known, plan)
+
+  claim not carry_rules.is_any_short(parts, known + [extra], plan)
+
+  prove costs_nobody_under(parts, known, plan, extra, known.size)
+  prove known[..known.size] + [extra] + known[known.size..] == known + [extra]
+}
