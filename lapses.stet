@@ -413,3 +413,19 @@ pub proof fn first_is_fewest(
   same_lapsing(parts, known, known + [Demand { ..taken, units: 0 }], plan, deadline)
   if deadline <= taken.at { same_lapsing(parts, known, known + [spare], plan, deadline) }
 }
+
+pub proof fn counted_from_lapsed(
+  lapsed: [Portion],
+  remaining: [Portion],
+  ledger: carry_rules.Ledger,
+  deadline: Time,
+) {
+  require carry_rules.divide(lapsed, remaining, ledger, Int.max_value()), fits_int(deadline)
+
+  claim expired_by(lapsed, deadline) == expired_by(ledger.left, deadline)
+
+  all = lapsed + remaining
+  prove expired_by(remaining, deadline) == 0
+  carry_rules.no_more_where(all, ledger.left, (_, expires) => not is_after(expires, deadline))
+  carry_rules.no_more_where(ledger.left, all, (_, expires) => not is_after(expires, deadline))
+}

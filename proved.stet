@@ -1,9 +1,11 @@
 // Laws about several calls. This file is only here for its proofs, and users can't import it.
 import json { Json }
 import ./carry_rules
-import ./expiring { Amount, CarryOver, Demand, Portion, Time }
+import ./expiring { Amount, CarryOver, Demand, Portion, Time, Units }
+import ./lapses
 import ./remainders
 import ./rules { missed_by, same_windows_same_list }
+import ./sparing
 import ./steps
 
 // Splitting a portion in two gives the very same amount, so no call can tell the difference.
@@ -130,4 +132,46 @@ pub fn steps_change_nothing(
       and second.remaining == both.remaining
       and every i in 0..later.size { missed_by(shorts, i) == missed_by(all_shorts, past.size + i) }
   )
+}
+
+// Whoever takes what a reminder says can still have all that they planned, and loses exactly as
+// many fewer units as it said. Taking any fewer loses more.
+pub fn reminders_come_true(
+  amount: Amount,
+  plan: [CarryOver],
+  known: [Demand],
+  fewer: Demand,
+  deadline: Time,
+) -> Bool {
+  require known.size < Size.max_items()
+
+  claim succeeds and result
+
+  reminder = amount.reminder_under(fewer.at, deadline, known, plan) catch _ { return true }
+  lost = lost_by(amount, known + [Demand { units: reminder.to_take, at: fewer.at }], plan, deadline)
+  if lost_by(amount, known, plan, deadline) - lost != reminder.saved { return false }
+  if fewer.units >= reminder.to_take { return true }
+
+  spare = amount.spare_under(fewer.at, known, plan)
+  proof sparing.spare_is_met(amount.portions, known, plan, spare, fewer)
+  lost_by(amount, known + [fewer], plan, deadline) > lost
+}
+
+// Subtracts the demands once everything has happened, and counts what lapsed by the deadline.
+fn lost_by(amount: Amount, demands: [Demand], plan: [CarryOver], deadline: Time) -> Units {
+  claim fails
+    == (carry_rules.shares_an_end(plan) or carry_rules.is_any_short(amount.portions, demands, plan))
+  claim if succeeds {
+    result == carry_rules.lapsing(amount.portions, demands, plan, deadline)
+  }
+
+  (outcome, _) = amount.subtract_under(demands, Int.max_value(), plan)
+  prove carry_rules.due(plan, Int.max_value()) == plan
+  proof lapses.counted_from_lapsed(
+    outcome.lapsed.portions,
+    outcome.remaining.portions,
+    carry_rules.last_ledger(amount.portions, demands, plan),
+    deadline,
+  )
+  outcome.lapsed.advance_to(deadline).lapsed.total()
 }
