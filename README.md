@@ -135,7 +135,7 @@ fn main() {
 A reminder asks what's spare, and then draws the demands once for each bit of that. It takes about a second on the ten years above with monthly carry-overs, and about two on 200,000 portions and demands with none.
 
 ## What's proved
-The claims are in expiring.stet, under.stet, portions.stet, carrying.stet and proved.stet, and most of their terms are in rules.stet and carry_rules.stet. Every call ends, and none panics, whatever the numbers. So the rest hold for every call.
+The claims are in expiring.stet, under.stet, reminders.stet, portions.stet, carrying.stet and proved.stet, and most of their terms are in rules.stet and carry_rules.stet. Every call ends, and none panics, whatever the numbers. So the rest hold for every call.
 
 Of the calls that take no carry-overs:
 - Used, lapsed and remaining units add up to the original, in total and for each window. What lapsed has expired by `now`, and what remains hasn't.
@@ -161,6 +161,13 @@ Under carry-overs:
 - Each call fails with `SameEnd`, `NotSettled` or the first `Shortfall` exactly when it's said to above.
 - `CarryOver.of` refuses just a negative cap, an empty period, and an expiry at or before the end.
 
+Of reminders, with or without carry-overs, where what lapses is found by living through every time in turn:
+- If `to_take` units are taken today, exactly `saved` fewer lapse by the deadline than if none are, and no demand goes short.
+- Taking any fewer saves fewer, and taking any more, up to what's spare, saves no more.
+- Both numbers are zero if nothing is saved, or the deadline is at or before today.
+- A reminder fails with `SameEnd` or the first `Shortfall` exactly when asking what's spare does.
+- For `reminder_under`, the same saving shows in what `subtract_under` returns as lapsed, when it's given the known demands and today's, and every carry-over has happened.
+
 ## Where the proofs stop
 - They take the standard library's claims as given, and don't cover running out of memory.
 - Your own code still panics if it writes a `Portion { … }` or a `Demand { … }` with negative units or an empty window, or a `CarryOver { … }` that `CarryOver.of` would refuse.
@@ -170,4 +177,5 @@ Under carry-overs:
 - That when demands are subtracted in two calls that take no carry-overs, and some are short, the shortage falls on the same ones as in one call.
 - The names in the JSON, and reading JSON that the package didn't write, including refusing a saved portion with negative units or an empty window.
 - Saving a carry-over and reading it back, and that an empty list of carry-overs gives the same answers as the calls that take none.
+- That a reminder's saving shows in what `subtract` returns as lapsed, or when today's units are subtracted first and the planned demands later.
 - Speed, the wording of failures, which end a `SameEnd` or a `NotSettled` names, and the demo.
