@@ -59,8 +59,6 @@ proof fn lapses_at(parts: [Portion], demands: [Demand], plan: [CarryOver], at: I
     == lapsing(parts, demands, plan, at - 1)
       + with_expiry(ledger_at(parts, demands, plan, at).left, at)
 
-  left = last_ledger(parts, demands, plan).left
-  prove expired_by(left, at) == expired_by(left, at - 1) + with_expiry(left, at)
   lapsed_for_good(parts, demands, plan, at, Int.max_value() + 1)
 }
 
@@ -82,10 +80,8 @@ pub proof fn same_lapsing(
     same_lapsing(parts, a, b, plan, deadline - 1)
     ledgers.same_ledger(parts, a, b, plan, plan, deadline)
     lapses_at(parts, a, plan, deadline)
-    lapses_at(parts, b, plan, deadline)
   } else {
     prove lapsing(parts, a, plan, deadline) == 0
-    prove lapsing(parts, b, plan, deadline) == 0
   }
 }
 
@@ -218,7 +214,6 @@ proof fn behind_after_demand(
   } by {
     if is_by(expiry, next) {
       usable_gap(a, b, at, odd, saved, expiry)
-      prove gap(a, b, expiry, at + 1) == 0 and gap(a, b, expiry, max(from, at + 1)) == 0
       within_reach(a, more, at, expiry, from)
       within_reach(b, units, at, expiry, from)
     } else {
@@ -321,7 +316,6 @@ proof fn Stories.stay_one_apart(self, at: Int) {
   claim @differ_by_one(at)
 
   if at == @today {
-    ledgers.same_ledger(@parts, @more, @fewer, @plan, @plan, at)
     same_lapsing(@parts, @more, @fewer, @plan, at)
   } else {
     @stay_one_apart(at - 1)
@@ -425,7 +419,6 @@ pub proof fn counted_from_lapsed(
   claim expired_by(lapsed, deadline) == expired_by(ledger.left, deadline)
 
   all = lapsed + remaining
-  prove expired_by(remaining, deadline) == 0
   carry_rules.no_more_where(all, ledger.left, (_, expires) => not is_after(expires, deadline))
   carry_rules.no_more_where(ledger.left, all, (_, expires) => not is_after(expires, deadline))
 }

@@ -104,7 +104,7 @@ pub proof fn since_after_one(parts: [Portion], units: Int, at: Int, expiry: Time
   }
 }
 
-pub proof fn no_better_after_demand(a: [Portion], b: [Portion], more: Int, fewer: Int, at: Int) {
+proof fn no_better_after_demand(a: [Portion], b: [Portion], more: Int, fewer: Int, at: Int) {
   require is_in_order(a),
     is_in_order(b),
     is_no_better(a, b, at),

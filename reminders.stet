@@ -103,6 +103,7 @@ fn Amount.search_for_reminder(
   least = @lapsing_by(deadline, known + [everything], schedule)
   var low = 0, high = Int(spare)
   while low < high {
+    // Taking `high` lets the least lapse, and taking one fewer than `low` doesn't.
     invariant 0 <= low <= high <= spare
     invariant lapsing(@portions, known + [Demand { units: high, at: today }], schedule, deadline)
       == least

@@ -370,5 +370,4 @@ pub proof fn spare_is_met(
   claim not carry_rules.is_any_short(parts, known + [extra], plan)
 
   prove costs_nobody_under(parts, known, plan, extra, known.size)
-  prove known[..known.size] + [extra] + known[known.size..] == known + [extra]
 }
