@@ -108,14 +108,14 @@ fn main() {
   ])
 
   plan = [CarryOver { starts: 0, ends: 365, cap: 5, expires: 455 }]
-  known = [Demand { units: 17, at: 200 }]
+  summer = Demand { units: 17, at: 200 }
 
   // It's October. Eight days are spare, but five of them will carry.
-  reminder = leave.reminder_under(300, 365, known, plan)
+  reminder = leave.reminder_under(300, 365, [summer], plan)
   Console.print("Take {reminder.to_take} days today, or lose {reminder.saved} at New Year")  // 3, 3
 
   // The button books them as one more demand.
-  booked = known + [Demand { units: reminder.to_take, at: 300 }]
+  booked = [summer, Demand { units: reminder.to_take, at: 300 }]
   (outcome, _) = leave.subtract_under(booked, 365, plan)
   Console.print("{outcome.lapsed.total()} lapsed")  // 0
 }
