@@ -88,7 +88,7 @@ fn main() {
 - A carry-over happens at `ends`, before any demand at that time. It concerns the unused units that expire exactly then, and that started at or after `starts`. Up to `cap` of those, counted together, get the new expiry and keep their start. Those that started last carry first, and the rest lapse. So carried units carry again only under a period that reaches back to their start.
 - **Under carry-overs, "short" means short when each demand draws on what expires soonest,** by the expiry that a unit has at the time. Another choice might have carried more. With one unit in 0..10 that could carry until 30, and one in 0..20, a demand at 5 takes the first, and a demand at 25 is then short.
 - Draws, used units and lapsed units show the window that they had when they were drawn or lapsed.
-- Advancing and subtracting apply the carry-overs that end at or before `now`, and return a `CarryReport { ends, carried, lost }` for each, earliest first. The list can be in any order, and you can pass the same one every time, since a carry-over that has already happened finds nothing to move and reports zeros.
+- Advancing and subtracting apply the carry-overs that end at or before `now`, and return a `CarryReport { ends, carried, lost }` for each, earliest first. The list can be in any order, and you can pass the same one every time, since a carry-over that has already happened finds nothing to move and reports zeros. But if you've since added units that it concerns, it carries those too, with a fresh cap.
 - Every call fails with `SameEnd` if two carry-overs have the same end. Both ways of subtracting fail with `NotSettled` if a carry-over ends after `now` and a demand is at or after that end. `SameEnd` is reported first, and a `Shortfall` last.
 - Carry-overs can be saved in a record of yours as portions can, and a bad one is refused when it's read.
 - Adding, shifting and comparing take no carry-overs, so an amount that `covers` another may not do so under them.
@@ -135,18 +135,17 @@ fn main() {
 A reminder asks what's spare, and then draws the demands once for each bit of that. It takes about a second on the ten years above with monthly carry-overs, and about two on 200,000 portions and demands with none.
 
 ## What's proved
-The claims are in expiring.stet, under.stet, reminders.stet, portions.stet, carrying.stet and proved.stet, and most of their terms are in rules.stet and carry_rules.stet. Every call ends, and none panics, whatever the numbers. So the rest hold for every call.
+The claims are in expiring.stet, under.stet, reminders.stet, portions.stet, carrying.stet and proved.stet, and most of their terms are in rules.stet and carry_rules.stet. Every call ends, and none panics, whatever the numbers.
 
 Of the calls that take no carry-overs:
 - Used, lapsed and remaining units add up to the original, in total and for each window. What lapsed has expired by `now`, and what remains hasn't.
 - Demands take turns by time, and then as they were listed. Draws and shortfalls come in that order.
 - Each demand gets exactly what it asked for, less any shortfall that's reported. It never draws outside a portion's window, and never passes over a usable unit that expires sooner.
-- No other way of handing out the units serves more, and `subtract` never refuses demands that some way would meet.
-- `subtract` and `spare` fail exactly when the demands at some set of times ask for more than all the units that are usable at any of those times. The largest such excess is the demands' *shortage*.
-- A demand is short by exactly what it adds to the shortage of those ahead of it. `subtract` and `spare` fail with the first that's short, and say by how much.
-- The known demands plus one for today can be subtracted exactly when today's is for no more than `spare`.
-- Subtracting some demands now, and later ones from what remains, gives the same total shortage as subtracting them all at once. The later ones mustn't be before `now`, or before any of the first. So once you've subtracted the past demands and no more than `spare`, what remains meets the planned ones.
-- A demand for today of up to `spare_despite_shortfalls` is met in full, and leaves each known demand exactly as short as it was, wherever it's listed among them. Any more makes the total shortage grow.
+- No other way of handing out the units serves more. A demand is short only by what it couldn't get without taking from those ahead of it.
+- `subtract` and `spare` fail exactly when no way of handing out the units would meet every demand. They name the first that's short, and say by how much.
+- If you take up to `spare` today, along with the known demands, all of them are met. If you take any more, they aren't.
+- If you take up to `spare_despite_shortfalls` today, you get it all, and each known demand is exactly as short as it was. If you take any more, more units are missing in total.
+- Subtracting in two steps leaves as many units missing in total as doing it in one, if no demand of the second step is before the first's `now` or any of its demands. So once you've subtracted the past demands and no more than `spare`, what remains meets the planned ones.
 - `a.covers(b, now)` is true exactly when every list of demands from `now` on that can be subtracted from b can be subtracted from a. `compare` gives that answer both ways round. `find_gap` is none exactly when a covers b, and is otherwise such a list that b can meet and a can't.
 - Splitting a portion's units in two gives an equal amount.
 - Adding and advancing keep every unit in its window, and shifting moves each window by the offset.
@@ -155,26 +154,28 @@ Of the calls that take no carry-overs:
 
 Under carry-overs:
 - The used, lapsed and remaining units, the reports and the shortfalls are those that you'd get by living through every time in turn: first its carry-over, and then its demands, each drawing on what expires soonest.
-- Used, lapsed and remaining units add up to the original, in total and for each start. The units with each expiry change by just what's reported as carried, and a window that no carry-over concerns loses none. Each carry-over that ends by `now` has one report, earliest first, and none carries more than its cap.
-- A demand for today of up to what's spare is met in full, and leaves each known demand exactly as short as it was, wherever it's listed among them. Any more is short itself, or leaves a known one shorter.
-- Subtracting in two steps gives the same used, lapsed and remaining units as in one, and leaves each demand of the second step just as short. That's when no demand is after its own step's `now`, and none of the second's is before the first's `now`.
+- Used, lapsed and remaining units add up to the original. No unit's start changes, and its expiry changes only by a carry-over that's reported.
+- Each carry-over that ends by `now` has one report, earliest first. None carries more than its cap in one call.
+- If you take up to what's spare today, you get it all, and each known demand is exactly as short as it was. If you take any more, you're short today, or a known demand is shorter.
+- Subtracting in two steps, with the same carry-overs, gives the same used, lapsed and remaining units as in one, and leaves each demand of the second step just as short. That's if the first step's demands are at or before its `now`, and the second's are from then up to its own `now`.
 - Each call fails with `SameEnd`, `NotSettled` or the first `Shortfall` exactly when it's said to above.
 - `CarryOver.of` refuses just a negative cap, an empty period, and an expiry at or before the end.
 
-Of reminders, with or without carry-overs, where what lapses is found by living through every time in turn:
-- If `to_take` units are taken today, exactly `saved` fewer lapse by the deadline than if none are, and no demand goes short.
+Of reminders, with or without carry-overs:
+- If you take `to_take` units today, along with the known demands, exactly `saved` fewer lapse by the deadline than if you take none, and no demand goes short.
 - Taking any fewer saves fewer, and taking any more, up to what's spare, saves no more.
 - Both numbers are zero if nothing is saved, or the deadline is at or before today.
 - A reminder fails with `SameEnd` or the first `Shortfall` exactly when asking what's spare does.
-- For `reminder_under`, the same saving shows in what `subtract_under` returns as lapsed, when it's given the known demands and today's, and every carry-over has happened.
+- The saving from `reminder_under` shows in what `subtract_under` returns as lapsed once every carry-over has happened. Count only the units that expired by the deadline, since taking today's can save later ones too.
 
 ## Where the proofs stop
-- They take the standard library's claims as given, and don't cover running out of memory.
+- An amount doesn't remember its demands or its carry-overs, so the rules don't cover what's entered late. If you subtract today's units before an earlier demand, even the spare or a reminder's can leave that demand short. If you add units to a period that has already carried over, more than its cap can carry in all.
+- The proofs take the standard library's claims as given, and don't cover running out of memory.
 - Your own code still panics if it writes a `Portion { … }` or a `Demand { … }` with negative units or an empty window, or a `CarryOver { … }` that `CarryOver.of` would refuse.
 - To prove that your own function can't panic in these calls, give it `claim never panics`. A `must not panic` line in your file refuses some of them, since their safety rests on the package's claims.
 
 ## What's only tested
-- That when demands are subtracted in two calls that take no carry-overs, and some are short, the shortage falls on the same ones as in one call.
+- That subtracting in two steps with no carry-overs leaves the same demands short as doing it in one.
 - The names in the JSON, and reading JSON that the package didn't write, including refusing a saved portion with negative units or an empty window.
 - Saving a carry-over and reading it back, and that an empty list of carry-overs gives the same answers as the calls that take none.
 - That a reminder's saving shows in what `subtract` returns as lapsed, or when today's units are subtracted first and the planned demands later.
