@@ -24,3 +24,27 @@ These are as README.md or NOTES.md describes them, but could hurt a user.
 3. **`json.decode` skips a misspelled `expires` in a carry-over too.** With `"expiry": 455`, the carried units never expire. `json.decode_strict` refuses it. README.md warns of this only for portions.
 4. **`compare` can favor the amount that's worse under carry-overs.** It says that 5 in 0..400 is `:more` than 5 in 0..365. Under Y, only the second meets a demand for 5 at 420.
 5. **A reminder can say (0, 0) when a unit could be saved,** if saving it would leave a known demand short. That's the open question in NOTES.md, and its example does as it says. It seems the safer choice.
+
+## 2027-01-08, a second review, at c467325
+I found no new bug, but bug 1 above is still there, and is easier to meet than it looked. Portions and Y are written as above.
+
+### What I tried
+I looked where the first review didn't, again from a new project that added the package.
+- 20,000 random accounts, with up to 39 portions of up to 10^12 units, lived through a day at a time and saved each day as JSON or bytes. On some days they took what was spare, or what a reminder said. The units, reports and shortfalls matched those of one call, and no known demand got shorter. Each reminder saved what it said, and asking again gave (0, 0).
+- The package inside JavaScript and Wasm builds. On 20,000 random cases, with units and times around 2^31 and 2^53, and times at the ends of an Int, both gave the native build's answers.
+- A saved account, in both formats, cut at every length and with each byte set to every value. Every cut one was refused, any amount that was read was well formed, and nothing panicked.
+- Canceling a demand, changing a carry-over after its end, shifting or adding amounts before one, and mixing calls that take carry-overs with calls that don't.
+- Comparing amounts of 200,000 portions that are equal, or whose gap needs 200,000 demands. No call took much over a second. `stet release` passes on the package, and on a JavaScript library that uses it.
+
+### Bugs
+**Bug 1 again: canceling leave after the year's end gets round the cap altogether.** No late grant is needed.
+- **Input:** From 25 in 0..365, under Y, subtract 5 at each of 100, 200, 300 and 360, with now 366. It carries the other 5. Then cancel the four bookings one at a time: add each draw's `portion` back with `plus`, and call `advance_to_under(370, [Y])`.
+- **Right answer:** 5 units remain, as they do if no leave was ever booked, or else the call is refused. The carry-over ticket and NOTES.md's rule 1 say that no carry-over moves more than its cap.
+- **What it did:** It left 10, 15, 20 and then all 25 units good until 455. `spare_under(370, [], [Y])` offered the same numbers straight after each `plus`, and it returns no report that would give the second carry away.
+
+### For the owner to decide
+1. **A reminder can spend any number of units that would keep for good, to save one.** Take 25 in 0..365 and 1 in 300..370, under period 0..365, cap 25, never to expire. At 340 with deadline 370 it says (26, 1). Pressing the button leaves nothing, where ignoring it leaves 25 for good, and asking at 365 gives (1, 1). That follows the ticket's case 5, and README.md says that `to_take` can be more than `saved`, but its example books the days without comparing them.
+2. **A carry-over that misses the expiry by one carries nothing, and reports nothing lost.** For 25 in 0..365, with Y's end written as 364, as "31 December" might be, all 25 lapse, and the report is 0 carried and 0 lost. Shifting 8 in 0..365 by one loses all 8 under Y, with the same zeros. That's as the ticket says, but it's also how a year with nothing left over is reported.
+3. **Passing the same carry-overs every time is slow,** though README.md suggests it. Stepping daily through ten years took 3 to 10 s in all with monthly ones, and 88 s with daily ones. Leaving out those that had already happened left the same units in under half a second.
+4. **In a JavaScript release, a reminder at the ticket's size takes 7 to 10 s,** and asking what's spare takes 3 to 6 s. The tickets ask for a few seconds at most, and name no target. Native and Wasm builds took 2 s or less.
+5. **A `Shortfall` can't go in a record that `is Json`,** though an `Outcome` and a `CarryReport` can. The compiler refuses it, so a caller has to copy its fields to save or send them.
