@@ -1,7 +1,7 @@
 # Notes
 
 ## Open questions about the spec
-- May a reminder tell me to take days that a known demand needs? Under carry-overs, the least may lapse only if a known demand goes short. With one unit in 0..10 that can carry until 30, one in 0..20 and a known demand at 25, taking both at 5 saves the second from lapsing, and leaves the demand short. The ticket doesn't say, and rule 5 forbids it. So a reminder never says to take more than is spare, and here it's (0, 0).
+None.
 
 ## Rules that must always hold
 1. Used, lapsed and remaining units add up to what I had, under any carry-overs. No unit's start changes, its expiry changes only by a carry-over, and no carry-over moves more than its cap.
@@ -17,6 +17,7 @@
 11. Bringing an amount up to date in steps, each with the same carry-overs and the demands since the last step, gives the same used, lapsed and remaining units as doing it in one.
 12. If I take what a reminder tells me to, exactly as many fewer units lapse by its deadline as it said I'd save.
 13. A reminder never tells me to take more than I need: taking any fewer saves fewer.
+14. A reminder never says to take more than is spare, even where taking more would save more.
 
 ## Other rules that a user would notice
 - A window includes its start and not its expiry, so leave that's good through 31 March expires on 1 April.
