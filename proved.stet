@@ -1,7 +1,7 @@
 // Laws about several calls. This file is only here for its proofs, and users can't import it.
 import json { Json }
 import ./carry_rules
-import ./expiring { Amount, CarryOver, Demand, Portion, Time, Units }
+import ./expiring { Amount, CarryOver, CarryReport, Demand, Outcome, Portion, Time, Units }
 import ./lapses
 import ./remainders
 import ./rules { missed_by, same_windows_same_list }
@@ -174,4 +174,62 @@ fn lost_by(amount: Amount, demands: [Demand], plan: [CarryOver], deadline: Time)
     deadline,
   )
   outcome.lapsed.advance_to(deadline).lapsed.total()
+}
+
+// Adds some units, and then subtracts some demands. Any of it may be entered late.
+pub data Update { added: Amount, demands: List<Demand>, now: Time }
+
+// It's none if the update is refused.
+fn Update.apply_to(self, amount: Amount, plan: [CarryOver]) -> (Outcome, List<CarryReport>)? {
+  sum = amount.plus(@added) catch _ { return none }
+  (outcome, _, reports) = sum.subtract_partly_under(@demands, @now, plan) catch _ { return none }
+  (outcome, reports)
+}
+
+fn carried_by(carry: CarryOver, reports: [CarryReport]) -> Units {
+  reports.first_where(report => report.ends == carry.ends)?.carried else 0
+}
+
+// However often an amount is updated, a carry-over moves no more than its cap in all.
+pub fn cap_holds_in_all(
+  start: Amount,
+  plan: [CarryOver],
+  carry: CarryOver,
+  updates: [Update],
+) -> Bool {
+  require plan.has(carry)
+
+  claim result
+
+  var amount = start, room = Int(carry.cap)
+  for update in updates {
+    (outcome, reports) = update.apply_to(amount, plan) else continue
+    room -= carried_by(carry, reports)
+    if room < 0 { return false }
+    amount = outcome.remaining
+  }
+
+  true
+}
+
+// Once a carry-over has moved any units, no demand from before its end is served again.
+pub fn carried_units_are_safe(
+  start: Amount,
+  plan: [CarryOver],
+  carry: CarryOver,
+  updates: [Update],
+) -> Bool {
+  require plan.has(carry)
+
+  claim result
+
+  var amount = start, has_carried = false
+  for update in updates {
+    (outcome, reports) = update.apply_to(amount, plan) else continue
+    if has_carried and outcome.draws.any(draw => draw.at < carry.ends) { return false }
+    if carried_by(carry, reports) > 0 { has_carried = true }
+    amount = outcome.remaining
+  }
+
+  true
 }
