@@ -1,7 +1,7 @@
 # Notes
 
 ## Open questions about the spec
-None.
+- Have the used and lapsed units been through the carry-overs too? The ticket says only that what remains keeps its past. So they've been through none, like an amount that's made from their portions, and they're saved as they always were. Adding them back to what remains is still too late, but by themselves they would carry with a fresh cap.
 
 ## Rules that must always hold
 1. Used, lapsed and remaining units add up to what I had, under any carry-overs. No unit's start changes, its expiry changes only by a carry-over, and no carry-over moves more than its cap.
@@ -18,6 +18,9 @@ None.
 12. If I take what a reminder tells me to, exactly as many fewer units lapse by its deadline as it said I'd save.
 13. A reminder never tells me to take more than I need: taking any fewer saves fewer.
 14. A reminder never says to take more than is spare, even where taking more would save more.
+15. However often I update an amount under the same carry-overs, adding any portions in between, none moves more than its cap in all.
+16. Under a list that has the carry-over, a demand from before its end never draws on units that it has already carried.
+17. If I enter everything before I let its time pass, I'm never refused as too late, and what the amount has been through changes no answer.
 
 ## Other rules that a user would notice
 - A window includes its start and not its expiry, so leave that's good through 31 March expires on 1 April.
@@ -31,5 +34,6 @@ None.
 - A saved portion that has no `expires` never expires, and nor do the units carried by a saved carry-over that has none. A saved amount with negative units, an empty window or too large a total is refused as it's read.
 - Two carry-overs with the same end are refused even if they're identical, or end after now. The refusal names the earliest such end.
 - A demand for no units is refused as not settled like any other. The refusal names the earliest end that's after now.
+- A past carry-over that ends after now is treated as any other that does, unless something is too late for it: it has no report, and a demand at or after its end is refused as not settled.
 - A reminder saves as many units as taking anything up to the spare could. If that's none, as for a deadline at or before today, both of its numbers are zero.
 - A reminder is refused just as asking what's spare is, even if its deadline has passed, or the demand that's short is after it.

@@ -191,6 +191,29 @@ pub spec fn is_unsettled(demands: [Demand], plan: [CarryOver], now: Time) -> Boo
   }
 }
 
+// Whether a carry-over with this end is past, for an amount whose latest ended at `through`.
+pub spec fn is_past(ends: Time, through: Time?) -> Bool { through is some(last) and ends <= last }
+
+// Whether just those carry-overs are past `after` that were `before`, or that end no later than one
+// that was applied.
+pub spec fn goes_through(before: Time?, applied: [CarryOver], after: Time?) -> Bool {
+  every ends: Time {
+    is_past(ends, after) == (is_past(ends, before) or any carry in applied { ends <= carry.ends })
+  }
+}
+
+// Whether the carry-over is past, and some of the units or demands should have come before it.
+pub spec fn is_missed(
+  carry: CarryOver,
+  through: Time?,
+  parts: [Portion],
+  demands: [Demand],
+) -> Bool {
+  is_past(carry.ends, through)
+    and ((any part in parts { concerns(carry, part) })
+      or any demand in demands { demand.at < carry.ends })
+}
+
 // Each carry-over has one report, earliest first, and none carried more than its cap.
 pub spec fn reports_each(plan: [CarryOver], reports: [CarryReport]) -> Bool {
   (every j in 0..reports.size {

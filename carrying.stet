@@ -44,6 +44,21 @@ pub fn schedule_of(carry_overs: [CarryOver]) -> List<CarryOver> fails SameEnd {
   schedule
 }
 
+// Of the portions that expire by a carry-over's end, the last is the one that it's likeliest to
+// concern, so a binary search is enough.
+pub fn concerns_any(carry: CarryOver, parts: [Portion]) -> Bool {
+  proved require rules.is_in_order(parts)
+
+  claim result == any part in parts { carry_rules.concerns(carry, part) }
+
+  ended = parts.partition_point(part => part.has_expired_by(carry.ends))
+  parts[..ended].last() is some(last) and concerns(carry, last)
+}
+
+fn concerns(carry: CarryOver, part: Portion) -> Bool {
+  part.expires == carry.ends and part.starts >= carry.starts
+}
+
 // What a carry-over did with the unused units that it concerned. Those over its cap were `lost`.
 pub data CarryReport { ends: Time, carried: Units, lost: Units }
 
@@ -69,7 +84,7 @@ pub fn apply(carry: CarryOver, parts: [Portion]) -> (List<Portion>, CarryReport)
     }
 
     proof carry_rules.one_more_from_back(carry, parts, place)
-    if part.expires != carry.ends or part.starts < carry.starts { continue }
+    if not concerns(carry, part) { continue }
 
     units = min(part.units, carry.cap - report.carried)
     kept[place].units = part.units - units

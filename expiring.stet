@@ -11,8 +11,8 @@ must terminate
 import ./allocations
 import ./bottlenecks
 import ./carry_rules {
-  divide, due, is_any_short, is_by_end, is_conserved, is_reminder, is_spare, is_unsettled, lapsing,
-  last_ledger, reports_each, shares_an_end, short_under,
+  divide, due, goes_through, is_any_short, is_by_end, is_conserved, is_missed, is_past, is_reminder,
+  is_spare, is_unsettled, lapsing, last_ledger, reports_each, shares_an_end, short_under,
 }
 import ./carrying
 import ./covering
@@ -37,12 +37,37 @@ pub type SameEnd = carrying.SameEnd
 
 // The portions are in the order that they're drawn on, with one for each window and none empty. So
 // two amounts are equal if they have the same units in each window, however they were put together.
-pub type Amount { pub readonly portions: List<Portion> }
+pub type Amount { pub readonly portions: List<Portion>, latest_end: Time? = none }
   claim is_in_order(@portions)
   claim every part in @portions { part.units > 0 }
   claim rules.total(@portions) <= Int.max_value()
 
-Amount is Equal
+Amount is Equal {
+  fn equals(self, other: Amount) -> Bool {
+    claim result == (@portions == other.portions)
+
+    @portions == other.portions
+  }
+}
+
+// The end of the latest carry-over that it has been through, if there is one. Those that end at or
+// before that are past for it. `==` takes no notice of this.
+pub fn Amount.carried_through(self) -> Time? { @latest_end }
+
+// The same units, as they are once they've been through a carry-over with that end too.
+fn Amount.through(take self, ends: Time?) -> Amount {
+  claim result.portions == old @portions
+  claim every end: Time {
+    is_past(end, result.latest_end) == (is_past(end, old @latest_end) or is_past(end, ends))
+  }
+
+  Amount { portions: @portions, latest_end: later_of(@latest_end, ends) }
+}
+
+fn later_of(a: Time?, b: Time?) -> Time? {
+  first = a else return b
+  max(first, b else first)
+}
 
 // An amount's total has to fit in an Int.
 pub data TooManyUnits {}
@@ -52,7 +77,7 @@ TooManyUnits is Shown {
 }
 
 pub fn Amount.empty() -> Amount {
-  claim result.portions.is_empty()
+  claim result.portions.is_empty() and result.latest_end is none
 
   Amount { portions: [] }
 }
@@ -61,6 +86,7 @@ pub fn Amount.empty() -> Amount {
 pub fn Amount.of(parts: [Portion]) -> Amount fails TooManyUnits {
   claim fails == (rules.total(parts) > Int.max_value())
   claim if succeeds { rules.total(result.portions) == rules.total(parts) }
+  claim if succeeds { result.latest_end is none }
   claim if succeeds {
     every window: Portion {
       in_window(result.portions, window) == in_window(parts, window)
@@ -78,6 +104,7 @@ pub fn Amount.of(parts: [Portion]) -> Amount fails TooManyUnits {
   Amount { portions: portions.merge(parts) }
 }
 
+// The sum has been through every carry-over that either amount has.
 pub fn Amount.plus(self, other: Amount) -> Amount fails TooManyUnits {
   claim fails == (rules.total(@portions) + rules.total(other.portions) > Int.max_value())
   claim if succeeds {
@@ -91,7 +118,14 @@ pub fn Amount.plus(self, other: Amount) -> Amount fails TooManyUnits {
     }
   }
 
-  Amount.of(@portions + other.portions)
+  claim if succeeds {
+    every ends: Time {
+      is_past(ends, result.latest_end)
+        == (is_past(ends, @latest_end) or is_past(ends, other.latest_end))
+    }
+  }
+
+  Amount.of(@portions + other.portions).through(later_of(@latest_end, other.latest_end))
 }
 
 // Counts every unit, whether or not it has started or expired.
@@ -129,10 +163,14 @@ pub fn Amount.advance_to(self, now: Time) -> Aged {
 
   claim result.lapsed.portions == @portions.filter(part => is_over(part, now))
   claim result.remaining.portions == @portions.filter(part => not is_over(part, now))
+  claim result.remaining.latest_end == @latest_end
 
   Aged {
     lapsed: Amount { portions: @portions.filter(part => part.has_expired_by(now)) },
-    remaining: Amount { portions: @portions.filter(part => not part.has_expired_by(now)) },
+    remaining: Amount {
+      portions: @portions.filter(part => not part.has_expired_by(now)),
+      latest_end: @latest_end,
+    },
   }
 }
 
@@ -145,13 +183,16 @@ TimeOutOfRange is Shown {
   }
 }
 
-// Moves every window later, or earlier if the offset is negative.
+// Moves every window later, or earlier if the offset is negative. The result has been through no
+// carry-over, since those were for the old windows.
 pub fn Amount.shifted(self, offset: Int) -> Amount fails TimeOutOfRange {
   claim fails == any part in @portions { not rules.can_shift(part, offset) }
   claim if succeeds {
     result.portions.size == @portions.size
       and every i, part in @portions { rules.is_shifted(part, result.portions[i], offset) }
   }
+
+  claim if succeeds { result.latest_end is none }
 
   var moved = List<Portion>()
   for i, part in @portions {
@@ -204,6 +245,7 @@ pub fn Amount.subtract(self, demands: [Demand], now: Time) -> Outcome fails Shor
   claim if succeeds { result.accounts_for(self, now) }
   claim if succeeds { rules.answers(demands, result.draws, []) }
   claim if succeeds { result.drew_soonest_first() }
+  claim if succeeds { result.remaining.latest_end == @latest_end }
   claim if succeeds {
     rules.carries_on(@portions, demands, result.remaining.portions, now)
   }
@@ -238,6 +280,7 @@ pub fn Amount.subtract_partly(self, demands: [Demand], now: Time) -> (Outcome, L
   }
 
   claim result.0.drew_soonest_first()
+  claim result.0.remaining.latest_end == @latest_end
   claim rules.carries_on(@portions, demands, result.0.remaining.portions, now)
 
   // The draws are one way of handing out the units, and no other serves more.
@@ -270,20 +313,21 @@ fn Amount.outcome_of(self, left: [Portion], take draws: List<Draw>, now: Time) -
   }
 
   claim result.accounts_for(self, now) and result.drew_soonest_first()
+  claim result.remaining.latest_end == @latest_end
   claim result.draws == old draws and rules.reach_alike_from(left, result.remaining.portions, now)
   claim rules.total(result.used.portions) == rules.total(@portions) - rules.total(left)
 
   taken =
     List.filled_by(left.size, i => Portion { ..left[i], units: @portions[i].units - left[i].units })
   proof rules.parts_add_up(@portions, taken, left)
-  Aged { lapsed, remaining } = without_empty(left).advance_to(now)
+  Aged { lapsed, remaining } = without_empty(left).through(@latest_end).advance_to(now)
   Outcome { used: without_empty(taken), lapsed, remaining, draws }
 }
 
 fn without_empty(parts: [Portion]) -> Amount {
   proved require is_in_order(parts) and rules.total(parts) <= Int.max_value()
 
-  claim every part in result.portions { parts.has(part) }
+  claim result.latest_end is none and every part in result.portions { parts.has(part) }
   claim rules.total(result.portions) == rules.total(parts)
   claim every window: Portion {
     in_window(result.portions, window) == in_window(parts, window)

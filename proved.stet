@@ -1,6 +1,6 @@
 // Laws about several calls. This file is only here for its proofs, and users can't import it.
 import json { Json }
-import ./carry_rules
+import ./carry_rules { is_past }
 import ./expiring { Amount, CarryOver, CarryReport, Demand, Outcome, Portion, Time, Units }
 import ./lapses
 import ./remainders
@@ -94,7 +94,8 @@ pub fn steps_change_nothing(
   require past.all(demand => demand.at <= midway), later.all(demand => midway <= demand.at <= now)
   require midway <= now, past.size + later.size <= Size.max_items()
 
-  claim fails == carry_rules.shares_an_end(plan)
+  // Only what the amount had been through beforehand can make either step too late.
+  claim fails == (carry_rules.shares_an_end(plan) or amount.is_too_late(past + later, plan))
   claim if succeeds { result }
 
   (first, _, _) = amount.subtract_partly_under(past, midway, plan)
@@ -160,7 +161,9 @@ pub fn reminders_come_true(
 // Subtracts the demands once everything has happened, and counts what lapsed by the deadline.
 fn lost_by(amount: Amount, demands: [Demand], plan: [CarryOver], deadline: Time) -> Units {
   claim fails
-    == (carry_rules.shares_an_end(plan) or carry_rules.is_any_short(amount.portions, demands, plan))
+    == (carry_rules.shares_an_end(plan)
+      or amount.is_too_late(demands, plan)
+      or carry_rules.is_any_short(amount.portions, demands, plan))
   claim if succeeds {
     result == carry_rules.lapsing(amount.portions, demands, plan, deadline)
   }
@@ -203,6 +206,8 @@ pub fn cap_holds_in_all(
 
   var amount = start, room = Int(carry.cap)
   for update in updates {
+    invariant room == carry.cap or (room >= 0 and is_past(carry.ends, amount.carried_through()))
+
     (outcome, reports) = update.apply_to(amount, plan) else continue
     room -= carried_by(carry, reports)
     if room < 0 { return false }
@@ -225,6 +230,8 @@ pub fn carried_units_are_safe(
 
   var amount = start, has_carried = false
   for update in updates {
+    invariant if has_carried { is_past(carry.ends, amount.carried_through()) }
+
     (outcome, reports) = update.apply_to(amount, plan) else continue
     if has_carried and outcome.draws.any(draw => draw.at < carry.ends) { return false }
     if carried_by(carry, reports) > 0 { has_carried = true }

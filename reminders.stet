@@ -34,14 +34,20 @@ pub fn Amount.reminder_under(
   deadline: Time,
   known: [Demand],
   carry_overs: [CarryOver],
-) -> Reminder fails SameEnd | Shortfall {
+) -> Reminder fails SameEnd | TooLate | Shortfall {
   spec taken = Demand { units: result.to_take, at: today }
   claim if shares_an_end(carry_overs) {
     fails SameEnd
+  } else if @is_too_late(with_today(known, today), carry_overs) {
+    fails TooLate
   } else if is_any_short(@portions, known, carry_overs) {
     fails Shortfall
   } else {
     succeeds
+  }
+
+  claim if fails TooLate(late) {
+    late.is_earliest(self, with_today(known, today), carry_overs)
   }
 
   claim if fails Shortfall(short) {

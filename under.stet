@@ -14,6 +14,66 @@ NotSettled is Shown {
   }
 }
 
+// Some units or a demand were entered after a carry-over that they should have come before. Going
+// on would give the units a second cap, or serve the demand from what has already carried.
+pub data TooLate { ends: Time }
+
+TooLate is Shown {
+  fn text(self) -> Text {
+    "it's too late for units or demands from before the carry-over at time {@ends}"
+  }
+}
+
+pub spec fn Amount.is_too_late(self, demands: [Demand], plan: [CarryOver]) -> Bool {
+  any carry in plan { is_missed(carry, @latest_end, @portions, demands) }
+}
+
+// Whether this is the earliest end that the units or the demands are too late for.
+pub spec fn TooLate.is_earliest(
+  self,
+  amount: Amount,
+  demands: [Demand],
+  plan: [CarryOver],
+) -> Bool {
+  (any carry in plan {
+    carry.ends == @ends and is_missed(carry, amount.latest_end, amount.portions, demands)
+  })
+    and every carry in plan {
+      carry.ends >= @ends or not is_missed(carry, amount.latest_end, amount.portions, demands)
+    }
+}
+
+// A question counts today as it does the time of a demand.
+pub spec fn with_today(known: [Demand], today: Time) -> [Demand] {
+  known + [Demand { units: 0, at: today }]
+}
+
+// Puts the carry-overs in the order that they happen, unless the amount's units or the demands are
+// too late for one.
+fn Amount.schedule_for(self, demands: [Demand], carry_overs: [CarryOver]) -> List<CarryOver>
+    fails SameEnd | TooLate {
+  claim if shares_an_end(carry_overs) {
+    fails SameEnd
+  } else if @is_too_late(demands, carry_overs) {
+    fails TooLate
+  } else {
+    succeeds and is_by_end(result) and is_permutation(result, carry_overs)
+  }
+
+  claim if fails TooLate(late) { late.is_earliest(self, demands, carry_overs) }
+
+  schedule = carrying.schedule_of(carry_overs)
+  through = @latest_end else return schedule
+  earliest = demands.map(demand => demand.at).min()
+  missed = schedule.first_where(
+    carry => carry.ends <= through
+      and ((earliest is some(at) and at < carry.ends) or carrying.concerns_any(carry, @portions))
+  )
+
+  if missed is some(carry) { fail TooLate { ends: carry.ends } }
+  schedule
+}
+
 // The used, lapsed and remaining units are those of the ledger.
 pub spec fn Outcome.follows(self, ledger: carry_rules.Ledger, now: Time) -> Bool {
   divide(@lapsed.portions, @remaining.portions, ledger, now) and every window: Portion {
@@ -31,10 +91,22 @@ pub fn Amount.advance_to_under(
   self,
   now: Time,
   carry_overs: [CarryOver],
-) -> (Aged, List<CarryReport>) fails SameEnd {
+) -> (Aged, List<CarryReport>) fails SameEnd | TooLate {
   spec applied = due(carry_overs, now)
   spec ledger = last_ledger(@portions, [], applied)
-  claim fails == shares_an_end(carry_overs)
+  claim if shares_an_end(carry_overs) {
+    fails SameEnd
+  } else if @is_too_late([], carry_overs) {
+    fails TooLate
+  } else {
+    succeeds
+  }
+
+  claim if fails TooLate(late) { late.is_earliest(self, [], carry_overs) }
+  claim if succeeds {
+    goes_through(@latest_end, applied, result.0.remaining.latest_end)
+  }
+
   claim if succeeds {
     divide(result.0.lapsed.portions, result.0.remaining.portions, ledger, now)
   }
@@ -52,7 +124,7 @@ pub fn Amount.advance_to_under(
     )
   }
 
-  schedule = carrying.schedule_of(carry_overs)
+  schedule = @schedule_for([], carry_overs)
   (outcome, _, reports) = @settle([], now, schedule)
   prove outcome.draws.is_empty()
   proof ledgers.in_any_order(
@@ -72,11 +144,13 @@ pub fn Amount.subtract_under(
   demands: [Demand],
   now: Time,
   carry_overs: [CarryOver],
-) -> (Outcome, List<CarryReport>) fails SameEnd | NotSettled | Shortfall {
+) -> (Outcome, List<CarryReport>) fails SameEnd | TooLate | NotSettled | Shortfall {
   spec applied = due(carry_overs, now)
   spec ledger = last_ledger(@portions, demands, applied)
   claim if shares_an_end(carry_overs) {
     fails SameEnd
+  } else if @is_too_late(demands, carry_overs) {
+    fails TooLate
   } else if is_unsettled(demands, carry_overs, now) {
     fails NotSettled
   } else if is_any_short(@portions, demands, carry_overs) {
@@ -85,8 +159,13 @@ pub fn Amount.subtract_under(
     succeeds
   }
 
+  claim if fails TooLate(late) { late.is_earliest(self, demands, carry_overs) }
   claim if fails Shortfall(short) {
     carry_rules.is_first_shortfall(@portions, demands, carry_overs, short)
+  }
+
+  claim if succeeds {
+    goes_through(@latest_end, applied, result.0.remaining.latest_end)
   }
 
   claim if succeeds {
@@ -115,15 +194,22 @@ pub fn Amount.subtract_partly_under(
   demands: [Demand],
   now: Time,
   carry_overs: [CarryOver],
-) -> (Outcome, List<Shortfall>, List<CarryReport>) fails SameEnd | NotSettled {
+) -> (Outcome, List<Shortfall>, List<CarryReport>) fails SameEnd | TooLate | NotSettled {
   spec applied = due(carry_overs, now)
   spec ledger = last_ledger(@portions, demands, applied)
   claim if shares_an_end(carry_overs) {
     fails SameEnd
+  } else if @is_too_late(demands, carry_overs) {
+    fails TooLate
   } else if is_unsettled(demands, carry_overs, now) {
     fails NotSettled
   } else {
     succeeds
+  }
+
+  claim if fails TooLate(late) { late.is_earliest(self, demands, carry_overs) }
+  claim if succeeds {
+    goes_through(@latest_end, applied, result.0.remaining.latest_end)
   }
 
   claim if succeeds {
@@ -148,7 +234,7 @@ pub fn Amount.subtract_partly_under(
     }
   }
 
-  schedule = carrying.schedule_of(carry_overs)
+  schedule = @schedule_for(demands, carry_overs)
   if schedule.first_where(carry => carry.ends > now) is some(next) {
     if demands.any(demand => demand.at >= next.ends) { fail NotSettled { ends: next.ends } }
   }
@@ -179,34 +265,43 @@ fn Amount.settle(
   claim result.0.follows(ledger, now)
     and result.0.drew_soonest_first()
     and result.2 == ledger.reports
+  claim goes_through(@latest_end, due(schedule, now), result.0.remaining.latest_end)
   claim rules.answers(demands, result.0.draws, result.1) and rules.shortfalls_take_turns(result.1)
   claim every index in 0..demands.size {
     rules.missed_by(result.1, index) == short_under(@portions, demands, due(schedule, now), index)
   }
 
-  drawn = drawing.draw_under(@portions, demands, schedule.filter(carry => carry.ends <= now))
+  applied = schedule.filter(carry => carry.ends <= now)
+  drawn = drawing.draw_under(@portions, demands, applied)
   used = Amount { portions: portions.merge(drawn.draws.map(draw => draw.portion)) }
-  Aged { lapsed, remaining } = without_empty(drawn.left).advance_to(now)
+  left = without_empty(drawn.left).through(later_of(@latest_end, applied.last()?.ends))
+  Aged { lapsed, remaining } = left.advance_to(now)
   (Outcome { used, lapsed, remaining, draws: drawn.draws }, drawn.shortfalls, drawn.reports)
 }
 
 // Like `spare`, but counts every carry-over, past or future. Units that are taken today are no
 // longer there to carry, and it allows for that.
 pub fn Amount.spare_under(self, today: Time, known: [Demand], carry_overs: [CarryOver]) -> Units
-    fails SameEnd | Shortfall {
+    fails SameEnd | TooLate | Shortfall {
   claim if shares_an_end(carry_overs) {
     fails SameEnd
+  } else if @is_too_late(with_today(known, today), carry_overs) {
+    fails TooLate
   } else if is_any_short(@portions, known, carry_overs) {
     fails Shortfall
   } else {
     succeeds and is_spare(@portions, known, carry_overs, today, result)
   }
 
+  claim if fails TooLate(late) {
+    late.is_earliest(self, with_today(known, today), carry_overs)
+  }
+
   claim if fails Shortfall(short) {
     carry_rules.is_first_shortfall(@portions, known, carry_overs, short)
   }
 
-  schedule = carrying.schedule_of(carry_overs)
+  schedule = @schedule_for(known + [Demand { units: 0, at: today }], carry_overs)
   before = drawing.draw_under(@portions, known, schedule)
   proof ledgers.same_shortfalls(@portions, known, schedule, carry_overs)
   proof ledgers.first_is_earliest_under(@portions, known, carry_overs, before.shortfalls)
@@ -221,11 +316,20 @@ pub fn Amount.spare_despite_shortfalls_under(
   today: Time,
   known: [Demand],
   carry_overs: [CarryOver],
-) -> Units fails SameEnd {
-  claim fails == shares_an_end(carry_overs)
-  claim if succeeds { is_spare(@portions, known, carry_overs, today, result) }
+) -> Units fails SameEnd | TooLate {
+  claim if shares_an_end(carry_overs) {
+    fails SameEnd
+  } else if @is_too_late(with_today(known, today), carry_overs) {
+    fails TooLate
+  } else {
+    succeeds and is_spare(@portions, known, carry_overs, today, result)
+  }
 
-  schedule = carrying.schedule_of(carry_overs)
+  claim if fails TooLate(late) {
+    late.is_earliest(self, with_today(known, today), carry_overs)
+  }
+
+  schedule = @schedule_for(known + [Demand { units: 0, at: today }], carry_overs)
   proof sparing.same_spare(@portions, known, schedule, carry_overs, today)
   @search_for_spare(today, known, schedule, drawing.draw_under(@portions, known, schedule))
 }

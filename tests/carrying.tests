@@ -1,5 +1,5 @@
 // Worked examples of carry-overs.
-import expiring { Amount, CarryOver, CarryReport, Draw, NotSettled, SameEnd, Shortfall }
+import expiring { Amount, CarryOver, CarryReport, Draw, NotSettled, SameEnd, Shortfall, TooLate }
 import ./samples { carry_over, demand, portion }
 
 const year_end = CarryOver { starts: 0, ends: 365, cap: 5, expires: 455 }
@@ -132,6 +132,7 @@ test "a caller can tell the refusals apart, and is told the earliest end that's 
   expect two_years().subtract_under([demand(1, 800)], 300, plan) fails e
     and expected == match e {
       SameEnd(same) => "same end {same.ends}"
+      TooLate(late) => "too late {late.ends}"
       NotSettled(early) => "not settled {early.ends}"
       Shortfall(short) => "short {short.missing}"
     }

@@ -1,28 +1,135 @@
 // Worked examples of entering something after its carry-over has happened.
-import expiring { Amount, CarryOver }
-import ./samples { demand, portion }
+import expiring { Amount, CarryOver, CarryReport, NotSettled, SameEnd, TooLate }
+import ./samples { carry_over, demand, portion }
 
 const year_end = CarryOver { starts: 0, ends: 365, cap: 5, expires: 455 }
+const next_year_end = CarryOver { starts: 365, ends: 730, cap: 5, expires: 820 }
+const nothing_moved = CarryReport { ends: 365, carried: 0, lost: 0 }
 
 fn after_year_end(units: Int) -> Amount {
   Amount.of([portion(units, 0, 365)]).advance_to_under(366, [year_end]).0.remaining
 }
+
+fn carried_five() -> Amount { after_year_end(8) }
 
 fn after_four_bookings() -> Amount {
   bookings = [100, 200, 300, 360].map(at => demand(5, at))
   Amount.of([portion(25, 0, 365)]).subtract_under(bookings, 366, [year_end]).0.remaining
 }
 
+fn december_grant() -> Amount { Amount.of([portion(2, 334, 365)]) }
+
 test "a grant that's posted late doesn't get round the cap" {
-  late = after_year_end(23).plus(Amount.of([portion(2, 334, 365)]))
-  expect late.advance_to_under(370, [year_end]) fails _
+  (late, plan) = (after_year_end(23).plus(december_grant()), [year_end])
+  expect late.advance_to_under(370, plan) fails TooLate { ends: 365 }
+  expect late.subtract_under([], 370, plan) fails TooLate { ends: 365 }
+  expect late.subtract_partly_under([], 370, plan) fails TooLate { ends: 365 }
+  expect late.spare_under(370, [], plan) fails TooLate { ends: 365 }
+  expect late.spare_despite_shortfalls_under(370, [], plan) fails TooLate { ends: 365 }
+  expect late.reminder_under(370, 455, [], plan) fails TooLate { ends: 365 }
+
+  in_time = Amount.of([portion(23, 0, 365)]).plus(december_grant())
+  (aged, reports) = in_time.advance_to_under(370, plan)
+  expect aged.remaining.portions == [portion(3, 0, 455), portion(2, 334, 455)]
+  expect reports == [CarryReport { ends: 365, carried: 5, lost: 20 }]
 }
 
 test "leave that's canceled late doesn't get round the cap" {
-  late = after_four_bookings().plus(Amount.of([portion(5, 0, 365)]))
-  expect late.spare_under(370, [], [year_end]) fails _
+  emptied = after_four_bookings().subtract([demand(5, 368)], 368).remaining
+  expect emptied == Amount.empty()
+
+  (left, canceled) = (each(after_four_bookings(), emptied), Amount.of([portion(5, 0, 365)]))
+  late = each(left.plus(canceled), canceled.plus(left))
+  expect late.spare_under(370, [], [year_end]) fails TooLate { ends: 365 }
 }
 
 test "a demand that's entered late doesn't draw on carried units" {
-  expect after_year_end(8).subtract_under([demand(3, 360)], 370, [year_end]) fails _
+  (five, plan, late) = (carried_five(), [year_end], each(demand(3, 360), demand(0, 364)))
+  expect five.subtract_under([late], 370, plan) fails TooLate { ends: 365 }
+  expect five.subtract_partly_under([demand(1, 370), late], 370, plan) fails TooLate { ends: 365 }
+
+  (outcome, reports) = five.subtract_under([demand(3, 365)], 370, plan)
+  expect outcome.remaining.portions == [portion(2, 0, 455)]
+  expect reports == [nothing_moved]
+}
+
+test "a question is too late if today or a known demand is" {
+  (five, plan) = (carried_five(), [year_end])
+  (today, known) = each((364, demand(0, 370)), (370, demand(3, 360)))
+  expect five.spare_under(364, [], plan) fails TooLate { ends: 365 }
+  expect five.spare_under(today, [known], plan) fails TooLate { ends: 365 }
+  expect five.spare_despite_shortfalls_under(today, [known], plan) fails TooLate { ends: 365 }
+  expect five.reminder_under(today, 455, [known], plan) fails TooLate { ends: 365 }
+  expect five.spare_under(365, [demand(3, 365)], plan) == 2
+}
+
+test "units that a past carry-over doesn't concern aren't too late" {
+  more = carried_five().plus(Amount.of([portion(25, 365, 730), portion(2, 334, 360)]))
+  (aged, reports) = more.advance_to_under(370, [year_end])
+  expect aged.lapsed.portions == [portion(2, 334, 360)]
+  expect aged.remaining.total() == 30
+  expect reports == [nothing_moved]
+
+  older = carried_five().plus(Amount.of([portion(2, -1, 365)]))
+  expect older.advance_to_under(370, [year_end]).0.remaining == carried_five()
+}
+
+test "nothing is too late for a carry-over that isn't in the list" {
+  expect carried_five().subtract([demand(3, 360)], 370).remaining.total() == 2
+  expect carried_five().subtract_under([demand(3, 360)], 370, []).0.remaining.total() == 2
+}
+
+test "an amount that's made from portions or shifted has been through none, and is still equal" {
+  fresh = each(Amount.of([portion(5, 0, 455)]), carried_five().shifted(0))
+  expect fresh == carried_five()
+  expect fresh.plus(december_grant()).advance_to_under(370, [year_end]).0.remaining.total() == 7
+}
+
+test "a carry-over is past even if it carried nothing, or only a later one was applied" {
+  (aged, _) = Amount.empty().advance_to_under(730, [each(year_end, next_year_end)])
+  late = aged.remaining.plus(december_grant())
+  expect late.advance_to_under(each(0, 730), [year_end]) fails TooLate { ends: 365 }
+}
+
+test "time passing with no carry-over, or an earlier now, changes no amount's past" {
+  five = carried_five()
+  expect five.carried_through() == 365
+  expect five.advance_to(999).remaining.carried_through() == 365
+  expect five.advance_to_under(999, []).0.remaining.carried_through() == 365
+  expect five.advance_to_under(300, [carry_over(0, 200, 1, 300)]).0.remaining.carried_through()
+    == 365
+
+  (aged, reports) = five.advance_to_under(300, [year_end])
+  expect aged.remaining.carried_through() == 365 and reports.is_empty()
+}
+
+test "what's used or lapsed has been through no carry-over" {
+  (outcome, _) = Amount.of([portion(9, 0, 365)]).subtract_under([demand(1, 9)], 366, [year_end])
+  expect outcome.used.carried_through() is none and outcome.lapsed.carried_through() is none
+}
+
+test "too late comes after the same end, and before not settled and a shortfall" {
+  (five, demands) = (carried_five(), [demand(9, 360), demand(1, 730)])
+  (plan, clash) = ([year_end, next_year_end], [year_end, carry_over(100, 365, 5, 455)])
+  expect five.subtract_under(demands, 370, clash) fails SameEnd { ends: 365 }
+  expect five.subtract_under(demands, 370, plan) fails TooLate { ends: 365 }
+  expect five.subtract_under(demands[1..], 370, plan) fails NotSettled { ends: 730 }
+  expect five.spare_under(370, demands, plan) fails TooLate { ends: 365 }
+
+  expect "{TooLate { ends: 365 }}"
+    == "it's too late for units or demands from before the carry-over at time 365"
+}
+
+test "the refusal names the earliest end that it's too late for" {
+  plan = [next_year_end, year_end]
+  two_years = Amount.of([portion(25, 0, 365), portion(25, 365, 730)])
+  left = two_years.advance_to_under(730, plan).0.remaining
+  expect left.portions == [portion(5, 365, 820)]
+  expect left.subtract_under([demand(1, 360)], 730, plan) fails TooLate { ends: 365 }
+  expect left.subtract_under([demand(1, 400)], 730, plan) fails TooLate { ends: 730 }
+
+  // The sum has the later past, and its units are too late for an earlier end than the demand is.
+  sum = carried_five().plus(left).plus(december_grant())
+  expect sum.carried_through() == 730
+  expect sum.subtract_under([demand(1, 400)], 730, plan) fails TooLate { ends: 365 }
 }
