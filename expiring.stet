@@ -3,7 +3,7 @@
 
 pub module
 
-part under, reminders
+part under, reminders, saving
 
 must not panic
 must terminate
@@ -443,30 +443,4 @@ table comparison(covers: Bool, is_covered: Bool) -> Comparison {
   true  | false => :more
   false | true  => :less
   false | false => :incomparable
-}
-
-// An amount is saved as its list of portions, which is checked and put in order as it's read.
-pub Amount is StandIn {
-  rejection = "must have no more units than an Int can hold"
-
-  fn stand_in(self) -> List<Portion> { copy @portions }
-
-  fn from_stand_in(take parts: List<Portion>) -> Amount? {
-    claim (result is none) == (rules.total(old parts) > Int.max_value())
-    claim if result is some(amount) {
-      every window: Portion {
-        in_window(amount.portions, window) == in_window(old parts, window)
-      }
-    }
-
-    claim every saved: Amount {
-      if saved.portions == old parts { result == saved }
-    } by {
-      if result is some(amount) {
-        rules.same_windows_same_list(saved.portions, amount.portions)
-      }
-    }
-
-    Amount.of(parts) catch _ { return none }
-  }
 }

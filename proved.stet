@@ -24,12 +24,12 @@ pub fn splitting_changes_nothing(parts: [Portion], place: Size, units: Int) -> B
   before == after
 }
 
-// The portions that an amount is saved as are read back as that same amount.
+// What an amount is saved as is read back as that same amount, with the same past.
 pub fn saving_changes_nothing(amount: Amount) -> Bool {
   claim result
 
   restored = Amount.from_stand_in(amount.stand_in()) else return false
-  restored == amount
+  restored == amount and restored.carried_through() == amount.carried_through()
 }
 
 data Account is Json { balance: Amount, planned: List<Demand> }
@@ -39,7 +39,8 @@ pub fn json_reads_back(balance: Amount, planned: [Demand]) -> Bool {
   claim result
 
   account = Account { balance, planned }
-  json.try_decode<Account>(json.encode(account)) == account
+  restored = json.try_decode<Account>(json.encode(account)) else return false
+  restored == account and restored.balance.carried_through() == balance.carried_through()
 }
 
 // Whoever swaps an amount for one that covers it is never refused what they could have had.

@@ -1,4 +1,6 @@
-import expiring { Amount, CarryOver, Demand }
+import bytes { Bytes }
+import codec
+import expiring { Amount, CarryOver, Demand, TooLate }
 import json { Json }
 import ./samples { Ask, Sample, amount_of, carry_over, demand, demands_of, portion }
 
@@ -56,6 +58,50 @@ test "only a strict reader notices a misspelled expiry" {
   saved = `{"balance":[{"units":1,"starts":0,"expiry":5}],"booked":[]}`
   expect json.decode<Account>(saved).balance == Amount.of([portion(1, 0, none)])
   expect json.decode_strict<Account>(saved) fails json.Error { path: "balance[0].expiry", .. }
+}
+
+const year_end = CarryOver { starts: 0, ends: 365, cap: 5, expires: 455 }
+
+data Balance is Json, Bytes { balance: Amount }
+
+test "an amount is saved with its past, after its portions" {
+  balance = Amount.of([portion(8, 0, 365)]).advance_to_under(366, [year_end]).0.remaining
+  saved = `{"balance":[{"units":5,"starts":0,"expires":455},`
+    + `{"units":0,"starts":365,"carried_through":365}]}`
+  expect json.encode(Balance { balance }) == saved
+
+  restored = json.decode_strict<Balance>(saved).balance
+  expect restored.portions == balance.portions and restored.carried_through() == 365
+}
+
+test "an empty amount that's saved and read back is still too late for canceled leave" {
+  bookings = [100, 200, 300, 360].map(at => demand(5, at))
+  (booked, _) = Amount.of([portion(25, 0, 365)]).subtract_under(bookings, 366, [year_end])
+  saved = Balance { balance: booked.remaining.subtract([demand(5, 368)], 368).remaining }
+  restored = each(
+    json.try_decode<Balance>(json.encode(saved)),
+    bytes.try_decode<Balance>(bytes.encode(saved)),
+  ) else panic("it should read back")
+
+  expect restored.balance == Amount.empty()
+  late = restored.balance.plus(Amount.of([portion(5, 0, 365)]))
+  expect late.spare_under(370, [], [year_end]) fails TooLate { ends: 365 }
+}
+
+test "an amount that was saved before amounts had a past has been through no carry-over" {
+  five = read_balance(`{"units":5,"starts":0,"expires":455}`) else panic("it should read")
+  more = five.plus(Amount.of([portion(2, 334, 365)]))
+  expect more.advance_to_under(370, [year_end]).0.remaining.total() == 7
+
+  saved = codec.from_hex("81710aa203846d7cb40df9050019c7010304e0") else panic("it's hex")
+  restored = bytes.try_decode<Balance>(saved) else panic("it should read")
+  expect restored.balance.portions == [portion(5, 0, 455), portion(3, 4, none)]
+  expect restored.balance.carried_through() is none
+}
+
+test "of several saved pasts, the latest counts" {
+  pasts = [7, 9, 8].map(ends => `{"units":0,"starts":0,"carried_through":` + "{ends}}")
+  expect read_balance(pasts.join(","))?.carried_through() == 9
 }
 
 data Plan is Json { carry_overs: List<CarryOver> }
