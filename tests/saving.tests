@@ -1,6 +1,6 @@
 import bytes { Bytes }
 import codec
-import expiring { Amount, CarryOver, Demand, TooLate }
+import expiring { Amount, CarryOver, Demand, Outcome, Shortfall, TooLate }
 import json { Json }
 import ./samples { Ask, Sample, amount_of, carry_over, demand, demands_of, portion }
 
@@ -128,4 +128,17 @@ test "a saved carry-over that breaks a rule is refused, with the reason" {
   )
 
   expect json.decode<Plan>(`{"carry_overs":[` + bad + "]}") fails e and "{e}" == reason
+}
+
+data Booking is Json { outcome: Outcome, shortfalls: List<Shortfall> }
+
+test "a shortfall is saved as its three numbers, and keeps its wording" {
+  (outcome, shortfalls) = Amount.of([portion(25, 0, 365)]).subtract_partly([demand(26, 350)], 350)
+  saved = json.encode(Booking { outcome, shortfalls })
+  expect saved.ends_with(`"shortfalls":[{"demand":0,"at":350,"missing":1}]}`)
+  expect json.decode<Booking>(saved) == Booking { outcome, shortfalls }
+  expect "{shortfalls[0]}" == "demand 0, at time 350, is short by 1"
+
+  expect json.decode<Booking>(saved.replace(`"missing":1`, `"missing":-1`)) fails e
+    and "{e}" == `"shortfalls[0].missing": must be at least 0`
 }
