@@ -43,6 +43,27 @@ pub fn json_reads_back(balance: Amount, planned: [Demand]) -> Bool {
   restored == account and restored.balance.carried_through() == balance.carried_through()
 }
 
+// One of each value that a call returns or fails with, apart from those that hold amounts.
+pub data Answers is Json {
+  draw: expiring.Draw,
+  report: CarryReport,
+  reminder: expiring.Reminder,
+  comparison: expiring.Comparison,
+  shortfall: expiring.Shortfall,
+  same_end: expiring.SameEnd,
+  too_late: expiring.TooLate,
+  not_settled: expiring.NotSettled,
+  too_many_units: expiring.TooManyUnits,
+  time_out_of_range: expiring.TimeOutOfRange,
+}
+
+// Whatever a caller is told can go in their own record, and reads back as it was.
+pub fn answers_read_back(answers: Answers) -> Bool {
+  claim result
+
+  json.try_decode<Answers>(json.encode(answers)) == answers
+}
+
 // Whoever swaps an amount for one that covers it is never refused what they could have had.
 pub fn swapping_costs_nothing(ours: Amount, theirs: Amount, now: Time, demands: [Demand]) -> Bool {
   claim result
