@@ -1,5 +1,6 @@
 // Carry-overs, which give some of the units that are about to lapse a later expiry.
 
+import json { Json }
 import ./carry_rules { after_carry, carried_since, gain, is_by_end, is_report, is_stock, since }
 import ./portions { Portion, Time, Units, is_window }
 import ./rules { total }
@@ -23,7 +24,7 @@ pub fn CarryOver.of(starts: Time, ends: Time, cap: Int, expires: Time?) -> Carry
 }
 
 // Neither of two carry-overs with the same end would have a better right to go first.
-pub data SameEnd { ends: Time }
+pub data SameEnd is Json { ends: Time }
 
 SameEnd is Shown {
   fn text(self) -> Text { "two carry-overs end at time {@ends}" }

@@ -2,6 +2,7 @@
 
 part proofs/drawing
 
+import json { Json }
 import ./bottlenecks { after_one, is_most_served }
 import ./carry_rules { asked_on, is_by_end, is_stock, last_ledger, ledger_at, short_under }
 import ./carrying { CarryOver, CarryReport }
@@ -19,7 +20,7 @@ pub data Demand { units: Units, at: Time }
 pub data Draw { demand: Size, at: Time, portion: Portion }
 
 // A demand that couldn't be met in full. `demand` is a position in the caller's list.
-pub data Shortfall { demand: Size, at: Time, missing: Units }
+pub data Shortfall is Json { demand: Size, at: Time, missing: Units }
 
 Shortfall is Shown {
   fn text(self) -> Text { "demand {@demand}, at time {@at}, is short by {@missing}" }

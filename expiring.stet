@@ -8,6 +8,7 @@ part under, reminders, saving
 must not panic
 must terminate
 
+import json { Json }
 import ./allocations
 import ./bottlenecks
 import ./carry_rules {
@@ -70,7 +71,7 @@ fn later_of(a: Time?, b: Time?) -> Time? {
 }
 
 // An amount's total has to fit in an Int.
-pub data TooManyUnits {}
+pub data TooManyUnits is Json {}
 
 TooManyUnits is Shown {
   fn text(self) -> Text { "the amount has more units than an Int can hold" }
@@ -175,7 +176,7 @@ pub fn Amount.advance_to(self, now: Time) -> Aged {
 }
 
 // A start or an expiry has to fit in an Int.
-pub data TimeOutOfRange {}
+pub data TimeOutOfRange is Json {}
 
 TimeOutOfRange is Shown {
   fn text(self) -> Text {

@@ -6,7 +6,7 @@ part of expiring
 pub type Ledger = carry_rules.Ledger
 
 // A demand is at or after the end of a carry-over that hasn't happened yet.
-pub data NotSettled { ends: Time }
+pub data NotSettled is Json { ends: Time }
 
 NotSettled is Shown {
   fn text(self) -> Text {
@@ -16,7 +16,7 @@ NotSettled is Shown {
 
 // Some units or a demand were entered after a carry-over that they should have come before. Going
 // on would give the units a second cap, or serve the demand from what has already carried.
-pub data TooLate { ends: Time }
+pub data TooLate is Json { ends: Time }
 
 TooLate is Shown {
   fn text(self) -> Text {
