@@ -139,3 +139,17 @@ pub fn reminder(
 
   best
 }
+
+// The earliest end that the units or the times are too late for, given the ends of all the
+// carry-overs that have ever been applied.
+pub fn too_late_for(parts: [Portion], times: [Int], plan: [CarryOver], applied: [Int]) -> Int? {
+  plan
+    .filter(carry => applied.any(ends => carry.ends <= ends))
+    .filter(carry => {
+      var units = singles(parts)
+      report = carry_singles(carry, edit units)
+      report.carried + report.lost > 0 or times.any(at => at < carry.ends)
+    })
+    .map(carry => carry.ends)
+    .min()
+}

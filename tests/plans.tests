@@ -1,5 +1,6 @@
 // The rules of carry-overs, on generated plans.
-import expiring { Amount, CarryOver, Demand, NotSettled }
+import expiring { Amount, CarryOver, Demand, NotSettled, TooLate }
+import json { Json }
 import random
 import ./model
 import ./samples { carry_over, demand, portion }
@@ -148,5 +149,51 @@ test "booking what a reminder says saves what it said, and leaves nobody short" 
     (later, _) = booked.remaining.subtract_under(planned, deadline, plan)
     (ignored, _) = amount.subtract_under(known, deadline, plan)
     expect booked.lapsed.total() + later.lapsed.total() == ignored.lapsed.total() - reminder.saved
+  }
+}
+
+data Account is Json { balance: Amount }
+
+fn saved_and_read(balance: Amount) -> Amount {
+  json.decode<Account>(json.encode(Account { balance })).balance
+}
+
+// Each step takes a few of another story's portions and demands, so some come late and some don't.
+test "an update is refused just when it's too late, and otherwise answers as if afresh" (
+  seed: u64,
+) {
+  var rng = random.new(seed)
+  for Story { amount: first, plan, .. } in stories(seed)[..4] {
+    var amount = first, applied = List<Int>(), moved = Map<Int, Int>()
+    for other in stories(seed +% 1).sorted_by(story => story.now) {
+      (added, now) = (Amount.of(other.amount.portions.filter(_ => rng.below(4) == 0)), other.now)
+      sum = if rng.below(2) == 0 { amount.plus(added) } else { added.plus(amount) }
+      demands = other.demands.filter(d => d.at <= now and rng.below(3) == 0)
+      (fresh, times) = (Amount.of(sum.portions), demands.map(d => d.at))
+
+      today = rng.below(last_day + 1)
+      if model.too_late_for(sum.portions, times + [today], plan, applied) is some(ends) {
+        expect sum.spare_despite_shortfalls_under(today, demands, plan) fails TooLate(late)
+          and late.ends == ends
+      } else {
+        expect sum.spare_despite_shortfalls_under(today, demands, plan)
+          == fresh.spare_despite_shortfalls_under(today, demands, plan)
+      }
+
+      if model.too_late_for(sum.portions, times, plan, applied) is some(ends) {
+        expect sum.subtract_partly_under(demands, now, plan) fails TooLate(late)
+          and late.ends == ends
+        amount = amount.subtract_partly(demands, now).0.remaining
+        continue
+      }
+
+      (outcome, shortfalls, reports) = sum.subtract_partly_under(demands, now, plan)
+      expect (outcome, shortfalls, reports) == fresh.subtract_partly_under(demands, now, plan)
+      for report in reports { moved.get_or_insert(report.ends, 0) += report.carried }
+      applied.extend(plan.map(carry => carry.ends).filter(ends => ends <= now))
+      amount = saved_and_read(outcome.remaining)
+    }
+
+    expect plan.all(carry => (moved.get(carry.ends) else 0) <= carry.cap)
   }
 }
