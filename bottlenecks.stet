@@ -65,31 +65,6 @@ spec fn served(parts: [Portion], demands: [Demand]) -> Int {
   total(parts) - total(after_all(parts, demands))
 }
 
-// Drawing on the first usable portion that isn't empty is a step toward `after_one`.
-pub proof fn one_draw(before: [Portion], after: [Portion], place: Int, units: Int, at: Time) {
-  require 0 <= place < before.size, is_inside(before[place], at), units >= 0
-  require every i in 0..place { before[i].units == 0 or not is_inside(before[i], at) }
-  require after == before.with_item_at(place, Portion {
-    ..before[place],
-    units: max(before[place].units - units, 0),
-  })
-
-  spec rest = max(units - before[place].units, 0)
-  claim after_one(after, rest, at) == after_one(before, units, at)
-
-  prove usable(before[..place], at) == 0
-  prove every i in 0..before.size {
-    after_one(after, rest, at)[i] == after_one(before, units, at)[i]
-  } by {
-    if i > place {
-      prove usable(after[..i], at) == usable(before[..i], at) - min(units, before[place].units)
-      prove usable(before[..i], at) >= before[place].units
-    } else {
-      prove after[..i] == before[..i]
-    }
-  }
-}
-
 pub proof fn nothing_to_draw(parts: [Portion], units: Int, at: Time) {
   require units == 0 or every part in parts { part.units == 0 or not is_inside(part, at) }
 

@@ -194,6 +194,15 @@ pub spec fn is_unsettled(demands: [Demand], plan: [CarryOver], now: Time) -> Boo
 // Whether a carry-over with this end is past, for an amount whose latest ended at `through`.
 pub spec fn is_past(ends: Time, through: Time?) -> Bool { through is some(last) and ends <= last }
 
+pub proof fn same_past(a: Time?, b: Time?) {
+  require every ends: Time { is_past(ends, a) == is_past(ends, b) }
+
+  claim a == b
+
+  if a is some(ends) { prove is_past(ends, a) and is_past(ends, b) }
+  if b is some(ends) { prove is_past(ends, b) and is_past(ends, a) }
+}
+
 // Whether just those carry-overs are past `after` that were `before`, or that end no later than one
 // that was applied.
 pub spec fn goes_through(before: Time?, applied: [CarryOver], after: Time?) -> Bool {

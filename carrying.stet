@@ -1,7 +1,7 @@
 // Carry-overs, which give some of the units that are about to lapse a later expiry.
 
 import json { Json }
-import ./carry_rules { after_carry, carried_since, gain, is_by_end, is_report, is_stock, since }
+import ./carry_rules { carried_since, gain, is_by_end, is_carried, is_report, is_stock, since }
 import ./portions { Portion, Time, Units, is_window }
 import ./rules { total }
 
@@ -63,17 +63,24 @@ fn concerns(carry: CarryOver, part: Portion) -> Bool {
 // What a carry-over did with the unused units that it concerned. Those over its cap were `lost`.
 pub data CarryReport { ends: Time, carried: Units, lost: Units }
 
-// Returns the portions as they are after a carry-over, including those that it left to lapse. They
+// Returns the portions that a carry-over leaves as they were, and then those that it moves. They
 // have to be in the order that they're drawn on, which puts those that started last at the back.
-pub fn apply(carry: CarryOver, parts: [Portion]) -> (List<Portion>, CarryReport) {
+pub fn apply(carry: CarryOver, parts: [Portion]) -> (List<Portion>, List<Portion>, CarryReport) {
   proved require is_stock(parts)
 
-  claim result.0 == after_carry(carry, parts) and is_report(carry, parts, result.1)
+  claim is_carried(carry, parts, result.0 + result.1) and is_report(carry, parts, result.2)
+  claim total(result.0) + total(result.1) == total(parts)
+  claim every part in result.0 {
+    any was in parts { rules.is_alike(part, was) }
+  }
+
+  claim every part in result.1 { part.units > 0 and part.starts < carry.ends }
 
   var kept = copy parts, moved = List<Portion>()
   var report = CarryReport { ends: carry.ends, carried: 0, lost: 0 }
   for place, part in reverse parts {
-    invariant kept.size == parts.size and kept[..place] == parts[..place]
+    invariant rules.is_reduced(parts, kept) and kept[..place] == parts[..place]
+    invariant every each in moved { each.units > 0 and each.starts < carry.ends }
     invariant is_report(carry, parts[place..], report)
     invariant total(kept) + total(moved) == total(parts)
     invariant every expiry: Time? {
@@ -89,14 +96,13 @@ pub fn apply(carry: CarryOver, parts: [Portion]) -> (List<Portion>, CarryReport)
 
     units = min(part.units, carry.cap - report.carried)
     kept[place].units = part.units - units
-    moved.push(Portion { units, starts: part.starts, expires: carry.expires })
+    if units > 0 {
+      moved.push(Portion { units, starts: part.starts, expires: carry.expires })
+    }
+
     report.carried += units
     report.lost += part.units - units
   }
 
-  all = kept + moved
-  after = portions.merge(all)
-  proof carry_rules.merging_keeps_carried(carry, parts, all, after)
-  proof carry_rules.only_one_is_carried(carry, parts, after)
-  (after, report)
+  (kept.filter(part => part.units > 0), moved, report)
 }

@@ -4,15 +4,17 @@ part proofs/drawing
 
 import json { Json }
 import ./bottlenecks { after_one, is_most_served }
-import ./carry_rules { asked_on, is_by_end, is_stock, last_ledger, ledger_at, short_under }
+import ./carry_rules {
+  asked_on, is_by_end, is_merged, is_stock, last_ledger, ledger_at, short_under,
+}
 import ./carrying { CarryOver, CarryReport }
 import ./ledgers { Progress, have_ended, left_after, reports_of, stands_at }
 import ./portions { Portion, Time, Units }
 import ./remainders
 import ./rules {
-  drawn_from, given_to, in_window, is_in_order, is_inside, is_reduced, is_sooner, is_soonest_first,
-  missed_by, short_by,
+  drawn_from, given_to, in_window, is_sooner, is_soonest_first, missed_by, short_by, windows_match,
 }
+import ./shelves { Shelf }
 
 pub data Demand { units: Units, at: Time }
 
@@ -26,8 +28,7 @@ Shortfall is Shown {
   fn text(self) -> Text { "demand {@demand}, at time {@at}, is short by {@missing}" }
 }
 
-// `left` has every unit that wasn't drawn, lapsed or not. If there were no carry-overs, those are
-// the original portions in their original places, less what was drawn from each.
+// `left` has every unit that wasn't drawn, lapsed or not, in no particular order.
 pub data Drawn {
   left: List<Portion>,
   draws: List<Draw>,
@@ -38,9 +39,9 @@ pub data Drawn {
 // Serves the demands from earliest to latest, each with as much as there is for it. The portions
 // have to be in the order that they're drawn on.
 pub fn draw_all(portions: [Portion], demands: [Demand]) -> Drawn {
-  proved require is_stock(portions)
+  proved require is_stock(portions) and is_merged(portions)
 
-  claim is_reduced(portions, result.left)
+  claim rules.drawn(result.draws) + rules.total(result.left) == rules.total(portions)
   claim is_soonest_first(result.draws, result.left)
   claim rules.carries_on(portions, demands, result.left, Int.min_value())
   claim is_most_served(portions, demands, rules.total(portions) - rules.total(result.left))
@@ -64,15 +65,21 @@ pub fn draw_all(portions: [Portion], demands: [Demand]) -> Drawn {
   proof bottlenecks.serves_the_most(portions, queue)
   proof remainders.drawn_in_two_goes(portions, queue, [])
   proof remainders.drawing_carries_on(portions, demands, queue)
-  draw_under(portions, demands, [])
+  drawn = draw_under(portions, demands, [])
+  spec stock = last_ledger(portions, demands, []).left
+  proof remainders.same_reach(stock, drawn.left)
+  proof remainders.lapsing_carries_on(portions, demands, stock, drawn.left, Int.min_value())
+  drawn
 }
 
 // Like `draw_all`, but each of the carry-overs happens on the way, before any demand at its end.
 pub fn draw_under(portions: [Portion], demands: [Demand], schedule: [CarryOver]) -> Drawn {
-  proved require is_stock(portions) and is_by_end(schedule)
+  proved require is_stock(portions) and is_merged(portions) and is_by_end(schedule)
 
   spec ledger = last_ledger(portions, demands, schedule)
-  claim result.left == ledger.left and result.reports == ledger.reports
+  claim windows_match(result.left, ledger.left)
+    and rules.total(result.left) == rules.total(ledger.left)
+  claim result.reports == ledger.reports
   claim every window: Portion {
     drawn_from(result.draws, window) == in_window(ledger.used, window)
   }
@@ -92,18 +99,18 @@ pub fn draw_under(portions: [Portion], demands: [Demand], schedule: [CarryOver])
   spec queue = turns.map(turn => turn.demand)
   spec pass = Pass { parts: portions, demands, schedule, turns }
   for done, turn in turns {
-    invariant pass.has_served(done, Progress { left: shelf.left, draws, reports })
+    invariant pass.has_served(done, Progress { left: shelf.stock, draws, reports })
     invariant have_ended(schedule, reports.size, time_after(turns, done))
     invariant rules.drawn(draws) + shortfalls.sum(short => short.missing)
       == rules.demanded(queue[..done])
 
     // What has been drawn so far follows the rule.
-    invariant is_stock(shelf.left) and is_soonest_first(draws, shelf.left)
+    invariant is_stock(shelf.stock) and is_soonest_first(draws, shelf.stock)
 
     // Every unit is either drawn or on the shelf.
-    invariant rules.drawn(draws) + rules.total(shelf.left) == rules.total(portions)
+    invariant rules.drawn(draws) + rules.total(shelf.stock) == rules.total(portions)
 
-    invariant shelf.is_ready_at(time_after(turns, done))
+    invariant shelf.is_sound() and shelf.now == time_after(turns, done)
     invariant every draw in draws { draw.at <= time_after(turns, done) }
     invariant rules.name_their_demands(demands, draws, shortfalls)
     invariant every index: Int {
@@ -122,17 +129,17 @@ pub fn draw_under(portions: [Portion], demands: [Demand], schedule: [CarryOver])
         == if k < done { short_under(portions, demands, schedule, each.index) } else { 0 }
     }
 
-    spec was = Progress { left: shelf.left, draws, reports }
-    shelf.carry_up_to(turn.demand.at, schedule, edit reports)
+    spec was = Progress { left: shelf.stock, draws, reports }
+    carry_up_to(edit shelf, turn.demand.at, schedule, edit reports)
     proof ledgers.still_soonest_first(draws, was.left, schedule[was.reports.size..reports.size])
-    spec ready = Progress { left: shelf.left, draws, reports }
+    spec ready = Progress { left: shelf.stock, draws, reports }
 
     // Only those carry-overs happened between the last turn and this one.
     proof pass.waits(done, turn.demand.at, was, ready)
 
-    shelf.open_up_to(turn.demand.at)
-    missing = shelf.serve(turn, edit draws)
-    proof pass.serves_turn(done, ready, Progress { left: shelf.left, draws, reports })
+    shelf.advance_to(turn.demand.at)
+    missing = serve(edit shelf, turn, edit draws)
+    proof pass.serves_turn(done, ready, Progress { left: shelf.stock, draws, reports })
     prove queue[..done + 1] == queue[..done] + [turn.demand]
     prove missing == short_under(portions, demands, schedule, turn.index)
     if missing > 0 {
@@ -140,13 +147,15 @@ pub fn draw_under(portions: [Portion], demands: [Demand], schedule: [CarryOver])
     }
   }
 
-  spec served = Progress { left: shelf.left, draws, reports }
-  shelf.carry_up_to(Int.max_value(), schedule, edit reports)
+  spec served = Progress { left: shelf.stock, draws, reports }
+  carry_up_to(edit shelf, Int.max_value(), schedule, edit reports)
   proof ledgers.still_soonest_first(draws, served.left, schedule[served.reports.size..reports.size])
-  spec last = Progress { left: shelf.left, draws, reports }
+  spec last = Progress { left: shelf.stock, draws, reports }
   proof pass.waits(turns.size, Int.max_value() + 1, served, last)
   proof pass.finishes(last)
-  Drawn { left: shelf.left, draws, shortfalls, reports }
+  left = shelf.into_list()
+  proof rules.soonest_first_by_window(draws, last.left, left)
+  Drawn { left, draws, shortfalls, reports }
 }
 
 // A demand, and its position in the caller's list.
@@ -164,137 +173,75 @@ fn in_time_order(demands: [Demand]) -> List<Turn> {
   var turns = List.filled_by(demands.size, index => Turn { index, demand: demands[index] })
 
   prove turns.map(turn => turn.demand) == demands
-  turns.sort_by(turn => turn.demand.at)
+  turns.sort_by_int(turn => turn.demand.at)
   turns
 }
 
-// Both heaps hold positions in `left`. A portion waits in `unopened` until it starts, and is then
-// in `open` until it's found to be empty or expired.
-type Shelf { left: List<Portion>, unopened: Heap<Opening>, open: Heap<Size> }
-
-data Opening { starts: Time, place: Size }
-
-fn starts_sooner(a: Opening, b: Opening) -> Bool { a.starts < b.starts }
-
-// The portions are in the order that they're drawn on, so the lowest position goes first.
-fn is_lower(a: Size, b: Size) -> Bool { a < b }
-
-// Every portion that could still be drawn on is in one of the heaps, and the open ones have
-// started.
-spec fn Shelf.is_ready_at(self, now: Time) -> Bool {
-  is_heap(@open.items(), is_lower)
-    and is_heap(@unopened.items(), starts_sooner)
-    and (every place in @open.items() { place < @left.size and @left[place].starts <= now })
-    and (every next in @unopened.items() {
-      next.place < @left.size and @left[next.place].starts == next.starts
-    })
-    and every place, part in @left {
-      part.units == 0
-        or rules.is_over(part, now)
-        or @open.items().has(place)
-        or @unopened.items().has(Opening { starts: part.starts, place })
-    }
-}
-
-spec fn Shelf.is_open_at(self, now: Time) -> Bool {
-  @is_ready_at(now) and every next in @unopened.items() { next.starts > now }
-}
-
-fn Shelf.new(portions: [Portion]) -> Shelf {
-  claim result.left == portions and result.is_ready_at(Int.min_value())
-
-  openings =
-    List.filled_by(portions.size, place => Opening { starts: portions[place].starts, place })
-  Shelf { left: copy portions, unopened: Heap.of(openings, starts_sooner), open: Heap() }
-}
-
 // Applies the carry-overs that end by `now`, starting from the first that has no report yet.
-fn Shelf.carry_up_to(edit self, now: Time, schedule: [CarryOver], edit reports: List<CarryReport>) {
-  proved require is_stock(@left) and @is_ready_at(now) and is_by_end(schedule)
-  proved require reports.size <= schedule.size
-    and every k in 0..reports.size { schedule[k].ends <= now }
+fn carry_up_to(
+  edit shelf: Shelf,
+  now: Time,
+  schedule: [CarryOver],
+  edit reports: List<CarryReport>,
+) {
+  proved require shelf.is_sound() and shelf.now <= now and is_by_end(schedule)
+  proved require have_ended(schedule, reports.size, shelf.now)
 
-  claim @is_ready_at(now) and have_ended(schedule, reports.size, now)
-  claim has_carried(schedule, old @left, old reports, @left, reports)
+  claim shelf.is_sound() and shelf.now <= now and have_ended(schedule, reports.size, now)
+  claim has_carried(schedule, old shelf.stock, old reports, shelf.stock, reports)
 
   while schedule.get(reports.size) is some(next) and next.ends <= now {
+    invariant shelf.is_sound()
+      and shelf.now <= now
+      and have_ended(schedule, reports.size, shelf.now)
+    invariant has_carried(schedule, old shelf.stock, old reports, shelf.stock, reports)
     decreases schedule.size - reports.size
 
-    (after, report) = carrying.apply(next, @left)
-    self = Shelf.new(after)
-    reports.push(report)
-  }
-}
-
-fn Shelf.open_up_to(edit self, now: Time) {
-  proved require @is_ready_at(now)
-
-  claim @is_open_at(now) and @left == old @left
-
-  while @unopened.peek() is some(next) and next.starts <= now {
-    invariant @is_ready_at(now)
-    decreases @unopened.size
-
-    @open.push(next.place, is_lower)
-    @unopened.pop(starts_sooner)
+    reports.push(shelf.carry_over(next))
   }
 }
 
 // Draws as much of a demand as there is, and returns how much is missing.
-fn Shelf.serve(edit self, turn: Turn, edit draws: List<Draw>) -> Units {
-  proved require @is_open_at(turn.demand.at) and is_in_order(@left)
-  proved require is_soonest_first(draws, @left)
+fn serve(edit shelf: Shelf, turn: Turn, edit draws: List<Draw>) -> Units {
+  proved require shelf.is_sound() and shelf.is_up_to_date() and shelf.now == turn.demand.at
+  proved require is_soonest_first(draws, shelf.stock)
 
-  claim is_reduced(old @left, @left) and @is_open_at(turn.demand.at)
-  claim is_soonest_first(draws, @left)
-  claim @left == after_one(old @left, turn.demand.units, turn.demand.at)
-  claim rules.total(old @left) - rules.total(@left) == turn.demand.units - result
+  claim shelf.is_sound() and shelf.now == turn.demand.at
+  claim is_soonest_first(draws, shelf.stock)
+  claim shelf.stock == after_one(old shelf.stock, turn.demand.units, turn.demand.at)
+  claim rules.total(old shelf.stock) - rules.total(shelf.stock) == turn.demand.units - result
   claim rules.drawn(draws) == rules.drawn(old draws) + turn.demand.units - result
   claim has_drawn_for(turn, turn.demand.units - result, old draws, draws)
   claim every window: Portion {
-    drawn_from(draws, window) + in_window(@left, window)
-      == drawn_from(old draws, window) + in_window(old @left, window)
+    drawn_from(draws, window) + in_window(shelf.stock, window)
+      == drawn_from(old draws, window) + in_window(old shelf.stock, window)
   }
 
   var missing = turn.demand.units
-  while missing > 0 and @open.peek() is some(place) {
-    invariant is_reduced(old @left, @left) and @is_open_at(turn.demand.at)
-    invariant is_soonest_first(draws, @left)
-    invariant after_one(@left, missing, turn.demand.at)
-      == after_one(old @left, turn.demand.units, turn.demand.at)
-    invariant rules.total(old @left) - rules.total(@left) == turn.demand.units - missing
+  while missing > 0 {
+    invariant shelf.is_sound() and shelf.is_up_to_date() and shelf.now == turn.demand.at
+    invariant is_soonest_first(draws, shelf.stock)
+    invariant after_one(shelf.stock, missing, turn.demand.at)
+      == after_one(old shelf.stock, turn.demand.units, turn.demand.at)
+    invariant rules.total(old shelf.stock) - rules.total(shelf.stock) == turn.demand.units - missing
     invariant rules.drawn(draws) == rules.drawn(old draws) + turn.demand.units - missing
     invariant has_drawn_for(turn, turn.demand.units - missing, old draws, draws)
     invariant every window: Portion {
-      drawn_from(draws, window) + in_window(@left, window)
-        == drawn_from(old draws, window) + in_window(old @left, window)
+      drawn_from(draws, window) + in_window(shelf.stock, window)
+        == drawn_from(old draws, window) + in_window(old shelf.stock, window)
     }
 
-    decreases (missing, @open.size)
+    decreases missing
 
-    part = @left[place]
-    if part.units == 0 or part.has_expired_by(turn.demand.at) {
-      @open.pop(is_lower)
-    } else {
-      prove every i in 0..place {
-        @left[i].units == 0 or not is_inside(@left[i], turn.demand.at)
-      }
-
-      units = min(missing, part.units)
-      draws.push(Draw {
-        demand: turn.index,
-        at: turn.demand.at,
-        portion: Portion { ..part, units },
-      })
-
-      spec before = @left
-      @left[place].units -= units
-      proof bottlenecks.one_draw(before, @left, place, missing, turn.demand.at)
-      missing -= units
-    }
+    spec before = shelf.stock
+    portion = shelf.draw(missing) else break
+    proof shelves.first_is_drawn(before, portion, turn.demand.at)
+    proof ledgers.served_in_two_goes(before, portion.units, missing - portion.units, turn.demand.at)
+    draws.push(Draw { demand: turn.index, at: turn.demand.at, portion })
+    missing -= portion.units
   }
 
-  proof bottlenecks.nothing_to_draw(@left, missing, turn.demand.at)
+  proof bottlenecks.nothing_to_draw(shelf.stock, missing, turn.demand.at)
   missing
 }
 

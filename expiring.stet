@@ -299,42 +299,37 @@ pub fn Amount.subtract_partly(self, demands: [Demand], now: Time) -> (Outcome, L
     demands,
     rules.total(@portions) - rules.total(left),
   )
-  outcome = @outcome_of(drawn.left, drawn.draws, now)
+  outcome = Outcome.of(drawn.draws, drawn.left, now, @latest_end)
   proof remainders.lapsing_carries_on(@portions, demands, left, outcome.remaining.portions, now)
   (outcome, drawn.shortfalls)
 }
 
-// Sorts this amount's units into used, lapsed and remaining, given what the draws left of each
-// portion.
-fn Amount.outcome_of(self, left: [Portion], take draws: List<Draw>, now: Time) -> Outcome {
-  proved require rules.is_reduced(@portions, left) and rules.is_soonest_first(draws, left)
-  proved require rules.draws_take_turns(draws)
-  proved require every window: Portion {
-    rules.drawn_from(draws, window) + in_window(left, window) == in_window(@portions, window)
-  }
+// Sorts the units into used, lapsed and remaining, given the draws and what they left.
+fn Outcome.of(take draws: List<Draw>, left: [Portion], now: Time, latest_end: Time?) -> Outcome {
+  proved require rules.is_soonest_first(draws, left) and rules.draws_take_turns(draws)
+  proved require rules.drawn(draws) + rules.total(left) <= Int.max_value()
 
-  claim result.accounts_for(self, now) and result.drew_soonest_first()
-  claim result.remaining.latest_end == @latest_end
-  claim result.draws == old draws and rules.reach_alike_from(left, result.remaining.portions, now)
-  claim rules.total(result.used.portions) == rules.total(@portions) - rules.total(left)
-
-  taken =
-    List.filled_by(left.size, i => Portion { ..left[i], units: @portions[i].units - left[i].units })
-  proof rules.parts_add_up(@portions, taken, left)
-  Aged { lapsed, remaining } = without_empty(left).through(@latest_end).advance_to(now)
-  Outcome { used: without_empty(taken), lapsed, remaining, draws }
-}
-
-fn without_empty(parts: [Portion]) -> Amount {
-  proved require is_in_order(parts) and rules.total(parts) <= Int.max_value()
-
-  claim result.latest_end is none and every part in result.portions { parts.has(part) }
-  claim rules.total(result.portions) == rules.total(parts)
+  claim result.draws == old draws and result.drew_soonest_first()
+  claim rules.total(result.used.portions) == rules.drawn(old draws)
+  claim rules.total(result.lapsed.portions) + rules.total(result.remaining.portions)
+    == rules.total(left)
   claim every window: Portion {
-    in_window(result.portions, window) == in_window(parts, window)
+    in_window(result.lapsed.portions, window) + in_window(result.remaining.portions, window)
+      == in_window(left, window)
   }
 
-  Amount { portions: parts.filter(part => part.units > 0) }
+  claim every part in result.lapsed.portions { is_over(part, now) }
+  claim every part in result.remaining.portions { not is_over(part, now) }
+  claim rules.reach_alike_from(left, result.remaining.portions, now)
+  claim result.remaining.latest_end == latest_end
+
+  used = Amount { portions: portions.merge(draws.map(draw => draw.portion)) }
+  unused = Amount { portions: portions.merge(left), latest_end }
+  proof rules.soonest_first_by_window(draws, left, unused.portions)
+  proof remainders.same_reach(left, unused.portions)
+  Aged { lapsed, remaining } = unused.advance_to(now)
+  prove rules.reach_alike_from(unused.portions, remaining.portions, now)
+  Outcome { used, lapsed, remaining, draws }
 }
 
 // The most that can be taken today with every one of the known demands still met in full. Known

@@ -418,7 +418,14 @@ pub proof fn counted_from_lapsed(
 
   claim expired_by(lapsed, deadline) == expired_by(ledger.left, deadline)
 
-  all = lapsed + remaining
-  carry_rules.no_more_where(all, ledger.left, (_, expires) => not is_after(expires, deadline))
-  carry_rules.no_more_where(ledger.left, all, (_, expires) => not is_after(expires, deadline))
+  same_expired(lapsed + remaining, ledger.left, deadline)
+}
+
+pub proof fn same_expired(a: [Portion], b: [Portion], deadline: Time) {
+  require rules.windows_match(a, b)
+
+  claim expired_by(a, deadline) == expired_by(b, deadline)
+
+  carry_rules.no_more_where(a, b, (_, expires) => not is_after(expires, deadline))
+  carry_rules.no_more_where(b, a, (_, expires) => not is_after(expires, deadline))
 }

@@ -1,7 +1,7 @@
 // Laws about several calls. This file is only here for its proofs, and users can't import it.
 import json { Json }
 import ./carry_rules { is_past }
-import ./expiring { Amount, CarryOver, CarryReport, Demand, Outcome, Portion, Time, Units }
+import ./expiring { Amount, CarryOver, CarryReport, Demand, Outcome, Portion, Time, TooLate, Units }
 import ./lapses
 import ./remainders
 import ./rules { missed_by, same_windows_same_list }
@@ -39,8 +39,7 @@ pub fn json_reads_back(balance: Amount, planned: [Demand]) -> Bool {
   claim result
 
   account = Account { balance, planned }
-  restored = json.try_decode<Account>(json.encode(account)) else return false
-  restored == account and restored.balance.carried_through() == balance.carried_through()
+  json.try_decode<Account>(json.encode(account)) == account
 }
 
 // One of each value that a call returns or fails with, apart from those that hold amounts.
@@ -121,10 +120,6 @@ pub fn steps_change_nothing(
   claim if succeeds { result }
 
   (first, _, _) = amount.subtract_partly_under(past, midway, plan)
-  (second, shorts, _) = first.remaining.subtract_partly_under(later, now, plan)
-  (both, all_shorts, _) = amount.subtract_partly_under(past + later, now, plan)
-  (used, lapsed) = (first.used.plus(second.used), first.lapsed.plus(second.lapsed))
-
   spec step = steps.Step {
     parts: amount.portions,
     plan,
@@ -133,6 +128,11 @@ pub fn steps_change_nothing(
     lapsed: first.lapsed.portions,
     rest: first.remaining.portions,
   }
+
+  proof step.leaves_none_late(amount.carried_through(), first.remaining.carried_through())
+  (second, shorts, _) = first.remaining.subtract_partly_under(later, now, plan)
+  (both, all_shorts, _) = amount.subtract_partly_under(past + later, now, plan)
+  (used, lapsed) = (first.used.plus(second.used), first.lapsed.plus(second.lapsed))
 
   proof {
     step.same_units(later, now)
@@ -204,15 +204,33 @@ fn lost_by(amount: Amount, demands: [Demand], plan: [CarryOver], deadline: Time)
 // Adds some units, and then subtracts some demands. Any of it may be entered late.
 pub data Update { added: Amount, demands: List<Demand>, now: Time }
 
-// It's none if the update is refused.
-fn Update.apply_to(self, amount: Amount, plan: [CarryOver]) -> (Outcome, List<CarryReport>)? {
+// Returns the outcome, and how many units one of the plan's carry-overs moved. It's none if the
+// update is refused.
+fn Update.apply_to(self, amount: Amount, plan: [CarryOver], carry: CarryOver) -> (Outcome, Units)? {
+  proved require plan.has(carry)
+
+  claim if result is some((outcome, moved)) {
+    moved <= carry.cap and (moved == 0 or is_past(carry.ends, outcome.remaining.carried_through()))
+  }
+
+  claim if result is some((outcome, moved)) and is_past(carry.ends, amount.carried_through()) {
+    moved == 0
+      and is_past(carry.ends, outcome.remaining.carried_through())
+      and every draw in outcome.draws { draw.at >= carry.ends }
+  }
+
   sum = amount.plus(@added) catch _ { return none }
   (outcome, _, reports) = sum.subtract_partly_under(@demands, @now, plan) catch _ { return none }
-  (outcome, reports)
-}
-
-fn carried_by(carry: CarryOver, reports: [CarryReport]) -> Units {
-  reports.first_where(report => report.ends == carry.ends)?.carried else 0
+  spec applied = carry_rules.due(plan, @now)
+  proof steps.ends_differ(plan)
+  proof steps.past_moves_nothing(
+    sum.portions,
+    @demands,
+    applied,
+    sum.carried_through(),
+    Int.max_value() + 1,
+  )
+  (outcome, reports.first_where(report => report.ends == carry.ends)?.carried else 0)
 }
 
 // However often an amount is updated, a carry-over moves no more than its cap in all.
@@ -230,8 +248,8 @@ pub fn cap_holds_in_all(
   for update in updates {
     invariant room == carry.cap or (room >= 0 and is_past(carry.ends, amount.carried_through()))
 
-    (outcome, reports) = update.apply_to(amount, plan) else continue
-    room -= carried_by(carry, reports)
+    (outcome, moved) = update.apply_to(amount, plan, carry) else continue
+    room -= moved
     if room < 0 { return false }
     amount = outcome.remaining
   }
@@ -254,11 +272,50 @@ pub fn carried_units_are_safe(
   for update in updates {
     invariant if has_carried { is_past(carry.ends, amount.carried_through()) }
 
-    (outcome, reports) = update.apply_to(amount, plan) else continue
+    (outcome, moved) = update.apply_to(amount, plan, carry) else continue
     if has_carried and outcome.draws.any(draw => draw.at < carry.ends) { return false }
-    if carried_by(carry, reports) > 0 { has_carried = true }
+    if moved > 0 { has_carried = true }
     amount = outcome.remaining
   }
 
   true
+}
+
+// Whoever enters everything before its time has passed is never refused as too late.
+pub fn in_time_is_never_too_late(plan: [CarryOver], updates: [Update]) -> Bool {
+  claim result
+
+  var amount = Amount.empty(), clock = Int.min_value()
+  for update in updates {
+    invariant every part in amount.portions { not rules.is_over(part, clock) }
+    invariant not (amount.carried_through() is some(last) and last > clock)
+
+    if not update.is_in_time(clock) { continue }
+    sum = amount.plus(update.added) catch _ { continue }
+    prove every part in sum.portions { not rules.is_over(part, clock) } by {
+      prove rules.in_window(sum.portions, part) > 0
+    }
+
+    _ = sum.spare_despite_shortfalls_under(update.now, update.demands, plan) catch e {
+      if e is TooLate(_) { return false }
+    }
+
+    (outcome, _, _) = sum.subtract_partly_under(update.demands, update.now, plan) catch e {
+      if e is TooLate(_) { return false }
+      continue
+    }
+
+    amount = outcome.remaining
+    clock = update.now
+  }
+
+  true
+}
+
+// Whether it adds only new portions, and nothing in it is from before the last update's `now`.
+fn Update.is_in_time(self, clock: Time) -> Bool {
+  @now >= clock
+    and @demands.all(demand => demand.at >= clock)
+    and @added.carried_through() is none
+    and not @added.portions.any(part => part.has_expired_by(clock))
 }

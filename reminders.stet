@@ -139,5 +139,6 @@ fn Amount.lapsing_by(self, deadline: Time, demands: [Demand], schedule: [CarryOv
   claim result == lapsing(@portions, demands, schedule, deadline)
 
   left = drawing.draw_under(@portions, demands, schedule).left
+  proof lapses.same_expired(left, last_ledger(@portions, demands, schedule).left, deadline)
   total_of(left.filter(part => part.has_expired_by(deadline)))
 }

@@ -15,6 +15,10 @@ pub spec fn in_window(parts: [Portion], window: Portion) -> Int {
   parts.sum(part => if is_alike(part, window) { part.units } else { 0 })
 }
 
+pub spec fn windows_match(a: [Portion], b: [Portion]) -> Bool {
+  every window: Portion { in_window(a, window) == in_window(b, window) }
+}
+
 pub spec fn is_over(part: Portion, at: Int) -> Bool { part.expires is some(end) and at >= end }
 
 pub spec fn is_inside(part: Portion, at: Int) -> Bool {
@@ -60,21 +64,6 @@ pub spec fn is_shifted(before: Portion, after: Portion, offset: Int) -> Bool {
 pub spec fn is_reduced(before: [Portion], after: [Portion]) -> Bool {
   after.size == before.size and every i in 0..before.size {
     is_alike(after[i], before[i]) and after[i].units <= before[i].units
-  }
-}
-
-pub proof fn parts_add_up(whole: [Portion], a: [Portion], b: [Portion]) {
-  require is_reduced(whole, a), is_reduced(whole, b)
-  require every i in 0..whole.size { a[i].units + b[i].units == whole[i].units }
-
-  claim total(a) + total(b) == total(whole)
-  claim every window: Portion {
-    in_window(a, window) + in_window(b, window) == in_window(whole, window)
-  }
-
-  if whole.size > 0 {
-    last = whole.size - 1
-    parts_add_up(whole[..last], a[..last], b[..last])
   }
 }
 
@@ -156,6 +145,18 @@ pub spec fn is_soonest_first(draws: [Draw], left: [Portion]) -> Bool {
     and every draw in draws {
       every part in left { not passes_over(draw, part) }
     }
+}
+
+pub proof fn soonest_first_by_window(draws: [Draw], a: [Portion], b: [Portion]) {
+  require is_soonest_first(draws, a), windows_match(a, b)
+
+  claim is_soonest_first(draws, b)
+
+  prove every part in b {
+    part.units == 0 or any other in a { other.units > 0 and is_alike(other, part) }
+  } by {
+    prove in_window(a, part) >= part.units
+  }
 }
 
 pub spec fn demanded(demands: [Demand]) -> Int { demands.sum(demand => demand.units) }

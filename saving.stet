@@ -53,6 +53,7 @@ pub Amount is StandIn {
     } by {
       if result is some(amount) and saved.is_saved_as(old entries) {
         rules.same_windows_same_list(saved.portions, amount.portions)
+        carry_rules.same_past(saved.latest_end, amount.latest_end)
       }
     }
 

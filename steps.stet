@@ -2,8 +2,8 @@
 
 import ./bottlenecks { after_one }
 import ./carry_rules {
-  Ledger, after_carry, asked_on, carry_at, divide, due, is_merged, is_stock, last_ledger, ledger_at,
-  on_hand, shares_an_end, short_under, since,
+  Ledger, after_carry, asked_on, carry_at, concerns, divide, due, is_merged, is_missed, is_past,
+  is_stock, last_ledger, ledger_at, on_hand, shares_an_end, short_under, since,
 }
 import ./carrying { CarryOver }
 import ./drawing { Demand }
@@ -46,7 +46,7 @@ proof fn nothing_happens(
   }
 }
 
-proof fn ends_differ(plan: [CarryOver]) {
+pub proof fn ends_differ(plan: [CarryOver]) {
   require not shares_an_end(plan)
 
   claim every one in plan {
@@ -330,6 +330,81 @@ pub proof fn Step.same_shortfall(self, later: [Demand], index: Int) {
       (ledger_at(@rest, later, @plan, at), ledger_at(@parts, @past + later, @plan, at))
     same_usable(both.left, @lapsed, second.left, at, none)
     prove usable(both.left, at) == usable(second.left, at)
+  }
+}
+
+proof fn no_new_windows(parts: [Portion], demands: [Demand], plan: [CarryOver], at: Int) {
+  require is_stock(parts),
+    every carry in plan {
+      carry.ends > at or every part in parts { not concerns(carry, part) }
+    }
+
+  decreases max(at - Int.min_value(), 0)
+
+  claim every part in ledger_at(parts, demands, plan, at).left {
+    any was in parts { rules.is_alike(part, was) }
+  }
+
+  if at > Int.min_value() {
+    no_new_windows(parts, demands, plan, at - 1)
+    left = closed_at(parts, demands, plan, at - 1).left
+    prove every part in left {
+      any was in parts { rules.is_alike(part, was) }
+    }
+
+    if carry_at(plan, at) is some(carry) {
+      prove every part in after_carry(carry, left) {
+        any was in parts { rules.is_alike(part, was) }
+      } by {
+        carry_rules.comes_from(carry, left, part)
+      }
+    }
+  }
+}
+
+// A past carry-over that concerns none of the units reports zeros. So do all before it, which are
+// past too, and so can't have made any for it.
+pub proof fn past_moves_nothing(
+  parts: [Portion],
+  demands: [Demand],
+  plan: [CarryOver],
+  through: Time?,
+  at: Int,
+) {
+  require is_stock(parts), every carry in plan { not is_missed(carry, through, parts, []) }
+  decreases max(at - Int.min_value(), 0)
+
+  claim every report in ledger_at(parts, demands, plan, at).reports {
+    if is_past(report.ends, through) { report.carried == 0 and report.lost == 0 }
+  }
+
+  if at > Int.min_value() {
+    past_moves_nothing(parts, demands, plan, through, at - 1)
+    if carry_at(plan, at) is some(carry) and is_past(at, through) {
+      no_new_windows(parts, demands, plan, at - 1)
+      left = closed_at(parts, demands, plan, at - 1).left
+      prove every part in left { not concerns(carry, part) }
+      prove since(left, carry.ends, carry.starts) == 0
+    }
+  }
+}
+
+// A first step that wasn't too late leaves no units that are. If its `now` was before a past
+// carry-over's end, then all that it applied were past too, and moved nothing.
+pub proof fn Step.leaves_none_late(self, before: Time?, after: Time?) {
+  require is_stock(@parts), is_merged(@rest), divide(@lapsed, @rest, @ledger(), @now)
+  require carry_rules.goes_through(before, due(@plan, @now), after)
+  require every carry in @plan { not is_missed(carry, before, @parts, []) }
+
+  claim every carry in @plan { not is_missed(carry, after, @rest, []) }
+
+  if before is some(last) and last > @now {
+    no_new_windows(@parts, @past, due(@plan, @now), Int.max_value() + 1)
+    prove every part in @rest {
+      any was in @parts { rules.is_alike(part, was) }
+    } by {
+      prove in_window(@ledger().left, part) > 0
+    }
   }
 }
 

@@ -273,10 +273,8 @@ fn Amount.settle(
 
   applied = schedule.filter(carry => carry.ends <= now)
   drawn = drawing.draw_under(@portions, demands, applied)
-  used = Amount { portions: portions.merge(drawn.draws.map(draw => draw.portion)) }
-  left = without_empty(drawn.left).through(later_of(@latest_end, applied.last()?.ends))
-  Aged { lapsed, remaining } = left.advance_to(now)
-  (Outcome { used, lapsed, remaining, draws: drawn.draws }, drawn.shortfalls, drawn.reports)
+  outcome = Outcome.of(drawn.draws, drawn.left, now, later_of(@latest_end, applied.last()?.ends))
+  (outcome, drawn.shortfalls, drawn.reports)
 }
 
 // Like `spare`, but counts every carry-over, past or future. Units that are taken today are no
@@ -346,7 +344,8 @@ fn Amount.search_for_spare(
   schedule: [CarryOver],
   before: drawing.Drawn,
 ) -> Units {
-  proved require is_by_end(schedule) and before.left == last_ledger(@portions, known, schedule).left
+  proved require is_by_end(schedule)
+    and rules.total(before.left) == rules.total(last_ledger(@portions, known, schedule).left)
   proved require sparing.are_shortfalls(@portions, known, schedule, before.shortfalls)
 
   claim is_spare(@portions, known, schedule, today, result)
