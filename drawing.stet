@@ -63,7 +63,6 @@ pub fn draw_all(portions: [Portion], demands: [Demand]) -> Drawn {
   proof ledgers.left_with_none(portions, demands, queue)
   proof ledgers.windows_with_none(portions, demands, Int.max_value() + 1)
   proof bottlenecks.serves_the_most(portions, queue)
-  proof remainders.drawn_in_two_goes(portions, queue, [])
   proof remainders.drawing_carries_on(portions, demands, queue)
   drawn = draw_under(portions, demands, [])
   spec stock = last_ledger(portions, demands, []).left
@@ -191,10 +190,6 @@ fn carry_up_to(
   claim has_carried(schedule, old shelf.stock, old reports, shelf.stock, reports)
 
   while schedule.get(reports.size) is some(next) and next.ends <= now {
-    invariant shelf.is_sound()
-      and shelf.now <= now
-      and have_ended(schedule, reports.size, shelf.now)
-    invariant has_carried(schedule, old shelf.stock, old reports, shelf.stock, reports)
     decreases schedule.size - reports.size
 
     reports.push(shelf.carry_over(next))
@@ -219,13 +214,12 @@ fn serve(edit shelf: Shelf, turn: Turn, edit draws: List<Draw>) -> Units {
 
   var missing = turn.demand.units
   while missing > 0 {
-    invariant shelf.is_sound() and shelf.is_up_to_date() and shelf.now == turn.demand.at
-    invariant is_soonest_first(draws, shelf.stock)
+    // Drawing what's still missing would leave the same as drawing the whole demand at once.
     invariant after_one(shelf.stock, missing, turn.demand.at)
       == after_one(old shelf.stock, turn.demand.units, turn.demand.at)
+
+    invariant is_soonest_first(draws, shelf.stock)
     invariant rules.total(old shelf.stock) - rules.total(shelf.stock) == turn.demand.units - missing
-    invariant rules.drawn(draws) == rules.drawn(old draws) + turn.demand.units - missing
-    invariant has_drawn_for(turn, turn.demand.units - missing, old draws, draws)
     invariant every window: Portion {
       drawn_from(draws, window) + in_window(shelf.stock, window)
         == drawn_from(old draws, window) + in_window(old shelf.stock, window)

@@ -66,6 +66,7 @@ pub proof fn same_reach(a: [Portion], b: [Portion]) {
   require rules.windows_match(a, b)
 
   claim every times: List<Time> { reached(a, times) == reached(b, times) } by {
+    // Neither reaches more than the other, so they're equal.
     no_more_reached(a, b, times)
     no_more_reached(b, a, times)
   }

@@ -151,12 +151,6 @@ pub proof fn soonest_first_by_window(draws: [Draw], a: [Portion], b: [Portion]) 
   require is_soonest_first(draws, a), windows_match(a, b)
 
   claim is_soonest_first(draws, b)
-
-  prove every part in b {
-    part.units == 0 or any other in a { other.units > 0 and is_alike(other, part) }
-  } by {
-    prove in_window(a, part) >= part.units
-  }
 }
 
 pub spec fn demanded(demands: [Demand]) -> Int { demands.sum(demand => demand.units) }

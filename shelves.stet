@@ -100,9 +100,6 @@ pub fn Shelf.advance_to(edit self, now: Time) {
   }
 
   while @open.peek() is some(first) and first.has_expired_by(now) {
-    invariant is_open(@open.items(), now) and every part in @expired { is_over(part, now) }
-    invariant add_up(@waiting(), @open.items(), @expired, @stock)
-    invariant (old @expired).is_prefix_of(@expired) and is_in_order(@expired[old @expired.size..])
     invariant every i in old @expired.size..@expired.size {
       every part in @open.items() { is_ahead(@expired[i], part) }
     }
@@ -164,9 +161,7 @@ pub fn Shelf.draw(edit self, most: Units) -> Portion? {
 
   proof @usable_are_open()
   if @open.is_empty() { return none }
-  proof top_goes_first(@open.items())
   drawn = take_some(edit @open, most, @now)
-  prove comes_first(drawn, @stock, @now)
   proof first_is_drawn(@stock, drawn, @now)
   @stock = proof_only(after_one(@stock, drawn.units, @now))
   prove add_up(@waiting(), @open.items(), @expired, @stock)

@@ -400,11 +400,6 @@ pub proof fn Step.leaves_none_late(self, before: Time?, after: Time?) {
 
   if before is some(last) and last > @now {
     no_new_windows(@parts, @past, due(@plan, @now), Int.max_value() + 1)
-    prove every part in @rest {
-      any was in @parts { rules.is_alike(part, was) }
-    } by {
-      prove in_window(@ledger().left, part) > 0
-    }
   }
 }
 

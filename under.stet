@@ -366,6 +366,7 @@ fn Amount.search_for_spare(
   proof sparing.nothing_is_free(@portions, known, schedule, Demand { units: 0, at: today })
   var low = 0, high = Int(@total())
   while low < high {
+    // Taking `low` costs nobody, and taking one more than `high` costs somebody.
     invariant 0 <= low <= high
       and is_free(@portions, known, schedule, Demand { units: low, at: today })
     invariant high >= rules.total(@portions)

@@ -45,11 +45,6 @@ proof fn Shelf.usable_are_open(self) {
     if part.units > 0 and is_inside(part, @now) {
       any other in @open.items() { is_alike(other, part) }
     }
-  } by {
-    if part.units > 0 and is_inside(part, @now) {
-      prove in_window(@waiting(), part) == 0 and in_window(@expired, part) == 0
-      prove in_window(@open.items(), part) > 0
-    }
   }
 }
 
@@ -67,7 +62,6 @@ pub proof fn first_is_drawn(stock: [Portion], drawn: Portion, at: Time) {
   prove any part in stock { is_alike(part, drawn) }
   place = stock.find_where(part => is_alike(part, drawn)) else 0
   prove in_window(stock[..place], drawn) == 0 and in_window(stock[place + 1..], drawn) == 0
-  prove in_window(stock, drawn) == stock[place].units
   rest = Portion { ..stock[place], units: stock[place].units - drawn.units }
   prove usable(stock[..place], at) == 0
   prove every i in 0..stock.size {
