@@ -146,8 +146,11 @@ pub fn Shelf.carry_over(edit self, carry: CarryOver) -> CarryReport {
   report
 }
 
+// It takes no proof to see that a loop of draws ends, so adding the package warns of none.
+pub type SomeUnits = Portion where it.units > 0
+
 // Draws up to `most` units from the usable portion that goes first. It's none if none is usable.
-pub fn Shelf.draw(edit self, most: Units) -> Portion? {
+pub fn Shelf.draw(edit self, most: Units) -> SomeUnits? {
   proved require @is_sound() and @is_up_to_date() and most > 0
 
   claim @is_sound() and @is_up_to_date() and @now == old @now
@@ -202,7 +205,8 @@ fn take_first(edit open: Heap<Portion>, now: ProofOnly<Time>) -> Portion {
   proved require open.size > 0
 
   claim is_open(open.items(), now) and is_taken(old open.items(), open.items(), result)
-  claim open.size < old open.size and every part in open.items() { is_ahead(result, part) }
+  claim open.size < old open.size
+  claim every part in open.items() { is_ahead(result, part) }
 
   proof top_goes_first(open.items())
   var first = open.unordered()[0]
