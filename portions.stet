@@ -56,7 +56,14 @@ pub fn Portion.expires_before(self, other: Portion) -> Bool {
 pub fn Portion.goes_before(self, other: Portion) -> Bool {
   claim result == rules.is_ahead(self, other)
 
-  @expires_before(other) or (@expires == other.expires and @starts < other.starts)
+  goes_first(self, other)
+}
+
+// A heap is given this in place of `goes_before`. If its order had claims, or called code that
+// does, users could no longer prove that their calls never panic (see slow/as_a_user.sh).
+pub fn goes_first(a: Portion, b: Portion) -> Bool {
+  if a.expires == b.expires { return a.starts < b.starts }
+  a.expires is some(end) and not (b.expires is some(other_end) and other_end <= end)
 }
 
 // Moves the window. It's none if either end would no longer fit in an Int.

@@ -69,8 +69,9 @@ pub fn Amount.reminder_under(
   claim if succeeds { not is_any_short(@portions, known + [taken], carry_overs) }
   claim if succeeds and (deadline <= today or result.saved == 0) { result.is_zero() }
 
-  spare = @spare_under(today, known, carry_overs)
+  // The schedule comes first so that a user's proof can get past it (see slow/as_a_user.sh).
   schedule = carrying.schedule_of(carry_overs)
+  spare = @spare_under(today, known, carry_overs)
   reminder = @search_for_reminder(today, deadline, known, schedule, spare)
   proof lapses.in_any_order(@portions, schedule, carry_overs, deadline)
   proof sparing.spare_is_met(@portions, known, carry_overs, spare, Demand {

@@ -6,7 +6,7 @@ part proofs/shelves
 import ./bottlenecks { after_one }
 import ./carry_rules { after_carry, is_carried, is_merged, is_stock, report_of, since }
 import ./carrying { CarryOver, CarryReport }
-import ./portions { Portion, Time, Units }
+import ./portions { Portion, Time, Units, goes_first }
 import ./rules {
   in_window, is_ahead, is_alike, is_in_order, is_inside, is_over, total, usable, windows_match,
 }
@@ -25,8 +25,6 @@ pub type Shelf {
   pub readonly stock: ProofOnly<List<Portion>>,
   pub readonly now: ProofOnly<Time>,
 }
-
-fn goes_first(a: Portion, b: Portion) -> Bool { a.goes_before(b) }
 
 spec fn Shelf.waiting(self) -> [Portion] { @by_start[min(@opened, @by_start.size)..] }
 
