@@ -32,6 +32,7 @@
 - To split a portion is to divide its units between two portions with the same window. Cutting the window in two does change what can be covered.
 - Of two usable portions that expire together, the one that started first is drawn on first.
 - A saved portion that has no `expires` never expires, and nor do the units carried by a saved carry-over that has none. A saved amount with negative units, an empty window or too large a total is refused as it's read.
+- If a saved amount's entries give several pasts, the latest counts.
 - Two carry-overs with the same end are refused even if they're identical, or end after now. The refusal names the earliest such end.
 - A demand for no units is refused as not settled like any other. The refusal names the earliest end that's after now.
 - A past carry-over that ends after now is treated as any other that does, unless something is too late for it: it has no report, and a demand at or after its end is refused as not settled.

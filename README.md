@@ -45,9 +45,9 @@ Units are whole numbers. A time is any Int, in a unit that you choose and keep t
 | `a.compare(b, now)` | `:less`, `:same`, `:more` or `:incomparable`, by that measure. |
 | `a.find_gap(b, now)` | Some demands that b can meet and a can't, or none if a covers b. |
 
-**Subtract what has happened, and keep what's only planned in a list** to pass to `spare`. An amount doesn't remember a time or its demands. Once a demand is subtracted it keeps the units that it drew, even if an earlier demand turns up that could have used only those. So if your list has demands from before today, subtract them before or along with what you take today. Otherwise even the spare units can leave a known demand short.
+**Subtract what has happened, and keep what's only planned in a list** to pass to `spare`. An amount doesn't remember its demands, or the `now` of a call. Once a demand is subtracted it keeps the units that it drew, even if an earlier demand turns up that could have used only those. So if your list has demands from before today, subtract them before or along with what you take today. Otherwise even the spare units can leave a known demand short.
 
-Amounts can be compared with `==`, and saved in a record of yours that `is Json`. Read a file that people edit with `json.decode_strict`, since `json.decode` skips a misspelled `expires`, and that portion then never expires.
+Amounts can be compared with `==`, and saved in a record of yours that `is Json`. So can outcomes, shortfalls and the other failures. Read a file that people edit with `json.decode_strict`, since `json.decode` skips a misspelled `expires`, and that portion then never expires.
 
 Each of those calls takes O(n log n) time or less for n portions and demands, and a dozen of them on 200,000 of each take about two seconds. `plus` copies both amounts, so to add many portions, give them all to one `Amount.of`.
 
@@ -88,12 +88,46 @@ fn main() {
 - A carry-over happens at `ends`, before any demand at that time. It concerns the unused units that expire exactly then, and that started at or after `starts`. Up to `cap` of those, counted together, get the new expiry and keep their start. Those that started last carry first, and the rest lapse. So carried units carry again only under a period that reaches back to their start.
 - **Under carry-overs, "short" means short when each demand draws on what expires soonest,** by the expiry that a unit has at the time. Another choice might have carried more. With one unit in 0..10 that could carry until 30, and one in 0..20, a demand at 5 takes the first, and a demand at 25 is then short.
 - Draws, used units and lapsed units show the window that they had when they were drawn or lapsed.
-- Advancing and subtracting apply the carry-overs that end at or before `now`, and return a `CarryReport { ends, carried, lost }` for each, earliest first. The list can be in any order, and you can pass the same one every time, since a carry-over that has already happened finds nothing to move and reports zeros. But if you've since added units that it concerns, it carries those too, with a fresh cap.
-- Every call fails with `SameEnd` if two carry-overs have the same end. Both ways of subtracting fail with `NotSettled` if a carry-over ends after `now` and a demand is at or after that end. `SameEnd` is reported first, and a `Shortfall` last.
+- Advancing and subtracting apply the carry-overs that end at or before `now`, and return a `CarryReport { ends, carried, lost }` for each, earliest first. The list can be in any order, and you can pass the same one every time, since a carry-over that has already happened reports zeros. If you've since entered something that should have come before it, the call fails with `TooLate` (see below).
+- Every call fails with `SameEnd` if two carry-overs have the same end. Both ways of subtracting fail with `NotSettled` if a carry-over ends after `now` and a demand is at or after that end. The order is `SameEnd`, `TooLate`, `NotSettled`, and a `Shortfall` last.
 - Carry-overs can be saved in a record of yours as portions can, and a bad one is refused when it's read.
 - Adding, shifting and comparing take no carry-overs, so an amount that `covers` another may not do so under them.
 
-Each carry-over that's applied adds O(n log n) time, and asking what's spare repeats the work once for each bit of the amount's total. On ten years of daily portions and demands, of millions of units each, with a carry-over every month, asking what's spare takes about a second, and the other calls a few hundredths of one. With a carry-over every day, those become half a minute and about a second.
+A carry-over takes O(log n) time, and as much again for each portion that it concerns. Asking what's spare repeats the work once for each bit of the amount's total. On ten years of daily portions, demands and carry-overs, of billions of units each, that takes a few hundredths of a second, and subtracting a day at a time under the whole list takes half a second in all. It's slower if the same portions carry again and again: about six seconds to ask what's spare if every day's carry every day for those ten years.
+
+### Entering something late
+An amount remembers the end of the latest carry-over that it has been through, even one that carried nothing, and `a.carried_through()` returns it. A carry-over that ends at or before that is **past**. Every call that takes carry-overs fails with `TooLate` if a past one in its list concerns units that the amount holds, or ends after the time of any demand. Known demands count, and so does today in a question. The failure names the earliest such end.
+
+So keep the amount as it was before each end, and what you've entered since. To enter something late, start again from there:
+
+```stet
+import local/expiring { Amount, CarryOver, Demand, Portion, TooLate }
+
+fn main() {
+  plan = [CarryOver { starts: 0, ends: 365, cap: 5, expires: 455 }]
+  before_new_year = Amount.of([Portion { units: 8, starts: 0, expires: 365 }])
+  since = [Demand { units: 1, at: 366 }]
+  (january, _) = before_new_year.subtract_under(since, 366, plan)
+
+  // It's day 370, and three days from December turn up.
+  december = Demand { units: 3, at: 360 }
+  (outcome, _) = january.remaining.subtract_under([december], 370, plan) catch TooLate(late) {
+    Console.print("Starting again from before {late.ends}")  // 365
+    before_new_year.subtract_under(since + [december], 370, plan)
+  }
+
+  Console.print("{outcome.remaining.total()} remain")  // 4
+}
+```
+The new outcome and its reports replace all those since that amount. For a late grant, add it to the earlier amount. To cancel a booking, leave it out of the demands, or if it had already been subtracted from the earlier amount, add its units back to that one.
+
+The refusal has limits:
+- What remains after any call keeps the past, even if it's empty, or saved and read back. A sum has the later past of its two amounts, and adding is never refused as too late: the next call under that carry-over is.
+- **An amount that's made from portions, shifted, or was saved before amounts had a past has been through none.** Nor have the used and lapsed units. So `Amount.of(a.portions)` forgets, and the same carry-over can then move more units with a fresh cap.
+- **Only the carry-overs in the list are checked.** A call that takes none, or a list that leaves out the past one, still lets a late demand draw on carried units.
+- Only ends are remembered. If you add or change a carry-over that ends at or before the latest one, it's past too.
+- `==` ignores the past, so save what remains even if it equals what you had. For the same reason an amount can't be a Map's key or a Set's item, though its `portions` can.
+- The past is saved as one more entry in the list of portions, such as `{"units":0,"starts":365,"carried_through":365}`. Amounts that earlier versions saved still read, as JSON or bytes. If your project records its saved types, `stet check` asks you to confirm that with `stet accept` when you upgrade. An earlier version can't read the new bytes, and in JSON it drops the past, or refuses it if it's strict.
 
 ## Using units before they lapse
 What's spare includes units that would keep. A reminder says how many to take today so that they don't lapse by a deadline:
@@ -132,10 +166,10 @@ fn main() {
 - **A reminder never says to take more than is spare.** Under carry-overs, taking more might save more, but a known demand would then go short.
 - As with what's spare, subtract any known demands from before today before or along with what you take.
 
-A reminder asks what's spare, and then draws the demands once for each bit of that. It takes about a second on the ten years above with monthly carry-overs, and about two on 200,000 portions and demands with none.
+A reminder asks what's spare, and then draws the demands once for each bit of that. It takes about twice as long as asking what's spare on the ten years above, and about two seconds on 200,000 portions and demands with none.
 
 ## What's proved
-The claims are in expiring.stet, under.stet, reminders.stet, portions.stet, carrying.stet and proved.stet, and most of their terms are in rules.stet and carry_rules.stet. Every call ends, and none panics, whatever the numbers.
+The claims are in expiring.stet, under.stet, reminders.stet, saving.stet, portions.stet, carrying.stet and proved.stet, and most of their terms are in rules.stet and carry_rules.stet. Every call ends, and none panics, whatever the numbers.
 
 Of the calls that take no carry-overs:
 - Used, lapsed and remaining units add up to the original, in total and for each window. What lapsed has expired by `now`, and what remains hasn't.
@@ -150,33 +184,40 @@ Of the calls that take no carry-overs:
 - Splitting a portion's units in two gives an equal amount.
 - Adding and advancing keep every unit in its window, and shifting moves each window by the offset.
 - `Portion.of` refuses just negative units and empty windows.
-- A record that holds an amount and a list of demands reads back from its JSON as it was.
+- A record that holds an amount and a list of demands reads back from its JSON with the same portions and demands. One that holds a shortfall, any other failure, a draw, a report or a reminder reads back as it was.
 
 Under carry-overs:
 - The used, lapsed and remaining units, the reports and the shortfalls are those that you'd get by living through every time in turn: first its carry-over, and then its demands, each drawing on what expires soonest.
 - Used, lapsed and remaining units add up to the original. No unit's start changes, and its expiry changes only by a carry-over that's reported.
-- Each carry-over that ends by `now` has one report, earliest first. None carries more than its cap in one call.
+- Each carry-over that ends by `now` has one report, earliest first. None carries more than its cap.
 - If you take up to what's spare today, you get it all, and each known demand is exactly as short as it was. If you take any more, you're short today, or a known demand is shorter.
-- Subtracting in two steps, with the same carry-overs, gives the same used, lapsed and remaining units as in one, and leaves each demand of the second step just as short. That's if the first step's demands are at or before its `now`, and the second's are from then up to its own `now`.
-- Each call fails with `SameEnd`, `NotSettled` or the first `Shortfall` exactly when it's said to above.
+- Subtracting in two steps, with the same carry-overs, gives the same used, lapsed and remaining units as in one, and leaves each demand of the second step just as short. That's if the first step's demands are at or before its `now`, and the second's are from then up to its own `now`. The steps are too late only if the one call would be.
+- Each call fails with `SameEnd`, `TooLate`, `NotSettled` or the first `Shortfall` exactly when it's said to above. `TooLate` names the earliest end.
 - `CarryOver.of` refuses just a negative cap, an empty period, and an expiry at or before the end.
+
+Of what's entered late:
+- However often you add any amount to what remains and subtract any demands, under the same carry-overs, none moves more than its cap in all. Once one has moved any units, no demand from before its end is served.
+- If you start from nothing, and add only new portions and subtract only demands that aren't from before the last `now`, which never goes back, you're never too late. What an amount has been through changes no units, reports or shortfalls in a call that isn't refused.
+- What remains has the amount's past, and that of each carry-over that was applied. A sum has the later past, and an amount that's made from portions or shifted has none. The entries that an amount is saved as give back its portions and its past.
+- Two amounts are equal exactly when their portions are.
 
 Of reminders, with or without carry-overs:
 - If you take `to_take` units today, along with the known demands, exactly `saved` fewer lapse by the deadline than if you take none, and no demand goes short.
 - Taking any fewer saves fewer, and taking any more, up to what's spare, saves no more.
 - Both numbers are zero if nothing is saved, or the deadline is at or before today.
-- A reminder fails with `SameEnd` or the first `Shortfall` exactly when asking what's spare does.
+- A reminder fails with `SameEnd`, `TooLate` or the first `Shortfall` exactly when asking what's spare does.
 - The saving from `reminder_under` shows in what `subtract_under` returns as lapsed once every carry-over has happened. Count only the units that expired by the deadline, since taking today's can save later ones too.
 
 ## Where the proofs stop
-- An amount doesn't remember its demands or its carry-overs, so the rules don't cover what's entered late. If you subtract today's units before an earlier demand, even the spare or a reminder's can leave that demand short. If you add units to a period that has already carried over, more than its cap can carry in all.
+- An amount doesn't remember its demands, so a late one is refused only across a carry-over's end. If you subtract today's units before an earlier demand, even the spare or a reminder's can leave that demand short. The limits under "Entering something late" apply too.
 - The proofs take the standard library's claims as given, and don't cover running out of memory.
 - Your own code still panics if it writes a `Portion { … }` or a `Demand { … }` with negative units or an empty window, or a `CarryOver { … }` that `CarryOver.of` would refuse.
 - To prove that your own function can't panic in these calls, give it `claim never panics`. A `must not panic` line in your file refuses some of them, since their safety rests on the package's claims.
 
 ## What's only tested
 - That subtracting in two steps with no carry-overs leaves the same demands short as doing it in one.
-- The names in the JSON, and reading JSON that the package didn't write, including refusing a saved portion with negative units or an empty window.
+- The names in the JSON, and reading JSON that the package didn't write, including what earlier versions saved, and refusing a saved portion or shortfall with negative units, or an empty window.
+- That an amount's past survives the JSON or the bytes themselves, and that the used and lapsed units have none.
 - Saving a carry-over and reading it back, and that an empty list of carry-overs gives the same answers as the calls that take none.
 - That a reminder's saving shows in what `subtract` returns as lapsed, or when today's units are subtracted first and the planned demands later.
 - Speed, the wording of failures, which end a `SameEnd` or a `NotSettled` names, and the demo.
