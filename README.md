@@ -197,7 +197,7 @@ Under carry-overs:
 
 Of what's entered late:
 - However often you add any amount to what remains and subtract any demands, under the same carry-overs, none moves more than its cap in all. Once one has moved any units, no demand from before its end is served.
-- If you start from nothing, and add only new portions and subtract only demands that aren't from before the last `now`, which never goes back, you're never too late. What an amount has been through changes no units, reports or shortfalls in a call that isn't refused.
+- Starting from nothing, you're never too late if `now` never goes back, no demand is from before the last `now`, and what you add has no past and hadn't expired by then. What an amount has been through changes no units, reports or shortfalls in a call that isn't refused.
 - What remains has the amount's past, and that of each carry-over that was applied. A sum has the later past, and an amount that's made from portions or shifted has none. The entries that an amount is saved as give back its portions and its past.
 - Two amounts are equal exactly when their portions are.
 
