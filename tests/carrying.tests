@@ -1,12 +1,6 @@
 // Worked examples of carry-overs.
-import expiring { Amount, CarryOver, CarryReport, Draw, NotSettled, SameEnd, Shortfall, TooLate }
-import ./samples { carry_over, demand, portion }
-
-const year_end = CarryOver { starts: 0, ends: 365, cap: 5, expires: 455 }
-
-fn two_years() -> Amount { Amount.of([portion(25, 0, 365), portion(25, 365, 730)]) }
-
-fn report(ends: Int, carried: Int, lost: Int) -> CarryReport { CarryReport { ends, carried, lost } }
+import expiring { Amount, CarryOver, Draw, NotSettled, SameEnd, Shortfall, TooLate }
+import ./samples { carry_over, demand, next_year_end, portion, report, two_years, year_end }
 
 test "a carry-over can be made from unchecked numbers" {
   expect CarryOver.of(0, 365, 5, 455) == year_end
@@ -122,10 +116,9 @@ test "the same end is reported first, and a shortfall last" {
 }
 
 test "a caller can tell the refusals apart, and is told the earliest end that's at fault" {
-  next_year = carry_over(365, 730, 5, 820)
   (plan, expected): (List<CarryOver>, Text) = each(
-    ([next_year, year_end, next_year, year_end], "same end 365"),
-    ([next_year, year_end, carry_over(0, 300, 5, 365)], "not settled 365"),
+    ([next_year_end, year_end, next_year_end, year_end], "same end 365"),
+    ([next_year_end, year_end, carry_over(0, 300, 5, 365)], "not settled 365"),
     ([], "short 1"),
   )
 

@@ -1,23 +1,9 @@
 // Worked examples of entering something after its carry-over has happened.
-import expiring { Amount, CarryOver, CarryReport, NotSettled, SameEnd, TooLate }
-import ./samples { carry_over, demand, portion }
-
-const year_end = CarryOver { starts: 0, ends: 365, cap: 5, expires: 455 }
-const next_year_end = CarryOver { starts: 365, ends: 730, cap: 5, expires: 820 }
-const nothing_moved = CarryReport { ends: 365, carried: 0, lost: 0 }
-
-fn after_year_end(units: Int) -> Amount {
-  Amount.of([portion(units, 0, 365)]).advance_to_under(366, [year_end]).0.remaining
+import expiring { Amount, NotSettled, SameEnd, TooLate }
+import ./samples {
+  after_four_bookings, after_year_end, carried_five, carry_over, december_grant, demand, emptied,
+  next_year_end, one_year, portion, report, two_years, year_end,
 }
-
-fn carried_five() -> Amount { after_year_end(8) }
-
-fn after_four_bookings() -> Amount {
-  bookings = [100, 200, 300, 360].map(at => demand(5, at))
-  Amount.of([portion(25, 0, 365)]).subtract_under(bookings, 366, [year_end]).0.remaining
-}
-
-fn december_grant() -> Amount { Amount.of([portion(2, 334, 365)]) }
 
 test "a grant that's posted late doesn't get round the cap" {
   (late, plan) = (after_year_end(23).plus(december_grant()), [year_end])
@@ -28,17 +14,16 @@ test "a grant that's posted late doesn't get round the cap" {
   expect late.spare_despite_shortfalls_under(370, [], plan) fails TooLate { ends: 365 }
   expect late.reminder_under(370, 455, [], plan) fails TooLate { ends: 365 }
 
-  in_time = Amount.of([portion(23, 0, 365)]).plus(december_grant())
+  in_time = one_year(23).plus(december_grant())
   (aged, reports) = in_time.advance_to_under(370, plan)
   expect aged.remaining.portions == [portion(3, 0, 455), portion(2, 334, 455)]
-  expect reports == [CarryReport { ends: 365, carried: 5, lost: 20 }]
+  expect reports == [report(365, 5, 20)]
 }
 
 test "leave that's canceled late doesn't get round the cap" {
-  emptied = after_four_bookings().subtract([demand(5, 368)], 368).remaining
-  expect emptied == Amount.empty()
+  expect emptied() == Amount.empty()
 
-  (left, canceled) = (each(after_four_bookings(), emptied), Amount.of([portion(5, 0, 365)]))
+  (left, canceled) = (each(after_four_bookings(), emptied()), one_year(5))
   late = each(left.plus(canceled), canceled.plus(left))
   expect late.spare_under(370, [], [year_end]) fails TooLate { ends: 365 }
 }
@@ -50,7 +35,7 @@ test "a demand that's entered late doesn't draw on carried units" {
 
   (outcome, reports) = five.subtract_under([demand(3, 365)], 370, plan)
   expect outcome.remaining.portions == [portion(2, 0, 455)]
-  expect reports == [nothing_moved]
+  expect reports == [report(365, 0, 0)]
 }
 
 test "a question is too late if today or a known demand is" {
@@ -68,7 +53,7 @@ test "units that a past carry-over doesn't concern aren't too late" {
   (aged, reports) = more.advance_to_under(370, [year_end])
   expect aged.lapsed.portions == [portion(2, 334, 360)]
   expect aged.remaining.total() == 30
-  expect reports == [nothing_moved]
+  expect reports == [report(365, 0, 0)]
 
   older = carried_five().plus(Amount.of([portion(2, -1, 365)]))
   expect older.advance_to_under(370, [year_end]).0.remaining == carried_five()
@@ -104,7 +89,7 @@ test "time passing with no carry-over, or an earlier now, changes no amount's pa
 }
 
 test "what's used or lapsed has been through no carry-over" {
-  (outcome, _) = Amount.of([portion(9, 0, 365)]).subtract_under([demand(1, 9)], 366, [year_end])
+  (outcome, _) = one_year(9).subtract_under([demand(1, 9)], 366, [year_end])
   expect outcome.used.carried_through() is none and outcome.lapsed.carried_through() is none
 }
 
@@ -122,8 +107,7 @@ test "too late comes after the same end, and before not settled and a shortfall"
 
 test "the refusal names the earliest end that it's too late for" {
   plan = [next_year_end, year_end]
-  two_years = Amount.of([portion(25, 0, 365), portion(25, 365, 730)])
-  left = two_years.advance_to_under(730, plan).0.remaining
+  left = two_years().advance_to_under(730, plan).0.remaining
   expect left.portions == [portion(5, 365, 820)]
   expect left.subtract_under([demand(1, 360)], 730, plan) fails TooLate { ends: 365 }
   expect left.subtract_under([demand(1, 400)], 730, plan) fails TooLate { ends: 730 }

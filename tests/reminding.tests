@@ -1,19 +1,17 @@
 // Worked examples of reminders.
-import expiring { Amount, CarryOver, Reminder, SameEnd, Shortfall }
-import ./samples { carry_over, demand, portion }
-
-const year_end = CarryOver { starts: 0, ends: 365, cap: 5, expires: 455 }
+import expiring { Amount, Reminder, SameEnd, Shortfall }
+import ./samples { carry_over, demand, one_year, portion, two_years, year_end }
 
 fn told(to_take: Int, saved: Int) -> Reminder { Reminder { to_take, saved } }
 
 test "in a plain year, a reminder is for what no known demand uses" {
-  (amount, known) = (Amount.of([portion(25, 0, 365)]), [demand(17, 200), demand(3, 350)])
+  (amount, known) = (one_year(25), [demand(17, 200), demand(3, 350)])
   expect amount.reminder(300, 365, known) == told(5, 5)
   expect amount.reminder(300, 364, known) == told(0, 0)
 }
 
 test "a reminder is only for what won't carry past its deadline" {
-  (amount, summer) = (Amount.of([portion(25, 0, 365), portion(25, 365, 730)]), demand(17, 200))
+  (amount, summer) = (two_years(), demand(17, 200))
   expect amount.spare_under(300, [summer], [year_end]) == 8
   expect amount.reminder_under(300, 365, [summer], [year_end]) == told(3, 3)
   expect amount.reminder_under(300, 455, [summer], [year_end]) == told(8, 8)
@@ -37,7 +35,7 @@ test "a reminder takes more than it saves if units that would carry are drawn fi
 }
 
 test "a reminder is refused for the same end, and then for a shortfall, whatever its deadline" {
-  (amount, known) = (Amount.of([portion(25, 0, 365)]), [demand(26, 350)])
+  (amount, known) = (one_year(25), [demand(26, 350)])
   deadline = each(365, 320, 300, 0)
   expect amount.reminder(300, deadline, known) fails Shortfall { demand: 0, at: 350, missing: 1 }
   expect amount.reminder_under(300, deadline, known, [year_end]) fails Shortfall { missing: 1, .. }

@@ -2,7 +2,10 @@ import bytes { Bytes }
 import codec
 import expiring { Amount, CarryOver, Demand, Outcome, Shortfall, TooLate }
 import json { Json }
-import ./samples { Ask, Sample, amount_of, carry_over, demand, demands_of, portion }
+import ./samples {
+  Ask, Sample, amount_of, carried_five, carry_over, december_grant, demand, demands_of, emptied,
+  one_year, portion, year_end,
+}
 
 data Account is Json { balance: Amount, booked: List<Demand> }
 
@@ -60,12 +63,10 @@ test "only a strict reader notices a misspelled expiry" {
   expect json.decode_strict<Account>(saved) fails json.Error { path: "balance[0].expiry", .. }
 }
 
-const year_end = CarryOver { starts: 0, ends: 365, cap: 5, expires: 455 }
-
 data Balance is Json, Bytes { balance: Amount }
 
 test "an amount is saved with its past, after its portions" {
-  balance = Amount.of([portion(8, 0, 365)]).advance_to_under(366, [year_end]).0.remaining
+  balance = carried_five()
   saved = `{"balance":[{"units":5,"starts":0,"expires":455},`
     + `{"units":0,"starts":365,"carried_through":365}]}`
   expect json.encode(Balance { balance }) == saved
@@ -75,22 +76,20 @@ test "an amount is saved with its past, after its portions" {
 }
 
 test "an empty amount that's saved and read back is still too late for canceled leave" {
-  bookings = [100, 200, 300, 360].map(at => demand(5, at))
-  (booked, _) = Amount.of([portion(25, 0, 365)]).subtract_under(bookings, 366, [year_end])
-  saved = Balance { balance: booked.remaining.subtract([demand(5, 368)], 368).remaining }
+  saved = Balance { balance: emptied() }
   restored = each(
     json.try_decode<Balance>(json.encode(saved)),
     bytes.try_decode<Balance>(bytes.encode(saved)),
   ) else panic("it should read back")
 
   expect restored.balance == Amount.empty()
-  late = restored.balance.plus(Amount.of([portion(5, 0, 365)]))
+  late = restored.balance.plus(one_year(5))
   expect late.spare_under(370, [], [year_end]) fails TooLate { ends: 365 }
 }
 
 test "an amount that was saved before amounts had a past has been through no carry-over" {
   five = read_balance(`{"units":5,"starts":0,"expires":455}`) else panic("it should read")
-  more = five.plus(Amount.of([portion(2, 334, 365)]))
+  more = five.plus(december_grant())
   expect more.advance_to_under(370, [year_end]).0.remaining.total() == 7
 
   saved = codec.from_hex("81710aa203846d7cb40df9050019c7010304e0") else panic("it's hex")
@@ -133,7 +132,7 @@ test "a saved carry-over that breaks a rule is refused, with the reason" {
 data Booking is Json { outcome: Outcome, shortfalls: List<Shortfall> }
 
 test "a shortfall is saved as its three numbers, and keeps its wording" {
-  (outcome, shortfalls) = Amount.of([portion(25, 0, 365)]).subtract_partly([demand(26, 350)], 350)
+  (outcome, shortfalls) = one_year(25).subtract_partly([demand(26, 350)], 350)
   saved = json.encode(Booking { outcome, shortfalls })
   expect saved.ends_with(`"shortfalls":[{"demand":0,"at":350,"missing":1}]}`)
   expect json.decode<Booking>(saved) == Booking { outcome, shortfalls }
