@@ -2,10 +2,9 @@
 import expiring { Amount, CarryOver, Demand, NotSettled, TooLate }
 import json { Json }
 import random
+import ./against_model { affordable, expect_as_modeled, last_day }
 import ./model
 import ./samples { carry_over, demand, portion }
-
-const last_day = 9
 
 data Story { amount: Amount, demands: List<Demand>, plan: List<CarryOver>, now: Int }
 
@@ -46,11 +45,7 @@ test "subtracting under carry-overs agrees with living through each day" (seed: 
     due = plan.filter(carry => carry.ends <= now)
     (expected, expected_reports) = model.day_by_day(amount.portions, settled, due, last_day)
 
-    given = outcome.draws.flat_map(d => model.singles([d.portion]).map(u => (Int(d.demand), u)))
-    expect given == expected.given
-    expect outcome.used == Amount.of(expected.given.map(((_, unit)) => unit))
-    expect outcome.lapsed == Amount.of(expected.unused.filter(unit => model.end_of(unit) <= now))
-    expect outcome.remaining == Amount.of(expected.unused.filter(unit => model.end_of(unit) > now))
+    expect_as_modeled(outcome, expected, now)
     expect reports == expected_reports
     expect shortfalls.size == expected.missing.count(missing => missing > 0)
     expect shortfalls.all(short => short.missing == expected.missing[short.demand])
@@ -117,12 +112,6 @@ test "an empty list of carry-overs, or caps of zero, change no answer" (seed: u6
     expect amount.spare_despite_shortfalls_under(now, demands, idle)
       == amount.spare_despite_shortfalls(now, demands)
   }
-}
-
-// Cuts each demand down to what it gets, so that a reminder isn't refused.
-fn affordable(amount: Amount, demands: [Demand], plan: [CarryOver]) -> List<Demand> {
-  missing = model.day_by_day(amount.portions, demands, plan, last_day).0.missing
-  List.filled_by(demands.size, i => demand(demands[i].units - missing[i], demands[i].at))
 }
 
 test "a reminder agrees with trying every number of units" (seed: u64) {

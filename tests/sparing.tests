@@ -1,4 +1,5 @@
 import expiring { Amount, Demand, Shortfall }
+import ./against_model { affordable }
 import ./model
 import ./samples { Ask, Day, Few, Sample, amount_of, demand, demands_of, portion, portions_of }
 
@@ -57,9 +58,7 @@ test "taking the spare units leaves nobody short, and one more does" (
     expect amount.spare(today, demands_of(asks)) fails Shortfall { .. }
   }
 
-  // Few generated lists can be met in full, so this trims each demand to what it would get.
-  missing = model.soonest_first(parts, demands_of(asks)).missing
-  known = List.filled_by(asks.size, i => demand(asks[i].units - missing[i], asks[i].at))
+  known = affordable(amount, demands_of(asks), [])
   spare = amount.spare(today, known)
   expect model.can_meet(parts, known + [demand(spare, today)])
   expect not model.can_meet(parts, known + [demand(spare + 1, today)])

@@ -1,4 +1,5 @@
 import expiring { Amount, Draw, Shortfall }
+import ./against_model { expect_as_modeled }
 import ./model
 import ./samples { Ask, Day, Sample, amount_of, demand, demands_of, portion, portions_of }
 
@@ -63,14 +64,7 @@ test "subtracting agrees with handing out one unit at a time" (
 ) {
   amount = amount_of(samples)
   (outcome, shortfalls) = amount.subtract_partly(demands_of(asks), now)
-  expected = model.soonest_first(portions_of(samples), demands_of(asks))
-
-  given = outcome.draws.flat_map(d => model.singles([d.portion]).map(u => (Int(d.demand), u)))
-  expect given == expected.given
-  expect outcome.draws.all(draw => draw.portion.units > 0)
-  expect outcome.used == Amount.of(expected.given.map(((_, unit)) => unit))
-  expect outcome.lapsed == Amount.of(expected.unused.filter(unit => model.end_of(unit) <= now))
-  expect outcome.remaining == Amount.of(expected.unused.filter(unit => model.end_of(unit) > now))
+  expect_as_modeled(outcome, model.soonest_first(portions_of(samples), demands_of(asks)), now)
   expect outcome.used.plus(outcome.lapsed).plus(outcome.remaining) == amount
   expect shortfalls == model.shortfalls(portions_of(samples), demands_of(asks))
 }
