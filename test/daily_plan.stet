@@ -1,21 +1,12 @@
 // Ten years of a data plan, where each day's unused units roll over for one more day.
 import expiring { Amount, CarryOver, Demand, Portion, Reminder }
+import ./checks { check_within }
 
 const days = 3650
 const billion = 1_000_000_000
 
 // Each job takes a small part of this, which leaves room for a busy machine.
 const limit = 10s
-
-data Wrong { what: Text }
-
-fn check<E>(what: Str, job: fn() -> Bool fails E) {
-  started = Clock.monotonic()
-  if not job() { fail Wrong { what } }
-  took = Clock.monotonic() - started
-  Console.print("{what}: {took}")
-  if took > limit { fail Wrong { what: "{what} took {took}" } }
-}
 
 fn main() {
   amount = Amount.of(List.filled_by(days, day => Portion {
@@ -32,14 +23,18 @@ fn main() {
     expires: day + 2,
   })
 
-  check("spare", () => amount.spare_under(1825, demands, plan) == 3 * billion)
-  check("despite", () => amount.spare_despite_shortfalls_under(1825, demands, plan) == 3 * billion)
-  check("reminder", () => {
+  check_within("spare", limit, () => amount.spare_under(1825, demands, plan) == 3 * billion)
+  check_within(
+    "despite",
+    limit,
+    () => amount.spare_despite_shortfalls_under(1825, demands, plan) == 3 * billion,
+  )
+  check_within("reminder", limit, () => {
     amount.reminder_under(1825, days, demands, plan)
       == Reminder { to_take: 3 * billion, saved: 3 * billion }
   })
 
-  check("a day at a time", () => {
+  check_within("a day at a time", limit, () => {
     var left = amount
     for demand in demands {
       left = left.subtract_under([demand], demand.at + 1, plan).0.remaining

@@ -2,15 +2,10 @@
 // quadratic time would need minutes.
 import expiring { Amount, Demand, Portion }
 import random
+import ./checks { Wrong, check }
 
 const count = 200_000
 const horizon = 1_000_000_000
-
-data Wrong { what: Text }
-
-fn check(what: Str, holds: Bool) {
-  if not holds { fail Wrong { what } }
-}
 
 fn main() {
   var rng = random.new(1), parts = List<Portion>(), demands = List<Demand>()

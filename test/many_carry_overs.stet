@@ -1,16 +1,7 @@
 // A carry-over should cost only the portions that it concerns, however many others there are. This
 // runs as many carry-overs as portions, beside a crowd of each kind that they leave alone.
 import expiring { Amount, CarryOver, Demand, Portion }
-
-data Wrong { what: Text }
-
-// The limit grows only as the input does, and leaves room for a busy machine.
-fn check<E>(what: Str, days: Int, job: fn() -> Bool fails E) {
-  started = Clock.monotonic()
-  if not job() { fail Wrong { what } }
-  took = Clock.monotonic() - started
-  if took > 2s + 50us * days { fail Wrong { what: "{what} took {took} for {days} days" } }
-}
+import ./checks { check_within }
 
 fn run(crowd: Str, days: Int, window_of: fn(Int) -> (Int, Int?)) {
   var parts = List<Portion>(), demands = List<Demand>(), plan = List<CarryOver>()
@@ -22,15 +13,16 @@ fn run(crowd: Str, days: Int, window_of: fn(Int) -> (Int, Int?)) {
     plan.push(CarryOver { starts: day, ends: day + 1, cap: 1, expires: day + 2 })
   }
 
-  amount = Amount.of(parts)
-  check("subtracting beside {crowd}", days, () => {
+  // The limit grows only as the input does, and leaves room for a busy machine.
+  (amount, limit) = (Amount.of(parts), 2s + 50us * days)
+  check_within("subtracting beside {crowd} for {days} days", limit, () => {
     (_, reports) = amount.subtract_under(demands, days, plan)
     reports.sum(report => report.carried) == days
   })
 
   // These carry-overs are all past, as most are when the same list is passed every time.
   (aged, _) = amount.advance_to_under(days, plan)
-  check("doing it again beside {crowd}", days, () => {
+  check_within("doing it again beside {crowd} for {days} days", limit, () => {
     (again, reports) = aged.remaining.advance_to_under(days, plan)
     again.remaining == aged.remaining and reports.size == days
   })

@@ -2,18 +2,13 @@
 // millions of units each, and prints how long that takes.
 import expiring { Amount, CarryOver, Demand, Portion }
 import random
+import ./checks { check }
 
 const month = 30
 const months = 122
 const days = month * months
 const deadline = days + month
 const million = 1_000_000
-
-data Wrong { what: Text }
-
-fn check(what: Str, holds: Bool) {
-  if not holds { fail Wrong { what } }
-}
 
 fn run(name: Str, expiry_of: fn(Int) -> Int, carry_over_at: fn(Int) -> CarryOver) {
   var rng = random.new(1), parts = List<Portion>(), demands = List<Demand>()
