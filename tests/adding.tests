@@ -14,6 +14,26 @@ test "a portion is usable from its start until just before its expiry" {
   expect amount.total() == 6
 }
 
+test "a portion that expires before another goes before it, whenever it started" {
+  (brief, lasting) = (portion(1, 5, 10), portion(1, 0, each(20, none)))
+  expect brief.expires_before(lasting) and brief.goes_before(lasting)
+  expect not lasting.expires_before(brief) and not lasting.goes_before(brief)
+}
+
+test "of two portions that expire together or never, the one that started first goes first" {
+  (units, expires): (Int, Int?) = each((9, 10), (1, none))
+  (older, newer) = (portion(1, 0, expires), portion(units, 5, expires))
+  expect older.goes_before(newer) and not newer.goes_before(older)
+  expect not older.expires_before(newer) and not newer.expires_before(older)
+  expect not older.has_same_window(newer)
+}
+
+test "of two portions with the same window, neither goes first" {
+  (one, nine) = (portion(1, 0, 10), portion(9, 0, 10))
+  expect one.has_same_window(nine)
+  expect not one.goes_before(nine) and not nine.goes_before(one)
+}
+
 test "portions are merged by window, and kept in the order that they're drawn on" {
   amount = Amount.of([
     portion(1, 0, none),

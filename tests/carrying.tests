@@ -1,6 +1,8 @@
 // Worked examples of carry-overs.
 import expiring { Amount, CarryOver, Draw, NotSettled, SameEnd, Shortfall, TooLate }
-import ./samples { carry_over, demand, next_year_end, portion, report, two_years, year_end }
+import ./samples {
+  carry_over, demand, next_year_end, one_year, portion, report, two_years, year_end,
+}
 
 test "a carry-over can be made from unchecked numbers" {
   expect CarryOver.of(0, 365, 5, 455) == year_end
@@ -44,6 +46,12 @@ test "letting time pass carries over at the period's end, and only once" {
   (again, repeated) = aged.remaining.advance_to_under(365, [year_end])
   expect again.remaining == aged.remaining and again.lapsed == Amount.empty()
   expect repeated == [report(365, 0, 0)]
+}
+
+test "a carry-over whose end misses the expiry by one carries nothing, and reports nothing lost" {
+  (aged, reports) = one_year(25).advance_to_under(366, [carry_over(0, 364, 5, 455)])
+  expect aged.lapsed == one_year(25) and aged.remaining == Amount.empty()
+  expect reports == [report(364, 0, 0)]
 }
 
 test "several portions share one cap, and those that started last carry first" {

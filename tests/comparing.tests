@@ -1,6 +1,6 @@
-import expiring { Amount, Demand, Portion }
+import expiring { Amount, Demand, Portion, Shortfall }
 import ./model
-import ./samples { Day, Sample, amount_of, demand, portion, portions_of }
+import ./samples { Day, Sample, amount_of, demand, portion, portions_of, report, year_end }
 
 test "units that last longer are worth more" {
   (brief, lasting) = (Amount.of([portion(5, 0, 3)]), Amount.of([portion(5, 0, none)]))
@@ -23,6 +23,16 @@ test "how long ago a portion started makes no difference" {
 test "two short portions are worth more than a long one, though as much is usable at each time" {
   halves = Amount.of([portion(1, 0, 5), portion(1, 5, 10)])
   expect halves.compare(Amount.of([portion(1, 0, 10)]), 0) == :more
+}
+
+test "an amount that's worth more may meet less under a carry-over" {
+  (longer, shorter) = (Amount.of([portion(5, 0, 400)]), Amount.of([portion(5, 0, 365)]))
+  expect longer.compare(shorter, 0) == :more
+  expect longer.subtract_under([demand(5, 420)], 420, [year_end]) fails Shortfall { missing: 5, .. }
+
+  (outcome, reports) = shorter.subtract_under([demand(5, 420)], 420, [year_end])
+  expect outcome.used.portions == [portion(5, 0, 455)]
+  expect reports == [report(365, 5, 0)]
 }
 
 // Every unbroken stretch of time reaches as many of our units as of theirs.

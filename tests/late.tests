@@ -2,7 +2,7 @@
 import expiring { Amount, NotSettled, SameEnd, TooLate }
 import ./samples {
   after_four_bookings, after_year_end, carried_five, carry_over, december_grant, demand, emptied,
-  next_year_end, one_year, portion, report, two_years, year_end,
+  four_bookings, next_year_end, one_year, portion, report, two_years, year_end,
 }
 
 test "a grant that's posted late doesn't get round the cap" {
@@ -91,6 +91,30 @@ test "time passing with no carry-over, or an earlier now, changes no amount's pa
 test "what's used or lapsed has been through no carry-over" {
   (outcome, _) = one_year(9).subtract_under([demand(1, 9)], 366, [year_end])
   expect outcome.used.carried_through() is none and outcome.lapsed.carried_through() is none
+}
+
+test "used units carry afresh by themselves, and canceling starts again from before the end" {
+  (outcome, _) = one_year(25).subtract_under(four_bookings(), 366, [year_end])
+  expect outcome.used.advance_to_under(370, [year_end]).1 == [report(365, 5, 15)]
+
+  sum = outcome.used.plus(outcome.remaining)
+  expect sum.advance_to_under(370, [year_end]) fails TooLate { ends: 365 }
+
+  (again, reports) = one_year(25).subtract_under(four_bookings()[..2], 370, [year_end])
+  expect again.used.total() == 10 and again.lapsed.total() == 10
+  expect again.remaining.portions == [portion(5, 0, 455)]
+  expect reports == [report(365, 5, 10)]
+}
+
+test "a past carry-over that ends after now isn't settled, unless something is too late for it" {
+  (five, plan, later) = (carried_five(), [year_end], demand(1, 400))
+  expect five.portions == [portion(5, 0, 455)]
+  expect five.subtract_under([later], 300, plan) fails NotSettled { ends: 365 }
+  expect five.subtract_under([later, demand(1, 360)], 300, plan) fails TooLate { ends: 365 }
+
+  (outcome, reports) = five.subtract_under([later], 365, plan)
+  expect outcome.remaining.portions == [portion(4, 0, 455)]
+  expect reports == [report(365, 0, 0)]
 }
 
 test "too late comes after the same end, and before not settled and a shortfall" {

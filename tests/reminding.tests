@@ -34,6 +34,13 @@ test "a reminder takes more than it saves if units that would carry are drawn fi
   expect amount.reminder_under(340, 370, [], [year_end]) == told(8, 3)
 }
 
+test "a reminder may spend many units that would keep, to save one" {
+  amount = Amount.of([portion(25, 0, 365), portion(1, 300, 370)])
+  plan = [carry_over(0, 365, 25, none)]
+  expect amount.reminder_under(340, 370, [], plan) == told(26, 1)
+  expect amount.reminder_under(365, 370, [], plan) == told(1, 1)
+}
+
 test "a reminder is refused for the same end, and then for a shortfall, whatever its deadline" {
   (amount, known) = (one_year(25), [demand(26, 350)])
   deadline = each(365, 320, 300, 0)

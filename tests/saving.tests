@@ -4,7 +4,7 @@ import expiring { Amount, CarryOver, Demand, Outcome, Shortfall, TooLate }
 import json { Json }
 import ./samples {
   Ask, Sample, amount_of, carried_five, carry_over, december_grant, demand, demands_of, emptied,
-  one_year, portion, year_end,
+  one_year, portion, report, year_end,
 }
 
 data Account is Json { balance: Amount, booked: List<Demand> }
@@ -127,6 +127,18 @@ test "a saved carry-over that breaks a rule is refused, with the reason" {
   )
 
   expect json.decode<Plan>(`{"carry_overs":[` + bad + "]}") fails e and "{e}" == reason
+}
+
+test "only a strict reader notices a carry-over's misspelled expiry" {
+  saved = `{"carry_overs":[{"starts":0,"ends":365,"cap":5,"expiry":455}]}`
+  expect json.decode_strict<Plan>(saved) fails json.Error { path: "carry_overs[0].expiry", .. }
+
+  plan = json.decode<Plan>(saved).carry_overs
+  expect plan == [carry_over(0, 365, 5, none)]
+
+  (aged, reports) = one_year(25).advance_to_under(500, plan)
+  expect aged.remaining.portions == [portion(5, 0, none)]
+  expect reports == [report(365, 5, 20)]
 }
 
 data Booking is Json { outcome: Outcome, shortfalls: List<Shortfall> }
