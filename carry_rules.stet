@@ -3,7 +3,7 @@
 
 part proofs/carry_rules
 
-import ./bottlenecks { after_one }
+import ./proofs/bottlenecks { after_one }
 import ./carrying { CarryOver, CarryReport }
 import ./drawing { Demand, Shortfall }
 import ./portions { Portion, Time }

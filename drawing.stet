@@ -3,14 +3,14 @@
 part proofs/drawing
 
 import json { Json }
-import ./bottlenecks { after_one, is_most_served }
+import ./proofs/bottlenecks { after_one, is_most_served }
 import ./carry_rules {
   asked_on, is_by_end, is_merged, is_stock, last_ledger, ledger_at, short_under,
 }
 import ./carrying { CarryOver, CarryReport }
-import ./ledgers { Progress, have_ended, left_after, reports_of, stands_at }
+import ./proofs/jumping { Progress, have_ended, left_after, reports_of, stands_at }
 import ./portions { Portion, Time, Units }
-import ./remainders
+import ./proofs/remainders
 import ./rules {
   drawn_from, given_to, in_window, is_sooner, is_soonest_first, missed_by, short_by, windows_match,
 }
@@ -52,7 +52,7 @@ pub fn draw_all(portions: [Portion], demands: [Demand]) -> Drawn {
   claim every index in 0..demands.size {
     missed_by(result.shortfalls, index) == short_by(portions, demands, index)
   } by {
-    ledgers.short_with_none(portions, demands, index)
+    jumping.short_with_none(portions, demands, index)
   }
 
   claim every window: Portion {
@@ -60,8 +60,8 @@ pub fn draw_all(portions: [Portion], demands: [Demand]) -> Drawn {
   }
 
   spec queue = demands.sorted_by(demand => demand.at)
-  proof ledgers.left_with_none(portions, demands, queue)
-  proof ledgers.windows_with_none(portions, demands, Int.max_value() + 1)
+  proof jumping.left_with_none(portions, demands, queue)
+  proof jumping.windows_with_none(portions, demands, Int.max_value() + 1)
   proof bottlenecks.serves_the_most(portions, queue)
   proof remainders.drawing_carries_on(portions, demands, queue)
   drawn = draw_under(portions, demands, [])
@@ -130,7 +130,7 @@ pub fn draw_under(portions: [Portion], demands: [Demand], schedule: [CarryOver])
 
     spec was = Progress { left: shelf.stock, draws, reports }
     carry_up_to(edit shelf, turn.demand.at, schedule, edit reports)
-    proof ledgers.still_soonest_first(draws, was.left, schedule[was.reports.size..reports.size])
+    proof jumping.still_soonest_first(draws, was.left, schedule[was.reports.size..reports.size])
     spec ready = Progress { left: shelf.stock, draws, reports }
 
     // Only those carry-overs happened between the last turn and this one.
@@ -148,7 +148,7 @@ pub fn draw_under(portions: [Portion], demands: [Demand], schedule: [CarryOver])
 
   spec served = Progress { left: shelf.stock, draws, reports }
   carry_up_to(edit shelf, Int.max_value(), schedule, edit reports)
-  proof ledgers.still_soonest_first(draws, served.left, schedule[served.reports.size..reports.size])
+  proof jumping.still_soonest_first(draws, served.left, schedule[served.reports.size..reports.size])
   spec last = Progress { left: shelf.stock, draws, reports }
   proof pass.waits(turns.size, Int.max_value() + 1, served, last)
   proof pass.finishes(last)
@@ -230,7 +230,7 @@ fn serve(edit shelf: Shelf, turn: Turn, edit draws: List<Draw>) -> Units {
     spec before = shelf.stock
     portion = shelf.draw(missing) else break
     proof shelves.first_is_drawn(before, portion, turn.demand.at)
-    proof ledgers.served_in_two_goes(before, portion.units, missing - portion.units, turn.demand.at)
+    proof jumping.served_in_two_goes(before, portion.units, missing - portion.units, turn.demand.at)
     draws.push(Draw { demand: turn.index, at: turn.demand.at, portion })
     missing -= portion.units
   }

@@ -9,8 +9,8 @@ must not panic
 must terminate
 
 import json { Json }
-import ./allocations
-import ./bottlenecks
+import ./proofs/allocations
+import ./proofs/bottlenecks
 import ./carry_rules {
   divide, due, goes_through, is_any_short, is_by_end, is_conserved, is_missed, is_past, is_reminder,
   is_spare, is_unsettled, lapsing, last_ledger, reports_each, shares_an_end, short_under,
@@ -18,13 +18,13 @@ import ./carry_rules {
 import ./carrying
 import ./covering
 import ./drawing
-import ./lapses
-import ./ledgers
+import ./proofs/lapses
+import ./proofs/jumping
 import ./portions
-import ./remainders
+import ./proofs/remainders
 import ./rules { in_window, is_in_order, is_over, usable }
-import ./shortages
-import ./sparing { is_free }
+import ./proofs/shortages
+import ./proofs/spare_search { is_free }
 
 pub type Time = portions.Time
 pub type Units = portions.Units

@@ -2,11 +2,11 @@
 import json { Json }
 import ./carry_rules { is_past }
 import ./expiring { Amount, CarryOver, CarryReport, Demand, Outcome, Portion, Time, TooLate, Units }
-import ./lapses
-import ./remainders
+import ./proofs/lapses
+import ./proofs/remainders
 import ./rules { missed_by, same_windows_same_list }
-import ./sparing
-import ./steps
+import ./proofs/spare_search
+import ./proofs/steps
 
 // Splitting a portion in two gives the very same amount, so no call can tell the difference.
 pub fn splitting_changes_nothing(parts: [Portion], place: Size, units: Int) -> Bool {
@@ -176,7 +176,7 @@ pub fn reminders_come_true(
   if fewer.units >= reminder.to_take { return true }
 
   spare = amount.spare_under(fewer.at, known, plan)
-  proof sparing.spare_is_met(amount.portions, known, plan, spare, fewer)
+  proof spare_search.spare_is_met(amount.portions, known, plan, spare, fewer)
   lost_by(amount, known + [fewer], plan, deadline) > lost
 }
 

@@ -74,7 +74,7 @@ pub fn Amount.reminder_under(
   spare = @spare_under(today, known, carry_overs)
   reminder = @search_for_reminder(today, deadline, known, schedule, spare)
   proof lapses.in_any_order(@portions, schedule, carry_overs, deadline)
-  proof sparing.spare_is_met(@portions, known, carry_overs, spare, Demand {
+  proof spare_search.spare_is_met(@portions, known, carry_overs, spare, Demand {
     units: reminder.to_take,
     at: today,
   })

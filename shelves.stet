@@ -3,7 +3,7 @@
 
 part proofs/shelves
 
-import ./bottlenecks { after_one }
+import ./proofs/bottlenecks { after_one }
 import ./carry_rules { after_carry, is_carried, is_merged, is_stock, report_of, since }
 import ./carrying { CarryOver, CarryReport }
 import ./portions { Portion, Time, Units, goes_first }

@@ -127,7 +127,7 @@ pub fn Amount.advance_to_under(
   schedule = @schedule_for([], carry_overs)
   (outcome, _, reports) = @settle([], now, schedule)
   prove outcome.draws.is_empty()
-  proof ledgers.in_any_order(
+  proof jumping.in_any_order(
     @portions,
     [],
     schedule,
@@ -183,7 +183,7 @@ pub fn Amount.subtract_under(
   claim if succeeds { rules.answers(demands, result.0.draws, []) }
 
   (outcome, shortfalls, reports) = @subtract_partly_under(demands, now, carry_overs)
-  proof ledgers.first_is_earliest_under(@portions, demands, carry_overs, shortfalls)
+  proof jumping.first_is_earliest_under(@portions, demands, carry_overs, shortfalls)
   if shortfalls.first() is some(first) { fail first }
   (outcome, reports)
 }
@@ -240,7 +240,7 @@ pub fn Amount.subtract_partly_under(
   }
 
   settled = @settle(demands, now, schedule)
-  proof ledgers.in_any_order(
+  proof jumping.in_any_order(
     @portions,
     demands,
     schedule,
@@ -248,7 +248,7 @@ pub fn Amount.subtract_partly_under(
     now,
     settled.0.all_portions(),
   )
-  proof ledgers.same_shortfalls(@portions, demands, due(schedule, now), carry_overs)
+  proof jumping.same_shortfalls(@portions, demands, due(schedule, now), carry_overs)
   settled
 }
 
@@ -301,9 +301,9 @@ pub fn Amount.spare_under(self, today: Time, known: [Demand], carry_overs: [Carr
 
   schedule = @schedule_for(known + [Demand { units: 0, at: today }], carry_overs)
   before = drawing.draw_under(@portions, known, schedule)
-  proof ledgers.same_shortfalls(@portions, known, schedule, carry_overs)
-  proof ledgers.first_is_earliest_under(@portions, known, carry_overs, before.shortfalls)
-  proof sparing.same_spare(@portions, known, schedule, carry_overs, today)
+  proof jumping.same_shortfalls(@portions, known, schedule, carry_overs)
+  proof jumping.first_is_earliest_under(@portions, known, carry_overs, before.shortfalls)
+  proof spare_search.same_spare(@portions, known, schedule, carry_overs, today)
   if before.shortfalls.first() is some(first) { fail first }
   @search_for_spare(today, known, schedule, before)
 }
@@ -328,7 +328,7 @@ pub fn Amount.spare_despite_shortfalls_under(
   }
 
   schedule = @schedule_for(known + [Demand { units: 0, at: today }], carry_overs)
-  proof sparing.same_spare(@portions, known, schedule, carry_overs, today)
+  proof spare_search.same_spare(@portions, known, schedule, carry_overs, today)
   @search_for_spare(today, known, schedule, drawing.draw_under(@portions, known, schedule))
 }
 
@@ -346,24 +346,24 @@ fn Amount.search_for_spare(
 ) -> Units {
   proved require is_by_end(schedule)
     and rules.total(before.left) == rules.total(last_ledger(@portions, known, schedule).left)
-  proved require sparing.are_shortfalls(@portions, known, schedule, before.shortfalls)
+  proved require spare_search.are_shortfalls(@portions, known, schedule, before.shortfalls)
 
   claim is_spare(@portions, known, schedule, today, result)
 
   if schedule.is_empty() {
-    proof sparing.most_with_none(@portions, known)
+    proof spare_search.most_with_none(@portions, known)
     spare = @extra_served(today, known, before.left)
     prove every extra: Demand {
       is_free(@portions, known, [], extra) == bottlenecks.adds_no_shortage(@portions, known, extra)
     } by {
-      sparing.free_with_none(@portions, known, extra)
+      spare_search.free_with_none(@portions, known, extra)
     }
 
-    proof sparing.last_free_is_spare(@portions, known, [], Demand { units: spare, at: today })
+    proof spare_search.last_free_is_spare(@portions, known, [], Demand { units: spare, at: today })
     return spare
   }
 
-  proof sparing.nothing_is_free(@portions, known, schedule, Demand { units: 0, at: today })
+  proof spare_search.nothing_is_free(@portions, known, schedule, Demand { units: 0, at: today })
   var low = 0, high = Int(@total())
   while low < high {
     // Taking `low` costs nobody, and taking one more than `high` costs somebody.
@@ -374,13 +374,17 @@ fn Amount.search_for_spare(
 
     extra = Demand { units: high - (high - low) / 2, at: today }
     after = drawing.draw_under(@portions, known + [extra], schedule)
-    proof sparing.free_if_same_shortfalls(
+    proof spare_search.free_if_same_shortfalls(
       @portions, known, schedule, extra, before.shortfalls, after.shortfalls,
     )
     if after.shortfalls == before.shortfalls { low = extra.units } else { high = extra.units - 1 }
   }
 
   // Since one more than `low` costs somebody, so does any more than that.
-  proof sparing.last_free_is_spare(@portions, known, schedule, Demand { units: low, at: today })
+  proof spare_search.last_free_is_spare(@portions, known, schedule, Demand {
+    units: low,
+    at: today,
+  })
+
   low
 }

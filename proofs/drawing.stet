@@ -117,7 +117,7 @@ proof fn Pass.waits(self, done: Int, to: Int, was: Progress, now: Progress) {
 
   if from < to {
     prove asked_on(queue[done..], from) == 0 and asked_on(queue[..done], to) == 0
-    ledgers.moves_on(@parts, @demands, @schedule, from, to, was, now.reports.size)
+    jumping.moves_on(@parts, @demands, @schedule, from, to, was, now.reports.size)
   } else {
     prove from == to and now.reports.size == was.reports.size
   }
@@ -141,7 +141,7 @@ proof fn Pass.serves_turn(self, done: Int, was: Progress, now: Progress) {
   prove stands_at(@parts, @demands, @schedule, own.at, asked, was)
   prove asked_on(@queue()[..done + 1], own.at) == asked + own.units
   earlier_turns(@demands, @turns, done)
-  ledgers.served_in_two_goes(
+  jumping.served_in_two_goes(
     ledger_at(@parts, @demands, @schedule, own.at).left,
     asked,
     own.units,

@@ -1,16 +1,16 @@
 // Proves that the search for what's spare under carry-overs finds the one right number.
 
 import ./bottlenecks
-import ./carry_rules {
+import ../carry_rules {
   asked_on, costs_nobody_under, costs_somebody, is_spare, is_stock, last_ledger, ledger_at, on_hand,
   short_under,
 }
-import ./carrying { CarryOver }
-import ./drawing { Demand, Shortfall }
-import ./ledgers
+import ../carrying { CarryOver }
+import ../drawing { Demand, Shortfall }
+import ./jumping
 import ./margins { no_more_on_hand }
-import ./portions { Portion, Time, Units }
-import ./rules { missed_by, name_their_demands, shortfalls_take_turns, total }
+import ../portions { Portion, Time, Units }
+import ../rules { missed_by, name_their_demands, shortfalls_take_turns, total }
 import ./shortages
 
 // What the first `count` demands are short by at one time, between them.
@@ -262,7 +262,7 @@ pub proof fn free_with_none(parts: [Portion], known: [Demand], extra: Demand) {
     prove every i in 0..all.size {
       short_under(parts, all, [], i) == rules.short_by(parts, all, i)
     } by {
-      ledgers.short_with_none(parts, all, i)
+      jumping.short_with_none(parts, all, i)
     }
 
     prove not costs_somebody(parts, known, [], extra, 0)
@@ -281,7 +281,7 @@ pub proof fn most_with_none(parts: [Portion], demands: [Demand]) {
   claim 0 <= served <= Int.max_value() and bottlenecks.is_most_served(parts, demands, served)
 
   queue = demands.sorted_by(demand => demand.at)
-  ledgers.left_with_none(parts, demands, queue)
+  jumping.left_with_none(parts, demands, queue)
   bottlenecks.serves_the_most(parts, queue)
 }
 
@@ -352,8 +352,8 @@ pub proof fn same_spare(
           == costs_somebody(parts, known, plan, extra, place)
     }
   } by {
-    ledgers.same_shortfalls(parts, known, schedule, plan)
-    ledgers.same_shortfalls(parts, known[..place] + [extra] + known[place..], schedule, plan)
+    jumping.same_shortfalls(parts, known, schedule, plan)
+    jumping.same_shortfalls(parts, known[..place] + [extra] + known[place..], schedule, plan)
   }
 }
 

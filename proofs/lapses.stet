@@ -5,16 +5,16 @@
 // stories that differ by one unit, and keeps count of how many fewer have lapsed so far.
 
 import ./bottlenecks { after_one }
-import ./carry_rules {
+import ../carry_rules {
   after_carry, asked_on, carry_at, expired_by, is_stock, lapsing, last_ledger, ledger_at, since,
   with_expiry,
 }
-import ./carrying { CarryOver }
-import ./drawing { Demand }
-import ./ledgers
+import ../carrying { CarryOver }
+import ../drawing { Demand }
+import ./jumping
 import ./margins { is_after, is_by, is_no_better, started, usable_by }
-import ./portions { Portion, Time }
-import ./rules { fits_int, is_in_order }
+import ../portions { Portion, Time }
+import ../rules { fits_int, is_in_order }
 
 proof fn demand_leaves_expired(parts: [Portion], units: Int, at: Int, expiry: Time) {
   require expiry <= at
@@ -78,7 +78,7 @@ pub proof fn same_lapsing(
 
   if deadline >= Int.min_value() {
     same_lapsing(parts, a, b, plan, deadline - 1)
-    ledgers.same_ledger(parts, a, b, plan, plan, deadline)
+    jumping.same_ledger(parts, a, b, plan, plan, deadline)
     lapses_at(parts, a, plan, deadline)
   } else {
     prove lapsing(parts, a, plan, deadline) == 0
@@ -295,7 +295,7 @@ proof fn Stories.next_time(self, at: Int) {
   (a, b) = (ledger_at(@parts, @more, @plan, at).left, ledger_at(@parts, @fewer, @plan, at).left)
   (more, units, saved) = (asked_on(@more, at), asked_on(@fewer, at), @saved_by(at))
   margins.stays_no_better(@parts, @more, @fewer, @plan, at)
-  if at == @today { ledgers.same_ledger(@parts, @more, @fewer, @plan, @plan, at) }
+  if at == @today { jumping.same_ledger(@parts, @more, @fewer, @plan, @plan, at) }
   behind_after_demand(a, b, more, units, at, @odd_at(at), saved)
   lapses_at(@parts, @more, @plan, at + 1)
   lapses_at(@parts, @fewer, @plan, at + 1)
@@ -365,7 +365,7 @@ pub proof fn in_any_order(
   claim every demands: List<Demand> {
     lapsing(parts, demands, schedule, deadline) == lapsing(parts, demands, plan, deadline)
   } by {
-    ledgers.same_ledger(parts, demands, demands, schedule, plan, Int.max_value() + 1)
+    jumping.same_ledger(parts, demands, demands, schedule, plan, Int.max_value() + 1)
   }
 }
 

@@ -4,11 +4,11 @@
 // another. But that one started no later, and so is no likelier to carry again.
 
 import ./bottlenecks { after_one }
-import ./carry_rules { after_carry, asked_on, carry_at, is_stock, ledger_at, on_hand, since }
-import ./carrying { CarryOver }
-import ./drawing { Demand }
-import ./portions { Portion, Time }
-import ./rules { is_in_order, is_inside, usable }
+import ../carry_rules { after_carry, asked_on, carry_at, is_stock, ledger_at, on_hand, since }
+import ../carrying { CarryOver }
+import ../drawing { Demand }
+import ../portions { Portion, Time }
+import ../rules { is_in_order, is_inside, usable }
 
 pub spec fn is_after(expiry: Time?, at: Int) -> Bool { not (expiry is some(end) and end <= at) }
 

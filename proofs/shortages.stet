@@ -1,9 +1,9 @@
 // Proves how the shortage of a list of demands falls on each one of them.
 
 import ./bottlenecks { after_all, is_by_time }
-import ./drawing { Demand, Shortfall }
-import ./portions { Portion, Time }
-import ./rules {
+import ../drawing { Demand, Shortfall }
+import ../portions { Portion, Time }
+import ../rules {
   ahead_of, is_reached, reached, asked_at, demanded, excess, is_in_order, missed_by, short_by,
   shortage, total,
 }

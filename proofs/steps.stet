@@ -1,16 +1,16 @@
 // Proves that under carry-overs, carrying on from what remains is the same as never having stopped.
 
 import ./bottlenecks { after_one }
-import ./carry_rules {
+import ../carry_rules {
   Ledger, after_carry, asked_on, carry_at, concerns, divide, due, is_merged, is_missed, is_past,
   is_stock, last_ledger, ledger_at, on_hand, shares_an_end, short_under, since,
 }
-import ./carrying { CarryOver }
-import ./drawing { Demand }
-import ./ledgers
+import ../carrying { CarryOver }
+import ../drawing { Demand }
+import ./jumping
 import ./margins { is_after, usable_by }
-import ./portions { Portion, Time }
-import ./rules { in_window, is_over, usable }
+import ../portions { Portion, Time }
+import ../rules { in_window, is_over, usable }
 
 // How things stand once the demands at `at` have been served.
 spec fn closed_at(parts: [Portion], demands: [Demand], plan: [CarryOver], at: Int) -> Ledger {
@@ -63,7 +63,7 @@ proof fn stops_at(parts: [Portion], demands: [Demand], plan: [CarryOver], now: I
   )
 
   nothing_happens(parts, demands, due(plan, now), now, Int.max_value() + 1)
-  ledgers.same_ledger(parts, demands, demands, due(plan, now), plan, now)
+  jumping.same_ledger(parts, demands, demands, due(plan, now), plan, now)
 }
 
 // Carry-overs that have already happened find nothing to move.
@@ -263,9 +263,9 @@ proof fn Step.same_at_first(self, later: [Demand]) {
   stops_at(@parts, @past, @plan, @now)
   nothing_to_redo(@rest, later, @plan, @now)
   prove every time in Int.min_value()..@now { asked_on(later, time) == 0 }
-  ledgers.same_ledger(@parts, @past, @past + later, @plan, @plan, @now)
+  jumping.same_ledger(@parts, @past, @past + later, @plan, @plan, @now)
   stock = ledger_at(@parts, @past, @plan, @now).left
-  ledgers.served_in_two_goes(stock, asked_on(@past, @now), asked_on(later, @now), @now)
+  jumping.served_in_two_goes(stock, asked_on(@past, @now), asked_on(later, @now), @now)
   sum_after_demand(@ledger().left, @lapsed, @rest, asked_on(later, @now), @now)
   same_usable(@ledger().left, @lapsed, @rest, @now, none)
   prove usable(@ledger().left, @now) == usable(@rest, @now)

@@ -1,9 +1,9 @@
 // Proves that the ceilings in bottlenecks.stet hold for every way of handing out the units.
 
 import ./bottlenecks { ceiling, is_most_served }
-import ./drawing { Demand, Draw }
-import ./portions { Portion, Time }
-import ./rules {
+import ../drawing { Demand, Draw }
+import ../portions { Portion, Time }
+import ../rules {
   asked_at, demanded, drawn, drawn_from, given_to, in_window, is_alike, is_allocation, is_reached,
   reached,
 }

@@ -4,9 +4,9 @@
 // one of them, and the other demands at most what they ask for. That puts a ceiling on every way of
 // handing out the units. Drawing soonest first reaches the ceiling of one set, its bottleneck.
 
-import ./drawing { Demand }
-import ./portions { Portion, Time, Units }
-import ./rules {
+import ../drawing { Demand }
+import ../portions { Portion, Time, Units }
+import ../rules {
   asked_at, demanded, is_alike, is_in_order, is_inside, is_reached, is_reduced, reached, total,
   usable,
 }

@@ -1,14 +1,14 @@
 // Proves that jumping from one demand to the next is the same as living through every time between.
 
 import ./bottlenecks { after_all, after_one, is_by_time }
-import ./carry_rules {
+import ../carry_rules {
   after_carry, asked_on, carry_at, due, is_by_end, is_conserved, is_stock, last_ledger, ledger_at,
   report_of, short_under,
 }
-import ./carrying { CarryOver, CarryReport }
-import ./drawing { Demand, Draw, Shortfall }
-import ./portions { Portion, Time }
-import ./rules {
+import ../carrying { CarryOver, CarryReport }
+import ../drawing { Demand, Draw, Shortfall }
+import ../portions { Portion, Time }
+import ../rules {
   ahead_of, drawn_from, in_window, is_soonest_first, missed_by, short_by, total, usable,
 }
 import ./shortages

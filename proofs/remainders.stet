@@ -1,10 +1,10 @@
 // Proves that later demands lose nothing by being drawn from what the earlier ones left.
 
 import ./bottlenecks { after_all, after_one, is_by_time }
-import ./carry_rules
-import ./drawing { Demand }
-import ./portions { Portion, Time }
-import ./rules { asked_at, carries_on, come_after, excess, is_in_order, reached, shortage }
+import ../carry_rules
+import ../drawing { Demand }
+import ../portions { Portion, Time }
+import ../rules { asked_at, carries_on, come_after, excess, is_in_order, reached, shortage }
 import ./shortages { found_by_drawing }
 
 pub proof fn drawn_in_two_goes(parts: [Portion], first: [Demand], second: [Demand]) {
