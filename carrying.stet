@@ -1,9 +1,10 @@
 // Carry-overs, which give some of the units that are about to lapse a later expiry.
 
 import json { Json }
-import ./carry_rules { carried_since, gain, is_by_end, is_carried, is_report, is_stock, since }
 import ./portions { Portion, Time, Units, is_window }
-import ./rules { total }
+import ./proofs/carried
+import ./terms/carry_rules { carried_since, gain, is_by_end, is_carried, is_report, since }
+import ./terms/rules { is_stock, total }
 
 // At `ends`, up to `cap` unused units get the expiry `expires`, or none. It concerns the units that
 // expire exactly at `ends`, and that started at or after `starts`.
@@ -91,7 +92,7 @@ pub fn apply(carry: CarryOver, parts: [Portion]) -> (List<Portion>, List<Portion
       }
     }
 
-    proof carry_rules.one_more_from_back(carry, parts, place)
+    proof carried.one_more_from_back(carry, parts, place)
     if not concerns(carry, part) { continue }
 
     units = min(part.units, carry.cap - report.carried)

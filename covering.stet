@@ -9,8 +9,8 @@ part proofs/covering
 
 import ./drawing { Demand }
 import ./portions { Portion, Time }
-import ./rules { asked_at, demanded, is_gap, is_inside, is_reached, reached, total }
 import ./scoreboard { Scoreboard }
+import ./terms/rules { asked_at, is_gap, is_inside, is_reached, reached, total }
 
 // Returns demands, none before `now`, that `theirs` can meet and `ours` can't, if there are any.
 pub fn find_gap(ours: [Portion], theirs: [Portion], now: Time) -> List<Demand>? {

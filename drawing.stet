@@ -3,18 +3,18 @@
 part proofs/drawing
 
 import json { Json }
-import ./proofs/bottlenecks { after_one, is_most_served }
-import ./carry_rules {
-  asked_on, is_by_end, is_merged, is_stock, last_ledger, ledger_at, short_under,
-}
 import ./carrying { CarryOver, CarryReport }
-import ./proofs/jumping { Progress, have_ended, left_after, reports_of, stands_at }
 import ./portions { Portion, Time, Units }
+import ./proofs/bottlenecks
+import ./proofs/jumping { Progress, have_ended, left_after, reports_of, stands_at }
 import ./proofs/remainders
-import ./rules {
-  drawn_from, given_to, in_window, is_sooner, is_soonest_first, missed_by, short_by, windows_match,
-}
+import ./proofs/windows
 import ./shelves { Shelf }
+import ./terms/carry_rules { asked_on, is_by_end, last_ledger, ledger_at, short_under }
+import ./terms/rules {
+  after_one, drawn_from, given_to, in_window, is_merged, is_most_served, is_sooner,
+  is_soonest_first, is_stock, missed_by, short_by, windows_match,
+}
 
 pub data Demand { units: Units, at: Time }
 
@@ -66,7 +66,7 @@ pub fn draw_all(portions: [Portion], demands: [Demand]) -> Drawn {
   proof remainders.drawing_carries_on(portions, demands, queue)
   drawn = draw_under(portions, demands, [])
   spec stock = last_ledger(portions, demands, []).left
-  proof remainders.same_reach(stock, drawn.left)
+  proof windows.same_reach(stock, drawn.left)
   proof remainders.lapsing_carries_on(portions, demands, stock, drawn.left, Int.min_value())
   drawn
 }
@@ -153,7 +153,7 @@ pub fn draw_under(portions: [Portion], demands: [Demand], schedule: [CarryOver])
   proof pass.waits(turns.size, Int.max_value() + 1, served, last)
   proof pass.finishes(last)
   left = shelf.into_list()
-  proof rules.soonest_first_by_window(draws, last.left, left)
+  proof windows.soonest_first_by_window(draws, last.left, left)
   Drawn { left, draws, shortfalls, reports }
 }
 

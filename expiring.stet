@@ -9,22 +9,24 @@ must not panic
 must terminate
 
 import json { Json }
-import ./proofs/allocations
-import ./proofs/bottlenecks
-import ./carry_rules {
-  divide, due, goes_through, is_any_short, is_by_end, is_conserved, is_missed, is_past, is_reminder,
-  is_spare, is_unsettled, lapsing, last_ledger, reports_each, shares_an_end, short_under,
-}
 import ./carrying
 import ./covering
 import ./drawing
-import ./proofs/lapses
-import ./proofs/jumping
 import ./portions
+import ./proofs/allocations
+import ./proofs/bottlenecks
+import ./proofs/jumping
+import ./proofs/lapses
 import ./proofs/remainders
-import ./rules { in_window, is_in_order, is_over, usable }
 import ./proofs/shortages
 import ./proofs/spare_search { is_free }
+import ./proofs/steps
+import ./proofs/windows
+import ./terms/carry_rules {
+  divide, due, goes_through, is_any_short, is_by_end, is_conserved, is_missed, is_past, is_reminder,
+  is_spare, is_unsettled, lapsing, last_ledger, reports_each, shares_an_end, short_under,
+}
+import ./terms/rules { adds_no_shortage, in_window, is_in_order, is_most_served, is_over, usable }
 
 pub type Time = portions.Time
 pub type Units = portions.Units
@@ -272,7 +274,7 @@ pub fn Amount.subtract_partly(self, demands: [Demand], now: Time) -> (Outcome, L
   spec served = rules.total(result.0.used.portions)
   claim result.1.is_empty() == not rules.asks_too_much(@portions, demands)
   claim result.1.is_empty() or served < rules.demanded(demands)
-  claim bottlenecks.is_most_served(@portions, demands, served)
+  claim is_most_served(@portions, demands, served)
   claim result.0.accounts_for(self, now)
   claim rules.answers(demands, result.0.draws, result.1)
   claim rules.shortfalls_take_turns(result.1)
@@ -325,8 +327,8 @@ fn Outcome.of(take draws: List<Draw>, left: [Portion], now: Time, latest_end: Ti
 
   used = Amount { portions: portions.merge(draws.map(draw => draw.portion)) }
   unused = Amount { portions: portions.merge(left), latest_end }
-  proof rules.soonest_first_by_window(draws, left, unused.portions)
-  proof remainders.same_reach(left, unused.portions)
+  proof windows.soonest_first_by_window(draws, left, unused.portions)
+  proof windows.same_reach(left, unused.portions)
   Aged { lapsed, remaining } = unused.advance_to(now)
   prove rules.reach_alike_from(unused.portions, remaining.portions, now)
   Outcome { used, lapsed, remaining, draws }
@@ -352,8 +354,7 @@ pub fn Amount.spare(self, today: Time, known: [Demand]) -> Units fails Shortfall
 
   // The known demands are all met, so adding no shortage means that they still are.
   prove every extra: Demand {
-    bottlenecks.adds_no_shortage(@portions, known, extra)
-      == not rules.asks_too_much(@portions, known + [extra])
+    adds_no_shortage(@portions, known, extra) == not rules.asks_too_much(@portions, known + [extra])
   }
 
   @extra_served(today, known, before.left)
@@ -362,7 +363,7 @@ pub fn Amount.spare(self, today: Time, known: [Demand]) -> Units fails Shortfall
 // Like `spare`, but a known demand may be short already. It's then left no shorter.
 pub fn Amount.spare_despite_shortfalls(self, today: Time, known: [Demand]) -> Units {
   claim every units: Units {
-    bottlenecks.adds_no_shortage(@portions, known, Demand { units, at: today }) == (units <= result)
+    adds_no_shortage(@portions, known, Demand { units, at: today }) == (units <= result)
   }
 
   claim every units: Units {
@@ -383,18 +384,17 @@ pub fn Amount.spare_despite_shortfalls(self, today: Time, known: [Demand]) -> Un
 // exactly those that today can have at nobody's cost.
 fn Amount.extra_served(self, today: Time, known: [Demand], left: [Portion]) -> Units {
   spec before = rules.total(@portions) - rules.total(left)
-  proved require before >= 0 and bottlenecks.is_most_served(@portions, known, before)
+  proved require before >= 0 and is_most_served(@portions, known, before)
 
   claim every units: Units {
-    bottlenecks.adds_no_shortage(@portions, known, Demand { units, at: today }) == (units <= result)
+    adds_no_shortage(@portions, known, Demand { units, at: today }) == (units <= result)
   }
 
   everything = Demand { units: @total(), at: today }
   greedy = drawing.draw_all(@portions, known + [everything])
   spec after = rules.total(@portions) - rules.total(greedy.left)
   prove every units: Units {
-    bottlenecks.adds_no_shortage(@portions, known, Demand { units, at: today })
-      == (units <= after - before)
+    adds_no_shortage(@portions, known, Demand { units, at: today }) == (units <= after - before)
   } by {
     bottlenecks.difference_is_spare(@portions, known, everything, before, after, Demand {
       units,

@@ -1,6 +1,6 @@
 // The plain values that amounts are made of and drawn down by.
 
-import ./rules { in_window, is_in_order }
+import ./terms/rules { in_window, is_in_order }
 
 // A point in time, in whatever unit the caller counts in, such as days or milliseconds.
 pub type Time = Int

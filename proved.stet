@@ -1,12 +1,13 @@
 // Laws about several calls. This file is only here for its proofs, and users can't import it.
 import json { Json }
-import ./carry_rules { is_past }
 import ./expiring { Amount, CarryOver, CarryReport, Demand, Outcome, Portion, Time, TooLate, Units }
 import ./proofs/lapses
 import ./proofs/remainders
-import ./rules { missed_by, same_windows_same_list }
 import ./proofs/spare_search
 import ./proofs/steps
+import ./proofs/windows
+import ./terms/carry_rules { is_past }
+import ./terms/rules { missed_by }
 
 // Splitting a portion in two gives the very same amount, so no call can tell the difference.
 pub fn splitting_changes_nothing(parts: [Portion], place: Size, units: Int) -> Bool {
@@ -20,7 +21,7 @@ pub fn splitting_changes_nothing(parts: [Portion], place: Size, units: Int) -> B
   split.push(Portion { ..parts[place], units })
 
   (before, after) = (Amount.of(parts), Amount.of(split))
-  proof same_windows_same_list(before.portions, after.portions)
+  proof windows.same_windows_same_list(before.portions, after.portions)
   before == after
 }
 
@@ -139,9 +140,9 @@ pub fn steps_change_nothing(
     steps.sides(first.lapsed.portions, [], now)
     steps.sides(second.lapsed.portions, second.remaining.portions, now)
     steps.sides(both.lapsed.portions, both.remaining.portions, now)
-    same_windows_same_list(used.portions, both.used.portions)
-    same_windows_same_list(lapsed.portions, both.lapsed.portions)
-    same_windows_same_list(second.remaining.portions, both.remaining.portions)
+    windows.same_windows_same_list(used.portions, both.used.portions)
+    windows.same_windows_same_list(lapsed.portions, both.lapsed.portions)
+    windows.same_windows_same_list(second.remaining.portions, both.remaining.portions)
     prove every i in 0..later.size {
       missed_by(shorts, i) == missed_by(all_shorts, past.size + i)
     } by {

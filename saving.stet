@@ -2,6 +2,8 @@
 
 part of expiring
 
+import ./proofs/windows
+
 // A saved portion. If the amount has been through a carry-over, one more entry with no units says
 // so. Amounts used to be saved as plain lists of portions, and this way those still read.
 pub data Entry { units: Units, starts: Time, expires: Time?, carried_through: Time? = none }
@@ -52,8 +54,8 @@ pub Amount is StandIn {
       if saved.is_saved_as(old entries) { result is some(amount) and identical(amount, saved) }
     } by {
       if result is some(amount) and saved.is_saved_as(old entries) {
-        rules.same_windows_same_list(saved.portions, amount.portions)
-        carry_rules.same_past(saved.latest_end, amount.latest_end)
+        windows.same_windows_same_list(saved.portions, amount.portions)
+        steps.same_past(saved.latest_end, amount.latest_end)
       }
     }
 

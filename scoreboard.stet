@@ -3,7 +3,7 @@
 
 part proofs/scoreboard
 
-import ./rules { fits_int }
+import ./terms/rules { fits_int }
 
 pub data Best { score: Int, slot: Size }
 

@@ -3,12 +3,13 @@
 
 part proofs/shelves
 
-import ./proofs/bottlenecks { after_one }
-import ./carry_rules { after_carry, is_carried, is_merged, is_stock, report_of, since }
 import ./carrying { CarryOver, CarryReport }
 import ./portions { Portion, Time, Units, goes_first }
-import ./rules {
-  in_window, is_ahead, is_alike, is_in_order, is_inside, is_over, total, usable, windows_match,
+import ./proofs/carried
+import ./terms/carry_rules { after_carry, is_carried, report_of, since }
+import ./terms/rules {
+  after_one, in_window, is_ahead, is_alike, is_in_order, is_inside, is_merged, is_over, is_stock,
+  total, usable, windows_match,
 }
 
 // A portion waits in `by_start` until it's among the first that have been `opened`. It's then in

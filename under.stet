@@ -354,7 +354,7 @@ fn Amount.search_for_spare(
     proof spare_search.most_with_none(@portions, known)
     spare = @extra_served(today, known, before.left)
     prove every extra: Demand {
-      is_free(@portions, known, [], extra) == bottlenecks.adds_no_shortage(@portions, known, extra)
+      is_free(@portions, known, [], extra) == adds_no_shortage(@portions, known, extra)
     } by {
       spare_search.free_with_none(@portions, known, extra)
     }

@@ -1,11 +1,10 @@
-// Proves that the ceilings in bottlenecks.stet hold for every way of handing out the units.
+// Proves that no way of handing out the units serves more than the ceiling of any set of times.
 
-import ./bottlenecks { ceiling, is_most_served }
 import ../drawing { Demand, Draw }
 import ../portions { Portion, Time }
-import ../rules {
-  asked_at, demanded, drawn, drawn_from, given_to, in_window, is_alike, is_allocation, is_reached,
-  reached,
+import ../terms/rules {
+  asked_at, ceiling, demanded, drawn, drawn_from, given_to, in_window, is_alike, is_allocation,
+  is_most_served, is_reached, reached,
 }
 
 spec fn drawn_within_reach(draws: [Draw], times: [Time]) -> Int {

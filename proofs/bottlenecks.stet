@@ -6,42 +6,9 @@
 
 import ../drawing { Demand }
 import ../portions { Portion, Time, Units }
-import ../rules {
-  asked_at, demanded, is_alike, is_in_order, is_inside, is_reached, is_reduced, reached, total,
-  usable,
-}
-
-pub spec fn ceiling(parts: [Portion], demands: [Demand], times: [Time]) -> Int {
-  reached(parts, times) + demanded(demands) - asked_at(demands, times)
-}
-
-// Whether that many units is under every ceiling, and touches one.
-pub spec fn is_most_served(parts: [Portion], demands: [Demand], units: Int) -> Bool {
-  (every times: List<Time> { units <= ceiling(parts, demands, times) })
-    and any times: List<Time> { units == ceiling(parts, demands, times) }
-}
-
-// What the portion at `place` gives to a demand, after those ahead of it have given all they can.
-spec fn share(parts: [Portion], place: Int, units: Int, at: Time) -> Int {
-  require 0 <= place < parts.size
-
-  if not is_inside(parts[place], at) { return 0 }
-  min(parts[place].units, max(units - usable(parts[..place], at), 0))
-}
-
-// What's left after one demand.
-pub spec fn after_one(parts: [Portion], units: Int, at: Time) -> [Portion] {
-  claim is_reduced(parts, result)
-  claim every i in 0..parts.size {
-    result[i].units == parts[i].units - share(parts, i, units, at)
-  }
-
-  claim total(result) == total(parts) - min(max(units, 0), usable(parts, at))
-
-  last = parts.last() else return []
-  place = parts.size - 1
-  after_one(parts[..place], units, at)
-    + [Portion { ..last, units: last.units - share(parts, place, units, at) }]
+import ../terms/rules {
+  adds_no_shortage, after_one, asked_at, ceiling, demanded, is_in_order, is_inside, is_most_served,
+  is_reached, is_reduced, reached, total, usable,
 }
 
 pub spec fn after_all(parts: [Portion], demands: [Demand]) -> [Portion] {
@@ -201,14 +168,6 @@ pub proof fn all_served_unless_too_much(parts: [Portion], demands: [Demand], uni
   claim (units == demanded(demands)) == not rules.asks_too_much(parts, demands)
 
   prove ceiling(parts, demands, []) == demanded(demands)
-}
-
-// Whether one more demand raises the most that can be served by all that it asks for.
-pub spec fn adds_no_shortage(parts: [Portion], known: [Demand], extra: Demand) -> Bool {
-  any units: Units {
-    is_most_served(parts, known, units)
-      and is_most_served(parts, known + [extra], units + extra.units)
-  }
 }
 
 // One more demand raises the ceiling of each set that leaves out its time, and no other.

@@ -1,16 +1,18 @@
 // Proves that jumping from one demand to the next is the same as living through every time between.
 
-import ./bottlenecks { after_all, after_one, is_by_time }
-import ../carry_rules {
-  after_carry, asked_on, carry_at, due, is_by_end, is_conserved, is_stock, last_ledger, ledger_at,
-  report_of, short_under,
-}
 import ../carrying { CarryOver, CarryReport }
 import ../drawing { Demand, Draw, Shortfall }
 import ../portions { Portion, Time }
-import ../rules {
-  ahead_of, drawn_from, in_window, is_soonest_first, missed_by, short_by, total, usable,
+import ../terms/carry_rules {
+  after_carry, asked_on, carry_at, due, is_by_end, is_conserved, last_ledger, ledger_at, report_of,
+  short_under,
 }
+import ../terms/rules {
+  after_one, ahead_of, drawn_from, in_window, is_soonest_first, is_stock, missed_by, short_by,
+  total, usable,
+}
+import ./bottlenecks { after_all, is_by_time }
+import ./carried
 import ./shortages
 
 pub proof fn served_in_two_goes(parts: [Portion], first: Int, second: Int, at: Int) {
@@ -59,7 +61,7 @@ pub proof fn still_soonest_first(draws: [Draw], parts: [Portion], run: [CarryOve
     prove every part in after_carry(last, before) {
       every draw in draws { not rules.passes_over(draw, part) }
     } by {
-      carry_rules.comes_from(last, before, part)
+      carried.comes_from(last, before, part)
     }
   }
 }
@@ -273,9 +275,9 @@ proof fn conserved_until(parts: [Portion], demands: [Demand], plan: [CarryOver],
     was = ledger_at(parts, demands, plan, at - 1)
     left = after_one(was.left, asked_on(demands, at - 1), at - 1)
     used = was.used + carry_rules.taken(was.left, left)
-    carry_rules.still_conserved(parts, was.used + was.left, used + left, plan, was.reports)
+    carried.still_conserved(parts, was.used + was.left, used + left, plan, was.reports)
     if carry_at(plan, at) is some(carry) {
-      carry_rules.carrying_conserves(
+      carried.carrying_conserves(
         parts,
         carry_rules.Ledger { used, left, reports: was.reports },
         plan,
@@ -328,13 +330,7 @@ pub proof fn in_any_order(
   prove agree_until(schedule, plan, end)
   same_ledger(parts, demands, demands, due(schedule, now), due(plan, now), end)
   conserved_until(parts, demands, due(plan, now), end)
-  carry_rules.still_conserved(
-    parts,
-    ledger.used + ledger.left,
-    after,
-    due(plan, now),
-    ledger.reports,
-  )
+  carried.still_conserved(parts, ledger.used + ledger.left, after, due(plan, now), ledger.reports)
   reported_until(parts, demands, due(plan, now), end)
 }
 

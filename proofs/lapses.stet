@@ -4,17 +4,17 @@
 // fail to carry again. But that one would otherwise have lapsed already. So the proof compares two
 // stories that differ by one unit, and keeps count of how many fewer have lapsed so far.
 
-import ./bottlenecks { after_one }
-import ../carry_rules {
-  after_carry, asked_on, carry_at, expired_by, is_stock, lapsing, last_ledger, ledger_at, since,
-  with_expiry,
-}
 import ../carrying { CarryOver }
 import ../drawing { Demand }
+import ../portions { Portion, Time }
+import ../terms/carry_rules {
+  after_carry, asked_on, carry_at, expired_by, lapsing, ledger_at, since, with_expiry,
+}
+import ../terms/rules { after_one, fits_int, is_in_order, is_stock }
+import ./carried
 import ./jumping
 import ./margins { is_after, is_by, is_no_better, started, usable_by }
-import ../portions { Portion, Time }
-import ../rules { fits_int, is_in_order }
+import ./windows
 
 proof fn demand_leaves_expired(parts: [Portion], units: Int, at: Int, expiry: Time) {
   require expiry <= at
@@ -47,7 +47,7 @@ proof fn lapsed_for_good(
     (was, asked) = (ledger_at(parts, demands, plan, at - 1).left, asked_on(demands, at - 1))
     demand_leaves_expired(was, asked, at - 1, expiry)
     if carry_at(plan, at) is some(carry) {
-      carry_rules.after_is_carried(carry, after_one(was, asked, at - 1))
+      carried.after_is_carried(carry, after_one(was, asked, at - 1))
     }
   }
 }
@@ -239,8 +239,8 @@ proof fn behind_after_carry(a: [Portion], b: [Portion], carry: CarryOver, odd: T
     saved + gap(next_a, next_b, carry.ends, Int.min_value()),
   )
 
-  carry_rules.after_is_carried(carry, a)
-  carry_rules.after_is_carried(carry, b)
+  carried.after_is_carried(carry, a)
+  carried.after_is_carried(carry, b)
 }
 
 proof fn behind_after_lapse(a: [Portion], b: [Portion], at: Int, odd: Time?, saved: Int) {
@@ -426,6 +426,6 @@ pub proof fn same_expired(a: [Portion], b: [Portion], deadline: Time) {
 
   claim expired_by(a, deadline) == expired_by(b, deadline)
 
-  carry_rules.no_more_where(a, b, (_, expires) => not is_after(expires, deadline))
-  carry_rules.no_more_where(b, a, (_, expires) => not is_after(expires, deadline))
+  windows.no_more_where(a, b, (_, expires) => not is_after(expires, deadline))
+  windows.no_more_where(b, a, (_, expires) => not is_after(expires, deadline))
 }

@@ -3,12 +3,12 @@
 // What's left needn't be a part of what would have been, since a unit that's gone frees the cap for
 // another. But that one started no later, and so is no likelier to carry again.
 
-import ./bottlenecks { after_one }
-import ../carry_rules { after_carry, asked_on, carry_at, is_stock, ledger_at, on_hand, since }
 import ../carrying { CarryOver }
 import ../drawing { Demand }
 import ../portions { Portion, Time }
-import ../rules { is_in_order, is_inside, usable }
+import ../terms/carry_rules { after_carry, asked_on, carry_at, ledger_at, on_hand, since }
+import ../terms/rules { after_one, is_in_order, is_inside, is_stock, usable }
+import ./carried
 
 pub spec fn is_after(expiry: Time?, at: Int) -> Bool { not (expiry is some(end) and end <= at) }
 
@@ -135,8 +135,8 @@ proof fn no_better_after_carry(a: [Portion], b: [Portion], carry: CarryOver) {
 
   claim is_no_better(after_carry(carry, a), after_carry(carry, b), carry.ends)
 
-  carry_rules.after_is_carried(carry, a)
-  carry_rules.after_is_carried(carry, b)
+  carried.after_is_carried(carry, a)
+  carried.after_is_carried(carry, b)
 }
 
 pub proof fn stays_no_better(

@@ -1,10 +1,11 @@
 // Proves that later demands lose nothing by being drawn from what the earlier ones left.
 
-import ./bottlenecks { after_all, after_one, is_by_time }
-import ../carry_rules
 import ../drawing { Demand }
 import ../portions { Portion, Time }
-import ../rules { asked_at, carries_on, come_after, excess, is_in_order, reached, shortage }
+import ../terms/rules {
+  after_one, asked_at, carries_on, come_after, excess, is_in_order, reached, shortage,
+}
+import ./bottlenecks { after_all, is_by_time }
 import ./shortages { found_by_drawing }
 
 pub proof fn drawn_in_two_goes(parts: [Portion], first: [Demand], second: [Demand]) {
@@ -60,26 +61,6 @@ proof fn no_shorter_from(a: [Portion], b: [Portion], demands: [Demand], now: Tim
     prove reached(a, ahead) <= reached(a, times)
     prove excess(b, demands, ahead) <= shortage(b, demands)
   }
-}
-
-pub proof fn same_reach(a: [Portion], b: [Portion]) {
-  require rules.windows_match(a, b)
-
-  claim every times: List<Time> { reached(a, times) == reached(b, times) } by {
-    // Neither reaches more than the other, so they're equal.
-    no_more_reached(a, b, times)
-    no_more_reached(b, a, times)
-  }
-}
-
-proof fn no_more_reached(a: [Portion], b: [Portion], times: [Time]) {
-  require rules.windows_match(a, b)
-
-  claim reached(a, times) <= reached(b, times)
-
-  carry_rules.no_more_where(a, b, (starts, expires) => any at in times {
-    starts <= at and not (expires is some(end) and end <= at)
-  })
 }
 
 pub proof fn lapsing_carries_on(

@@ -92,12 +92,12 @@ proof fn carried_from_part(
       since(stock, expiry, from) == since(rest, expiry, from) + since(ended, expiry, from)
     }
   } by {
-    carry_rules.same_since(stock, rest + ended, expiry, from)
+    carried.same_since(stock, rest + ended, expiry, from)
   }
 
   prove every from: Time { since(rest, carry.ends, from) == 0 }
 
-  carry_rules.after_is_carried(carry, stock)
+  carried.after_is_carried(carry, stock)
   prove every expiry: Time? {
     every from: Time {
       since(after_carry(carry, stock), expiry, from) == since(rest + after, expiry, from)
@@ -107,7 +107,7 @@ proof fn carried_from_part(
   prove every window: Portion {
     in_window(after_carry(carry, stock), window) == in_window(rest + after, window)
   } by {
-    carry_rules.window_by_since(after_carry(carry, stock), window)
-    carry_rules.window_by_since(rest + after, window)
+    carried.window_by_since(after_carry(carry, stock), window)
+    carried.window_by_since(rest + after, window)
   }
 }

@@ -1,12 +1,12 @@
 // Proves how the shortage of a list of demands falls on each one of them.
 
-import ./bottlenecks { after_all, is_by_time }
 import ../drawing { Demand, Shortfall }
 import ../portions { Portion, Time }
-import ../rules {
-  ahead_of, is_reached, reached, asked_at, demanded, excess, is_in_order, missed_by, short_by,
+import ../terms/rules {
+  adds_no_shortage, ahead_of, asked_at, demanded, excess, is_in_order, missed_by, reached, short_by,
   shortage, total,
 }
+import ./bottlenecks { after_all, is_by_time }
 
 // The shortage is what goes unserved when the same demands are drawn in time order.
 pub proof fn found_by_drawing(parts: [Portion], demands: [Demand], queue: [Demand]) {
@@ -174,7 +174,7 @@ proof fn one_is_no_shorter(parts: [Portion], known: [Demand], extra: Demand, pla
 }
 
 pub proof fn nobody_is_shorter(parts: [Portion], known: [Demand], extra: Demand, place: Int) {
-  require 0 <= place <= known.size < 1 << 48, bottlenecks.adds_no_shortage(parts, known, extra)
+  require 0 <= place <= known.size < 1 << 48, adds_no_shortage(parts, known, extra)
 
   claim rules.costs_nobody(parts, known, extra, place)
 

@@ -1,16 +1,19 @@
 // Proves that the search for what's spare under carry-overs finds the one right number.
 
-import ./bottlenecks
-import ../carry_rules {
-  asked_on, costs_nobody_under, costs_somebody, is_spare, is_stock, last_ledger, ledger_at, on_hand,
-  short_under,
-}
 import ../carrying { CarryOver }
 import ../drawing { Demand, Shortfall }
+import ../portions { Portion, Time, Units }
+import ../terms/carry_rules {
+  asked_on, costs_nobody_under, costs_somebody, is_spare, last_ledger, ledger_at, on_hand,
+  short_under,
+}
+import ../terms/rules {
+  adds_no_shortage, is_most_served, is_stock, missed_by, name_their_demands, shortfalls_take_turns,
+  total,
+}
+import ./bottlenecks
 import ./jumping
 import ./margins { no_more_on_hand }
-import ../portions { Portion, Time, Units }
-import ../rules { missed_by, name_their_demands, shortfalls_take_turns, total }
 import ./shortages
 
 // What the first `count` demands are short by at one time, between them.
@@ -254,9 +257,9 @@ proof fn served_with_none(parts: [Portion], known: [Demand], extra: Demand, at: 
 pub proof fn free_with_none(parts: [Portion], known: [Demand], extra: Demand) {
   require is_stock(parts), known.size < 1 << 48
 
-  claim is_free(parts, known, [], extra) == bottlenecks.adds_no_shortage(parts, known, extra)
+  claim is_free(parts, known, [], extra) == adds_no_shortage(parts, known, extra)
 
-  if bottlenecks.adds_no_shortage(parts, known, extra) {
+  if adds_no_shortage(parts, known, extra) {
     all = known[..0] + [extra] + known[0..]
     shortages.nobody_is_shorter(parts, known, extra, 0)
     prove every i in 0..all.size {
@@ -278,7 +281,7 @@ pub proof fn most_with_none(parts: [Portion], demands: [Demand]) {
   require is_stock(parts), demands.size <= 1 << 48
 
   spec served = total(parts) - total(last_ledger(parts, demands, []).left)
-  claim 0 <= served <= Int.max_value() and bottlenecks.is_most_served(parts, demands, served)
+  claim 0 <= served <= Int.max_value() and is_most_served(parts, demands, served)
 
   queue = demands.sorted_by(demand => demand.at)
   jumping.left_with_none(parts, demands, queue)

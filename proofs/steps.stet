@@ -1,16 +1,17 @@
 // Proves that under carry-overs, carrying on from what remains is the same as never having stopped.
 
-import ./bottlenecks { after_one }
-import ../carry_rules {
-  Ledger, after_carry, asked_on, carry_at, concerns, divide, due, is_merged, is_missed, is_past,
-  is_stock, last_ledger, ledger_at, on_hand, shares_an_end, short_under, since,
-}
 import ../carrying { CarryOver }
 import ../drawing { Demand }
+import ../portions { Portion, Time }
+import ../terms/carry_rules {
+  Ledger, after_carry, asked_on, carry_at, concerns, divide, due, is_missed, is_past, last_ledger,
+  ledger_at, on_hand, shares_an_end, short_under, since,
+}
+import ../terms/rules { after_one, in_window, is_merged, is_over, is_stock, usable }
+import ./bottlenecks
+import ./carried
 import ./jumping
 import ./margins { is_after, usable_by }
-import ../portions { Portion, Time }
-import ../rules { in_window, is_over, usable }
 
 // How things stand once the demands at `at` have been served.
 spec fn closed_at(parts: [Portion], demands: [Demand], plan: [CarryOver], at: Int) -> Ledger {
@@ -82,7 +83,7 @@ proof fn nothing_to_redo(rest: [Portion], later: [Demand], plan: [CarryOver], at
     nothing_to_redo(rest, later, plan, at - 1)
     prove asked_on(later, at - 1) == 0
     bottlenecks.nothing_to_draw(rest, 0, at - 1)
-    if carry_at(plan, at) is some(carry) { carry_rules.only_one_is_carried(carry, rest, rest) }
+    if carry_at(plan, at) is some(carry) { carried.only_one_is_carried(carry, rest, rest) }
   }
 }
 
@@ -108,7 +109,7 @@ proof fn lapsed_adds_nothing(
 
   claim since(whole, expiry, from) == since(rest, expiry, from)
 
-  carry_rules.same_since(whole, lapsed + rest, expiry, from)
+  carried.same_since(whole, lapsed + rest, expiry, from)
 }
 
 proof fn same_usable(whole: [Portion], lapsed: [Portion], rest: [Portion], at: Int, limit: Time?) {
@@ -163,8 +164,8 @@ proof fn sum_after_demand(
       prove in_window(lapsed, window) == 0
       same_after_demand(whole, lapsed, rest, units, at, expiry, from)
       same_after_demand(whole, lapsed, rest, units, at, expiry, from + 1)
-      carry_rules.window_by_since(next_whole, window)
-      carry_rules.window_by_since(next_rest, window)
+      carried.window_by_since(next_whole, window)
+      carried.window_by_since(next_rest, window)
     }
   }
 }
@@ -201,8 +202,8 @@ proof fn sum_after_carry(whole: [Portion], lapsed: [Portion], rest: [Portion], c
     in_window(after_carry(carry, whole), window)
       == in_window(lapsed, window) + in_window(after_carry(carry, rest), window)
   } by {
-    carry_rules.window_after_carry(carry, whole, window)
-    carry_rules.window_after_carry(carry, rest, window)
+    carried.window_after_carry(carry, whole, window)
+    carried.window_after_carry(carry, rest, window)
     lapsed_adds_nothing(
       whole,
       lapsed,
@@ -356,10 +357,19 @@ proof fn no_new_windows(parts: [Portion], demands: [Demand], plan: [CarryOver], 
       prove every part in after_carry(carry, left) {
         any was in parts { rules.is_alike(part, was) }
       } by {
-        carry_rules.comes_from(carry, left, part)
+        carried.comes_from(carry, left, part)
       }
     }
   }
+}
+
+pub proof fn same_past(a: Time?, b: Time?) {
+  require every ends: Time { is_past(ends, a) == is_past(ends, b) }
+
+  claim a == b
+
+  if a is some(ends) { prove is_past(ends, a) and is_past(ends, b) }
+  if b is some(ends) { prove is_past(ends, b) and is_past(ends, a) }
 }
 
 // A past carry-over that concerns none of the units reports zeros. So do all before it, which are

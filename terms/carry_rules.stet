@@ -1,13 +1,10 @@
 // The terms that the claims about carry-overs are written in. Like rules.stet, none of this is
 // compiled, and it calls none of the code that it describes.
 
-part proofs/carry_rules
-
-import ./proofs/bottlenecks { after_one }
-import ./carrying { CarryOver, CarryReport }
-import ./drawing { Demand, Shortfall }
-import ./portions { Portion, Time }
-import ./rules { in_window, is_ahead, is_alike, is_in_order, is_over, total }
+import ../carrying { CarryOver, CarryReport }
+import ../drawing { Demand, Shortfall }
+import ../portions { Portion, Time }
+import ./rules { after_one, in_window, is_ahead, is_alike, is_merged, is_over, is_stock, total }
 
 pub spec fn shares_an_end(plan: [CarryOver]) -> Bool {
   any j in 0..plan.size {
@@ -58,13 +55,50 @@ pub spec fn is_report(carry: CarryOver, before: [Portion], report: CarryReport) 
     and report.lost == concerned - report.carried
 }
 
-pub spec fn is_merged(parts: [Portion]) -> Bool {
-  is_in_order(parts) and every part in parts { part.units > 0 }
+spec fn inserted(parts: [Portion], new: Portion) -> [Portion] {
+  require is_merged(parts), total(parts) + new.units <= Int.max_value()
+
+  claim is_merged(result) and total(result) == total(parts) + new.units
+  claim every part in result {
+    is_alike(part, new) or any was in parts { is_alike(part, was) }
+  }
+
+  claim every window: Portion {
+    in_window(result, window) == in_window(parts + [new], window)
+  }
+
+  if new.units == 0 { return parts }
+  last = parts.last() else return [new]
+  rest = parts[..parts.size - 1]
+  if is_alike(last, new) {
+    return rest + [Portion { ..last, units: last.units + new.units }]
+  }
+
+  if is_ahead(last, new) { parts + [new] } else { inserted(rest, new) + [last] }
 }
 
-// Whether the portions could be an amount's, though some may be empty.
-pub spec fn is_stock(parts: [Portion]) -> Bool {
-  is_in_order(parts) and total(parts) <= Int.max_value()
+pub spec fn all_inserted(parts: [Portion]) -> [Portion] {
+  require total(parts) <= Int.max_value()
+
+  claim is_merged(result) and total(result) == total(parts)
+  claim every window: Portion { in_window(result, window) == in_window(parts, window) }
+
+  last = parts.last() else return []
+  inserted(all_inserted(parts[..parts.size - 1]), last)
+}
+
+// Splits each portion that's concerned into what stays and what carries, starting from the back.
+pub spec fn split(carry: CarryOver, parts: [Portion]) -> [Portion] {
+  claim total(result) == total(parts)
+  claim every at: Time { starting(result, at) == starting(parts, at) }
+
+  last = parts.last() else return []
+  rest = parts[..parts.size - 1]
+  if not concerns(carry, last) { return split(carry, rest) + [last] }
+  units = min(last.units, carry.cap)
+  split(CarryOver { ..carry, cap: carry.cap - units }, rest)
+    + [Portion { ..last, units: last.units - units }]
+    + [Portion { units, starts: last.starts, expires: carry.expires }]
 }
 
 // The one merged list that `is_carried` allows, as `only_one_is_carried` shows.
@@ -193,15 +227,6 @@ pub spec fn is_unsettled(demands: [Demand], plan: [CarryOver], now: Time) -> Boo
 
 // Whether a carry-over with this end is past, for an amount whose latest ended at `through`.
 pub spec fn is_past(ends: Time, through: Time?) -> Bool { through is some(last) and ends <= last }
-
-pub proof fn same_past(a: Time?, b: Time?) {
-  require every ends: Time { is_past(ends, a) == is_past(ends, b) }
-
-  claim a == b
-
-  if a is some(ends) { prove is_past(ends, a) and is_past(ends, b) }
-  if b is some(ends) { prove is_past(ends, b) and is_past(ends, a) }
-}
 
 // Whether just those carry-overs are past `after` that were `before`, or that end no later than one
 // that was applied.

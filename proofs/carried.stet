@@ -1,35 +1,13 @@
 // Shows that exactly one list of portions can follow a carry-over, and what that list keeps.
 
-part of carry_rules
-
-// Takes one window at a time out of both lists.
-pub proof fn no_more_where(a: [Portion], b: [Portion], keep: fn(Time, Time?) -> Bool) {
-  require every window: Portion {
-    if keep(window.starts, window.expires) { in_window(a, window) <= in_window(b, window) }
-  }
-
-  decreases a.size
-
-  claim units_where(a, keep) <= units_where(b, keep)
-
-  if a.first() is some(one) {
-    other_a = a.filter(part => not is_alike(part, one))
-    other_b = b.filter(part => not is_alike(part, one))
-
-    no_more_where(other_a, other_b, keep)
-    if keep(one.starts, one.expires) {
-      prove units_where(a, keep) == units_where(other_a, keep) + in_window(a, one)
-      prove units_where(b, keep) == units_where(other_b, keep) + in_window(b, one)
-    } else {
-      prove units_where(a, keep) == units_where(other_a, keep)
-      prove units_where(b, keep) == units_where(other_b, keep)
-    }
-  }
+import ../carrying { CarryOver, CarryReport }
+import ../portions { Portion, Time }
+import ../terms/carry_rules {
+  Ledger, after_carry, all_inserted, carried_since, carry_at, concerns, gain, is_carried,
+  is_conserved, report_of, since, split, starting, with_expiry,
 }
-
-pub spec fn units_where(parts: [Portion], keep: fn(Time, Time?) -> Bool) -> Int {
-  parts.sum(part => if keep(part.starts, part.expires) { part.units } else { 0 })
-}
+import ../terms/rules { in_window, is_in_order, is_merged, is_stock, total }
+import ./windows
 
 pub proof fn same_since(a: [Portion], b: [Portion], expiry: Time?, from: Int) {
   require every window: Portion {
@@ -38,8 +16,8 @@ pub proof fn same_since(a: [Portion], b: [Portion], expiry: Time?, from: Int) {
 
   claim since(a, expiry, from) == since(b, expiry, from)
 
-  no_more_where(a, b, (starts, expires) => expires == expiry and starts >= from)
-  no_more_where(b, a, (starts, expires) => expires == expiry and starts >= from)
+  windows.no_more_where(a, b, (starts, expires) => expires == expiry and starts >= from)
+  windows.no_more_where(b, a, (starts, expires) => expires == expiry and starts >= from)
 }
 
 pub proof fn window_by_since(parts: [Portion], window: Portion) {
@@ -60,7 +38,7 @@ pub proof fn same_since_same_list(a: [Portion], b: [Portion]) {
     window_by_since(a, window)
   }
 
-  rules.same_windows_same_list(a, b)
+  windows.same_windows_same_list(a, b)
 }
 
 pub proof fn merging_keeps_carried(
@@ -79,52 +57,6 @@ pub proof fn merging_keeps_carried(
   } by {
     same_since(merged, loose, expiry, from)
   }
-}
-
-spec fn inserted(parts: [Portion], new: Portion) -> [Portion] {
-  require is_merged(parts), total(parts) + new.units <= Int.max_value()
-
-  claim is_merged(result) and total(result) == total(parts) + new.units
-  claim every part in result {
-    is_alike(part, new) or any was in parts { is_alike(part, was) }
-  }
-
-  claim every window: Portion {
-    in_window(result, window) == in_window(parts + [new], window)
-  }
-
-  if new.units == 0 { return parts }
-  last = parts.last() else return [new]
-  rest = parts[..parts.size - 1]
-  if is_alike(last, new) {
-    return rest + [Portion { ..last, units: last.units + new.units }]
-  }
-
-  if is_ahead(last, new) { parts + [new] } else { inserted(rest, new) + [last] }
-}
-
-spec fn all_inserted(parts: [Portion]) -> [Portion] {
-  require total(parts) <= Int.max_value()
-
-  claim is_merged(result) and total(result) == total(parts)
-  claim every window: Portion { in_window(result, window) == in_window(parts, window) }
-
-  last = parts.last() else return []
-  inserted(all_inserted(parts[..parts.size - 1]), last)
-}
-
-// Splits each portion that's concerned into what stays and what carries, starting from the back.
-spec fn split(carry: CarryOver, parts: [Portion]) -> [Portion] {
-  claim total(result) == total(parts)
-  claim every at: Time { starting(result, at) == starting(parts, at) }
-
-  last = parts.last() else return []
-  rest = parts[..parts.size - 1]
-  if not concerns(carry, last) { return split(carry, rest) + [last] }
-  units = min(last.units, carry.cap)
-  split(CarryOver { ..carry, cap: carry.cap - units }, rest)
-    + [Portion { ..last, units: last.units - units }]
-    + [Portion { units, starts: last.starts, expires: carry.expires }]
 }
 
 proof fn split_is_carried(carry: CarryOver, parts: [Portion], expiry: Time?, from: Int) {
@@ -227,8 +159,8 @@ pub proof fn same_starting(a: [Portion], b: [Portion], at: Time) {
 
   claim starting(a, at) == starting(b, at)
 
-  no_more_where(a, b, (starts, _) => starts == at)
-  no_more_where(b, a, (starts, _) => starts == at)
+  windows.no_more_where(a, b, (starts, _) => starts == at)
+  windows.no_more_where(b, a, (starts, _) => starts == at)
 }
 
 pub proof fn still_conserved(
@@ -243,8 +175,8 @@ pub proof fn still_conserved(
 
   claim is_conserved(before, b, plan, reports)
 
-  no_more_where(a, b, (_, _) => true)
-  no_more_where(b, a, (_, _) => true)
+  windows.no_more_where(a, b, (_, _) => true)
+  windows.no_more_where(b, a, (_, _) => true)
   prove every at: Time { starting(a, at) == starting(b, at) } by { same_starting(a, b, at) }
   prove every expiry: Time? { with_expiry(a, expiry) == with_expiry(b, expiry) } by {
     same_since(a, b, expiry, Int.min_value())

@@ -1,8 +1,8 @@
 // The terms that the package's claims are written in. None of this is compiled, and it calls none
 // of the code that it describes.
 
-import ./drawing { Demand, Draw, Shortfall }
-import ./portions { Portion, Time }
+import ../drawing { Demand, Draw, Shortfall }
+import ../portions { Portion, Time, Units }
 
 pub spec fn total(parts: [Portion]) -> Int { parts.sum(part => part.units) }
 
@@ -44,6 +44,16 @@ pub spec fn is_in_order(parts: [Portion]) -> Bool {
   }
 }
 
+// Whether the portions are as an amount keeps them: in order, and none empty.
+pub spec fn is_merged(parts: [Portion]) -> Bool {
+  is_in_order(parts) and every part in parts { part.units > 0 }
+}
+
+// Whether the portions could be an amount's, though some may be empty.
+pub spec fn is_stock(parts: [Portion]) -> Bool {
+  is_in_order(parts) and total(parts) <= Int.max_value()
+}
+
 pub spec fn fits_int(n: Int) -> Bool { Int.min_value() <= n <= Int.max_value() }
 
 pub spec fn can_shift(part: Portion, offset: Int) -> Bool {
@@ -65,6 +75,29 @@ pub spec fn is_reduced(before: [Portion], after: [Portion]) -> Bool {
   after.size == before.size and every i in 0..before.size {
     is_alike(after[i], before[i]) and after[i].units <= before[i].units
   }
+}
+
+// What the portion at `place` gives to a demand, after those ahead of it have given all they can.
+spec fn share(parts: [Portion], place: Int, units: Int, at: Time) -> Int {
+  require 0 <= place < parts.size
+
+  if not is_inside(parts[place], at) { return 0 }
+  min(parts[place].units, max(units - usable(parts[..place], at), 0))
+}
+
+// What's left after one demand.
+pub spec fn after_one(parts: [Portion], units: Int, at: Time) -> [Portion] {
+  claim is_reduced(parts, result)
+  claim every i in 0..parts.size {
+    result[i].units == parts[i].units - share(parts, i, units, at)
+  }
+
+  claim total(result) == total(parts) - min(max(units, 0), usable(parts, at))
+
+  last = parts.last() else return []
+  place = parts.size - 1
+  after_one(parts[..place], units, at)
+    + [Portion { ..last, units: last.units - share(parts, place, units, at) }]
 }
 
 // The units that were drawn from portions with the same window as `window`.
@@ -147,12 +180,6 @@ pub spec fn is_soonest_first(draws: [Draw], left: [Portion]) -> Bool {
     }
 }
 
-pub proof fn soonest_first_by_window(draws: [Draw], a: [Portion], b: [Portion]) {
-  require is_soonest_first(draws, a), windows_match(a, b)
-
-  claim is_soonest_first(draws, b)
-}
-
 pub spec fn demanded(demands: [Demand]) -> Int { demands.sum(demand => demand.units) }
 
 pub spec fn asked_at(demands: [Demand], times: [Time]) -> Int {
@@ -199,6 +226,26 @@ spec fn largest_excess(parts: [Portion], demands: [Demand], limit: Int) -> Int {
   if limit <= 0 { return excess(parts, demands, []) }
   if any times: List<Time> { excess(parts, demands, times) == limit } { return limit }
   largest_excess(parts, demands, limit - 1)
+}
+
+// The most that any way of handing out the units could serve. The demands at these times get at
+// most the units that they reach, and the others at most what they ask for.
+pub spec fn ceiling(parts: [Portion], demands: [Demand], times: [Time]) -> Int {
+  reached(parts, times) + demanded(demands) - asked_at(demands, times)
+}
+
+// Whether that many units is under every ceiling, and touches one.
+pub spec fn is_most_served(parts: [Portion], demands: [Demand], units: Int) -> Bool {
+  (every times: List<Time> { units <= ceiling(parts, demands, times) })
+    and any times: List<Time> { units == ceiling(parts, demands, times) }
+}
+
+// Whether one more demand raises the most that can be served by all that it asks for.
+pub spec fn adds_no_shortage(parts: [Portion], known: [Demand], extra: Demand) -> Bool {
+  any units: Units {
+    is_most_served(parts, known, units)
+      and is_most_served(parts, known + [extra], units + extra.units)
+  }
 }
 
 // The demands whose turns come before that of the one at `index`.
@@ -274,19 +321,5 @@ pub spec fn carries_on(parts: [Portion], earlier: [Demand], left: [Portion], now
 pub spec fn reach_alike_from(a: [Portion], b: [Portion], now: Time) -> Bool {
   every times: List<Time> {
     if every at in times { at >= now } { reached(a, times) == reached(b, times) }
-  }
-}
-
-// There's only one way to list the same units in order.
-pub proof fn same_windows_same_list(a: [Portion], b: [Portion]) {
-  require is_in_order(a), every part in a { part.units > 0 }
-  require is_in_order(b), every part in b { part.units > 0 }
-  require every window: Portion { in_window(a, window) == in_window(b, window) }
-
-  claim a == b
-
-  if a.size > 0 and b.size > 0 {
-    prove a[a.size - 1] == b[b.size - 1]
-    same_windows_same_list(a[..a.size - 1], b[..b.size - 1])
   }
 }
