@@ -6,7 +6,9 @@ import json { Json }
 import ./carrying { CarryOver, CarryReport }
 import ./portions { Portion, Time, Units }
 import ./proofs/bottlenecks
+import ./proofs/empty_plans
 import ./proofs/jumping { Progress, have_ended, left_after, reports_of, stands_at }
+import ./proofs/one_demand
 import ./proofs/remainders
 import ./proofs/windows
 import ./shelves { Shelf }
@@ -52,7 +54,7 @@ pub fn draw_all(portions: [Portion], demands: [Demand]) -> Drawn {
   claim every index in 0..demands.size {
     missed_by(result.shortfalls, index) == short_by(portions, demands, index)
   } by {
-    jumping.short_with_none(portions, demands, index)
+    empty_plans.short_with_none(portions, demands, index)
   }
 
   claim every window: Portion {
@@ -60,8 +62,8 @@ pub fn draw_all(portions: [Portion], demands: [Demand]) -> Drawn {
   }
 
   spec queue = demands.sorted_by(demand => demand.at)
-  proof jumping.left_with_none(portions, demands, queue)
-  proof jumping.windows_with_none(portions, demands, Int.max_value() + 1)
+  proof empty_plans.left_with_none(portions, demands, queue)
+  proof empty_plans.windows_with_none(portions, demands, Int.max_value() + 1)
   proof bottlenecks.serves_the_most(portions, queue)
   proof remainders.drawing_carries_on(portions, demands, queue)
   drawn = draw_under(portions, demands, [])
@@ -230,12 +232,17 @@ fn serve(edit shelf: Shelf, turn: Turn, edit draws: List<Draw>) -> Units {
     spec before = shelf.stock
     portion = shelf.draw(missing) else break
     proof shelves.first_is_drawn(before, portion, turn.demand.at)
-    proof jumping.served_in_two_goes(before, portion.units, missing - portion.units, turn.demand.at)
+    proof one_demand.served_in_two_goes(
+      before,
+      portion.units,
+      missing - portion.units,
+      turn.demand.at,
+    )
     draws.push(Draw { demand: turn.index, at: turn.demand.at, portion })
     missing -= portion.units
   }
 
-  proof bottlenecks.nothing_to_draw(shelf.stock, missing, turn.demand.at)
+  proof one_demand.nothing_to_draw(shelf.stock, missing, turn.demand.at)
   missing
 }
 

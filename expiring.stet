@@ -15,12 +15,12 @@ import ./drawing
 import ./portions
 import ./proofs/allocations
 import ./proofs/bottlenecks
-import ./proofs/jumping
 import ./proofs/lapses
+import ./proofs/ledger_facts
+import ./proofs/pasts
 import ./proofs/remainders
 import ./proofs/shortages
 import ./proofs/spare_search { is_free }
-import ./proofs/steps
 import ./proofs/windows
 import ./terms/carry_rules {
   divide, due, goes_through, is_any_short, is_by_end, is_conserved, is_missed, is_past, is_reminder,

@@ -2,10 +2,12 @@
 import json { Json }
 import ./expiring { Amount, CarryOver, CarryReport, Demand, Outcome, Portion, Time, TooLate, Units }
 import ./proofs/lapses
+import ./proofs/ledger_facts
+import ./proofs/pasts
 import ./proofs/remainders
 import ./proofs/spare_search
 import ./proofs/steps
-import ./proofs/windows
+import ./proofs/windows { same_windows_same_list }
 import ./terms/carry_rules { is_past }
 import ./terms/rules { missed_by }
 
@@ -21,7 +23,7 @@ pub fn splitting_changes_nothing(parts: [Portion], place: Size, units: Int) -> B
   split.push(Portion { ..parts[place], units })
 
   (before, after) = (Amount.of(parts), Amount.of(split))
-  proof windows.same_windows_same_list(before.portions, after.portions)
+  proof same_windows_same_list(before.portions, after.portions)
   before == after
 }
 
@@ -130,7 +132,16 @@ pub fn steps_change_nothing(
     rest: first.remaining.portions,
   }
 
-  proof step.leaves_none_late(amount.carried_through(), first.remaining.carried_through())
+  proof pasts.leaves_none_late(
+    amount.portions,
+    past,
+    plan,
+    midway,
+    step.lapsed,
+    step.rest,
+    amount.carried_through(),
+    first.remaining.carried_through(),
+  )
   (second, shorts, _) = first.remaining.subtract_partly_under(later, now, plan)
   (both, all_shorts, _) = amount.subtract_partly_under(past + later, now, plan)
   (used, lapsed) = (first.used.plus(second.used), first.lapsed.plus(second.lapsed))
@@ -140,9 +151,9 @@ pub fn steps_change_nothing(
     steps.sides(first.lapsed.portions, [], now)
     steps.sides(second.lapsed.portions, second.remaining.portions, now)
     steps.sides(both.lapsed.portions, both.remaining.portions, now)
-    windows.same_windows_same_list(used.portions, both.used.portions)
-    windows.same_windows_same_list(lapsed.portions, both.lapsed.portions)
-    windows.same_windows_same_list(second.remaining.portions, both.remaining.portions)
+    same_windows_same_list(used.portions, both.used.portions)
+    same_windows_same_list(lapsed.portions, both.lapsed.portions)
+    same_windows_same_list(second.remaining.portions, both.remaining.portions)
     prove every i in 0..later.size {
       missed_by(shorts, i) == missed_by(all_shorts, past.size + i)
     } by {
@@ -223,8 +234,8 @@ fn Update.apply_to(self, amount: Amount, plan: [CarryOver], carry: CarryOver) ->
   sum = amount.plus(@added) catch _ { return none }
   (outcome, _, reports) = sum.subtract_partly_under(@demands, @now, plan) catch _ { return none }
   spec applied = carry_rules.due(plan, @now)
-  proof steps.ends_differ(plan)
-  proof steps.past_moves_nothing(
+  proof ledger_facts.ends_differ(plan)
+  proof pasts.past_moves_nothing(
     sum.portions,
     @demands,
     applied,

@@ -55,7 +55,7 @@ pub Amount is StandIn {
     } by {
       if result is some(amount) and saved.is_saved_as(old entries) {
         windows.same_windows_same_list(saved.portions, amount.portions)
-        steps.same_past(saved.latest_end, amount.latest_end)
+        pasts.same_past(saved.latest_end, amount.latest_end)
       }
     }
 

@@ -127,7 +127,7 @@ pub fn Amount.advance_to_under(
   schedule = @schedule_for([], carry_overs)
   (outcome, _, reports) = @settle([], now, schedule)
   prove outcome.draws.is_empty()
-  proof jumping.in_any_order(
+  proof ledger_facts.in_any_order(
     @portions,
     [],
     schedule,
@@ -183,7 +183,7 @@ pub fn Amount.subtract_under(
   claim if succeeds { rules.answers(demands, result.0.draws, []) }
 
   (outcome, shortfalls, reports) = @subtract_partly_under(demands, now, carry_overs)
-  proof jumping.first_is_earliest_under(@portions, demands, carry_overs, shortfalls)
+  proof ledger_facts.first_is_earliest_under(@portions, demands, carry_overs, shortfalls)
   if shortfalls.first() is some(first) { fail first }
   (outcome, reports)
 }
@@ -240,7 +240,7 @@ pub fn Amount.subtract_partly_under(
   }
 
   settled = @settle(demands, now, schedule)
-  proof jumping.in_any_order(
+  proof ledger_facts.in_any_order(
     @portions,
     demands,
     schedule,
@@ -248,7 +248,7 @@ pub fn Amount.subtract_partly_under(
     now,
     settled.0.all_portions(),
   )
-  proof jumping.same_shortfalls(@portions, demands, due(schedule, now), carry_overs)
+  proof ledger_facts.same_shortfalls(@portions, demands, due(schedule, now), carry_overs)
   settled
 }
 
@@ -301,8 +301,8 @@ pub fn Amount.spare_under(self, today: Time, known: [Demand], carry_overs: [Carr
 
   schedule = @schedule_for(known + [Demand { units: 0, at: today }], carry_overs)
   before = drawing.draw_under(@portions, known, schedule)
-  proof jumping.same_shortfalls(@portions, known, schedule, carry_overs)
-  proof jumping.first_is_earliest_under(@portions, known, carry_overs, before.shortfalls)
+  proof ledger_facts.same_shortfalls(@portions, known, schedule, carry_overs)
+  proof ledger_facts.first_is_earliest_under(@portions, known, carry_overs, before.shortfalls)
   proof spare_search.same_spare(@portions, known, schedule, carry_overs, today)
   if before.shortfalls.first() is some(first) { fail first }
   @search_for_spare(today, known, schedule, before)

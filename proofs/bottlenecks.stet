@@ -32,12 +32,6 @@ spec fn served(parts: [Portion], demands: [Demand]) -> Int {
   total(parts) - total(after_all(parts, demands))
 }
 
-pub proof fn nothing_to_draw(parts: [Portion], units: Int, at: Time) {
-  require units == 0 or every part in parts { part.units == 0 or not is_inside(part, at) }
-
-  claim after_one(parts, units, at) == parts
-}
-
 // How taking units away changes what some times reach.
 proof fn reach_after(before: [Portion], after: [Portion], times: [Time]) {
   require is_reduced(before, after)

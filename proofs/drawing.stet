@@ -141,7 +141,7 @@ proof fn Pass.serves_turn(self, done: Int, was: Progress, now: Progress) {
   prove stands_at(@parts, @demands, @schedule, own.at, asked, was)
   prove asked_on(@queue()[..done + 1], own.at) == asked + own.units
   earlier_turns(@demands, @turns, done)
-  jumping.served_in_two_goes(
+  one_demand.served_in_two_goes(
     ledger_at(@parts, @demands, @schedule, own.at).left,
     asked,
     own.units,
@@ -159,5 +159,5 @@ proof fn Pass.finishes(self, now: Progress) {
   }
 
   prove stands_at(@parts, @demands, @schedule, Int.max_value() + 1, 0, now)
-  bottlenecks.nothing_to_draw(ledger.left, 0, Int.max_value() + 1)
+  one_demand.nothing_to_draw(ledger.left, 0, Int.max_value() + 1)
 }

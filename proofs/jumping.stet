@@ -1,33 +1,12 @@
 // Proves that jumping from one demand to the next is the same as living through every time between.
 
 import ../carrying { CarryOver, CarryReport }
-import ../drawing { Demand, Draw, Shortfall }
-import ../portions { Portion, Time }
-import ../terms/carry_rules {
-  after_carry, asked_on, carry_at, due, is_by_end, is_conserved, last_ledger, ledger_at, report_of,
-  short_under,
-}
-import ../terms/rules {
-  after_one, ahead_of, drawn_from, in_window, is_soonest_first, is_stock, missed_by, short_by,
-  total, usable,
-}
-import ./bottlenecks { after_all, is_by_time }
+import ../drawing { Demand, Draw }
+import ../portions { Portion }
+import ../terms/carry_rules { after_carry, asked_on, carry_at, is_by_end, ledger_at, report_of }
+import ../terms/rules { after_one, drawn_from, in_window, is_soonest_first, is_stock, total }
 import ./carried
-import ./shortages
-
-pub proof fn served_in_two_goes(parts: [Portion], first: Int, second: Int, at: Int) {
-  require first >= 0, second >= 0
-  decreases parts.size
-
-  claim usable(after_one(parts, first, at), at) == max(usable(parts, at) - first, 0)
-  claim after_one(after_one(parts, first, at), second, at) == after_one(parts, first + second, at)
-
-  if parts.size > 0 {
-    last = parts.size - 1
-    served_in_two_goes(parts[..last], first, second, at)
-    prove after_one(parts, first, at)[..last] == after_one(parts[..last], first, at)
-  }
-}
+import ./one_demand
 
 pub spec fn left_after(parts: [Portion], run: [CarryOver]) -> [Portion] {
   claim if is_stock(parts) { is_stock(result) and total(result) == total(parts) }
@@ -128,7 +107,7 @@ proof fn one_tick(
     drawn_from(now.draws, window) == in_window(ledger.used, window)
   }
 
-  bottlenecks.nothing_to_draw(now.left, 0, at)
+  one_demand.nothing_to_draw(now.left, 0, at)
 }
 
 pub proof fn moves_on(
@@ -157,200 +136,5 @@ pub proof fn moves_on(
     one_tick(parts, demands, schedule, to, was.carried(schedule[start..fewer]), now)
   } else {
     one_tick(parts, demands, schedule, to, was, now)
-  }
-}
-
-// With no carry-overs, the ledger is what drawing the demands one by one leaves.
-proof fn drawn_one_by_one(parts: [Portion], demands: [Demand], queue: [Demand], at: Int) {
-  require at >= Int.min_value(), is_by_time(queue), every demand in queue { demand.at <= at }
-  require every time in Int.min_value()..at { asked_on(queue, time) == asked_on(demands, time) }
-  decreases at - Int.min_value() + queue.size
-
-  spec stock = ledger_at(parts, demands, [], at).left
-  claim after_all(parts, queue) == after_one(stock, asked_on(queue, at), at)
-
-  if queue.last() is some(last) and last.at == at {
-    earlier = queue[..queue.size - 1]
-    drawn_one_by_one(parts, demands, earlier, at)
-    bottlenecks.one_more_demand(parts, earlier, last)
-    served_in_two_goes(stock, asked_on(earlier, at), last.units, at)
-  } else {
-    prove asked_on(queue, at) == 0
-    bottlenecks.nothing_to_draw(stock, 0, at)
-    if at > Int.min_value() { drawn_one_by_one(parts, demands, queue, at - 1) }
-  }
-}
-
-pub proof fn left_with_none(parts: [Portion], demands: [Demand], queue: [Demand]) {
-  require is_by_time(queue), is_permutation(queue, demands)
-
-  claim last_ledger(parts, demands, []).left == after_all(parts, queue)
-
-  end = Int.max_value() + 1
-  drawn_one_by_one(parts, demands, queue, end)
-}
-
-pub proof fn windows_with_none(parts: [Portion], demands: [Demand], at: Int) {
-  decreases max(at - Int.min_value(), 0)
-
-  spec ledger = ledger_at(parts, demands, [], at)
-  claim every window: Portion {
-    in_window(ledger.used, window) + in_window(ledger.left, window) == in_window(parts, window)
-  }
-
-  if at > Int.min_value() { windows_with_none(parts, demands, at - 1) }
-}
-
-// With no carry-overs, what a demand misses when its turn comes is what it adds to the shortage.
-pub proof fn short_with_none(parts: [Portion], demands: [Demand], index: Int) {
-  require is_stock(parts), 0 <= index < demands.size <= 1 << 48
-
-  claim short_under(parts, demands, [], index) == short_by(parts, demands, index)
-
-  (ahead, own, at) = (ahead_of(demands, index), demands[index], demands[index].at)
-  queue = ahead.sorted_by(demand => demand.at)
-  prove every time in Int.min_value()..at { asked_on(queue, time) == asked_on(demands, time) } by {
-    prove asked_on(ahead, time)
-      == asked_on(demands[..index], time) + asked_on(demands[index..], time)
-  }
-
-  prove asked_on(queue, at) == asked_on(ahead, at)
-  prove asked_on(ahead, at) == asked_on(demands[..index], at)
-  prove ahead.size < demands.size
-  drawn_one_by_one(parts, demands, queue, at)
-  served_in_two_goes(ledger_at(parts, demands, [], at).left, asked_on(queue, at), own.units, at)
-  bottlenecks.one_more_demand(parts, queue, own)
-  shortages.found_by_drawing(parts, ahead, queue)
-  shortages.found_by_drawing(parts, ahead + [own], queue + [own])
-}
-
-// Whether two plans have the same carry-over, or none, at each time up to `at`.
-pub spec fn agree_until(a: [CarryOver], b: [CarryOver], at: Int) -> Bool {
-  (every carry in a { carry.ends > at or b.has(carry) })
-    and (every carry in b { carry.ends > at or a.has(carry) })
-    and every one in a {
-      every other in b { one.ends != other.ends or one == other }
-    }
-}
-
-pub proof fn same_ledger(
-  parts: [Portion],
-  a: [Demand],
-  b: [Demand],
-  plan_a: [CarryOver],
-  plan_b: [CarryOver],
-  at: Int,
-) {
-  require agree_until(plan_a, plan_b, at)
-  require every time in Int.min_value()..at { asked_on(a, time) == asked_on(b, time) }
-  decreases max(at - Int.min_value(), 0)
-
-  claim ledger_at(parts, a, plan_a, at) == ledger_at(parts, b, plan_b, at)
-
-  if at > Int.min_value() {
-    same_ledger(parts, a, b, plan_a, plan_b, at - 1)
-    prove carry_at(plan_a, at) == carry_at(plan_b, at)
-  }
-}
-
-pub proof fn same_shortfalls(parts: [Portion], demands: [Demand], a: [CarryOver], b: [CarryOver]) {
-  require every demand in demands { agree_until(a, b, demand.at) }
-
-  claim every index in 0..demands.size {
-    short_under(parts, demands, a, index) == short_under(parts, demands, b, index)
-  } by {
-    same_ledger(parts, demands, demands, a, b, demands[index].at)
-  }
-}
-
-proof fn conserved_until(parts: [Portion], demands: [Demand], plan: [CarryOver], at: Int) {
-  require is_stock(parts)
-  decreases max(at - Int.min_value(), 0)
-
-  spec ledger = ledger_at(parts, demands, plan, at)
-  claim is_conserved(parts, ledger.used + ledger.left, plan, ledger.reports)
-
-  if at > Int.min_value() {
-    conserved_until(parts, demands, plan, at - 1)
-    was = ledger_at(parts, demands, plan, at - 1)
-    left = after_one(was.left, asked_on(demands, at - 1), at - 1)
-    used = was.used + carry_rules.taken(was.left, left)
-    carried.still_conserved(parts, was.used + was.left, used + left, plan, was.reports)
-    if carry_at(plan, at) is some(carry) {
-      carried.carrying_conserves(
-        parts,
-        carry_rules.Ledger { used, left, reports: was.reports },
-        plan,
-        carry,
-      )
-    }
-  }
-}
-
-proof fn reported_until(parts: [Portion], demands: [Demand], plan: [CarryOver], at: Int) {
-  decreases max(at - Int.min_value(), 0)
-
-  spec reports = ledger_at(parts, demands, plan, at).reports
-  claim every j in 0..reports.size {
-    every i in 0..j { reports[i].ends < reports[j].ends }
-  }
-
-  claim every carry in plan {
-    carry.ends > at or any report in reports { report.ends == carry.ends }
-  }
-
-  claim every report in reports {
-    report.ends <= at and carry_at(plan, report.ends) is some(carry) and report.carried <= carry.cap
-  }
-
-  if at > Int.min_value() { reported_until(parts, demands, plan, at - 1) }
-}
-
-// What a caller's list, in any order, gets from the ledger of the sorted one.
-pub proof fn in_any_order(
-  parts: [Portion],
-  demands: [Demand],
-  schedule: [CarryOver],
-  plan: [CarryOver],
-  now: Time,
-  after: [Portion],
-) {
-  spec ledger = last_ledger(parts, demands, due(schedule, now))
-
-  require is_stock(parts), is_by_end(schedule), is_permutation(schedule, plan)
-  require every window: Portion {
-    in_window(after, window) == in_window(ledger.used + ledger.left, window)
-  }
-
-  claim ledger == last_ledger(parts, demands, due(plan, now))
-  claim is_conserved(parts, after, due(plan, now), ledger.reports)
-  claim carry_rules.reports_each(due(plan, now), ledger.reports)
-
-  end = Int.max_value() + 1
-  prove agree_until(schedule, plan, end)
-  same_ledger(parts, demands, demands, due(schedule, now), due(plan, now), end)
-  conserved_until(parts, demands, due(plan, now), end)
-  carried.still_conserved(parts, ledger.used + ledger.left, after, due(plan, now), ledger.reports)
-  reported_until(parts, demands, due(plan, now), end)
-}
-
-pub proof fn first_is_earliest_under(
-  parts: [Portion],
-  demands: [Demand],
-  plan: [CarryOver],
-  shortfalls: [Shortfall],
-) {
-  require rules.name_their_demands(demands, [], shortfalls), rules.shortfalls_take_turns(shortfalls)
-  require every i in 0..demands.size {
-    missed_by(shortfalls, i) == short_under(parts, demands, plan, i)
-  }
-
-  claim shortfalls.is_empty() == not carry_rules.is_any_short(parts, demands, plan)
-  claim if shortfalls.first() is some(first) {
-    carry_rules.is_first_shortfall(parts, demands, plan, first)
-  }
-
-  if shortfalls.first() is some(first) {
-    prove missed_by(shortfalls, first.demand) == first.missing
   }
 }

@@ -12,7 +12,7 @@ import ../terms/carry_rules {
 }
 import ../terms/rules { after_one, fits_int, is_in_order, is_stock }
 import ./carried
-import ./jumping
+import ./ledger_facts
 import ./margins { is_after, is_by, is_no_better, started, usable_by }
 import ./windows
 
@@ -78,7 +78,7 @@ pub proof fn same_lapsing(
 
   if deadline >= Int.min_value() {
     same_lapsing(parts, a, b, plan, deadline - 1)
-    jumping.same_ledger(parts, a, b, plan, plan, deadline)
+    ledger_facts.same_ledger(parts, a, b, plan, plan, deadline)
     lapses_at(parts, a, plan, deadline)
   } else {
     prove lapsing(parts, a, plan, deadline) == 0
@@ -295,7 +295,10 @@ proof fn Stories.next_time(self, at: Int) {
   (a, b) = (ledger_at(@parts, @more, @plan, at).left, ledger_at(@parts, @fewer, @plan, at).left)
   (more, units, saved) = (asked_on(@more, at), asked_on(@fewer, at), @saved_by(at))
   margins.stays_no_better(@parts, @more, @fewer, @plan, at)
-  if at == @today { jumping.same_ledger(@parts, @more, @fewer, @plan, @plan, at) }
+  if at == @today {
+    ledger_facts.same_ledger(@parts, @more, @fewer, @plan, @plan, at)
+  }
+
   behind_after_demand(a, b, more, units, at, @odd_at(at), saved)
   lapses_at(@parts, @more, @plan, at + 1)
   lapses_at(@parts, @fewer, @plan, at + 1)
@@ -365,7 +368,7 @@ pub proof fn in_any_order(
   claim every demands: List<Demand> {
     lapsing(parts, demands, schedule, deadline) == lapsing(parts, demands, plan, deadline)
   } by {
-    jumping.same_ledger(parts, demands, demands, schedule, plan, Int.max_value() + 1)
+    ledger_facts.same_ledger(parts, demands, demands, schedule, plan, Int.max_value() + 1)
   }
 }
 

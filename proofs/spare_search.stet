@@ -12,7 +12,8 @@ import ../terms/rules {
   total,
 }
 import ./bottlenecks
-import ./jumping
+import ./empty_plans
+import ./ledger_facts
 import ./margins { no_more_on_hand }
 import ./shortages
 
@@ -265,7 +266,7 @@ pub proof fn free_with_none(parts: [Portion], known: [Demand], extra: Demand) {
     prove every i in 0..all.size {
       short_under(parts, all, [], i) == rules.short_by(parts, all, i)
     } by {
-      jumping.short_with_none(parts, all, i)
+      empty_plans.short_with_none(parts, all, i)
     }
 
     prove not costs_somebody(parts, known, [], extra, 0)
@@ -284,7 +285,7 @@ pub proof fn most_with_none(parts: [Portion], demands: [Demand]) {
   claim 0 <= served <= Int.max_value() and is_most_served(parts, demands, served)
 
   queue = demands.sorted_by(demand => demand.at)
-  jumping.left_with_none(parts, demands, queue)
+  empty_plans.left_with_none(parts, demands, queue)
   bottlenecks.serves_the_most(parts, queue)
 }
 
@@ -355,8 +356,8 @@ pub proof fn same_spare(
           == costs_somebody(parts, known, plan, extra, place)
     }
   } by {
-    jumping.same_shortfalls(parts, known, schedule, plan)
-    jumping.same_shortfalls(parts, known[..place] + [extra] + known[place..], schedule, plan)
+    ledger_facts.same_shortfalls(parts, known, schedule, plan)
+    ledger_facts.same_shortfalls(parts, known[..place] + [extra] + known[place..], schedule, plan)
   }
 }
 

@@ -1,24 +1,17 @@
-// Proves that under carry-overs, carrying on from what remains is the same as never having stopped.
+// Proves that under carry-overs, going on from what remains is the same as never having stopped.
 
 import ../carrying { CarryOver }
 import ../drawing { Demand }
 import ../portions { Portion, Time }
 import ../terms/carry_rules {
-  Ledger, after_carry, asked_on, carry_at, concerns, divide, due, is_missed, is_past, last_ledger,
-  ledger_at, on_hand, shares_an_end, short_under, since,
+  Ledger, after_carry, asked_on, carry_at, divide, due, last_ledger, ledger_at, on_hand,
+  shares_an_end, short_under, since,
 }
 import ../terms/rules { after_one, in_window, is_merged, is_over, is_stock, usable }
-import ./bottlenecks
 import ./carried
-import ./jumping
+import ./ledger_facts { closed_at, ends_differ }
 import ./margins { is_after, usable_by }
-
-// How things stand once the demands at `at` have been served.
-spec fn closed_at(parts: [Portion], demands: [Demand], plan: [CarryOver], at: Int) -> Ledger {
-  was = ledger_at(parts, demands, plan, at)
-  left = after_one(was.left, asked_on(demands, at), at)
-  Ledger { used: was.used + carry_rules.taken(was.left, left), left, reports: was.reports }
-}
+import ./one_demand
 
 spec fn have_same_units(a: Ledger, b: Ledger) -> Bool {
   a.left == b.left
@@ -43,15 +36,7 @@ proof fn nothing_happens(
   if at - 1 > now {
     nothing_happens(parts, demands, plan, now, at - 1)
     prove asked_on(demands, at - 1) == 0
-    bottlenecks.nothing_to_draw(ledger_at(parts, demands, plan, at - 1).left, 0, at - 1)
-  }
-}
-
-pub proof fn ends_differ(plan: [CarryOver]) {
-  require not shares_an_end(plan)
-
-  claim every one in plan {
-    every other in plan { one.ends != other.ends or one == other }
+    one_demand.nothing_to_draw(ledger_at(parts, demands, plan, at - 1).left, 0, at - 1)
   }
 }
 
@@ -64,7 +49,7 @@ proof fn stops_at(parts: [Portion], demands: [Demand], plan: [CarryOver], now: I
   )
 
   nothing_happens(parts, demands, due(plan, now), now, Int.max_value() + 1)
-  jumping.same_ledger(parts, demands, demands, due(plan, now), plan, now)
+  ledger_facts.same_ledger(parts, demands, demands, due(plan, now), plan, now)
 }
 
 // Carry-overs that have already happened find nothing to move.
@@ -82,7 +67,7 @@ proof fn nothing_to_redo(rest: [Portion], later: [Demand], plan: [CarryOver], at
   if at > Int.min_value() {
     nothing_to_redo(rest, later, plan, at - 1)
     prove asked_on(later, at - 1) == 0
-    bottlenecks.nothing_to_draw(rest, 0, at - 1)
+    one_demand.nothing_to_draw(rest, 0, at - 1)
     if carry_at(plan, at) is some(carry) { carried.only_one_is_carried(carry, rest, rest) }
   }
 }
@@ -264,9 +249,9 @@ proof fn Step.same_at_first(self, later: [Demand]) {
   stops_at(@parts, @past, @plan, @now)
   nothing_to_redo(@rest, later, @plan, @now)
   prove every time in Int.min_value()..@now { asked_on(later, time) == 0 }
-  jumping.same_ledger(@parts, @past, @past + later, @plan, @plan, @now)
+  ledger_facts.same_ledger(@parts, @past, @past + later, @plan, @plan, @now)
   stock = ledger_at(@parts, @past, @plan, @now).left
-  jumping.served_in_two_goes(stock, asked_on(@past, @now), asked_on(later, @now), @now)
+  one_demand.served_in_two_goes(stock, asked_on(@past, @now), asked_on(later, @now), @now)
   sum_after_demand(@ledger().left, @lapsed, @rest, asked_on(later, @now), @now)
   same_usable(@ledger().left, @lapsed, @rest, @now, none)
   prove usable(@ledger().left, @now) == usable(@rest, @now)
@@ -331,85 +316,6 @@ pub proof fn Step.same_shortfall(self, later: [Demand], index: Int) {
       (ledger_at(@rest, later, @plan, at), ledger_at(@parts, @past + later, @plan, at))
     same_usable(both.left, @lapsed, second.left, at, none)
     prove usable(both.left, at) == usable(second.left, at)
-  }
-}
-
-proof fn no_new_windows(parts: [Portion], demands: [Demand], plan: [CarryOver], at: Int) {
-  require is_stock(parts),
-    every carry in plan {
-      carry.ends > at or every part in parts { not concerns(carry, part) }
-    }
-
-  decreases max(at - Int.min_value(), 0)
-
-  claim every part in ledger_at(parts, demands, plan, at).left {
-    any was in parts { rules.is_alike(part, was) }
-  }
-
-  if at > Int.min_value() {
-    no_new_windows(parts, demands, plan, at - 1)
-    left = closed_at(parts, demands, plan, at - 1).left
-    prove every part in left {
-      any was in parts { rules.is_alike(part, was) }
-    }
-
-    if carry_at(plan, at) is some(carry) {
-      prove every part in after_carry(carry, left) {
-        any was in parts { rules.is_alike(part, was) }
-      } by {
-        carried.comes_from(carry, left, part)
-      }
-    }
-  }
-}
-
-pub proof fn same_past(a: Time?, b: Time?) {
-  require every ends: Time { is_past(ends, a) == is_past(ends, b) }
-
-  claim a == b
-
-  if a is some(ends) { prove is_past(ends, a) and is_past(ends, b) }
-  if b is some(ends) { prove is_past(ends, b) and is_past(ends, a) }
-}
-
-// A past carry-over that concerns none of the units reports zeros. So do all before it, which are
-// past too, and so can't have made any for it.
-pub proof fn past_moves_nothing(
-  parts: [Portion],
-  demands: [Demand],
-  plan: [CarryOver],
-  through: Time?,
-  at: Int,
-) {
-  require is_stock(parts), every carry in plan { not is_missed(carry, through, parts, []) }
-  decreases max(at - Int.min_value(), 0)
-
-  claim every report in ledger_at(parts, demands, plan, at).reports {
-    if is_past(report.ends, through) { report.carried == 0 and report.lost == 0 }
-  }
-
-  if at > Int.min_value() {
-    past_moves_nothing(parts, demands, plan, through, at - 1)
-    if carry_at(plan, at) is some(carry) and is_past(at, through) {
-      no_new_windows(parts, demands, plan, at - 1)
-      left = closed_at(parts, demands, plan, at - 1).left
-      prove every part in left { not concerns(carry, part) }
-      prove since(left, carry.ends, carry.starts) == 0
-    }
-  }
-}
-
-// A first step that wasn't too late leaves no units that are. If its `now` was before a past
-// carry-over's end, then all that it applied were past too, and moved nothing.
-pub proof fn Step.leaves_none_late(self, before: Time?, after: Time?) {
-  require is_stock(@parts), is_merged(@rest), divide(@lapsed, @rest, @ledger(), @now)
-  require carry_rules.goes_through(before, due(@plan, @now), after)
-  require every carry in @plan { not is_missed(carry, before, @parts, []) }
-
-  claim every carry in @plan { not is_missed(carry, after, @rest, []) }
-
-  if before is some(last) and last > @now {
-    no_new_windows(@parts, @past, due(@plan, @now), Int.max_value() + 1)
   }
 }
 
