@@ -7,8 +7,7 @@
 
 part proofs/covering
 
-import ./drawing { Demand }
-import ./portions { Portion, Time }
+import ./portions { Demand, Portion, Time }
 import ./scoreboard { Scoreboard }
 import ./terms/rules { asked_at, is_gap, is_inside, is_reached, reached, total }
 

@@ -2,9 +2,8 @@
 
 part proofs/drawing
 
-import json { Json }
 import ./carrying { CarryOver, CarryReport }
-import ./portions { Portion, Time, Units }
+import ./portions { Demand, Draw, Portion, Shortfall, Time, Units }
 import ./proofs/bottlenecks
 import ./proofs/empty_plans
 import ./proofs/jumping { Progress, have_ended, left_after, reports_of, stands_at }
@@ -16,18 +15,6 @@ import ./terms/carry_rules { asked_on, is_by_end, last_ledger, ledger_at, short_
 import ./terms/rules {
   after_one, drawn_from, given_to, in_window, is_merged, is_most_served, is_sooner,
   is_soonest_first, is_stock, missed_by, short_by, windows_match,
-}
-
-pub data Demand { units: Units, at: Time }
-
-// The part of one portion that went to a demand. `demand` is a position in the caller's list.
-pub data Draw { demand: Size, at: Time, portion: Portion }
-
-// A demand that couldn't be met in full. `demand` is a position in the caller's list.
-pub data Shortfall is Json { demand: Size, at: Time, missing: Units }
-
-Shortfall is Shown {
-  fn text(self) -> Text { "demand {@demand}, at time {@at}, is short by {@missing}" }
 }
 
 // `left` has every unit that wasn't drawn, lapsed or not, in no particular order.

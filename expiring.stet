@@ -31,9 +31,9 @@ import ./terms/rules { adds_no_shortage, in_window, is_in_order, is_most_served,
 pub type Time = portions.Time
 pub type Units = portions.Units
 pub type Portion = portions.Portion
-pub type Demand = drawing.Demand
-pub type Draw = drawing.Draw
-pub type Shortfall = drawing.Shortfall
+pub type Demand = portions.Demand
+pub type Draw = portions.Draw
+pub type Shortfall = portions.Shortfall
 pub type CarryOver = carrying.CarryOver
 pub type CarryReport = carrying.CarryReport
 pub type SameEnd = carrying.SameEnd

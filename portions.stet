@@ -1,5 +1,6 @@
 // The plain values that amounts are made of and drawn down by.
 
+import json { Json }
 import ./terms/rules { in_window, is_in_order }
 
 // A point in time, in whatever unit the caller counts in, such as days or milliseconds.
@@ -112,4 +113,17 @@ pub fn merge(parts: [Portion]) -> List<Portion> {
   }
 
   merged
+}
+
+// Some units that are wanted at one time.
+pub data Demand { units: Units, at: Time }
+
+// The part of one portion that went to a demand. `demand` is a position in the caller's list.
+pub data Draw { demand: Size, at: Time, portion: Portion }
+
+// A demand that couldn't be met in full. `demand` is a position in the caller's list.
+pub data Shortfall is Json { demand: Size, at: Time, missing: Units }
+
+Shortfall is Shown {
+  fn text(self) -> Text { "demand {@demand}, at time {@at}, is short by {@missing}" }
 }

@@ -145,11 +145,12 @@ pub fn Shelf.carry_over(edit self, carry: CarryOver) -> CarryReport {
   report
 }
 
-// It takes no proof to see that a loop of draws ends, so adding the package warns of none.
-pub type SomeUnits = Portion where it.units > 0
+// A portion with at least one unit. Since each draw is one, a loop of draws plainly ends. If that
+// took a claim to see, `stet add` would warn users that it may not (see slow/as_a_user.sh).
+pub type NonEmptyPortion = Portion where it.units > 0
 
 // Draws up to `most` units from the usable portion that goes first. It's none if none is usable.
-pub fn Shelf.draw(edit self, most: Units) -> SomeUnits? {
+pub fn Shelf.draw(edit self, most: Units) -> NonEmptyPortion? {
   proved require @is_sound() and @is_up_to_date() and most > 0
 
   claim @is_sound() and @is_up_to_date() and @now == old @now

@@ -1,7 +1,6 @@
 // Proves that no way of handing out the units serves more than the ceiling of any set of times.
 
-import ../drawing { Demand, Draw }
-import ../portions { Portion, Time }
+import ../portions { Demand, Draw, Portion, Time }
 import ../terms/rules {
   asked_at, ceiling, demanded, drawn, drawn_from, given_to, in_window, is_alike, is_allocation,
   is_most_served, is_reached, reached,

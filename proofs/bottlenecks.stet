@@ -4,8 +4,7 @@
 // one of them, and the other demands at most what they ask for. That puts a ceiling on every way of
 // handing out the units. Drawing soonest first reaches the ceiling of one set, its bottleneck.
 
-import ../drawing { Demand }
-import ../portions { Portion, Time, Units }
+import ../portions { Demand, Portion, Time, Units }
 import ../terms/rules {
   adds_no_shortage, after_one, asked_at, ceiling, demanded, is_in_order, is_inside, is_most_served,
   is_reached, is_reduced, reached, total, usable,

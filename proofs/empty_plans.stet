@@ -1,7 +1,6 @@
 // Proves that with no carry-overs, the ledger gives the answers of the calls that take none.
 
-import ../drawing { Demand }
-import ../portions { Portion }
+import ../portions { Demand, Portion }
 import ../terms/carry_rules { asked_on, last_ledger, ledger_at, short_under }
 import ../terms/rules { after_one, ahead_of, in_window, is_stock, short_by }
 import ./bottlenecks { after_all, is_by_time }

@@ -1,8 +1,7 @@
 // Proves that jumping from one demand to the next is the same as living through every time between.
 
 import ../carrying { CarryOver, CarryReport }
-import ../drawing { Demand, Draw }
-import ../portions { Portion }
+import ../portions { Demand, Draw, Portion }
 import ../terms/carry_rules { after_carry, asked_on, carry_at, is_by_end, ledger_at, report_of }
 import ../terms/rules { after_one, drawn_from, in_window, is_soonest_first, is_stock, total }
 import ./carried

@@ -5,8 +5,7 @@
 // stories that differ by one unit, and keeps count of how many fewer have lapsed so far.
 
 import ../carrying { CarryOver }
-import ../drawing { Demand }
-import ../portions { Portion, Time }
+import ../portions { Demand, Portion, Time }
 import ../terms/carry_rules {
   after_carry, asked_on, carry_at, expired_by, lapsing, ledger_at, since, with_expiry,
 }

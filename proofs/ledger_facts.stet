@@ -1,8 +1,7 @@
 // Proves what a ledger depends on, and that it conserves every unit and reports every carry-over.
 
 import ../carrying { CarryOver }
-import ../drawing { Demand, Shortfall }
-import ../portions { Portion, Time }
+import ../portions { Demand, Portion, Shortfall, Time }
 import ../terms/carry_rules {
   Ledger, asked_on, carry_at, due, is_by_end, is_conserved, last_ledger, ledger_at, shares_an_end,
   short_under,

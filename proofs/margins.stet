@@ -4,8 +4,7 @@
 // another. But that one started no later, and so is no likelier to carry again.
 
 import ../carrying { CarryOver }
-import ../drawing { Demand }
-import ../portions { Portion, Time }
+import ../portions { Demand, Portion, Time }
 import ../terms/carry_rules { after_carry, asked_on, carry_at, ledger_at, on_hand, since }
 import ../terms/rules { after_one, is_in_order, is_inside, is_stock, usable }
 import ./carried

@@ -1,8 +1,7 @@
 // Proves that a carry-over that's past moves nothing more, unless something is too late for it.
 
 import ../carrying { CarryOver }
-import ../drawing { Demand }
-import ../portions { Portion, Time }
+import ../portions { Demand, Portion, Time }
 import ../terms/carry_rules {
   after_carry, carry_at, concerns, divide, due, is_missed, is_past, last_ledger, ledger_at, since,
 }

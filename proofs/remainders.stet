@@ -1,7 +1,6 @@
 // Proves that later demands lose nothing by being drawn from what the earlier ones left.
 
-import ../drawing { Demand }
-import ../portions { Portion, Time }
+import ../portions { Demand, Portion, Time }
 import ../terms/rules {
   after_one, asked_at, carries_on, come_after, excess, is_in_order, reached, shortage,
 }

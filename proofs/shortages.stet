@@ -1,7 +1,6 @@
 // Proves how the shortage of a list of demands falls on each one of them.
 
-import ../drawing { Demand, Shortfall }
-import ../portions { Portion, Time }
+import ../portions { Demand, Portion, Shortfall, Time }
 import ../terms/rules {
   adds_no_shortage, ahead_of, asked_at, demanded, excess, is_in_order, missed_by, reached, short_by,
   shortage, total,

@@ -1,8 +1,7 @@
 // Proves that the search for what's spare under carry-overs finds the one right number.
 
 import ../carrying { CarryOver }
-import ../drawing { Demand, Shortfall }
-import ../portions { Portion, Time, Units }
+import ../portions { Demand, Portion, Shortfall, Time, Units }
 import ../terms/carry_rules {
   asked_on, costs_nobody_under, costs_somebody, is_spare, last_ledger, ledger_at, on_hand,
   short_under,

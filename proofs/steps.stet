@@ -1,8 +1,7 @@
 // Proves that under carry-overs, going on from what remains is the same as never having stopped.
 
 import ../carrying { CarryOver }
-import ../drawing { Demand }
-import ../portions { Portion, Time }
+import ../portions { Demand, Portion, Time }
 import ../terms/carry_rules {
   Ledger, after_carry, asked_on, carry_at, divide, due, last_ledger, ledger_at, on_hand,
   shares_an_end, short_under, since,

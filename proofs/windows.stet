@@ -1,7 +1,6 @@
 // Proves that two lists with the same units in each window are alike in every other way.
 
-import ../drawing { Draw }
-import ../portions { Portion, Time }
+import ../portions { Draw, Portion, Time }
 import ../terms/rules { in_window, is_alike, is_in_order, is_soonest_first, reached, windows_match }
 
 pub proof fn soonest_first_by_window(draws: [Draw], a: [Portion], b: [Portion]) {

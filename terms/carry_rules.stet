@@ -2,8 +2,7 @@
 // compiled, and it calls none of the code that it describes.
 
 import ../carrying { CarryOver, CarryReport }
-import ../drawing { Demand, Shortfall }
-import ../portions { Portion, Time }
+import ../portions { Demand, Portion, Shortfall, Time }
 import ./rules { after_one, in_window, is_ahead, is_alike, is_merged, is_over, is_stock, total }
 
 pub spec fn shares_an_end(plan: [CarryOver]) -> Bool {

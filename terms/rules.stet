@@ -1,8 +1,7 @@
 // The terms that the package's claims are written in. None of this is compiled, and it calls none
 // of the code that it describes.
 
-import ../drawing { Demand, Draw, Shortfall }
-import ../portions { Portion, Time, Units }
+import ../portions { Demand, Draw, Portion, Shortfall, Time, Units }
 
 pub spec fn total(parts: [Portion]) -> Int { parts.sum(part => part.units) }
 
