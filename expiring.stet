@@ -40,7 +40,7 @@ pub type SameEnd = carrying.SameEnd
 
 // The portions are in the order that they're drawn on, with one for each window and none empty. So
 // two amounts are equal if they have the same units in each window, however they were put together.
-pub type Amount { pub readonly portions: List<Portion>, latest_end: Time? = none }
+pub type Amount { pub readonly portions: List<Portion>, carried_through: Time? = none }
   claim is_in_order(@portions)
   claim every part in @portions { part.units > 0 }
   claim rules.total(@portions) <= Int.max_value()
@@ -53,18 +53,19 @@ Amount is Equal {
   }
 }
 
-// The end of the latest carry-over that it has been through, if there is one. Those that end at or
-// before that are past for it. `==` takes no notice of this.
-pub fn Amount.carried_through(self) -> Time? { @latest_end }
+// The amount's past: the end of the latest carry-over that it has been through, if there is one.
+// Those that end at or before that are past for it. `==` takes no notice of this.
+pub fn Amount.carried_through(self) -> Time? { @carried_through }
 
 // The same units, as they are once they've been through a carry-over with that end too.
-fn Amount.through(take self, ends: Time?) -> Amount {
+fn Amount.with_past_up_to(take self, ends: Time?) -> Amount {
   claim result.portions == old @portions
   claim every end: Time {
-    is_past(end, result.latest_end) == (is_past(end, old @latest_end) or is_past(end, ends))
+    is_past(end, result.carried_through)
+      == (is_past(end, old @carried_through) or is_past(end, ends))
   }
 
-  Amount { portions: @portions, latest_end: later_of(@latest_end, ends) }
+  Amount { portions: @portions, carried_through: later_of(@carried_through, ends) }
 }
 
 fn later_of(a: Time?, b: Time?) -> Time? {
@@ -80,7 +81,7 @@ TooManyUnits is Shown {
 }
 
 pub fn Amount.empty() -> Amount {
-  claim result.portions.is_empty() and result.latest_end is none
+  claim result.portions.is_empty() and result.carried_through is none
 
   Amount { portions: [] }
 }
@@ -89,7 +90,7 @@ pub fn Amount.empty() -> Amount {
 pub fn Amount.of(parts: [Portion]) -> Amount fails TooManyUnits {
   claim fails == (rules.total(parts) > Int.max_value())
   claim if succeeds { rules.total(result.portions) == rules.total(parts) }
-  claim if succeeds { result.latest_end is none }
+  claim if succeeds { result.carried_through is none }
   claim if succeeds {
     every window: Portion {
       in_window(result.portions, window) == in_window(parts, window)
@@ -123,12 +124,13 @@ pub fn Amount.plus(self, other: Amount) -> Amount fails TooManyUnits {
 
   claim if succeeds {
     every ends: Time {
-      is_past(ends, result.latest_end)
-        == (is_past(ends, @latest_end) or is_past(ends, other.latest_end))
+      is_past(ends, result.carried_through)
+        == (is_past(ends, @carried_through) or is_past(ends, other.carried_through))
     }
   }
 
-  Amount.of(@portions + other.portions).through(later_of(@latest_end, other.latest_end))
+  Amount.of(@portions + other.portions)
+    .with_past_up_to(later_of(@carried_through, other.carried_through))
 }
 
 // Counts every unit, whether or not it has started or expired.
@@ -166,13 +168,13 @@ pub fn Amount.advance_to(self, now: Time) -> Aged {
 
   claim result.lapsed.portions == @portions.filter(part => is_over(part, now))
   claim result.remaining.portions == @portions.filter(part => not is_over(part, now))
-  claim result.remaining.latest_end == @latest_end
+  claim result.remaining.carried_through == @carried_through
 
   Aged {
     lapsed: Amount { portions: @portions.filter(part => part.has_expired_by(now)) },
     remaining: Amount {
       portions: @portions.filter(part => not part.has_expired_by(now)),
-      latest_end: @latest_end,
+      carried_through: @carried_through,
     },
   }
 }
@@ -195,7 +197,7 @@ pub fn Amount.shifted(self, offset: Int) -> Amount fails TimeOutOfRange {
       and every i, part in @portions { rules.is_shifted(part, result.portions[i], offset) }
   }
 
-  claim if succeeds { result.latest_end is none }
+  claim if succeeds { result.carried_through is none }
 
   var moved = List<Portion>()
   for i, part in @portions {
@@ -248,7 +250,7 @@ pub fn Amount.subtract(self, demands: [Demand], now: Time) -> Outcome fails Shor
   claim if succeeds { result.accounts_for(self, now) }
   claim if succeeds { rules.answers(demands, result.draws, []) }
   claim if succeeds { result.drew_soonest_first() }
-  claim if succeeds { result.remaining.latest_end == @latest_end }
+  claim if succeeds { result.remaining.carried_through == @carried_through }
   claim if succeeds {
     rules.carries_on(@portions, demands, result.remaining.portions, now)
   }
@@ -283,7 +285,7 @@ pub fn Amount.subtract_partly(self, demands: [Demand], now: Time) -> (Outcome, L
   }
 
   claim result.0.drew_soonest_first()
-  claim result.0.remaining.latest_end == @latest_end
+  claim result.0.remaining.carried_through == @carried_through
   claim rules.carries_on(@portions, demands, result.0.remaining.portions, now)
 
   // The draws are one way of handing out the units, and no other serves more.
@@ -301,13 +303,18 @@ pub fn Amount.subtract_partly(self, demands: [Demand], now: Time) -> (Outcome, L
     demands,
     rules.total(@portions) - rules.total(left),
   )
-  outcome = Outcome.of(drawn.draws, drawn.left, now, @latest_end)
+  outcome = Outcome.of(drawn.draws, drawn.left, now, @carried_through)
   proof remainders.lapsing_carries_on(@portions, demands, left, outcome.remaining.portions, now)
   (outcome, drawn.shortfalls)
 }
 
 // Sorts the units into used, lapsed and remaining, given the draws and what they left.
-fn Outcome.of(take draws: List<Draw>, left: [Portion], now: Time, latest_end: Time?) -> Outcome {
+fn Outcome.of(
+  take draws: List<Draw>,
+  left: [Portion],
+  now: Time,
+  carried_through: Time?,
+) -> Outcome {
   proved require rules.is_soonest_first(draws, left) and rules.draws_take_turns(draws)
   proved require rules.drawn(draws) + rules.total(left) <= Int.max_value()
 
@@ -323,10 +330,10 @@ fn Outcome.of(take draws: List<Draw>, left: [Portion], now: Time, latest_end: Ti
   claim every part in result.lapsed.portions { is_over(part, now) }
   claim every part in result.remaining.portions { not is_over(part, now) }
   claim rules.reach_alike_from(left, result.remaining.portions, now)
-  claim result.remaining.latest_end == latest_end
+  claim result.remaining.carried_through == carried_through
 
   used = Amount { portions: portions.merge(draws.map(draw => draw.portion)) }
-  unused = Amount { portions: portions.merge(left), latest_end }
+  unused = Amount { portions: portions.merge(left), carried_through }
   proof windows.soonest_first_by_window(draws, left, unused.portions)
   proof windows.same_reach(left, unused.portions)
   Aged { lapsed, remaining } = unused.advance_to(now)

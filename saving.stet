@@ -29,7 +29,7 @@ spec fn Amount.is_saved_as(self, entries: [Entry]) -> Bool {
     and (every window: Portion {
       in_window(portions_in(entries), window) == in_window(@portions, window)
     })
-    and every ends: Time { is_past_in(ends, entries) == is_past(ends, @latest_end) }
+    and every ends: Time { is_past_in(ends, entries) == is_past(ends, @carried_through) }
 }
 
 // The portions are checked and put in order as they're read.
@@ -40,7 +40,7 @@ pub Amount is StandIn {
     claim @is_saved_as(result)
 
     var entries = @portions.map(Entry.of)
-    if @latest_end is some(ends) {
+    if @carried_through is some(ends) {
       entries.push(Entry { units: 0, starts: ends, expires: none, carried_through: ends })
     }
 
@@ -55,11 +55,11 @@ pub Amount is StandIn {
     } by {
       if result is some(amount) and saved.is_saved_as(old entries) {
         windows.same_windows_same_list(saved.portions, amount.portions)
-        pasts.same_past(saved.latest_end, amount.latest_end)
+        pasts.same_past(saved.carried_through, amount.carried_through)
       }
     }
 
     amount = Amount.of(entries.map(entry => entry.portion())) catch _ { return none }
-    amount.through(entries.filter_map(entry => entry.carried_through).max())
+    amount.with_past_up_to(entries.filter_map(entry => entry.carried_through).max())
   }
 }

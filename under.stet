@@ -25,7 +25,7 @@ TooLate is Shown {
 }
 
 pub spec fn Amount.is_too_late(self, demands: [Demand], plan: [CarryOver]) -> Bool {
-  any carry in plan { is_missed(carry, @latest_end, @portions, demands) }
+  any carry in plan { is_missed(carry, @carried_through, @portions, demands) }
 }
 
 // Whether this is the earliest end that the units or the demands are too late for.
@@ -36,10 +36,10 @@ pub spec fn TooLate.is_earliest(
   plan: [CarryOver],
 ) -> Bool {
   (any carry in plan {
-    carry.ends == @ends and is_missed(carry, amount.latest_end, amount.portions, demands)
+    carry.ends == @ends and is_missed(carry, amount.carried_through, amount.portions, demands)
   })
     and every carry in plan {
-      carry.ends >= @ends or not is_missed(carry, amount.latest_end, amount.portions, demands)
+      carry.ends >= @ends or not is_missed(carry, amount.carried_through, amount.portions, demands)
     }
 }
 
@@ -63,10 +63,10 @@ fn Amount.schedule_for(self, demands: [Demand], carry_overs: [CarryOver]) -> Lis
   claim if fails TooLate(late) { late.is_earliest(self, demands, carry_overs) }
 
   schedule = carrying.schedule_of(carry_overs)
-  through = @latest_end else return schedule
+  carried_through = @carried_through else return schedule
   earliest = demands.map(demand => demand.at).min()
   missed = schedule.first_where(
-    carry => carry.ends <= through
+    carry => carry.ends <= carried_through
       and ((earliest is some(at) and at < carry.ends) or carrying.concerns_any(carry, @portions))
   )
 
@@ -104,7 +104,7 @@ pub fn Amount.advance_to_under(
 
   claim if fails TooLate(late) { late.is_earliest(self, [], carry_overs) }
   claim if succeeds {
-    goes_through(@latest_end, applied, result.0.remaining.latest_end)
+    goes_through(@carried_through, applied, result.0.remaining.carried_through)
   }
 
   claim if succeeds {
@@ -165,7 +165,7 @@ pub fn Amount.subtract_under(
   }
 
   claim if succeeds {
-    goes_through(@latest_end, applied, result.0.remaining.latest_end)
+    goes_through(@carried_through, applied, result.0.remaining.carried_through)
   }
 
   claim if succeeds {
@@ -209,7 +209,7 @@ pub fn Amount.subtract_partly_under(
 
   claim if fails TooLate(late) { late.is_earliest(self, demands, carry_overs) }
   claim if succeeds {
-    goes_through(@latest_end, applied, result.0.remaining.latest_end)
+    goes_through(@carried_through, applied, result.0.remaining.carried_through)
   }
 
   claim if succeeds {
@@ -265,7 +265,7 @@ fn Amount.settle(
   claim result.0.follows(ledger, now)
     and result.0.drew_soonest_first()
     and result.2 == ledger.reports
-  claim goes_through(@latest_end, due(schedule, now), result.0.remaining.latest_end)
+  claim goes_through(@carried_through, due(schedule, now), result.0.remaining.carried_through)
   claim rules.answers(demands, result.0.draws, result.1) and rules.shortfalls_take_turns(result.1)
   claim every index in 0..demands.size {
     rules.missed_by(result.1, index) == short_under(@portions, demands, due(schedule, now), index)
@@ -273,7 +273,8 @@ fn Amount.settle(
 
   applied = schedule.filter(carry => carry.ends <= now)
   drawn = drawing.draw_under(@portions, demands, applied)
-  outcome = Outcome.of(drawn.draws, drawn.left, now, later_of(@latest_end, applied.last()?.ends))
+  outcome =
+    Outcome.of(drawn.draws, drawn.left, now, later_of(@carried_through, applied.last()?.ends))
   (outcome, drawn.shortfalls, drawn.reports)
 }
 

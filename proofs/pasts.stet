@@ -53,19 +53,19 @@ pub proof fn past_moves_nothing(
   parts: [Portion],
   demands: [Demand],
   plan: [CarryOver],
-  through: Time?,
+  carried_through: Time?,
   at: Int,
 ) {
-  require is_stock(parts), every carry in plan { not is_missed(carry, through, parts, []) }
+  require is_stock(parts), every carry in plan { not is_missed(carry, carried_through, parts, []) }
   decreases max(at - Int.min_value(), 0)
 
   claim every report in ledger_at(parts, demands, plan, at).reports {
-    if is_past(report.ends, through) { report.carried == 0 and report.lost == 0 }
+    if is_past(report.ends, carried_through) { report.carried == 0 and report.lost == 0 }
   }
 
   if at > Int.min_value() {
-    past_moves_nothing(parts, demands, plan, through, at - 1)
-    if carry_at(plan, at) is some(carry) and is_past(at, through) {
+    past_moves_nothing(parts, demands, plan, carried_through, at - 1)
+    if carry_at(plan, at) is some(carry) and is_past(at, carried_through) {
       no_new_windows(parts, demands, plan, at - 1)
       left = closed_at(parts, demands, plan, at - 1).left
       prove every part in left { not concerns(carry, part) }

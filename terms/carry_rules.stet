@@ -224,8 +224,10 @@ pub spec fn is_unsettled(demands: [Demand], plan: [CarryOver], now: Time) -> Boo
   }
 }
 
-// Whether a carry-over with this end is past, for an amount whose latest ended at `through`.
-pub spec fn is_past(ends: Time, through: Time?) -> Bool { through is some(last) and ends <= last }
+// Whether a carry-over with this end is past, for an amount with that `carried_through`.
+pub spec fn is_past(ends: Time, carried_through: Time?) -> Bool {
+  carried_through is some(last) and ends <= last
+}
 
 // Whether just those carry-overs are past `after` that were `before`, or that end no later than one
 // that was applied.
@@ -238,11 +240,11 @@ pub spec fn goes_through(before: Time?, applied: [CarryOver], after: Time?) -> B
 // Whether the carry-over is past, and some of the units or demands should have come before it.
 pub spec fn is_missed(
   carry: CarryOver,
-  through: Time?,
+  carried_through: Time?,
   parts: [Portion],
   demands: [Demand],
 ) -> Bool {
-  is_past(carry.ends, through)
+  is_past(carry.ends, carried_through)
     and ((any part in parts { concerns(carry, part) })
       or any demand in demands { demand.at < carry.ends })
 }
