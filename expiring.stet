@@ -3,7 +3,7 @@
 
 pub module
 
-part under, reminders, saving
+part under, reminders, saving, terms/expiring
 
 must not panic
 must terminate
@@ -214,30 +214,6 @@ pub fn Amount.shifted(self, offset: Int) -> Amount fails TimeOutOfRange {
 // What became of an amount after some demands. Its three parts add up to the original. `draws` says
 // which demand got each of the used units, in the order that they were drawn.
 pub data Outcome { used: Amount, lapsed: Amount, remaining: Amount, draws: List<Draw> }
-
-// Every original unit is used, lapsed or remaining, and still has its window. Those that lapsed
-// have expired by `now`, and those that remain haven't.
-pub spec fn Outcome.accounts_for(self, original: Amount, now: Time) -> Bool {
-  (used, lapsed, remaining) = (@used.portions, @lapsed.portions, @remaining.portions)
-  rules.total(used) + rules.total(lapsed) + rules.total(remaining) == rules.total(original.portions)
-    and (every window: Portion {
-      in_window(used, window) + in_window(lapsed, window) + in_window(remaining, window)
-        == in_window(original.portions, window)
-    })
-    and (every part in lapsed { is_over(part, now) })
-    and (every part in remaining { not is_over(part, now) })
-}
-
-// The draws are the used units, in the order of their demands' turns, and none passed over a usable
-// one that expires sooner.
-pub spec fn Outcome.drew_soonest_first(self) -> Bool {
-  (every window: Portion {
-    rules.drawn_from(@draws, window) == in_window(@used.portions, window)
-  })
-    and rules.draws_take_turns(@draws)
-    and rules.is_soonest_first(@draws, @lapsed.portions)
-    and rules.is_soonest_first(@draws, @remaining.portions)
-}
 
 // Draws each demand at its own time, from the usable portions that expire soonest. What no demand
 // took has lapsed if it has expired by `now`, and otherwise remains.

@@ -6,8 +6,6 @@ part of expiring
 // saves, since units that would have carried may be drawn first.
 pub data Reminder { to_take: Units, saved: Units }
 
-pub spec fn Reminder.is_zero(self) -> Bool { @to_take == 0 and @saved == 0 }
-
 // The fewest units to take today so that as few as possible lapse by the deadline, which they do if
 // they're unused and expire at or before it. It's never more than is `spare`, and fails as that
 // does.

@@ -17,21 +17,6 @@ fn Entry.portion(self) -> Portion {
   Portion { units: @units, starts: @starts, expires: @expires }
 }
 
-spec fn portions_in(entries: [Entry]) -> [Portion] { entries.map(entry => entry.portion()) }
-
-spec fn is_past_in(ends: Time, entries: [Entry]) -> Bool {
-  any entry in entries { is_past(ends, entry.carried_through) }
-}
-
-// Whether the entries have just this amount's units and its past, in any order.
-spec fn Amount.is_saved_as(self, entries: [Entry]) -> Bool {
-  rules.total(portions_in(entries)) == rules.total(@portions)
-    and (every window: Portion {
-      in_window(portions_in(entries), window) == in_window(@portions, window)
-    })
-    and every ends: Time { is_past_in(ends, entries) == is_past(ends, @carried_through) }
-}
-
 // The portions are checked and put in order as they're read.
 pub Amount is StandIn {
   rejection = "must have no more units than an Int can hold"

@@ -3,8 +3,6 @@
 
 part of expiring
 
-pub type Ledger = carry_rules.Ledger
-
 // A demand is at or after the end of a carry-over that hasn't happened yet.
 pub data NotSettled is Json { ends: Time }
 
@@ -22,30 +20,6 @@ TooLate is Shown {
   fn text(self) -> Text {
     "it's too late for units or demands from before the carry-over at time {@ends}"
   }
-}
-
-pub spec fn Amount.is_too_late(self, demands: [Demand], plan: [CarryOver]) -> Bool {
-  any carry in plan { is_missed(carry, @carried_through, @portions, demands) }
-}
-
-// Whether this is the earliest end that the units or the demands are too late for.
-pub spec fn TooLate.is_earliest(
-  self,
-  amount: Amount,
-  demands: [Demand],
-  plan: [CarryOver],
-) -> Bool {
-  (any carry in plan {
-    carry.ends == @ends and is_missed(carry, amount.carried_through, amount.portions, demands)
-  })
-    and every carry in plan {
-      carry.ends >= @ends or not is_missed(carry, amount.carried_through, amount.portions, demands)
-    }
-}
-
-// A question counts today as it does the time of a demand.
-pub spec fn with_today(known: [Demand], today: Time) -> [Demand] {
-  known + [Demand { units: 0, at: today }]
 }
 
 // Puts the carry-overs in the order that they happen, unless the amount's units or the demands are
@@ -72,17 +46,6 @@ fn Amount.schedule_for(self, demands: [Demand], carry_overs: [CarryOver]) -> Lis
 
   if missed is some(carry) { fail TooLate { ends: carry.ends } }
   schedule
-}
-
-// The used, lapsed and remaining units are those of the ledger.
-pub spec fn Outcome.follows(self, ledger: carry_rules.Ledger, now: Time) -> Bool {
-  divide(@lapsed.portions, @remaining.portions, ledger, now) and every window: Portion {
-    in_window(@used.portions, window) == in_window(ledger.used, window)
-  }
-}
-
-pub spec fn Outcome.all_portions(self) -> [Portion] {
-  @used.portions + @lapsed.portions + @remaining.portions
 }
 
 // Like `advance_to`, but applies the carry-overs that end by `now`, and reports each, earliest
