@@ -3,7 +3,7 @@
 import json { Json }
 import ./portions { Portion, Time, Units, is_window }
 import ./proofs/carried
-import ./terms/carry_rules { carried_since, gain, is_by_end, is_carried, is_report, since }
+import ./terms/carry_rules { carried_since, gain, is_carried, is_report, since }
 import ./terms/rules { is_stock, total }
 
 // At `ends`, up to `cap` unused units get the expiry `expires`, or none. It concerns the units that
@@ -24,26 +24,12 @@ pub fn CarryOver.of(starts: Time, ends: Time, cap: Int, expires: Time?) -> Carry
   CarryOver { starts, ends, cap: try Units.of(cap), expires }
 }
 
-// Neither of two carry-overs with the same end would have a better right to go first.
+// This belongs with the other refusals in schedules.stet, but has to be declared here. If it moved
+// there, or they moved here, a project that records them among its saved types would stop building.
 pub data SameEnd is Json { ends: Time }
 
 SameEnd is Shown {
   fn text(self) -> Text { "two carry-overs end at time {@ends}" }
-}
-
-// Puts carry-overs in the order that they happen.
-pub fn schedule_of(carry_overs: [CarryOver]) -> List<CarryOver> fails SameEnd {
-  claim fails == carry_rules.shares_an_end(carry_overs)
-  claim if succeeds { is_by_end(result) and is_permutation(result, carry_overs) }
-
-  schedule = carry_overs.sorted_by(carry => carry.ends)
-  for i in 1..schedule.size {
-    invariant is_by_end(schedule[..min(i, schedule.size)])
-
-    if schedule[i - 1].ends == schedule[i].ends { fail SameEnd { ends: schedule[i].ends } }
-  }
-
-  schedule
 }
 
 // Of the portions that expire by a carry-over's end, the last is the one that it's likeliest to

@@ -3,7 +3,7 @@
 
 pub module
 
-part under, reminders, saving, terms/expiring
+part under, schedules, reminders, saving, terms/expiring
 
 must not panic
 must terminate
@@ -36,7 +36,6 @@ pub type Draw = portions.Draw
 pub type Shortfall = portions.Shortfall
 pub type CarryOver = carrying.CarryOver
 pub type CarryReport = carrying.CarryReport
-pub type SameEnd = carrying.SameEnd
 
 // The portions are in the order that they're drawn on, with one for each window and none empty. So
 // two amounts are equal if they have the same units in each window, however they were put together.

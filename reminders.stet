@@ -68,7 +68,7 @@ pub fn Amount.reminder_under(
   claim if succeeds and (deadline <= today or result.saved == 0) { result.is_zero() }
 
   // The schedule comes first so that a user's proof can get past it (see slow/as_a_user.sh).
-  schedule = carrying.schedule_of(carry_overs)
+  schedule = schedule_of(carry_overs)
   spare = @spare_under(today, known, carry_overs)
   reminder = @search_for_reminder(today, deadline, known, schedule, spare)
   proof lapses.in_any_order(@portions, schedule, carry_overs, deadline)

@@ -3,51 +3,6 @@
 
 part of expiring
 
-// A demand is at or after the end of a carry-over that hasn't happened yet.
-pub data NotSettled is Json { ends: Time }
-
-NotSettled is Shown {
-  fn text(self) -> Text {
-    "a demand is at or after time {@ends}, and what carries over then isn't settled yet"
-  }
-}
-
-// Some units or a demand were entered after a carry-over that they should have come before. Going
-// on would give the units a second cap, or serve the demand from what has already carried.
-pub data TooLate is Json { ends: Time }
-
-TooLate is Shown {
-  fn text(self) -> Text {
-    "it's too late for units or demands from before the carry-over at time {@ends}"
-  }
-}
-
-// Puts the carry-overs in the order that they happen, unless the amount's units or the demands are
-// too late for one.
-fn Amount.schedule_for(self, demands: [Demand], carry_overs: [CarryOver]) -> List<CarryOver>
-    fails SameEnd | TooLate {
-  claim if shares_an_end(carry_overs) {
-    fails SameEnd
-  } else if @is_too_late(demands, carry_overs) {
-    fails TooLate
-  } else {
-    succeeds and is_by_end(result) and is_permutation(result, carry_overs)
-  }
-
-  claim if fails TooLate(late) { late.is_earliest(self, demands, carry_overs) }
-
-  schedule = carrying.schedule_of(carry_overs)
-  carried_through = @carried_through else return schedule
-  earliest = demands.map(demand => demand.at).min()
-  missed = schedule.first_where(
-    carry => carry.ends <= carried_through
-      and ((earliest is some(at) and at < carry.ends) or carrying.concerns_any(carry, @portions))
-  )
-
-  if missed is some(carry) { fail TooLate { ends: carry.ends } }
-  schedule
-}
-
 // Like `advance_to`, but applies the carry-overs that end by `now`, and reports each, earliest
 // first.
 pub fn Amount.advance_to_under(
@@ -198,10 +153,7 @@ pub fn Amount.subtract_partly_under(
   }
 
   schedule = @schedule_for(demands, carry_overs)
-  if schedule.first_where(carry => carry.ends > now) is some(next) {
-    if demands.any(demand => demand.at >= next.ends) { fail NotSettled { ends: next.ends } }
-  }
-
+  check_settled(demands, now, schedule)
   settled = @settle(demands, now, schedule)
   proof ledger_facts.in_any_order(
     @portions,
@@ -263,7 +215,7 @@ pub fn Amount.spare_under(self, today: Time, known: [Demand], carry_overs: [Carr
     carry_rules.is_first_shortfall(@portions, known, carry_overs, short)
   }
 
-  schedule = @schedule_for(known + [Demand { units: 0, at: today }], carry_overs)
+  schedule = @schedule_for(known, carry_overs, today)
   before = drawing.draw_under(@portions, known, schedule)
   proof ledger_facts.same_shortfalls(@portions, known, schedule, carry_overs)
   proof ledger_facts.first_is_earliest_under(@portions, known, carry_overs, before.shortfalls)
@@ -291,7 +243,7 @@ pub fn Amount.spare_despite_shortfalls_under(
     late.is_earliest(self, with_today(known, today), carry_overs)
   }
 
-  schedule = @schedule_for(known + [Demand { units: 0, at: today }], carry_overs)
+  schedule = @schedule_for(known, carry_overs, today)
   proof spare_search.same_spare(@portions, known, schedule, carry_overs, today)
   @search_for_spare(today, known, schedule, drawing.draw_under(@portions, known, schedule))
 }
