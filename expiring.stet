@@ -39,7 +39,10 @@ pub type CarryReport = carrying.CarryReport
 
 // The portions are in the order that they're drawn on, with one for each window and none empty. So
 // two amounts are equal if they have the same units in each window, however they were put together.
-pub type Amount { pub readonly portions: List<Portion>, carried_through: Time? = none }
+//
+// `latest_end` is what everything else calls `carried_through`. Don't rename it or reword the
+// claims below, since a project that records an amount among its saved types would stop building.
+pub type Amount { pub readonly portions: List<Portion>, latest_end: Time? = none }
   claim is_in_order(@portions)
   claim every part in @portions { part.units > 0 }
   claim rules.total(@portions) <= Int.max_value()
@@ -54,17 +57,17 @@ Amount is Equal {
 
 // The amount's past: the end of the latest carry-over that it has been through, if there is one.
 // Those that end at or before that are past for it. `==` takes no notice of this.
-pub fn Amount.carried_through(self) -> Time? { @carried_through }
+pub fn Amount.carried_through(self) -> Time? { @latest_end }
 
 // The same units, as they are once they've been through a carry-over with that end too.
 fn Amount.with_past_up_to(take self, ends: Time?) -> Amount {
   claim result.portions == old @portions
   claim every end: Time {
-    is_past(end, result.carried_through)
-      == (is_past(end, old @carried_through) or is_past(end, ends))
+    is_past(end, result.carried_through())
+      == (is_past(end, old @carried_through()) or is_past(end, ends))
   }
 
-  Amount { portions: @portions, carried_through: later_of(@carried_through, ends) }
+  Amount { portions: @portions, latest_end: later_of(@latest_end, ends) }
 }
 
 fn later_of(a: Time?, b: Time?) -> Time? {
@@ -80,7 +83,7 @@ TooManyUnits is Shown {
 }
 
 pub fn Amount.empty() -> Amount {
-  claim result.portions.is_empty() and result.carried_through is none
+  claim result.portions.is_empty() and result.carried_through() is none
 
   Amount { portions: [] }
 }
@@ -89,7 +92,7 @@ pub fn Amount.empty() -> Amount {
 pub fn Amount.of(parts: [Portion]) -> Amount fails TooManyUnits {
   claim fails == (rules.total(parts) > Int.max_value())
   claim if succeeds { rules.total(result.portions) == rules.total(parts) }
-  claim if succeeds { result.carried_through is none }
+  claim if succeeds { result.carried_through() is none }
   claim if succeeds {
     every window: Portion {
       in_window(result.portions, window) == in_window(parts, window)
@@ -123,13 +126,13 @@ pub fn Amount.plus(self, other: Amount) -> Amount fails TooManyUnits {
 
   claim if succeeds {
     every ends: Time {
-      is_past(ends, result.carried_through)
-        == (is_past(ends, @carried_through) or is_past(ends, other.carried_through))
+      is_past(ends, result.carried_through())
+        == (is_past(ends, @carried_through()) or is_past(ends, other.carried_through()))
     }
   }
 
   Amount.of(@portions + other.portions)
-    .with_past_up_to(later_of(@carried_through, other.carried_through))
+    .with_past_up_to(later_of(@carried_through(), other.carried_through()))
 }
 
 // Counts every unit, whether or not it has started or expired.
@@ -167,13 +170,13 @@ pub fn Amount.advance_to(self, now: Time) -> Aged {
 
   claim result.lapsed.portions == @portions.filter(part => is_over(part, now))
   claim result.remaining.portions == @portions.filter(part => not is_over(part, now))
-  claim result.remaining.carried_through == @carried_through
+  claim result.remaining.carried_through() == @carried_through()
 
   Aged {
     lapsed: Amount { portions: @portions.filter(part => part.has_expired_by(now)) },
     remaining: Amount {
       portions: @portions.filter(part => not part.has_expired_by(now)),
-      carried_through: @carried_through,
+      latest_end: @carried_through(),
     },
   }
 }
@@ -196,7 +199,7 @@ pub fn Amount.shifted(self, offset: Int) -> Amount fails TimeOutOfRange {
       and every i, part in @portions { rules.is_shifted(part, result.portions[i], offset) }
   }
 
-  claim if succeeds { result.carried_through is none }
+  claim if succeeds { result.carried_through() is none }
 
   var moved = List<Portion>()
   for i, part in @portions {
@@ -225,7 +228,7 @@ pub fn Amount.subtract(self, demands: [Demand], now: Time) -> Outcome fails Shor
   claim if succeeds { result.accounts_for(self, now) }
   claim if succeeds { rules.answers(demands, result.draws, []) }
   claim if succeeds { result.drew_soonest_first() }
-  claim if succeeds { result.remaining.carried_through == @carried_through }
+  claim if succeeds { result.remaining.carried_through() == @carried_through() }
   claim if succeeds {
     rules.carries_on(@portions, demands, result.remaining.portions, now)
   }
@@ -260,7 +263,7 @@ pub fn Amount.subtract_partly(self, demands: [Demand], now: Time) -> (Outcome, L
   }
 
   claim result.0.drew_soonest_first()
-  claim result.0.remaining.carried_through == @carried_through
+  claim result.0.remaining.carried_through() == @carried_through()
   claim rules.carries_on(@portions, demands, result.0.remaining.portions, now)
 
   // The draws are one way of handing out the units, and no other serves more.
@@ -278,7 +281,7 @@ pub fn Amount.subtract_partly(self, demands: [Demand], now: Time) -> (Outcome, L
     demands,
     rules.total(@portions) - rules.total(left),
   )
-  outcome = Outcome.of(drawn.draws, drawn.left, now, @carried_through)
+  outcome = Outcome.of(drawn.draws, drawn.left, now, @carried_through())
   proof remainders.lapsing_carries_on(@portions, demands, left, outcome.remaining.portions, now)
   (outcome, drawn.shortfalls)
 }
@@ -305,10 +308,10 @@ fn Outcome.of(
   claim every part in result.lapsed.portions { is_over(part, now) }
   claim every part in result.remaining.portions { not is_over(part, now) }
   claim rules.reach_alike_from(left, result.remaining.portions, now)
-  claim result.remaining.carried_through == carried_through
+  claim result.remaining.carried_through() == carried_through
 
   used = Amount { portions: portions.merge(draws.map(draw => draw.portion)) }
-  unused = Amount { portions: portions.merge(left), carried_through }
+  unused = Amount { portions: portions.merge(left), latest_end: carried_through }
   proof windows.soonest_first_by_window(draws, left, unused.portions)
   proof windows.same_reach(left, unused.portions)
   Aged { lapsed, remaining } = unused.advance_to(now)

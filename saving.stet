@@ -25,7 +25,7 @@ pub Amount is StandIn {
     claim @is_saved_as(result)
 
     var entries = @portions.map(Entry.of)
-    if @carried_through is some(ends) {
+    if @latest_end is some(ends) {
       entries.push(Entry { units: 0, starts: ends, expires: none, carried_through: ends })
     }
 
@@ -40,7 +40,7 @@ pub Amount is StandIn {
     } by {
       if result is some(amount) and saved.is_saved_as(old entries) {
         windows.same_windows_same_list(saved.portions, amount.portions)
-        pasts.same_past(saved.carried_through, amount.carried_through)
+        pasts.same_past(saved.carried_through(), amount.carried_through())
       }
     }
 

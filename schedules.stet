@@ -60,7 +60,7 @@ fn Amount.schedule_for(
   claim if fails TooLate(late) { late.is_earliest(self, entered, carry_overs) }
 
   schedule = schedule_of(carry_overs)
-  carried_through = @carried_through else return schedule
+  carried_through = @carried_through() else return schedule
   earliest = earlier_of(demands.map(demand => demand.at).min(), today)
   missed = schedule.first_where(
     carry => carry.ends <= carried_through

@@ -22,7 +22,7 @@ pub fn Amount.advance_to_under(
 
   claim if fails TooLate(late) { late.is_earliest(self, [], carry_overs) }
   claim if succeeds {
-    goes_through(@carried_through, applied, result.0.remaining.carried_through)
+    goes_through(@carried_through(), applied, result.0.remaining.carried_through())
   }
 
   claim if succeeds {
@@ -83,7 +83,7 @@ pub fn Amount.subtract_under(
   }
 
   claim if succeeds {
-    goes_through(@carried_through, applied, result.0.remaining.carried_through)
+    goes_through(@carried_through(), applied, result.0.remaining.carried_through())
   }
 
   claim if succeeds {
@@ -127,7 +127,7 @@ pub fn Amount.subtract_partly_under(
 
   claim if fails TooLate(late) { late.is_earliest(self, demands, carry_overs) }
   claim if succeeds {
-    goes_through(@carried_through, applied, result.0.remaining.carried_through)
+    goes_through(@carried_through(), applied, result.0.remaining.carried_through())
   }
 
   claim if succeeds {
@@ -180,7 +180,7 @@ fn Amount.settle(
   claim result.0.follows(ledger, now)
     and result.0.drew_soonest_first()
     and result.2 == ledger.reports
-  claim goes_through(@carried_through, due(schedule, now), result.0.remaining.carried_through)
+  claim goes_through(@carried_through(), due(schedule, now), result.0.remaining.carried_through())
   claim rules.answers(demands, result.0.draws, result.1) and rules.shortfalls_take_turns(result.1)
   claim every index in 0..demands.size {
     rules.missed_by(result.1, index) == short_under(@portions, demands, due(schedule, now), index)
@@ -189,7 +189,7 @@ fn Amount.settle(
   applied = schedule.filter(carry => carry.ends <= now)
   drawn = drawing.draw_under(@portions, demands, applied)
   outcome =
-    Outcome.of(drawn.draws, drawn.left, now, later_of(@carried_through, applied.last()?.ends))
+    Outcome.of(drawn.draws, drawn.left, now, later_of(@carried_through(), applied.last()?.ends))
   (outcome, drawn.shortfalls, drawn.reports)
 }
 

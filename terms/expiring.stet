@@ -43,7 +43,7 @@ pub spec fn Outcome.all_portions(self) -> [Portion] {
 }
 
 pub spec fn Amount.is_too_late(self, demands: [Demand], plan: [CarryOver]) -> Bool {
-  any carry in plan { is_missed(carry, @carried_through, @portions, demands) }
+  any carry in plan { is_missed(carry, @carried_through(), @portions, demands) }
 }
 
 // Whether this is the earliest end that the units or the demands are too late for.
@@ -54,10 +54,11 @@ pub spec fn TooLate.is_earliest(
   plan: [CarryOver],
 ) -> Bool {
   (any carry in plan {
-    carry.ends == @ends and is_missed(carry, amount.carried_through, amount.portions, demands)
+    carry.ends == @ends and is_missed(carry, amount.carried_through(), amount.portions, demands)
   })
     and every carry in plan {
-      carry.ends >= @ends or not is_missed(carry, amount.carried_through, amount.portions, demands)
+      carry.ends >= @ends
+        or not is_missed(carry, amount.carried_through(), amount.portions, demands)
     }
 }
 
@@ -80,5 +81,7 @@ spec fn Amount.is_saved_as(self, entries: [Entry]) -> Bool {
     and (every window: Portion {
       in_window(portions_in(entries), window) == in_window(@portions, window)
     })
-    and every ends: Time { is_past_in(ends, entries) == is_past(ends, @carried_through) }
+    and every ends: Time {
+      is_past_in(ends, entries) == is_past(ends, @carried_through())
+    }
 }
