@@ -62,6 +62,39 @@ spec fn has_carried(
     and reports == had + reports_of(was, schedule[had.size..reports.size])
 }
 
+// Whether `after` is `before` with some more draws, which give this turn's demand that many units.
+spec fn has_drawn_for(turn: Turn, units: Int, before: [Draw], after: [Draw]) -> Bool {
+  before.is_prefix_of(after)
+    and (every i in before.size..after.size {
+      after[i].demand == turn.index and after[i].at == turn.demand.at
+    })
+    and every index: Int {
+      given_to(after, index)
+        == given_to(before, index) + if index == turn.index { units } else { 0 }
+    }
+}
+
+// Whether a turn's demand has been given that many units, which turned the stock `was` into `left`,
+// and the draws that there `had` been into `draws`.
+spec fn has_given(
+  turn: Turn,
+  units: Int,
+  was: [Portion],
+  had: [Draw],
+  left: [Portion],
+  draws: [Draw],
+) -> Bool {
+  left == after_one(was, turn.demand.units, turn.demand.at)
+    and rules.total(was) - rules.total(left) == units
+    and rules.drawn(draws) == rules.drawn(had) + units
+    and has_drawn_for(turn, units, had, draws)
+    and (if is_soonest_first(had, was) { is_soonest_first(draws, left) })
+    and every window: Portion {
+      drawn_from(draws, window) + in_window(left, window)
+        == drawn_from(had, window) + in_window(was, window)
+    }
+}
+
 spec fn time_after(turns: [Turn], done: Int) -> Int {
   if 0 < done <= turns.size { turns[done - 1].demand.at } else { Int.min_value() }
 }
@@ -97,6 +130,53 @@ spec fn Pass.is_at(self, at: Int, done: Int, now: Progress) -> Bool {
 
 spec fn Pass.has_served(self, done: Int, now: Progress) -> Bool {
   @is_at(time_after(@turns, done), done, now)
+}
+
+// Every unit is either drawn or left, and what has been drawn follows the rule.
+spec fn Pass.keeps_units(self, now: Progress) -> Bool {
+  is_stock(now.left)
+    and rules.drawn(now.draws) + rules.total(now.left) == rules.total(@parts)
+    and is_soonest_first(now.draws, now.left)
+}
+
+// The first `done` turns have each got what they asked for, apart from what the ledger says that
+// they're short by.
+spec fn Pass.has_answered(self, done: Int, now: Progress) -> Bool {
+  require @is_valid(), 0 <= done <= @turns.size
+
+  rules.name_their_demands(@demands, now.draws, now.shortfalls)
+    and rules.drawn(now.draws) + now.shortfalls.sum(short => short.missing)
+      == rules.demanded(@queue()[..done])
+    and (every index: Int {
+      given_to(now.draws, index) + missed_by(now.shortfalls, index)
+        == asked_by(@turns[..done], index)
+    })
+    and every k, each in @turns {
+      missed_by(now.shortfalls, each.index)
+        == if k < done { short_under(@parts, @demands, @schedule, each.index) } else { 0 }
+    }
+}
+
+// The draws and the shortfalls are in order, and ahead of the turns that are still to come.
+spec fn Pass.keeps_order(self, done: Int, now: Progress) -> Bool {
+  rules.draws_take_turns(now.draws)
+    and rules.shortfalls_take_turns(now.shortfalls)
+    and (every draw in now.draws { draw.at <= time_after(@turns, done) })
+    and if @turns.get(done) is some(next) {
+      (every draw in now.draws { next.follows(draw.at, draw.demand) })
+        and every short in now.shortfalls { next.follows(short.at, short.demand) }
+    }
+}
+
+// All that holds between one turn and the next.
+spec fn Pass.is_on_track(self, done: Int, now: Progress) -> Bool {
+  @is_valid()
+    and 0 <= done <= @turns.size
+    and @has_served(done, now)
+    and have_ended(@schedule, now.reports.size, time_after(@turns, done))
+    and @keeps_units(now)
+    and @has_answered(done, now)
+    and @keeps_order(done, now)
 }
 
 // Time passes from the last turn that was served, but not beyond the next.
@@ -149,15 +229,55 @@ proof fn Pass.serves_turn(self, done: Int, was: Progress, now: Progress) {
   )
 }
 
-proof fn Pass.finishes(self, now: Progress) {
-  require @is_at(Int.max_value() + 1, @turns.size, now)
+// One turn: first the carry-overs up to its time, and then its demand.
+proof fn Pass.takes_turn(self, done: Int, missing: Units, was: Progress, now: Progress) {
+  require @is_on_track(done, was), done < @turns.size
+  require was.reports.size <= now.reports.size <= @schedule.size
 
-  spec ledger = last_ledger(@parts, @demands, @schedule)
-  claim now.left == ledger.left and now.reports == ledger.reports
-  claim every window: Portion {
-    drawn_from(now.draws, window) == in_window(ledger.used, window)
+  spec turn = @turns[done]
+  spec run = @schedule[was.reports.size..now.reports.size]
+  spec ready = was.carried(run)
+
+  require have_ended(@schedule, now.reports.size, turn.demand.at), now.reports == ready.reports
+  require has_given(turn, turn.demand.units - missing, ready.left, was.draws, now.left, now.draws)
+  require if missing > 0 {
+    now.shortfalls
+      == was.shortfalls + [Shortfall { demand: turn.index, at: turn.demand.at, missing }]
+  } else {
+    now.shortfalls == was.shortfalls
   }
 
-  prove stands_at(@parts, @demands, @schedule, Int.max_value() + 1, 0, now)
+  claim @is_on_track(done + 1, now)
+
+  jumping.still_soonest_first(was.draws, was.left, run)
+  @waits(done, turn.demand.at, was, ready)
+  @serves_turn(done, ready, now)
+  prove @queue()[..done + 1] == @queue()[..done] + [turn.demand]
+  prove missing == short_under(@parts, @demands, @schedule, turn.index)
+  prove @keeps_units(now)
+  prove @has_answered(done + 1, now)
+  prove @keeps_order(done + 1, now)
+}
+
+// After the last turn, the rest of the carry-overs bring the pass to the last ledger.
+proof fn Pass.finishes(self, served: Progress, reports: [CarryReport], left: [Portion]) {
+  require @is_on_track(@turns.size, served)
+
+  spec run = @schedule[served.reports.size..]
+  spec last = served.carried(run)
+
+  require reports == last.reports, windows_match(left, last.left)
+
+  spec ledger = last_ledger(@parts, @demands, @schedule)
+  claim last.left == ledger.left and reports == ledger.reports
+  claim is_soonest_first(served.draws, left)
+  claim every window: Portion {
+    drawn_from(served.draws, window) == in_window(ledger.used, window)
+  }
+
+  jumping.still_soonest_first(served.draws, served.left, run)
+  windows.soonest_first_by_window(served.draws, last.left, left)
+  @waits(@turns.size, Int.max_value() + 1, served, last)
+  prove stands_at(@parts, @demands, @schedule, Int.max_value() + 1, 0, last)
   one_demand.nothing_to_draw(ledger.left, 0, Int.max_value() + 1)
 }

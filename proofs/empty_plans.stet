@@ -2,10 +2,14 @@
 
 import ../portions { Demand, Portion }
 import ../terms/carry_rules { asked_on, last_ledger, ledger_at, short_under }
-import ../terms/rules { after_one, ahead_of, in_window, is_stock, short_by }
+import ../terms/rules {
+  after_one, ahead_of, in_window, is_most_served, is_stock, short_by, total, windows_match,
+}
 import ./bottlenecks { after_all, is_by_time }
 import ./one_demand { served_in_two_goes }
+import ./remainders
 import ./shortages
+import ./windows
 
 // With no carry-overs, the ledger is what drawing the demands one by one leaves.
 proof fn drawn_one_by_one(parts: [Portion], demands: [Demand], queue: [Demand], at: Int) {
@@ -37,7 +41,7 @@ pub proof fn left_with_none(parts: [Portion], demands: [Demand], queue: [Demand]
   drawn_one_by_one(parts, demands, queue, end)
 }
 
-pub proof fn windows_with_none(parts: [Portion], demands: [Demand], at: Int) {
+proof fn windows_with_none(parts: [Portion], demands: [Demand], at: Int) {
   decreases max(at - Int.min_value(), 0)
 
   spec ledger = ledger_at(parts, demands, [], at)
@@ -69,4 +73,26 @@ pub proof fn short_with_none(parts: [Portion], demands: [Demand], index: Int) {
   bottlenecks.one_more_demand(parts, queue, own)
   shortages.found_by_drawing(parts, ahead, queue)
   shortages.found_by_drawing(parts, ahead + [own], queue + [own])
+}
+
+// What `draw_all` claims of the units that are left holds for any list of the ledger's.
+pub proof fn leaves_what_it_should(parts: [Portion], demands: [Demand], left: [Portion]) {
+  spec ledger = last_ledger(parts, demands, [])
+
+  require is_stock(parts), demands.size <= 1 << 48
+  require windows_match(left, ledger.left), total(left) == total(ledger.left)
+
+  claim rules.carries_on(parts, demands, left, Int.min_value())
+  claim is_most_served(parts, demands, total(parts) - total(left))
+  claim every window: Portion {
+    in_window(ledger.used, window) + in_window(left, window) == in_window(parts, window)
+  }
+
+  queue = demands.sorted_by(demand => demand.at)
+  left_with_none(parts, demands, queue)
+  windows_with_none(parts, demands, Int.max_value() + 1)
+  bottlenecks.serves_the_most(parts, queue)
+  remainders.drawing_carries_on(parts, demands, queue)
+  windows.same_reach(ledger.left, left)
+  remainders.lapsing_carries_on(parts, demands, ledger.left, left, Int.min_value())
 }

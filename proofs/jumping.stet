@@ -1,7 +1,7 @@
 // Proves that jumping from one demand to the next is the same as living through every time between.
 
 import ../carrying { CarryOver, CarryReport }
-import ../portions { Demand, Draw, Portion }
+import ../portions { Demand, Draw, Portion, Shortfall }
 import ../terms/carry_rules { after_carry, asked_on, carry_at, is_by_end, ledger_at, report_of }
 import ../terms/rules { after_one, drawn_from, in_window, is_soonest_first, is_stock, total }
 import ./carried
@@ -50,7 +50,12 @@ pub spec fn have_ended(schedule: [CarryOver], count: Int, at: Int) -> Bool {
 }
 
 // What a pass through time has produced so far.
-pub spec data Progress { left: List<Portion>, draws: List<Draw>, reports: List<CarryReport> }
+pub spec data Progress {
+  left: List<Portion>,
+  draws: List<Draw>,
+  shortfalls: List<Shortfall>,
+  reports: List<CarryReport>,
+}
 
 // Whether that's the ledger at `at`, once `asked` units of that time's demands have had their turn.
 pub spec fn stands_at(
@@ -73,11 +78,7 @@ pub spec fn stands_at(
 }
 
 pub spec fn Progress.carried(self, run: [CarryOver]) -> Progress {
-  Progress {
-    left: left_after(@left, run),
-    draws: @draws,
-    reports: @reports + reports_of(@left, run),
-  }
+  Progress { ..self, left: left_after(@left, run), reports: @reports + reports_of(@left, run) }
 }
 
 proof fn one_tick(
