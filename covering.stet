@@ -167,7 +167,7 @@ fn leading_times(ours: [Portion], theirs: [Portion]) -> List<Time>? {
     spec done += together.size
     prove change(edges[..done], at) == 0
     prove every slot in 0..=step {
-      board.score(slot) == leads[slot] + gain(ours, theirs, times.get(slot - 1), at)
+      board.score(slot) == leads[slot] + added_lead(ours, theirs, times.get(slot - 1), at)
     } by {
       change_so_far(edges, done, times.get(slot - 1), at)
     }

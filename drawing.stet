@@ -83,7 +83,7 @@ pub fn draw_all(portions: [Portion], demands: [Demand]) -> Drawn {
 
   claim rules.drawn(result.draws) + rules.total(result.left) == rules.total(portions)
   claim is_soonest_first(result.draws, result.left)
-  claim rules.carries_on(portions, demands, result.left, Int.min_value())
+  claim rules.can_resume(portions, demands, result.left, Int.min_value())
   claim is_most_served(portions, demands, rules.total(portions) - rules.total(result.left))
   claim result.shortfalls.is_empty()
     == (rules.total(portions) - rules.total(result.left) == rules.demanded(demands))

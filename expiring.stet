@@ -230,7 +230,7 @@ pub fn Amount.subtract(self, demands: [Demand], now: Time) -> Outcome fails Shor
   claim if succeeds { result.drew_soonest_first() }
   claim if succeeds { result.remaining.carried_through() == @carried_through() }
   claim if succeeds {
-    rules.carries_on(@portions, demands, result.remaining.portions, now)
+    rules.can_resume(@portions, demands, result.remaining.portions, now)
   }
 
   // It never refuses demands that some way of handing out the units would have met.
@@ -264,7 +264,7 @@ pub fn Amount.subtract_partly(self, demands: [Demand], now: Time) -> (Outcome, L
 
   claim result.0.drew_soonest_first()
   claim result.0.remaining.carried_through() == @carried_through()
-  claim rules.carries_on(@portions, demands, result.0.remaining.portions, now)
+  claim rules.can_resume(@portions, demands, result.0.remaining.portions, now)
 
   // The draws are one way of handing out the units, and no other serves more.
   claim rules.is_allocation(@portions, demands, result.0.draws)
@@ -282,7 +282,9 @@ pub fn Amount.subtract_partly(self, demands: [Demand], now: Time) -> (Outcome, L
     rules.total(@portions) - rules.total(left),
   )
   outcome = Outcome.of(drawn.draws, drawn.left, now, @carried_through())
-  proof remainders.lapsing_carries_on(@portions, demands, left, outcome.remaining.portions, now)
+  proof remainders.can_resume_with_same_reach(
+    @portions, demands, left, outcome.remaining.portions, now,
+  )
   (outcome, drawn.shortfalls)
 }
 

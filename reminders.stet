@@ -49,7 +49,7 @@ pub fn Amount.reminder_under(
   }
 
   claim if fails Shortfall(short) {
-    carry_rules.is_first_shortfall(@portions, known, carry_overs, short)
+    carry_rules.is_first_shortfall_under(@portions, known, carry_overs, short)
   }
 
   claim if succeeds {
@@ -71,7 +71,7 @@ pub fn Amount.reminder_under(
   schedule = schedule_of(carry_overs)
   spare = @spare_under(today, known, carry_overs)
   reminder = @search_for_reminder(today, deadline, known, schedule, spare)
-  proof lapses.in_any_order(@portions, schedule, carry_overs, deadline)
+  proof lapses.same_lapsing_in_any_order(@portions, schedule, carry_overs, deadline)
   proof spare_search.spare_is_met(@portions, known, carry_overs, spare, Demand {
     units: reminder.to_take,
     at: today,

@@ -79,7 +79,7 @@ pub fn Amount.subtract_under(
 
   claim if fails TooLate(late) { late.is_earliest(self, demands, carry_overs) }
   claim if fails Shortfall(short) {
-    carry_rules.is_first_shortfall(@portions, demands, carry_overs, short)
+    carry_rules.is_first_shortfall_under(@portions, demands, carry_overs, short)
   }
 
   claim if succeeds {
@@ -212,7 +212,7 @@ pub fn Amount.spare_under(self, today: Time, known: [Demand], carry_overs: [Carr
   }
 
   claim if fails Shortfall(short) {
-    carry_rules.is_first_shortfall(@portions, known, carry_overs, short)
+    carry_rules.is_first_shortfall_under(@portions, known, carry_overs, short)
   }
 
   schedule = @schedule_for(known, carry_overs, today)

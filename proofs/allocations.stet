@@ -11,7 +11,7 @@ spec fn drawn_within_reach(draws: [Draw], times: [Time]) -> Int {
 }
 
 // Takes one window at a time out of both lists.
-proof fn within_reach(parts: [Portion], draws: [Draw], times: [Time]) {
+proof fn no_more_than_reached(parts: [Portion], draws: [Draw], times: [Time]) {
   require every window: Portion { drawn_from(draws, window) <= in_window(parts, window) }
   decreases draws.size
 
@@ -32,7 +32,7 @@ proof fn within_reach(parts: [Portion], draws: [Draw], times: [Time]) {
       }
     }
 
-    within_reach(other_parts, other_draws, times)
+    no_more_than_reached(other_parts, other_draws, times)
     if is_reached(one, times) {
       prove drawn_within_reach(draws, times)
         == drawn_within_reach(other_draws, times) + drawn_from(draws, one)
@@ -76,7 +76,7 @@ pub proof fn serves_no_more(parts: [Portion], demands: [Demand], most: Int, draw
     // A unit that's drawn at one of the times is one that they reach.
     prove drawn(draws)
       <= drawn_within_reach(draws, times) + drawn_elsewhere(draws, demands.size, times)
-    within_reach(parts, draws, times)
+    no_more_than_reached(parts, draws, times)
     no_more_than_asked(demands, draws, demands.size, times)
   }
 }

@@ -35,7 +35,7 @@ spec fn newly_reached(parts: [Portion], last: Time?, at: Time) -> Int {
 }
 
 // What a later time adds to a set's lead.
-spec fn gain(ours: [Portion], theirs: [Portion], last: Time?, at: Time) -> Int {
+spec fn added_lead(ours: [Portion], theirs: [Portion], last: Time?, at: Time) -> Int {
   newly_reached(theirs, last, at) - newly_reached(ours, last, at)
 }
 
@@ -77,7 +77,9 @@ spec fn are_edges_of(ours: [Portion], theirs: [Portion], edges: [Edge]) -> Bool 
       edge.starts <= edge.at and (starts_by(ours, edge.at) or starts_by(theirs, edge.at))
     })
     and every last: Time? {
-      every at: Time { change_by(edges, last, at) == gain(ours, theirs, last, at) }
+      every at: Time {
+        change_by(edges, last, at) == added_lead(ours, theirs, last, at)
+      }
     }
 }
 
@@ -137,7 +139,8 @@ spec fn is_traced(
     and leads[0] == 0
     and every i, earlier in extends {
       earlier <= i
-        and leads[i + 1] == leads[earlier] + gain(ours, theirs, times.get(earlier - 1), times[i])
+        and leads[i + 1]
+          == leads[earlier] + added_lead(ours, theirs, times.get(earlier - 1), times[i])
     }
 }
 
@@ -184,7 +187,7 @@ proof fn set_has_its_lead(
 spec fn is_unbeaten(ours: [Portion], theirs: [Portion], times: [Time], leads: [Int]) -> Bool {
   leads.size == times.size + 1 and leads[0] == 0 and every i, at in times {
     every slot in 0..=i {
-      leads[slot] + gain(ours, theirs, times.get(slot - 1), at) <= leads[i + 1]
+      leads[slot] + added_lead(ours, theirs, times.get(slot - 1), at) <= leads[i + 1]
     }
   }
 }

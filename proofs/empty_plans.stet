@@ -82,7 +82,7 @@ pub proof fn leaves_what_it_should(parts: [Portion], demands: [Demand], left: [P
   require is_stock(parts), demands.size <= 1 << 48
   require windows_match(left, ledger.left), total(left) == total(ledger.left)
 
-  claim rules.carries_on(parts, demands, left, Int.min_value())
+  claim rules.can_resume(parts, demands, left, Int.min_value())
   claim is_most_served(parts, demands, total(parts) - total(left))
   claim every window: Portion {
     in_window(ledger.used, window) + in_window(left, window) == in_window(parts, window)
@@ -92,7 +92,7 @@ pub proof fn leaves_what_it_should(parts: [Portion], demands: [Demand], left: [P
   left_with_none(parts, demands, queue)
   windows_with_none(parts, demands, Int.max_value() + 1)
   bottlenecks.serves_the_most(parts, queue)
-  remainders.drawing_carries_on(parts, demands, queue)
+  remainders.can_resume_after_drawing(parts, demands, queue)
   windows.same_reach(ledger.left, left)
-  remainders.lapsing_carries_on(parts, demands, ledger.left, left, Int.min_value())
+  remainders.can_resume_with_same_reach(parts, demands, ledger.left, left, Int.min_value())
 }

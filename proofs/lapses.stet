@@ -12,7 +12,7 @@ import ../terms/carry_rules {
 import ../terms/rules { after_one, fits_int, is_in_order, is_stock }
 import ./carried
 import ./ledger_facts
-import ./margins { is_after, is_by, is_no_better, started, usable_by }
+import ./margins { is_by, is_no_better, outlasts, started, usable_by }
 import ./windows
 
 proof fn demand_leaves_expired(parts: [Portion], units: Int, at: Int, expiry: Time) {
@@ -91,9 +91,9 @@ spec fn gap(a: [Portion], b: [Portion], expiry: Time?, from: Int) -> Int {
 // Of the units that haven't expired, `a` differs from `b` by at most one, whose expiry is `odd`.
 // That one is missing, or if some have been `saved`, may have an older one in its place.
 spec fn is_one_behind(a: [Portion], b: [Portion], at: Int, odd: Time?, saved: Int) -> Bool {
-  is_after(odd, at) and saved >= 0 and every expiry: Time? {
+  outlasts(odd, at) and saved >= 0 and every expiry: Time? {
     every from: Time {
-      if is_after(expiry, at) {
+      if outlasts(expiry, at) {
         0 <= gap(a, b, expiry, from) <= (if expiry == odd { 1 } else { 0 })
           and gap(a, b, expiry, from) <= gap(a, b, expiry, Int.min_value()) + saved
       }
@@ -110,7 +110,7 @@ proof fn usable_gap(a: [Portion], b: [Portion], at: Int, odd: Time?, saved: Int,
   other_a = a.filter(part => part.expires != odd)
   other_b = b.filter(part => part.expires != odd)
   prove every expiry: Time? {
-    if is_after(expiry, at) { started(other_a, expiry, at) == started(other_b, expiry, at) }
+    if outlasts(expiry, at) { started(other_a, expiry, at) == started(other_b, expiry, at) }
   } by {
     margins.started_or_not(a, expiry, at)
     margins.started_or_not(b, expiry, at)
@@ -146,8 +146,8 @@ spec fn stops_at(parts: [Portion], units: Int, at: Int, from: Time?) -> Time? {
 }
 
 // A demand takes the oldest of an expiry's units, once it has had all that expire sooner.
-proof fn within_reach(parts: [Portion], units: Int, at: Int, expiry: Time?, from: Time) {
-  require is_in_order(parts), units >= 0, is_after(expiry, at), fits_int(at)
+proof fn takes_the_oldest(parts: [Portion], units: Int, at: Int, expiry: Time?, from: Time) {
+  require is_in_order(parts), units >= 0, outlasts(expiry, at), fits_int(at)
 
   spec rest = max(usable_by(parts, expiry, at) - units, 0)
   spec waiting = since(parts, expiry, at + 1)
@@ -163,7 +163,7 @@ proof fn within_reach(parts: [Portion], units: Int, at: Int, expiry: Time?, from
 }
 
 // A demand that's met by one expiry takes nothing with a later one.
-proof fn out_of_reach(
+proof fn leaves_later_expiries(
   parts: [Portion],
   units: Int,
   at: Int,
@@ -171,7 +171,7 @@ proof fn out_of_reach(
   expiry: Time?,
   from: Time,
 ) {
-  require is_in_order(parts), is_after(expiry, at), not is_by(expiry, met_by)
+  require is_in_order(parts), outlasts(expiry, at), not is_by(expiry, met_by)
   require 0 <= units <= usable_by(parts, met_by, at)
 
   claim since(after_one(parts, units, at), expiry, from) == since(parts, expiry, from)
@@ -205,7 +205,7 @@ proof fn behind_after_demand(
   least = Int.min_value()
   prove every expiry: Time? {
     every from: Time {
-      if is_after(expiry, at) {
+      if outlasts(expiry, at) {
         0 <= gap(next_a, next_b, expiry, from) <= (if expiry == next { 1 } else { 0 })
           and gap(next_a, next_b, expiry, from) <= gap(next_a, next_b, expiry, least) + saved
       }
@@ -213,14 +213,14 @@ proof fn behind_after_demand(
   } by {
     if is_by(expiry, next) {
       usable_gap(a, b, at, odd, saved, expiry)
-      within_reach(a, more, at, expiry, from)
-      within_reach(b, units, at, expiry, from)
+      takes_the_oldest(a, more, at, expiry, from)
+      takes_the_oldest(b, units, at, expiry, from)
     } else {
       usable_gap(a, b, at, odd, saved, next)
-      out_of_reach(a, more, at, next, expiry, from)
-      out_of_reach(b, units, at, next, expiry, from)
-      out_of_reach(a, more, at, next, expiry, least)
-      out_of_reach(b, units, at, next, expiry, least)
+      leaves_later_expiries(a, more, at, next, expiry, from)
+      leaves_later_expiries(b, units, at, next, expiry, from)
+      leaves_later_expiries(a, more, at, next, expiry, least)
+      leaves_later_expiries(b, units, at, next, expiry, least)
     }
   }
 }
@@ -245,7 +245,7 @@ proof fn behind_after_carry(a: [Portion], b: [Portion], carry: CarryOver, odd: T
 proof fn behind_after_lapse(a: [Portion], b: [Portion], at: Int, odd: Time?, saved: Int) {
   require is_one_behind(a, b, at - 1, odd, saved), fits_int(at)
 
-  spec next = if is_after(odd, at) { odd } else { none }
+  spec next = if outlasts(odd, at) { odd } else { none }
   claim is_one_behind(a, b, at, next, saved + gap(a, b, at, Int.min_value()))
 }
 
@@ -276,7 +276,7 @@ spec fn Stories.odd_at(self, at: Int) -> Time? {
   if at <= @today { return @today + 1 }
   stock = ledger_at(@parts, @fewer, @plan, at - 1).left
   odd = stops_at(stock, asked_on(@fewer, at - 1), at - 1, @odd_at(at - 1))
-  if is_after(odd, at) { return odd }
+  if outlasts(odd, at) { return odd }
   if carry_at(@plan, at) is some(carry) { carry.expires } else { none }
 }
 
@@ -356,7 +356,7 @@ pub proof fn no_more_lapse(
 }
 
 // The order that carry-overs are listed in makes no difference.
-pub proof fn in_any_order(
+pub proof fn same_lapsing_in_any_order(
   parts: [Portion],
   schedule: [CarryOver],
   plan: [CarryOver],
@@ -428,6 +428,6 @@ pub proof fn same_expired(a: [Portion], b: [Portion], deadline: Time) {
 
   claim expired_by(a, deadline) == expired_by(b, deadline)
 
-  windows.no_more_where(a, b, (_, expires) => not is_after(expires, deadline))
-  windows.no_more_where(b, a, (_, expires) => not is_after(expires, deadline))
+  windows.no_more_where(a, b, (_, expires) => not outlasts(expires, deadline))
+  windows.no_more_where(b, a, (_, expires) => not outlasts(expires, deadline))
 }

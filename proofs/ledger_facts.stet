@@ -142,7 +142,7 @@ pub proof fn first_is_earliest_under(
 
   claim shortfalls.is_empty() == not carry_rules.is_any_short(parts, demands, plan)
   claim if shortfalls.first() is some(first) {
-    carry_rules.is_first_shortfall(parts, demands, plan, first)
+    carry_rules.is_first_shortfall_under(parts, demands, plan, first)
   }
 
   if shortfalls.first() is some(first) {

@@ -9,10 +9,11 @@ import ../terms/carry_rules { after_carry, asked_on, carry_at, ledger_at, on_han
 import ../terms/rules { after_one, is_in_order, is_inside, is_stock, usable }
 import ./carried
 
-pub spec fn is_after(expiry: Time?, at: Int) -> Bool { not (expiry is some(end) and end <= at) }
+// Whether a unit with this expiry still hasn't expired at `at`.
+pub spec fn outlasts(expiry: Time?, at: Int) -> Bool { not (expiry is some(end) and end <= at) }
 
 pub spec fn is_by(expiry: Time?, limit: Time?) -> Bool {
-  if limit is some(end) { not is_after(expiry, end) } else { true }
+  if limit is some(end) { not outlasts(expiry, end) } else { true }
 }
 
 // The usable units that expire no later than `limit`.
@@ -29,7 +30,7 @@ pub spec fn started(parts: [Portion], expiry: Time?, at: Int) -> Int {
 pub spec fn is_no_better(a: [Portion], b: [Portion], at: Int) -> Bool {
   every expiry: Time? {
     every from: Time {
-      if is_after(expiry, at) {
+      if outlasts(expiry, at) {
         since(a, expiry, from) <= since(b, expiry, from)
           and (from <= at or since(a, expiry, from) == since(b, expiry, from))
       }
@@ -40,7 +41,7 @@ pub spec fn is_no_better(a: [Portion], b: [Portion], at: Int) -> Bool {
 // Takes one expiry at a time out of both lists.
 pub proof fn no_more_usable(a: [Portion], b: [Portion], limit: Time?, at: Int) {
   require every expiry: Time? {
-    if is_after(expiry, at) { started(a, expiry, at) <= started(b, expiry, at) }
+    if outlasts(expiry, at) { started(a, expiry, at) <= started(b, expiry, at) }
   }
 
   decreases a.size
@@ -53,7 +54,7 @@ pub proof fn no_more_usable(a: [Portion], b: [Portion], limit: Time?, at: Int) {
     other_b = b.filter(part => part.expires != one)
 
     no_more_usable(other_a, other_b, limit, at)
-    if is_after(one, at) and is_by(one, limit) {
+    if outlasts(one, at) and is_by(one, limit) {
       prove usable_by(a, limit, at) == usable_by(other_a, limit, at) + started(a, one, at)
     }
   }
@@ -71,7 +72,7 @@ pub proof fn no_better_has_no_more(a: [Portion], b: [Portion], limit: Time?, at:
   claim usable_by(a, limit, at) <= usable_by(b, limit, at)
 
   prove every expiry: Time? {
-    if is_after(expiry, at) { started(a, expiry, at) <= started(b, expiry, at) }
+    if outlasts(expiry, at) { started(a, expiry, at) <= started(b, expiry, at) }
   } by {
     started_or_not(a, expiry, at)
   }
@@ -81,7 +82,7 @@ pub proof fn no_better_has_no_more(a: [Portion], b: [Portion], limit: Time?, at:
 
 // Of the usable units that expire by `expiry`, these are the last that a demand reaches.
 pub proof fn since_after_one(parts: [Portion], units: Int, at: Int, expiry: Time?, from: Int) {
-  require is_in_order(parts), units >= 0, is_after(expiry, at)
+  require is_in_order(parts), units >= 0, outlasts(expiry, at)
   decreases parts.size
 
   spec waiting = since(parts, expiry, max(from, at + 1))
@@ -116,7 +117,7 @@ proof fn no_better_after_demand(a: [Portion], b: [Portion], more: Int, fewer: In
 
   prove every expiry: Time? {
     every from: Time {
-      if is_after(expiry, at) {
+      if outlasts(expiry, at) {
         since(next_a, expiry, from) <= since(next_b, expiry, from)
           and (from <= at or since(next_a, expiry, from) == since(next_b, expiry, from))
       }

@@ -2,7 +2,7 @@
 
 import ../portions { Demand, Portion, Time }
 import ../terms/rules {
-  after_one, asked_at, carries_on, come_after, excess, is_in_order, reached, shortage,
+  after_one, asked_at, can_resume, come_after, excess, is_in_order, reached, shortage,
 }
 import ./bottlenecks { after_all, is_by_time }
 import ./shortages { found_by_drawing }
@@ -31,10 +31,10 @@ proof fn shortages_add_up(parts: [Portion], earlier: [Demand], queue: [Demand], 
   found_by_drawing(parts, earlier + later, queue + next)
 }
 
-pub proof fn drawing_carries_on(parts: [Portion], earlier: [Demand], queue: [Demand]) {
+pub proof fn can_resume_after_drawing(parts: [Portion], earlier: [Demand], queue: [Demand]) {
   require is_in_order(parts), is_by_time(queue), is_permutation(queue, earlier)
 
-  claim carries_on(parts, earlier, after_all(parts, queue), Int.min_value())
+  claim can_resume(parts, earlier, after_all(parts, queue), Int.min_value())
 
   prove every later: List<Demand> {
     if come_after(later, earlier, Int.min_value()) {
@@ -62,26 +62,28 @@ proof fn no_shorter_from(a: [Portion], b: [Portion], demands: [Demand], now: Tim
   }
 }
 
-pub proof fn lapsing_carries_on(
+// Any portions will do in place of those that were left, if times from `now` on reach as many
+// units.
+pub proof fn can_resume_with_same_reach(
   parts: [Portion],
   earlier: [Demand],
   left: [Portion],
-  remaining: [Portion],
+  other: [Portion],
   now: Time,
 ) {
-  require carries_on(parts, earlier, left, Int.min_value())
-  require rules.reach_alike_from(left, remaining, now)
+  require can_resume(parts, earlier, left, Int.min_value())
+  require rules.reach_alike_from(left, other, now)
 
-  claim carries_on(parts, earlier, remaining, now)
+  claim can_resume(parts, earlier, other, now)
 
   prove every later: List<Demand> {
     if come_after(later, earlier, now) {
-      shortage(parts, earlier) + shortage(remaining, later) == shortage(parts, earlier + later)
+      shortage(parts, earlier) + shortage(other, later) == shortage(parts, earlier + later)
     }
   } by {
     // Neither shortage is larger than the other, so they're equal.
-    no_shorter_from(left, remaining, later, now)
-    no_shorter_from(remaining, left, later, now)
+    no_shorter_from(left, other, later, now)
+    no_shorter_from(other, left, later, now)
   }
 }
 
@@ -99,7 +101,7 @@ pub proof fn later_are_met(
   later: [Demand],
   now: Time,
 ) {
-  require carries_on(parts, earlier, left, now), come_after(later, earlier, now)
+  require can_resume(parts, earlier, left, now), come_after(later, earlier, now)
   require not rules.asks_too_much(parts, earlier + later)
 
   claim not rules.asks_too_much(left, later)

@@ -9,7 +9,7 @@ import ../terms/carry_rules {
 import ../terms/rules { after_one, in_window, is_merged, is_over, is_stock, usable }
 import ./carried
 import ./ledger_facts { closed_at, ends_differ }
-import ./margins { is_after, usable_by }
+import ./margins { outlasts, usable_by }
 import ./one_demand
 
 spec fn have_same_units(a: Ledger, b: Ledger) -> Bool {
@@ -39,7 +39,8 @@ proof fn nothing_happens(
   }
 }
 
-proof fn stops_at(parts: [Portion], demands: [Demand], plan: [CarryOver], now: Int) {
+// With nothing to come after `now`, the last ledger has the units that were there at its close.
+proof fn ends_as_it_closed(parts: [Portion], demands: [Demand], plan: [CarryOver], now: Int) {
   require rules.fits_int(now), not shares_an_end(plan), every demand in demands { demand.at <= now }
 
   claim have_same_units(
@@ -89,7 +90,7 @@ proof fn lapsed_adds_nothing(
   expiry: Time?,
   from: Int,
 ) {
-  require is_sum(whole, lapsed, rest), is_lapsed(lapsed, at), is_after(expiry, at)
+  require is_sum(whole, lapsed, rest), is_lapsed(lapsed, at), outlasts(expiry, at)
 
   claim since(whole, expiry, from) == since(rest, expiry, from)
 
@@ -103,7 +104,7 @@ proof fn same_usable(whole: [Portion], lapsed: [Portion], rest: [Portion], at: I
 
   prove every expiry: Time? {
     every from: Time {
-      if is_after(expiry, at) { since(whole, expiry, from) == since(rest, expiry, from) }
+      if outlasts(expiry, at) { since(whole, expiry, from) == since(rest, expiry, from) }
     }
   } by {
     lapsed_adds_nothing(whole, lapsed, rest, at, expiry, from)
@@ -164,7 +165,7 @@ proof fn same_after_demand(
   from: Int,
 ) {
   require is_stock(whole), is_stock(rest), is_sum(whole, lapsed, rest), is_lapsed(lapsed, at)
-  require units >= 0, rules.fits_int(at), is_after(expiry, at)
+  require units >= 0, rules.fits_int(at), outlasts(expiry, at)
 
   claim since(after_one(whole, units, at), expiry, from)
     == since(after_one(rest, units, at), expiry, from)
@@ -245,7 +246,7 @@ proof fn Step.same_at_first(self, later: [Demand]) {
     == max(on_hand(@parts, @past + later, @plan, @now) - asked_on(@past, @now), 0)
 
   ends_differ(@plan)
-  stops_at(@parts, @past, @plan, @now)
+  ends_as_it_closed(@parts, @past, @plan, @now)
   nothing_to_redo(@rest, later, @plan, @now)
   prove every time in Int.min_value()..@now { asked_on(later, time) == 0 }
   ledger_facts.same_ledger(@parts, @past, @past + later, @plan, @plan, @now)
@@ -294,8 +295,8 @@ pub proof fn Step.same_units(self, later: [Demand], end: Int) {
   claim @adds_up(last_ledger(@rest, later, applied), last_ledger(@parts, @past + later, applied))
 
   @same_ever_after(later, end)
-  stops_at(@rest, later, @plan, end)
-  stops_at(@parts, @past + later, @plan, end)
+  ends_as_it_closed(@rest, later, @plan, end)
+  ends_as_it_closed(@parts, @past + later, @plan, end)
 }
 
 pub proof fn Step.same_shortfall(self, later: [Demand], index: Int) {

@@ -195,7 +195,7 @@ pub spec fn short_under(parts: [Portion], demands: [Demand], plan: [CarryOver], 
 }
 
 // Whether this says how short its demand is, and none with an earlier turn is short.
-pub spec fn is_first_shortfall(
+pub spec fn is_first_shortfall_under(
   parts: [Portion],
   demands: [Demand],
   plan: [CarryOver],

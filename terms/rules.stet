@@ -307,7 +307,7 @@ pub spec fn come_after(later: [Demand], earlier: [Demand], now: Time) -> Bool {
 
 // Whether any later demands are just as short on what's left as if they'd been drawn along with
 // the earlier ones.
-pub spec fn carries_on(parts: [Portion], earlier: [Demand], left: [Portion], now: Time) -> Bool {
+pub spec fn can_resume(parts: [Portion], earlier: [Demand], left: [Portion], now: Time) -> Bool {
   opaque
 
   every later: List<Demand> {
