@@ -11,7 +11,7 @@ import ./proofs/windows
 import ./shelves { Shelf }
 import ./terms/carry_rules { asked_on, is_by_end, last_ledger, ledger_at, short_under }
 import ./terms/rules {
-  after_one, drawn_from, given_to, in_window, is_merged, is_most_served, is_sooner,
+  after_one, drawn_from, end_of_time, given_to, in_window, is_merged, is_most_served, is_sooner,
   is_soonest_first, is_stock, missed_by, short_by, windows_match,
 }
 

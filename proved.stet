@@ -9,7 +9,7 @@ import ./proofs/spare_search
 import ./proofs/steps
 import ./proofs/windows { same_windows_same_list }
 import ./terms/carry_rules { is_past }
-import ./terms/rules { missed_by }
+import ./terms/rules { end_of_time, missed_by }
 
 // Splitting a portion in two gives the very same amount, so no call can tell the difference.
 pub fn splitting_changes_nothing(parts: [Portion], place: Size, units: Int) -> Bool {
@@ -240,7 +240,7 @@ fn Update.apply_to(self, amount: Amount, plan: [CarryOver], carry: CarryOver) ->
     @demands,
     applied,
     sum.carried_through(),
-    Int.max_value() + 1,
+    end_of_time(),
   )
   (outcome, reports.first_where(report => report.ends == carry.ends)?.carried else 0)
 }

@@ -142,8 +142,9 @@ proof fn spare_unit_shields(parts: [Portion], units: Int, at: Time, later: [Time
   prove every i in place + 1..=parts.size { usable(parts[..i], at) > units }
 }
 
+// The bottleneck may have a time for each demand, and has to fit in a list.
 pub proof fn serves_the_most(parts: [Portion], demands: [Demand]) {
-  require is_in_order(parts), is_by_time(demands), demands.size <= 1 << 48
+  require is_in_order(parts), is_by_time(demands), demands.size <= Size.max_items()
 
   spec units = total(parts) - total(after_all(parts, demands))
   claim is_most_served(parts, demands, units)
@@ -181,7 +182,7 @@ pub proof fn difference_is_spare(
   after: Units,
   extra: Demand,
 ) {
-  require everything.units == total(parts), extra.at == everything.at, known.size < 1 << 48
+  require everything.units == total(parts), extra.at == everything.at, known.size < Size.max_items()
   require is_most_served(parts, known, before), is_most_served(parts, known + [everything], after)
 
   claim adds_no_shortage(parts, known, extra) == (extra.units <= after - before)

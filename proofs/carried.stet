@@ -6,7 +6,7 @@ import ../terms/carry_rules {
   Ledger, after_carry, all_inserted, carried_since, carry_at, concerns, gain, is_carried,
   is_conserved, report_of, since, split, starting, with_expiry,
 }
-import ../terms/rules { in_window, is_in_order, is_merged, is_stock, total }
+import ../terms/rules { end_of_time, in_window, is_in_order, is_merged, is_stock, total }
 import ./windows
 
 pub proof fn same_since(a: [Portion], b: [Portion], expiry: Time?, from: Int) {
@@ -23,7 +23,7 @@ pub proof fn same_since(a: [Portion], b: [Portion], expiry: Time?, from: Int) {
 pub proof fn window_by_since(parts: [Portion], window: Portion) {
   claim in_window(parts, window)
     == since(parts, window.expires, window.starts) - since(parts, window.expires, window.starts + 1)
-  claim since(parts, window.expires, Int.max_value() + 1) == 0
+  claim since(parts, window.expires, end_of_time()) == 0
 }
 
 pub proof fn same_since_same_list(a: [Portion], b: [Portion]) {
@@ -139,7 +139,7 @@ pub proof fn window_after_carry(carry: CarryOver, parts: [Portion], window: Port
   after_is_carried(carry, parts)
   window_by_since(parts, window)
   window_by_since(after_carry(carry, parts), window)
-  prove since(parts, carry.ends, Int.max_value() + 1) == 0
+  prove since(parts, carry.ends, end_of_time()) == 0
 }
 
 pub proof fn comes_from(carry: CarryOver, parts: [Portion], part: Portion) {

@@ -15,8 +15,9 @@ spec fn are_in_order(turns: [Turn]) -> Bool {
   }
 }
 
+// The limit is so that each position fits in a Turn.
 spec fn numbered(demands: [Demand]) -> [Turn] {
-  require demands.size <= 1 << 48
+  require demands.size <= Size.max_items()
 
   claim result.size == demands.size
   claim every index, turn in result { turn.index == index and turn.demand == demands[index] }
@@ -27,7 +28,7 @@ spec fn numbered(demands: [Demand]) -> [Turn] {
 
 // Of the demands at a turn's time, those that come before it are those that are listed before it.
 proof fn earlier_turns(demands: [Demand], turns: [Turn], done: Int) {
-  require demands.size <= 1 << 48, is_permutation(turns, numbered(demands))
+  require demands.size <= Size.max_items(), is_permutation(turns, numbered(demands))
   require are_in_order(turns), 0 <= done < turns.size, turns[done].index < demands.size
 
   spec next = turns[done]
@@ -111,7 +112,7 @@ spec fn Pass.queue(self) -> [Demand] { @turns.map(turn => turn.demand) }
 
 spec fn Pass.is_valid(self) -> Bool {
   is_by_end(@schedule)
-    and @demands.size <= 1 << 48
+    and @demands.size <= Size.max_items()
     and are_in_order(@turns)
     and is_permutation(@turns, numbered(@demands))
     and is_permutation(@queue(), @demands)
@@ -184,7 +185,7 @@ proof fn Pass.waits(self, done: Int, to: Int, was: Progress, now: Progress) {
   require @has_served(done, was), have_ended(@schedule, was.reports.size, time_after(@turns, done))
   require has_carried(@schedule, was.left, was.reports, now.left, now.reports)
   require now.draws == was.draws, have_ended(@schedule, now.reports.size, to)
-  require to == if @turns.get(done) is some(next) { next.demand.at } else { Int.max_value() + 1 }
+  require to == if @turns.get(done) is some(next) { next.demand.at } else { end_of_time() }
 
   claim @is_at(to, done, now)
 
@@ -277,7 +278,7 @@ proof fn Pass.finishes(self, served: Progress, reports: [CarryReport], left: [Po
 
   jumping.still_soonest_first(served.draws, served.left, run)
   windows.soonest_first_by_window(served.draws, last.left, left)
-  @waits(@turns.size, Int.max_value() + 1, served, last)
-  prove stands_at(@parts, @demands, @schedule, Int.max_value() + 1, 0, last)
-  one_demand.nothing_to_draw(ledger.left, 0, Int.max_value() + 1)
+  @waits(@turns.size, end_of_time(), served, last)
+  prove stands_at(@parts, @demands, @schedule, end_of_time(), 0, last)
+  one_demand.nothing_to_draw(ledger.left, 0, end_of_time())
 }

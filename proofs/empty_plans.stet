@@ -3,7 +3,8 @@
 import ../portions { Demand, Portion }
 import ../terms/carry_rules { asked_on, last_ledger, ledger_at, short_under }
 import ../terms/rules {
-  after_one, ahead_of, in_window, is_most_served, is_stock, short_by, total, windows_match,
+  after_one, ahead_of, end_of_time, in_window, is_most_served, is_stock, short_by, total,
+  windows_match,
 }
 import ./bottlenecks { after_all, is_by_time }
 import ./one_demand { served_in_two_goes }
@@ -37,8 +38,7 @@ pub proof fn left_with_none(parts: [Portion], demands: [Demand], queue: [Demand]
 
   claim last_ledger(parts, demands, []).left == after_all(parts, queue)
 
-  end = Int.max_value() + 1
-  drawn_one_by_one(parts, demands, queue, end)
+  drawn_one_by_one(parts, demands, queue, end_of_time())
 }
 
 proof fn windows_with_none(parts: [Portion], demands: [Demand], at: Int) {
@@ -54,7 +54,7 @@ proof fn windows_with_none(parts: [Portion], demands: [Demand], at: Int) {
 
 // With no carry-overs, what a demand misses when its turn comes is what it adds to the shortage.
 pub proof fn short_with_none(parts: [Portion], demands: [Demand], index: Int) {
-  require is_stock(parts), 0 <= index < demands.size <= 1 << 48
+  require is_stock(parts), 0 <= index < demands.size <= Size.max_items()
 
   claim short_under(parts, demands, [], index) == short_by(parts, demands, index)
 
@@ -79,7 +79,7 @@ pub proof fn short_with_none(parts: [Portion], demands: [Demand], index: Int) {
 pub proof fn leaves_what_it_should(parts: [Portion], demands: [Demand], left: [Portion]) {
   spec ledger = last_ledger(parts, demands, [])
 
-  require is_stock(parts), demands.size <= 1 << 48
+  require is_stock(parts), demands.size <= Size.max_items()
   require windows_match(left, ledger.left), total(left) == total(ledger.left)
 
   claim rules.can_resume(parts, demands, left, Int.min_value())
@@ -90,7 +90,7 @@ pub proof fn leaves_what_it_should(parts: [Portion], demands: [Demand], left: [P
 
   queue = demands.sorted_by(demand => demand.at)
   left_with_none(parts, demands, queue)
-  windows_with_none(parts, demands, Int.max_value() + 1)
+  windows_with_none(parts, demands, end_of_time())
   bottlenecks.serves_the_most(parts, queue)
   remainders.can_resume_after_drawing(parts, demands, queue)
   windows.same_reach(ledger.left, left)

@@ -9,7 +9,7 @@ import ../portions { Demand, Portion, Time }
 import ../terms/carry_rules {
   after_carry, asked_on, carry_at, expired_by, lapsing, ledger_at, since, with_expiry,
 }
-import ../terms/rules { after_one, fits_int, is_in_order, is_stock }
+import ../terms/rules { after_one, end_of_time, fits_int, is_in_order, is_stock }
 import ./carried
 import ./ledger_facts
 import ./margins { is_by, is_no_better, outlasts, started, usable_by }
@@ -58,7 +58,7 @@ proof fn lapses_at(parts: [Portion], demands: [Demand], plan: [CarryOver], at: I
     == lapsing(parts, demands, plan, at - 1)
       + with_expiry(ledger_at(parts, demands, plan, at).left, at)
 
-  lapsed_for_good(parts, demands, plan, at, Int.max_value() + 1)
+  lapsed_for_good(parts, demands, plan, at, end_of_time())
 }
 
 // What lapses by a deadline depends only on the demands before it.
@@ -367,7 +367,7 @@ pub proof fn same_lapsing_in_any_order(
   claim every demands: List<Demand> {
     lapsing(parts, demands, schedule, deadline) == lapsing(parts, demands, plan, deadline)
   } by {
-    ledger_facts.same_ledger(parts, demands, demands, schedule, plan, Int.max_value() + 1)
+    ledger_facts.same_ledger(parts, demands, demands, schedule, plan, end_of_time())
   }
 }
 

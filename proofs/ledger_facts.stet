@@ -6,7 +6,7 @@ import ../terms/carry_rules {
   Ledger, asked_on, carry_at, due, is_by_end, is_conserved, last_ledger, ledger_at, shares_an_end,
   short_under,
 }
-import ../terms/rules { after_one, in_window, is_stock, missed_by }
+import ../terms/rules { after_one, end_of_time, in_window, is_stock, missed_by }
 import ./carried
 
 // How things stand once the demands at `at` have been served.
@@ -121,12 +121,11 @@ pub proof fn in_any_order(
   claim is_conserved(parts, after, due(plan, now), ledger.reports)
   claim carry_rules.reports_each(due(plan, now), ledger.reports)
 
-  end = Int.max_value() + 1
-  prove agree_until(schedule, plan, end)
-  same_ledger(parts, demands, demands, due(schedule, now), due(plan, now), end)
-  conserved_until(parts, demands, due(plan, now), end)
+  prove agree_until(schedule, plan, end_of_time())
+  same_ledger(parts, demands, demands, due(schedule, now), due(plan, now), end_of_time())
+  conserved_until(parts, demands, due(plan, now), end_of_time())
   carried.still_conserved(parts, ledger.used + ledger.left, after, due(plan, now), ledger.reports)
-  reported_until(parts, demands, due(plan, now), end)
+  reported_until(parts, demands, due(plan, now), end_of_time())
 }
 
 pub proof fn first_is_earliest_under(

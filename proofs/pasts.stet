@@ -5,7 +5,7 @@ import ../portions { Demand, Portion, Time }
 import ../terms/carry_rules {
   after_carry, carry_at, concerns, divide, due, is_missed, is_past, last_ledger, ledger_at, since,
 }
-import ../terms/rules { is_merged, is_stock }
+import ../terms/rules { end_of_time, is_merged, is_stock }
 import ./carried
 import ./ledger_facts { closed_at }
 
@@ -94,6 +94,6 @@ pub proof fn leaves_none_late(
   claim every carry in plan { not is_missed(carry, after, rest, []) }
 
   if before is some(last) and last > now {
-    no_new_windows(parts, demands, due(plan, now), Int.max_value() + 1)
+    no_new_windows(parts, demands, due(plan, now), end_of_time())
   }
 }

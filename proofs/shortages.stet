@@ -9,7 +9,7 @@ import ./bottlenecks { after_all, is_by_time }
 
 // The shortage is what goes unserved when the same demands are drawn in time order.
 pub proof fn found_by_drawing(parts: [Portion], demands: [Demand], queue: [Demand]) {
-  require is_in_order(parts), is_by_time(queue), queue.size <= 1 << 48
+  require is_in_order(parts), is_by_time(queue), queue.size <= Size.max_items()
   require every times: List<Time> { asked_at(queue, times) == asked_at(demands, times) }
 
   spec served = total(parts) - total(after_all(parts, queue))
@@ -62,7 +62,10 @@ proof fn excess_of_two(
   a: [Time],
   b: [Time],
 ) {
-  require is_part_of(few, all), all.size < 1 << 48, a.size <= 1 << 48, a.has(extra.at)
+  require is_part_of(few, all),
+    all.size < Size.max_items(),
+    a.size <= Size.max_items(),
+    a.has(extra.at)
 
   claim excess(parts, few + [extra], a) + excess(parts, all, b)
     <= shortage(parts, few) + shortage(parts, all + [extra])
@@ -86,7 +89,7 @@ proof fn excess_of_two(
 
 // A demand that adds nothing to the shortage of a list adds nothing to that of any part of it.
 proof fn fits_beside_fewer(parts: [Portion], few: [Demand], all: [Demand], extra: Demand) {
-  require is_part_of(few, all), all.size < 1 << 48, fits_beside(parts, all, extra)
+  require is_part_of(few, all), all.size < Size.max_items(), fits_beside(parts, all, extra)
 
   claim fits_beside(parts, few, extra)
 
@@ -151,7 +154,9 @@ proof fn filter_after_inserting(
 // The extra demand may be ahead of a known one, but fits beside the others that are, with or
 // without that one.
 proof fn one_is_no_shorter(parts: [Portion], known: [Demand], extra: Demand, place: Int, i: Int) {
-  require 0 <= place <= known.size, 0 <= i < known.size < 1 << 48, fits_beside(parts, known, extra)
+  require 0 <= place <= known.size,
+    0 <= i < known.size < Size.max_items(),
+    fits_beside(parts, known, extra)
 
   spec all = known[..place] + [extra] + known[place..]
   spec moved = if i < place { i } else { i + 1 }
@@ -173,7 +178,7 @@ proof fn one_is_no_shorter(parts: [Portion], known: [Demand], extra: Demand, pla
 }
 
 pub proof fn nobody_is_shorter(parts: [Portion], known: [Demand], extra: Demand, place: Int) {
-  require 0 <= place <= known.size < 1 << 48, adds_no_shortage(parts, known, extra)
+  require 0 <= place <= known.size < Size.max_items(), adds_no_shortage(parts, known, extra)
 
   claim rules.costs_nobody(parts, known, extra, place)
 

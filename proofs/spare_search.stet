@@ -7,8 +7,8 @@ import ../terms/carry_rules {
   short_under,
 }
 import ../terms/rules {
-  adds_no_shortage, is_most_served, is_stock, missed_by, name_their_demands, shortfalls_take_turns,
-  total,
+  adds_no_shortage, end_of_time, is_most_served, is_stock, missed_by, name_their_demands,
+  shortfalls_take_turns, total,
 }
 import ./bottlenecks
 import ./empty_plans
@@ -238,9 +238,7 @@ pub proof fn free_if_same_shortfalls(
 }
 
 proof fn served_with_none(parts: [Portion], known: [Demand], extra: Demand, at: Int) {
-  require is_free(parts, known, [], extra),
-    is_stock(parts),
-    Int.min_value() <= at <= Int.max_value() + 1
+  require is_free(parts, known, [], extra), is_stock(parts), Int.min_value() <= at <= end_of_time()
   decreases at - Int.min_value()
 
   claim total(ledger_at(parts, known, [], at).left)
@@ -255,7 +253,7 @@ proof fn served_with_none(parts: [Portion], known: [Demand], extra: Demand, at: 
 }
 
 pub proof fn free_with_none(parts: [Portion], known: [Demand], extra: Demand) {
-  require is_stock(parts), known.size < 1 << 48
+  require is_stock(parts), known.size < Size.max_items()
 
   claim is_free(parts, known, [], extra) == adds_no_shortage(parts, known, extra)
 
@@ -271,14 +269,14 @@ pub proof fn free_with_none(parts: [Portion], known: [Demand], extra: Demand) {
     prove not costs_somebody(parts, known, [], extra, 0)
     free_or_costly(parts, known, [], extra, 0)
   } else if is_free(parts, known, [], extra) {
-    served_with_none(parts, known, extra, Int.max_value() + 1)
+    served_with_none(parts, known, extra, end_of_time())
     most_with_none(parts, known)
     most_with_none(parts, known + [extra])
   }
 }
 
 pub proof fn most_with_none(parts: [Portion], demands: [Demand]) {
-  require is_stock(parts), demands.size <= 1 << 48
+  require is_stock(parts), demands.size <= Size.max_items()
 
   spec served = total(parts) - total(last_ledger(parts, demands, []).left)
   claim 0 <= served <= Int.max_value() and is_most_served(parts, demands, served)

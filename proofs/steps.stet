@@ -6,7 +6,7 @@ import ../terms/carry_rules {
   Ledger, after_carry, asked_on, carry_at, divide, due, last_ledger, ledger_at, on_hand,
   shares_an_end, short_under, since,
 }
-import ../terms/rules { after_one, in_window, is_merged, is_over, is_stock, usable }
+import ../terms/rules { after_one, end_of_time, in_window, is_merged, is_over, is_stock, usable }
 import ./carried
 import ./ledger_facts { closed_at, ends_differ }
 import ./margins { outlasts, usable_by }
@@ -48,7 +48,7 @@ proof fn ends_as_it_closed(parts: [Portion], demands: [Demand], plan: [CarryOver
     closed_at(parts, demands, plan, now),
   )
 
-  nothing_happens(parts, demands, due(plan, now), now, Int.max_value() + 1)
+  nothing_happens(parts, demands, due(plan, now), now, end_of_time())
   ledger_facts.same_ledger(parts, demands, demands, due(plan, now), plan, now)
 }
 

@@ -3,7 +3,9 @@
 
 import ../carrying { CarryOver, CarryReport }
 import ../portions { Demand, Portion, Shortfall, Time }
-import ./rules { after_one, in_window, is_ahead, is_alike, is_merged, is_over, is_stock, total }
+import ./rules {
+  after_one, end_of_time, in_window, is_ahead, is_alike, is_merged, is_over, is_stock, total,
+}
 
 pub spec fn shares_an_end(plan: [CarryOver]) -> Bool {
   any j in 0..plan.size {
@@ -165,7 +167,7 @@ pub spec fn ledger_at(parts: [Portion], demands: [Demand], plan: [CarryOver], at
 }
 
 pub spec fn last_ledger(parts: [Portion], demands: [Demand], plan: [CarryOver]) -> Ledger {
-  ledger_at(parts, demands, plan, Int.max_value() + 1)
+  ledger_at(parts, demands, plan, end_of_time())
 }
 
 // Whether these are the units that the ledger has left, divided by whether they've expired by

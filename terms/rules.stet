@@ -1,5 +1,9 @@
 // The terms that the package's claims are written in. None of this is compiled, and it calls none
 // of the code that it describes.
+//
+// A list in a proof can be any size, but a `List<Time>` that a term ranges over is one that code
+// could hold. So a lemma that makes a set of times from some demands, or numbers them, requires
+// that there are no more than `Size.max_items()`. Every list that a caller can pass is within that.
 
 import ../portions { Demand, Draw, Portion, Shortfall, Time, Units }
 
@@ -54,6 +58,9 @@ pub spec fn is_stock(parts: [Portion]) -> Bool {
 }
 
 pub spec fn fits_int(n: Int) -> Bool { Int.min_value() <= n <= Int.max_value() }
+
+// The first time that an Int can't hold, by which every demand and carry-over has happened.
+pub spec fn end_of_time() -> Int { Int.max_value() + 1 }
 
 pub spec fn can_shift(part: Portion, offset: Int) -> Bool {
   fits_int(part.starts + offset) and fits_int((part.expires else part.starts) + offset)
