@@ -26,7 +26,9 @@ import ./terms/carry_rules {
   divide, due, goes_through, is_any_short, is_by_end, is_conserved, is_missed, is_past, is_reminder,
   is_spare, is_unsettled, lapsing, last_ledger, reports_each, shares_an_end, short_under,
 }
-import ./terms/rules { adds_no_shortage, in_window, is_in_order, is_most_served, is_over, usable }
+import ./terms/rules {
+  adds_no_shortage, in_window, is_in_order, is_most_served, is_over, is_sum, usable, windows_match,
+}
 
 pub type Time = portions.Time
 pub type Units = portions.Units
@@ -93,11 +95,7 @@ pub fn Amount.of(parts: [Portion]) -> Amount fails TooManyUnits {
   claim fails == (rules.total(parts) > Int.max_value())
   claim if succeeds { rules.total(result.portions) == rules.total(parts) }
   claim if succeeds { result.carried_through() is none }
-  claim if succeeds {
-    every window: Portion {
-      in_window(result.portions, window) == in_window(parts, window)
-    }
-  }
+  claim if succeeds { windows_match(result.portions, parts) }
 
   var room = Int.max_value()
   for i, part in parts {
@@ -117,13 +115,7 @@ pub fn Amount.plus(self, other: Amount) -> Amount fails TooManyUnits {
     rules.total(result.portions) == rules.total(@portions) + rules.total(other.portions)
   }
 
-  claim if succeeds {
-    every window: Portion {
-      in_window(result.portions, window)
-        == in_window(@portions, window) + in_window(other.portions, window)
-    }
-  }
-
+  claim if succeeds { is_sum(result.portions, @portions, other.portions) }
   claim if succeeds {
     every ends: Time {
       is_past(ends, result.carried_through())
@@ -163,11 +155,7 @@ pub data Aged { lapsed: Amount, remaining: Amount }
 
 // Lets time pass with no demands. Portions that haven't started yet are among those that remain.
 pub fn Amount.advance_to(self, now: Time) -> Aged {
-  claim every window: Portion {
-    in_window(result.lapsed.portions, window) + in_window(result.remaining.portions, window)
-      == in_window(@portions, window)
-  }
-
+  claim is_sum(@portions, result.lapsed.portions, result.remaining.portions)
   claim result.lapsed.portions == @portions.filter(part => is_over(part, now))
   claim result.remaining.portions == @portions.filter(part => not is_over(part, now))
   claim result.remaining.carried_through() == @carried_through()
@@ -302,11 +290,7 @@ fn Outcome.of(
   claim rules.total(result.used.portions) == rules.drawn(old draws)
   claim rules.total(result.lapsed.portions) + rules.total(result.remaining.portions)
     == rules.total(left)
-  claim every window: Portion {
-    in_window(result.lapsed.portions, window) + in_window(result.remaining.portions, window)
-      == in_window(left, window)
-  }
-
+  claim is_sum(left, result.lapsed.portions, result.remaining.portions)
   claim every part in result.lapsed.portions { is_over(part, now) }
   claim every part in result.remaining.portions { not is_over(part, now) }
   claim rules.reach_alike_from(left, result.remaining.portions, now)

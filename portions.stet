@@ -1,7 +1,7 @@
 // The plain values that amounts are made of and drawn down by.
 
 import json { Json }
-import ./terms/rules { in_window, is_in_order }
+import ./terms/rules { is_merged, windows_match }
 
 // A point in time, in whatever unit the caller counts in, such as days or milliseconds.
 pub type Time = Int
@@ -81,22 +81,22 @@ pub fn Portion.shifted(self, offset: Int) -> Portion? {
 pub fn merge(parts: [Portion]) -> List<Portion> {
   proved require rules.total(parts) <= Int.max_value()
 
-  claim is_in_order(result) and every part in result { part.units > 0 }
+  claim is_merged(result)
   claim rules.total(result) == rules.total(parts)
-  claim every window: Portion { in_window(result, window) == in_window(parts, window) }
+  claim windows_match(result, parts)
 
   var sorted = parts.filter(part => part.units > 0)
   sorted.sort_with((a, b) => a.goes_before(b))
 
   var merged = List<Portion>()
   for i, part in sorted {
-    invariant is_in_order(merged) and every kept in merged { kept.units > 0 }
+    invariant is_merged(merged)
     invariant if merged.size > 0 {
       i > 0 and merged[merged.size - 1].has_same_window(sorted[i - 1])
     }
 
     invariant rules.total(merged) == rules.total(sorted[..i])
-    invariant every window: Portion { in_window(merged, window) == in_window(sorted[..i], window) }
+    invariant windows_match(merged, sorted[..i])
 
     if merged.last() is some(last) and last.has_same_window(part) {
       // The sum fits, since it's part of the total.

@@ -9,7 +9,7 @@ import ./proofs/carried
 import ./terms/carry_rules { after_carry, is_carried, report_of, since }
 import ./terms/rules {
   after_one, in_window, is_ahead, is_alike, is_in_order, is_inside, is_merged, is_over, is_stock,
-  total, usable, windows_match,
+  is_sum, total, usable, windows_match,
 }
 
 // A portion waits in `by_start` until it's among the first that have been `opened`. It's then in
@@ -39,7 +39,7 @@ pub spec fn Shelf.is_sound(self) -> Bool {
     and is_by_start(@by_start)
     and is_open(@open.items(), @now)
     and (every part in @expired { is_over(part, @now) })
-    and add_up(@waiting(), @open.items(), @expired, @stock)
+    and @holds_its_stock()
 }
 
 // Whether the open portions are just the usable ones.
@@ -90,7 +90,7 @@ pub fn Shelf.advance_to(edit self, now: Time) {
   @now = proof_only(now)
   while @by_start.get(@opened) is some(next) and next.starts <= now {
     invariant @opened <= @by_start.size and is_open(@open.items(), now)
-    invariant add_up(@waiting(), @open.items(), @expired, @stock)
+    invariant @holds_its_stock()
     decreases @by_start.size - @opened
 
     prove @waiting() == [next] + @by_start[@opened + 1..]
@@ -99,6 +99,7 @@ pub fn Shelf.advance_to(edit self, now: Time) {
   }
 
   while @open.peek() is some(first) and first.has_expired_by(now) {
+    invariant @holds_its_stock() and is_open(@open.items(), now)
     invariant every i in old @expired.size..@expired.size {
       every part in @open.items() { is_ahead(@expired[i], part) }
     }
@@ -122,7 +123,7 @@ pub fn Shelf.carry_over(edit self, carry: CarryOver) -> CarryReport {
   spec was = self
   ended = @expired.split_off(lapsed_before)
   prove was.expired == @expired + ended and @expired == old @expired
-  prove add_up(@waiting() + @open.items(), @expired, ended, @stock)
+  prove is_sum(@stock, @waiting() + @open.items() + @expired, ended)
   (lapsed, moved, report) = carrying.apply(carry, ended)
   proof carried_from_part(
     carry,
@@ -141,7 +142,7 @@ pub fn Shelf.carry_over(edit self, carry: CarryOver) -> CarryReport {
   }
 
   @stock = proof_only(after_carry(carry, @stock))
-  prove add_up(@waiting(), @open.items(), @expired, @stock)
+  prove @holds_its_stock()
   report
 }
 
@@ -167,7 +168,7 @@ pub fn Shelf.draw(edit self, most: Units) -> NonEmptyPortion? {
   drawn = take_some(edit @open, most, @now)
   proof first_is_drawn(@stock, drawn, @now)
   @stock = proof_only(after_one(@stock, drawn.units, @now))
-  prove add_up(@waiting(), @open.items(), @expired, @stock)
+  prove @holds_its_stock()
   drawn
 }
 

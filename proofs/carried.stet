@@ -6,7 +6,9 @@ import ../terms/carry_rules {
   Ledger, after_carry, all_inserted, carried_since, carry_at, concerns, gain, is_carried,
   is_conserved, report_of, since, split, starting, with_expiry,
 }
-import ../terms/rules { end_of_time, in_window, is_in_order, is_merged, is_stock, total }
+import ../terms/rules {
+  end_of_time, in_window, is_in_order, is_merged, is_stock, total, windows_match,
+}
 import ./windows
 
 pub proof fn same_since(a: [Portion], b: [Portion], expiry: Time?, from: Int) {
@@ -48,7 +50,7 @@ pub proof fn merging_keeps_carried(
   merged: [Portion],
 ) {
   require is_carried(carry, before, loose)
-  require every window: Portion { in_window(merged, window) == in_window(loose, window) }
+  require windows_match(merged, loose)
 
   claim is_carried(carry, before, merged)
 
@@ -155,7 +157,7 @@ pub proof fn comes_from(carry: CarryOver, parts: [Portion], part: Portion) {
 }
 
 pub proof fn same_starting(a: [Portion], b: [Portion], at: Time) {
-  require every window: Portion { in_window(a, window) == in_window(b, window) }
+  require windows_match(a, b)
 
   claim starting(a, at) == starting(b, at)
 
@@ -171,7 +173,7 @@ pub proof fn still_conserved(
   reports: [CarryReport],
 ) {
   require is_conserved(before, a, plan, reports)
-  require every window: Portion { in_window(a, window) == in_window(b, window) }
+  require windows_match(a, b)
 
   claim is_conserved(before, b, plan, reports)
 

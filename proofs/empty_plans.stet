@@ -3,7 +3,7 @@
 import ../portions { Demand, Portion }
 import ../terms/carry_rules { asked_on, last_ledger, ledger_at, short_under }
 import ../terms/rules {
-  after_one, ahead_of, end_of_time, in_window, is_most_served, is_stock, short_by, total,
+  after_one, ahead_of, end_of_time, is_most_served, is_stock, is_sum, short_by, total,
   windows_match,
 }
 import ./bottlenecks { after_all, is_by_time }
@@ -45,9 +45,7 @@ proof fn windows_with_none(parts: [Portion], demands: [Demand], at: Int) {
   decreases max(at - Int.min_value(), 0)
 
   spec ledger = ledger_at(parts, demands, [], at)
-  claim every window: Portion {
-    in_window(ledger.used, window) + in_window(ledger.left, window) == in_window(parts, window)
-  }
+  claim is_sum(parts, ledger.used, ledger.left)
 
   if at > Int.min_value() { windows_with_none(parts, demands, at - 1) }
 }
@@ -84,9 +82,7 @@ pub proof fn leaves_what_it_should(parts: [Portion], demands: [Demand], left: [P
 
   claim rules.can_resume(parts, demands, left, Int.min_value())
   claim is_most_served(parts, demands, total(parts) - total(left))
-  claim every window: Portion {
-    in_window(ledger.used, window) + in_window(left, window) == in_window(parts, window)
-  }
+  claim is_sum(parts, ledger.used, left)
 
   queue = demands.sorted_by(demand => demand.at)
   left_with_none(parts, demands, queue)

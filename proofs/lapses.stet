@@ -13,20 +13,8 @@ import ../terms/rules { after_one, end_of_time, fits_int, is_in_order, is_stock 
 import ./carried
 import ./ledger_facts
 import ./margins { is_by, is_no_better, outlasts, started, usable_by }
+import ./one_demand
 import ./windows
-
-proof fn demand_leaves_expired(parts: [Portion], units: Int, at: Int, expiry: Time) {
-  require expiry <= at
-  decreases parts.size
-
-  claim with_expiry(after_one(parts, units, at), expiry) == with_expiry(parts, expiry)
-
-  if parts.size > 0 {
-    last = parts.size - 1
-    demand_leaves_expired(parts[..last], units, at, expiry)
-    prove after_one(parts, units, at)[..last] == after_one(parts[..last], units, at)
-  }
-}
 
 proof fn lapsed_for_good(
   parts: [Portion],
@@ -44,7 +32,8 @@ proof fn lapsed_for_good(
   if at > expiry {
     lapsed_for_good(parts, demands, plan, expiry, at - 1)
     (was, asked) = (ledger_at(parts, demands, plan, at - 1).left, asked_on(demands, at - 1))
-    demand_leaves_expired(was, asked, at - 1, expiry)
+    one_demand.expired_stay(was, asked, at - 1)
+    carried.same_since(after_one(was, asked, at - 1), was, expiry, Int.min_value())
     if carry_at(plan, at) is some(carry) {
       carried.after_is_carried(carry, after_one(was, asked, at - 1))
     }

@@ -6,7 +6,7 @@ import ../terms/carry_rules {
   Ledger, asked_on, carry_at, due, is_by_end, is_conserved, last_ledger, ledger_at, shares_an_end,
   short_under,
 }
-import ../terms/rules { after_one, end_of_time, in_window, is_stock, missed_by }
+import ../terms/rules { after_one, end_of_time, is_stock, missed_by, windows_match }
 import ./carried
 
 // How things stand once the demands at `at` have been served.
@@ -113,9 +113,7 @@ pub proof fn in_any_order(
   spec ledger = last_ledger(parts, demands, due(schedule, now))
 
   require is_stock(parts), is_by_end(schedule), is_permutation(schedule, plan)
-  require every window: Portion {
-    in_window(after, window) == in_window(ledger.used + ledger.left, window)
-  }
+  require windows_match(after, ledger.used + ledger.left)
 
   claim ledger == last_ledger(parts, demands, due(plan, now))
   claim is_conserved(parts, after, due(plan, now), ledger.reports)

@@ -1,7 +1,7 @@
 // Proves some plain facts about what one demand leaves.
 
 import ../portions { Portion, Time }
-import ../terms/rules { after_one, is_inside, usable }
+import ../terms/rules { after_one, in_window, is_inside, is_over, usable }
 
 pub proof fn nothing_to_draw(parts: [Portion], units: Int, at: Time) {
   require units == 0 or every part in parts { part.units == 0 or not is_inside(part, at) }
@@ -21,4 +21,17 @@ pub proof fn served_in_two_goes(parts: [Portion], first: Int, second: Int, at: I
     served_in_two_goes(parts[..last], first, second, at)
     prove after_one(parts, first, at)[..last] == after_one(parts[..last], first, at)
   }
+}
+
+// A demand leaves the expired units alone.
+pub proof fn expired_stay(parts: [Portion], units: Int, at: Int) {
+  decreases parts.size
+
+  claim every window: Portion {
+    if is_over(window, at) {
+      in_window(after_one(parts, units, at), window) == in_window(parts, window)
+    }
+  }
+
+  if parts.size > 0 { expired_stay(parts[..parts.size - 1], units, at) }
 }

@@ -12,10 +12,10 @@ spec fn is_open(parts: [Portion], now: Time) -> Bool {
   is_heap(parts, goes_first) and every part in parts { part.units > 0 and part.starts <= now }
 }
 
-spec fn add_up(a: [Portion], b: [Portion], c: [Portion], stock: [Portion]) -> Bool {
-  total(a) + total(b) + total(c) == total(stock) and every window: Portion {
-    in_window(a, window) + in_window(b, window) + in_window(c, window) == in_window(stock, window)
-  }
+// Whether the three groups have just the stock's units between them.
+spec fn Shelf.holds_its_stock(self) -> Bool {
+  unexpired = @waiting() + @open.items()
+  is_sum(@stock, unexpired, @expired) and total(@stock) == total(unexpired) + total(@expired)
 }
 
 // Whether `after` is `before` less some units that have the window of its first portion.
@@ -24,9 +24,7 @@ spec fn is_taken(before: [Portion], after: [Portion], taken: Portion) -> Bool {
     and is_alike(taken, before[0])
     and taken.units > 0
     and total(after) + taken.units == total(before)
-    and (every window: Portion {
-      in_window(after, window) + in_window([taken], window) == in_window(before, window)
-    })
+    and is_sum(before, after, [taken])
     and every part in after {
       any was in before { is_alike(part, was) }
     }
@@ -55,9 +53,7 @@ pub proof fn first_is_drawn(stock: [Portion], drawn: Portion, at: Time) {
   spec after = after_one(stock, drawn.units, at)
   claim total(after) + drawn.units == total(stock)
   claim any part in stock { part.units > 0 and is_alike(part, drawn) }
-  claim every window: Portion {
-    in_window(after, window) + in_window([drawn], window) == in_window(stock, window)
-  }
+  claim is_sum(stock, after, [drawn])
 
   prove any part in stock { is_alike(part, drawn) }
   place = stock.find_where(part => is_alike(part, drawn)) else 0

@@ -6,15 +6,16 @@ import ../terms/carry_rules {
   Ledger, after_carry, asked_on, carry_at, divide, due, last_ledger, ledger_at, on_hand,
   shares_an_end, short_under, since,
 }
-import ../terms/rules { after_one, end_of_time, in_window, is_merged, is_over, is_stock, usable }
+import ../terms/rules {
+  after_one, end_of_time, in_window, is_merged, is_over, is_stock, is_sum, usable, windows_match,
+}
 import ./carried
 import ./ledger_facts { closed_at, ends_differ }
 import ./margins { outlasts, usable_by }
 import ./one_demand
 
 spec fn have_same_units(a: Ledger, b: Ledger) -> Bool {
-  a.left == b.left
-    and every window: Portion { in_window(a.used, window) == in_window(b.used, window) }
+  a.left == b.left and windows_match(a.used, b.used)
 }
 
 proof fn nothing_happens(
@@ -72,12 +73,6 @@ proof fn nothing_to_redo(rest: [Portion], later: [Demand], plan: [CarryOver], at
   }
 }
 
-spec fn is_sum(whole: [Portion], a: [Portion], b: [Portion]) -> Bool {
-  every window: Portion {
-    in_window(whole, window) == in_window(a, window) + in_window(b, window)
-  }
-}
-
 spec fn is_lapsed(parts: [Portion], at: Int) -> Bool {
   every part in parts { is_over(part, at) }
 }
@@ -114,15 +109,6 @@ proof fn same_usable(whole: [Portion], lapsed: [Portion], rest: [Portion], at: I
   margins.no_better_has_no_more(rest, whole, limit, at)
 }
 
-proof fn expired_stay(parts: [Portion], units: Int, at: Int, window: Portion) {
-  require is_over(window, at)
-  decreases parts.size
-
-  claim in_window(after_one(parts, units, at), window) == in_window(parts, window)
-
-  if parts.size > 0 { expired_stay(parts[..parts.size - 1], units, at, window) }
-}
-
 proof fn sum_after_demand(
   whole: [Portion],
   lapsed: [Portion],
@@ -140,11 +126,8 @@ proof fn sum_after_demand(
   } by {
     (expiry, from) = (window.expires, window.starts)
     if is_over(window, at) {
-      // A demand leaves the expired units of both lists alone.
-      proof {
-        expired_stay(whole, units, at, window)
-        expired_stay(rest, units, at, window)
-      }
+      one_demand.expired_stay(whole, units, at)
+      one_demand.expired_stay(rest, units, at)
     } else {
       prove in_window(lapsed, window) == 0
       same_after_demand(whole, lapsed, rest, units, at, expiry, from)

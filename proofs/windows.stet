@@ -1,7 +1,7 @@
 // Proves that two lists with the same units in each window are alike in every other way.
 
 import ../portions { Draw, Portion, Time }
-import ../terms/rules { in_window, is_alike, is_in_order, is_soonest_first, reached, windows_match }
+import ../terms/rules { in_window, is_alike, is_merged, is_soonest_first, reached, windows_match }
 
 pub proof fn soonest_first_by_window(draws: [Draw], a: [Portion], b: [Portion]) {
   require is_soonest_first(draws, a), windows_match(a, b)
@@ -11,9 +11,7 @@ pub proof fn soonest_first_by_window(draws: [Draw], a: [Portion], b: [Portion]) 
 
 // There's only one way to list the same units in order.
 pub proof fn same_windows_same_list(a: [Portion], b: [Portion]) {
-  require is_in_order(a), every part in a { part.units > 0 }
-  require is_in_order(b), every part in b { part.units > 0 }
-  require every window: Portion { in_window(a, window) == in_window(b, window) }
+  require is_merged(a), is_merged(b), windows_match(a, b)
 
   claim a == b
 

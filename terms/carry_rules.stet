@@ -4,7 +4,8 @@
 import ../carrying { CarryOver, CarryReport }
 import ../portions { Demand, Portion, Shortfall, Time }
 import ./rules {
-  after_one, end_of_time, in_window, is_ahead, is_alike, is_merged, is_over, is_stock, total,
+  after_one, end_of_time, in_window, is_ahead, is_alike, is_merged, is_over, is_stock, is_sum,
+  total, windows_match,
 }
 
 pub spec fn shares_an_end(plan: [CarryOver]) -> Bool {
@@ -64,9 +65,7 @@ spec fn inserted(parts: [Portion], new: Portion) -> [Portion] {
     is_alike(part, new) or any was in parts { is_alike(part, was) }
   }
 
-  claim every window: Portion {
-    in_window(result, window) == in_window(parts + [new], window)
-  }
+  claim windows_match(result, parts + [new])
 
   if new.units == 0 { return parts }
   last = parts.last() else return [new]
@@ -82,7 +81,7 @@ pub spec fn all_inserted(parts: [Portion]) -> [Portion] {
   require total(parts) <= Int.max_value()
 
   claim is_merged(result) and total(result) == total(parts)
-  claim every window: Portion { in_window(result, window) == in_window(parts, window) }
+  claim windows_match(result, parts)
 
   last = parts.last() else return []
   inserted(all_inserted(parts[..parts.size - 1]), last)
@@ -124,9 +123,7 @@ pub spec fn report_of(carry: CarryOver, parts: [Portion]) -> CarryReport {
 pub spec fn taken(before: [Portion], after: [Portion]) -> [Portion] {
   require rules.is_reduced(before, after)
 
-  claim every window: Portion {
-    in_window(result, window) + in_window(after, window) == in_window(before, window)
-  }
+  claim is_sum(before, result, after)
 
   last = before.last() else return []
   place = before.size - 1
@@ -173,9 +170,7 @@ pub spec fn last_ledger(parts: [Portion], demands: [Demand], plan: [CarryOver]) 
 // Whether these are the units that the ledger has left, divided by whether they've expired by
 // `now`.
 pub spec fn divide(lapsed: [Portion], remaining: [Portion], ledger: Ledger, now: Time) -> Bool {
-  (every window: Portion {
-    in_window(lapsed, window) + in_window(remaining, window) == in_window(ledger.left, window)
-  })
+  is_sum(ledger.left, lapsed, remaining)
     and (every part in lapsed { is_over(part, now) })
     and every part in remaining { not is_over(part, now) }
 }

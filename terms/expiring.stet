@@ -33,9 +33,8 @@ pub type Ledger = carry_rules.Ledger
 
 // The used, lapsed and remaining units are those of the ledger.
 pub spec fn Outcome.follows(self, ledger: Ledger, now: Time) -> Bool {
-  divide(@lapsed.portions, @remaining.portions, ledger, now) and every window: Portion {
-    in_window(@used.portions, window) == in_window(ledger.used, window)
-  }
+  divide(@lapsed.portions, @remaining.portions, ledger, now)
+    and windows_match(@used.portions, ledger.used)
 }
 
 pub spec fn Outcome.all_portions(self) -> [Portion] {
@@ -78,9 +77,7 @@ spec fn is_past_in(ends: Time, entries: [Entry]) -> Bool {
 // Whether the entries have just this amount's units and its past, in any order.
 spec fn Amount.is_saved_as(self, entries: [Entry]) -> Bool {
   rules.total(portions_in(entries)) == rules.total(@portions)
-    and (every window: Portion {
-      in_window(portions_in(entries), window) == in_window(@portions, window)
-    })
+    and windows_match(portions_in(entries), @portions)
     and every ends: Time {
       is_past_in(ends, entries) == is_past(ends, @carried_through())
     }

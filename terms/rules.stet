@@ -22,6 +22,13 @@ pub spec fn windows_match(a: [Portion], b: [Portion]) -> Bool {
   every window: Portion { in_window(a, window) == in_window(b, window) }
 }
 
+// Whether each window has as many units in `whole` as in the other two together.
+pub spec fn is_sum(whole: [Portion], a: [Portion], b: [Portion]) -> Bool {
+  every window: Portion {
+    in_window(whole, window) == in_window(a, window) + in_window(b, window)
+  }
+}
+
 pub spec fn is_over(part: Portion, at: Int) -> Bool { part.expires is some(end) and at >= end }
 
 pub spec fn is_inside(part: Portion, at: Int) -> Bool {
