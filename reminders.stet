@@ -108,10 +108,13 @@ fn Amount.search_for_reminder(
   least = @lapsing_by(deadline, known + [everything], schedule)
   var low = 0, high = Int(spare)
   while low < high {
-    // Taking `high` lets the least lapse, and taking one fewer than `low` doesn't.
     invariant 0 <= low <= high <= spare
+
+    // Taking `high` lets the least lapse.
     invariant lapsing(@portions, known + [Demand { units: high, at: today }], schedule, deadline)
       == least
+
+    // Taking one fewer than `low` doesn't.
     invariant low == 0
       or lapsing(@portions, known + [Demand { units: low - 1, at: today }], schedule, deadline)
         != least

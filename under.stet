@@ -282,9 +282,11 @@ fn Amount.search_for_spare(
   proof spare_search.nothing_is_free(@portions, known, schedule, Demand { units: 0, at: today })
   var low = 0, high = Int(@total())
   while low < high {
-    // Taking `low` costs nobody, and taking one more than `high` costs somebody.
+    // Taking `low` costs nobody.
     invariant 0 <= low <= high
       and is_free(@portions, known, schedule, Demand { units: low, at: today })
+
+    // Taking one more than `high` costs somebody.
     invariant high >= rules.total(@portions)
       or not is_free(@portions, known, schedule, Demand { units: high + 1, at: today })
 

@@ -141,7 +141,6 @@ pub proof fn window_after_carry(carry: CarryOver, parts: [Portion], window: Port
   after_is_carried(carry, parts)
   window_by_since(parts, window)
   window_by_since(after_carry(carry, parts), window)
-  prove since(parts, carry.ends, end_of_time()) == 0
 }
 
 pub proof fn comes_from(carry: CarryOver, parts: [Portion], part: Portion) {

@@ -38,6 +38,8 @@ proof fn earlier_turns(demands: [Demand], turns: [Turn], done: Int) {
   (listed, index, at) = (numbered(demands), next.index, next.demand.at)
   prove asked_ahead(turns[done..], next) == 0
   prove asked_ahead(turns[..done], next) == asked_on(turns.map(turn => turn.demand)[..done], at)
+
+  // Both lists have the same turns, so as much is ahead of this one in each.
   prove asked_ahead(listed[..index], next) == asked_on(demands[..index], at)
   prove asked_ahead(listed[index..], next) == 0
 }
@@ -199,8 +201,6 @@ proof fn Pass.waits(self, done: Int, to: Int, was: Progress, now: Progress) {
   if from < to {
     prove asked_on(queue[done..], from) == 0 and asked_on(queue[..done], to) == 0
     jumping.moves_on(@parts, @demands, @schedule, from, to, was, now.reports.size)
-  } else {
-    prove from == to and now.reports.size == was.reports.size
   }
 }
 
@@ -220,7 +220,6 @@ proof fn Pass.serves_turn(self, done: Int, was: Progress, now: Progress) {
   own = @turns[done].demand
   asked = asked_on(@queue()[..done], own.at)
   prove stands_at(@parts, @demands, @schedule, own.at, asked, was)
-  prove asked_on(@queue()[..done + 1], own.at) == asked + own.units
   earlier_turns(@demands, @turns, done)
   one_demand.served_in_two_goes(
     ledger_at(@parts, @demands, @schedule, own.at).left,

@@ -101,8 +101,7 @@ proof fn one_tick(
 
   claim stands_at(parts, demands, plan, at, 0, now)
 
-  (before, ledger) = (ledger_at(parts, demands, plan, at - 1), ledger_at(parts, demands, plan, at))
-  prove ledger.left == now.left and ledger.reports == now.reports
+  ledger = ledger_at(parts, demands, plan, at)
   prove every window: Portion {
     drawn_from(now.draws, window) == in_window(ledger.used, window)
   }

@@ -66,6 +66,8 @@ pub proof fn same_lapsing(
 
   if deadline >= Int.min_value() {
     same_lapsing(parts, a, b, plan, deadline - 1)
+
+    // The two ledgers are the same at the deadline, so the same units lapse then.
     ledger_facts.same_ledger(parts, a, b, plan, plan, deadline)
     lapses_at(parts, a, plan, deadline)
   } else {

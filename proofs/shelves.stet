@@ -57,7 +57,6 @@ pub proof fn first_is_drawn(stock: [Portion], drawn: Portion, at: Time) {
 
   prove any part in stock { is_alike(part, drawn) }
   place = stock.find_where(part => is_alike(part, drawn)) else 0
-  prove in_window(stock[..place], drawn) == 0 and in_window(stock[place + 1..], drawn) == 0
   rest = Portion { ..stock[place], units: stock[place].units - drawn.units }
   prove usable(stock[..place], at) == 0
   prove every i in 0..stock.size {

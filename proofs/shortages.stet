@@ -185,10 +185,6 @@ pub proof fn nobody_is_shorter(parts: [Portion], known: [Demand], extra: Demand,
   prove fits_beside(parts, known, extra)
 
   all = known[..place] + [extra] + known[place..]
-  prove every times: List<Time> {
-    asked_at(all, times) == asked_at(known, times) + asked_at([extra], times)
-  }
-
   ahead_is_part(all, place)
   fits_beside_fewer(parts, ahead_of(all, place), known, extra)
   prove every i in 0..known.size {

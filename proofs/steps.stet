@@ -231,7 +231,6 @@ proof fn Step.same_at_first(self, later: [Demand]) {
   ends_differ(@plan)
   ends_as_it_closed(@parts, @past, @plan, @now)
   nothing_to_redo(@rest, later, @plan, @now)
-  prove every time in Int.min_value()..@now { asked_on(later, time) == 0 }
   ledger_facts.same_ledger(@parts, @past, @past + later, @plan, @plan, @now)
   stock = ledger_at(@parts, @past, @plan, @now).left
   one_demand.served_in_two_goes(stock, asked_on(@past, @now), asked_on(later, @now), @now)
