@@ -14,10 +14,15 @@
 
 ## Other rules that a user would notice
 - To split a portion is to divide its units between two portions with the same window. Cutting the window in two does change what can be covered.
-- Of two usable portions that expire together, the one that started first is drawn on first.
-- A saved portion that has no `expires` never expires, and nor do the units carried by a saved carry-over that has none. A saved amount with negative units, an empty window or too large a total is refused as it's read.
-- If a saved amount's entries give several pasts, the latest counts.
+- `expires_before` looks only at the expiries. Two portions that never expire count as expiring together, and of two with the same window, neither goes before the other.
+- A known demand from before today counts in a question, so asking what's spare is refused if it's short.
+- The units that a carry-over concerns share its cap, and those that started last carry first. They keep their start, so they carry again only under a period that reaches back to it.
+- Draws, used units and lapsed units show the window that they had when they were drawn or lapsed.
+- Reports come earliest first. A carry-over that was applied is past even if it carried nothing.
 - Two carry-overs with the same end are refused even if they're identical, or end after now. The refusal names the earliest such end.
 - Even a demand for no units can be refused as not settled. The refusal names the earliest end that's after now.
 - A past carry-over that ends after now has no report, and a demand at or after its end is refused as not settled, unless something is too late for it.
+- For a reminder, a unit lapses by the deadline if it's unused and expires at or before it. A carried unit goes by its new expiry.
 - A reminder is refused just as asking what's spare is, even if its deadline has passed, or the demand that's short is after it.
+- A saved portion with no `expires` never expires, and nor do the units carried by a saved carry-over with none. A saved amount with negative units, an empty window or too large a total is refused as it's read, and so is a carry-over that `CarryOver.of` would refuse.
+- If a saved amount's entries give several pasts, the latest counts.
